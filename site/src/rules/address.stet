@@ -23,6 +23,11 @@ const wrappers: List<(Text, Text)> = [("<", ">"), ("(", ")"), ("\"", "\""), ("'"
 
 pub fn Address.kind(self) -> Scheme { Scheme.read(@scheme) }
 
+// What follows "mailto:" or "data:" is called a path too, but its slashes mean nothing.
+pub fn Address.has_segments(self) -> Bool {
+  @kind().is_special() or without_breaks(@path).starts_with("/")
+}
+
 pub spec fn joined(address: Address) -> [u8] {
   address.before
     + address.scheme

@@ -1,0 +1,163 @@
+// Cuts an address's parts into the pieces that the page colors, such as one for each parameter.
+import ./address { Address, cut_at, joined }
+
+pub table Part | label: Str {
+  margin       | "ignored"
+  scheme       | "scheme"
+  user         | "user name"
+  password     | "password"
+  host         | "host"
+  port         | "port"
+  path         | "path"
+  query        | "query"
+  fragment     | "fragment"
+}
+
+// In "&id=7" the opening is "&", the name is "id=" and the value is "7". Only a scheme's slashes
+// and a user's at sign are closings.
+pub data Piece { part: Part, opening: Text = "", name: Text = "", value: Text, closing: Text = "" }
+
+const slash = ascii_set("/")
+const either_slash = ascii_set("/\\")
+const ampersand = ascii_set("&")
+const parameter_openings = ascii_set("?&#")
+
+pub fn Piece.text(self) -> Text {
+  claim result == written(self)
+
+  "{@opening}{@name}{@value}{@closing}"
+}
+
+pub fn Piece.is_parameter(self) -> Bool {
+  not @name.is_empty() or (@part == :query and not @value.is_empty())
+}
+
+pub spec fn written(piece: Piece) -> [u8] {
+  piece.opening + piece.name + piece.value + piece.closing
+}
+
+pub spec fn rejoined(pieces: [Piece]) -> [u8] { pieces.flat_map(written) }
+
+pub fn pieces_of(address: Address) -> List<Piece> {
+  claim rejoined(result) == joined(address)
+  claim every piece in result {
+    if piece.part == :host { written(piece) == address.host }
+  }
+
+  whole(:margin, address.before)
+    + scheme_pieces(address)
+    + user_pieces(address.user)
+    + whole(:host, address.host)
+    + whole(:port, address.port)
+    + path_pieces(address)
+    + parameters(:query, address.query)
+    + fragment_pieces(address.fragment)
+    + whole(:margin, address.after)
+}
+
+fn whole(part: Part, text: Str) -> List<Piece> {
+  claim rejoined(result) == text
+  claim every piece in result { piece.part == part and written(piece) == text }
+
+  if text.is_empty() { [] } else { [Piece { part, value: text }] }
+}
+
+fn scheme_pieces(address: Address) -> List<Piece> {
+  claim rejoined(result) == address.scheme + address.slashes
+  claim every piece in result { piece.part == :scheme }
+
+  if address.scheme.is_empty() and address.slashes.is_empty() { return [] }
+  [Piece { part: :scheme, value: address.scheme, closing: address.slashes }]
+}
+
+fn user_pieces(user: Str) -> List<Piece> {
+  claim rejoined(result) == user
+  claim every piece in result { piece.part is :user | :password }
+
+  credentials = user.strip_suffix("@") else return whole(:user, user)
+  (name, some(password)) =
+    credentials.cut(':') else return [Piece { part: :user, value: credentials, closing: "@" }]
+
+  whole(:user, name) + [Piece { part: :password, opening: ":", value: password, closing: "@" }]
+}
+
+fn path_pieces(address: Address) -> List<Piece> {
+  claim rejoined(result) == address.path
+  claim every piece in result { piece.part == :path }
+
+  if not address.has_segments() { return whole(:path, address.path) }
+
+  slashes = if address.kind().is_special() { either_slash } else { slash }
+  (path, link) = cut_at(address.path, embedded_link_start(address.path))
+  segments = cut_before(:path, path, slashes)
+  if link.is_empty() { segments } else { segments + [read_piece(:path, link)] }
+}
+
+// Archives and proxies end their path with another address, which is kept in one piece.
+fn embedded_link_start(path: Str) -> Int {
+  lower = path.lower_ascii()
+  min(lower.find_bytes("/http://") else path.size, lower.find_bytes("/https://") else path.size)
+}
+
+// Apps keep parameters in the fragment too, as in "#token=1&state=2" or "#/login?next=3".
+fn fragment_pieces(fragment: Str) -> List<Piece> {
+  claim rejoined(result) == fragment
+  claim every piece in result { piece.part == :fragment }
+
+  first_name = fragment[..name_size(fragment)]
+  start = if first_name.is_empty() { fragment.size } else { first_name.bytes.find('?') else 0 }
+  (route, rest) = cut_at(fragment, start)
+  found = parameters(:fragment, rest)
+  if route.is_empty() { found } else { [read_piece(:fragment, route)] + found }
+}
+
+// Returns one piece for each parameter, in the order written, even if its name is a repeat.
+pub fn parameters(part: Part, text: Str) -> List<Piece> {
+  claim rejoined(result) == text
+  claim every piece in result { piece.part == part }
+  claim every piece in result {
+    every at, c in written(piece) { at == 0 or c != '&' }
+  }
+
+  cut_before(part, text, ampersand)
+}
+
+// Cuts `text` before each separator, so that "/a/b" gives "/a" and "/b".
+fn cut_before(part: Part, text: Str, separators: AsciiSet) -> List<Piece> {
+  claim rejoined(result) == text
+  claim every piece in result { piece.part == part and is_uncut(written(piece), separators) }
+
+  var pieces = List<Piece>(), start = 0
+  for at, c in text.bytes {
+    invariant 0 <= start <= at and rejoined(pieces) == text.bytes[..start]
+    invariant every piece in pieces { piece.part == part and is_uncut(written(piece), separators) }
+    invariant is_uncut(text.bytes[start..at], separators)
+
+    if at > start and separators.has(c) {
+      pieces.push(read_piece(part, text[start..at]))
+      start = at
+    }
+  }
+
+  if start < text.size { pieces.push(read_piece(part, text[start..])) }
+  pieces
+}
+
+spec fn is_uncut(run: [u8], separators: AsciiSet) -> Bool {
+  every at in 1..run.size { not separators.has(run[at]) }
+}
+
+fn read_piece(part: Part, text: Str) -> Piece {
+  claim written(result) == text and result.part == part
+
+  openings = if part == :path { either_slash } else { parameter_openings }
+  (opening, rest) = cut_at(text, min(1, text.bytes.skip(0, openings)))
+  (name, value) = cut_at(rest, if part == :path { 0 } else { name_size(rest) })
+  Piece { part, opening, name, value }
+}
+
+// In "?https://a.example/?b=c" the equals sign belongs to the inner address, so there's no name.
+fn name_size(pair: Str) -> Int {
+  equals = pair.bytes.find('=') else return 0
+  if pair[..equals].contains("://") { 0 } else { equals + 1 }
+}
