@@ -1,0 +1,37 @@
+fn sent(written: Str) -> Text { Machine.read(written)?.text() else "refused" }
+
+test "a name is lowercased and decoded once" {
+  expect sent("WWW.Ex%61mple.\ncom.") == "www.example.com."
+  expect sent("ex%2561mple.com") == "refused"
+}
+
+test "an international name is looked up in Punycode" {
+  expect sent(each("MÜNCHEN.de", "mu\u{308}nchen.de", "m%C3%BCnchen.de")) == "xn--mnchen-3ya.de"
+  expect sent("faß.de") == "xn--fa-hia.de"
+  expect Machine.read("XN--mnchen-3ya.de")
+    == some(:named(Name { ascii: "xn--mnchen-3ya.de", readable: "münchen.de" }))
+}
+
+test "decorated and invisible characters come out plain" {
+  expect sent("ⓔｘa\u{ad}m\u{200b}𝐩le。com") == "example.com"
+}
+
+test "an IP address has many spellings" {
+  expect sent(each("127.0.0.1.", "127.1", "2130706433", "0x7F.0x.1", "0177.0.0.01")) == "127.0.0.1"
+  expect sent("4294967295") == "255.255.255.255"
+  expect sent("[2001:DB8:0:0::1]") == "[2001:db8::1]"
+  expect sent("1.2.3.4.example") == "1.2.3.4.example"
+}
+
+test "a host that a browser refuses is refused" {
+  expect sent(each("", "a b", "a%40b", "a＠b", "a\u{ff0f}b", "%FF", "\u{ad}", "a\u{202e}b", "⒈com"))
+    == "refused"
+  expect sent(each("xn--", "xn--a", "xn--abc-", "\u{301}a")) == "refused"
+  expect sent(each("256.0.0.1", "4294967296", "1.2.3.4.5", "a.1", "09", "1..1")) == "refused"
+  expect sent(each("[1.2.3.4]", "[::1", "[::1]a", "99999999999999999999")) == "refused"
+}
+
+test "the host that is sent names the same machine" (written: Text) {
+  machine = Machine.read(written) else return
+  expect Machine.read(machine.text()) == machine
+}
