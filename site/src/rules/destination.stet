@@ -1,0 +1,92 @@
+// Works out where a click on an address would go first.
+import ./address { Address }
+import ./host { Machine }
+import ./scheme { scheme_name, without_breaks }
+
+pub type Fault = no_host | bad_host | bad_port | not_an_address
+
+pub type Destination =
+  | web(machine: Machine, port: u16?)
+  | shared_file(Machine)
+  | local_file
+  | app(scheme: Text, machine: Machine?)
+  | script
+  | content
+  | mail
+  | phone
+  | same_site
+  | nowhere(Fault)
+
+pub fn Destination.of(address: Address) -> Destination {
+  // The machine is read from the host alone, whatever is planted before the at sign.
+  claim if result.machine() is some(machine) { Machine.read(address.host) == machine }
+
+  match address.kind() {
+    :http | :https => on_the_web(address)
+    :missing => without_scheme(address)
+    :file => on_a_disk(address)
+    :network | :other => :app(scheme_name(address.scheme), Machine.read(address.host))
+    :script => :script
+    :content => :content
+    :mail => :mail
+    :phone => :phone
+  }
+}
+
+// Returns the machine that the click itself contacts. What an app does with a link is up to it.
+pub fn Destination.machine(self) -> Machine? {
+  match self {
+    :web(machine, _) | :shared_file(machine) => machine
+    else => none
+  }
+}
+
+fn on_the_web(address: Address) -> Destination {
+  if address.host.is_empty() { return :nowhere(:no_host) }
+
+  machine = Machine.read(address.host) else return :nowhere(:bad_host)
+  digits = without_breaks(address.port).trim_prefix(":")
+  if digits.is_empty() { return :web(machine, usual_port(address)) }
+
+  number = digits.parse_digits_max(10, u16.max_value()) else return :nowhere(:bad_port)
+  :web(machine, u16(number))
+}
+
+pub fn usual_port(address: Address) -> u16? {
+  match address.kind() {
+    :http => 80
+    :https => 443
+    else => none
+  }
+}
+
+fn without_scheme(address: Address) -> Destination {
+  if not address.slashes.is_empty() { return on_the_web(address) }
+  if address.host.is_empty() and address.user.is_empty() and address.port.is_empty() {
+    is_empty = address.path.is_empty() and address.query.is_empty() and address.fragment.is_empty()
+    return if is_empty { :nowhere(:not_an_address) } else { :same_site }
+  }
+
+  // An address bar would search for a single word or number, and not visit it.
+  destination = on_the_web(address)
+  is_host = match destination.machine() {
+    some(:named(name)) => name.ascii.has('.') or name.ascii == "localhost" or address.port.size > 1
+    some(:numbered(_)) => address.host.to_int() is none or not address.path.is_empty()
+    none => false
+  }
+
+  if is_host { destination } else { :nowhere(:not_an_address) }
+}
+
+fn on_a_disk(address: Address) -> Destination {
+  // In file://C:/notes.txt, the drive's letter stands where a host would.
+  if address.user.is_empty() and address.host.size == 1 and address.port == ":" {
+    return :local_file
+  }
+
+  if not address.user.is_empty() or not address.port.is_empty() { return :nowhere(:bad_host) }
+  if without_breaks(address.host).is_empty() { return :local_file }
+
+  machine = Machine.read(address.host) else return :nowhere(:bad_host)
+  if machine.text() == "localhost" { :local_file } else { :shared_file(machine) }
+}
