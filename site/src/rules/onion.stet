@@ -1,0 +1,90 @@
+// Peels the percent encoding off a piece, one layer at a time.
+import url
+import ./pieces { Piece }
+import ./specimen { Specimen }
+
+// These are bytes, since an escape such as %FF doesn't decode to text.
+pub data Layer { name: List<u8>, value: List<u8> }
+
+// The first layer is the piece as it was written.
+pub type Onion { pub readonly layers: List<Layer> }
+  claim @layers.size >= 1
+  claim every at in 1..@layers.size { is_next_layer(@layers[at - 1], @layers[at]) }
+
+// This bounds the work of looking ahead. People can peel as deep as they like.
+const look_ahead = 8
+
+// The standard library's definition decodes each escape once, so "%2541" gives "%41" and not "A".
+pub spec fn is_next_layer(outer: Layer, inner: Layer) -> Bool {
+  inner.name == url.percent_decode_spec(outer.name)
+    and inner.value == url.percent_decode_spec(outer.value)
+}
+
+pub fn Onion.new(piece: Piece, peeled: Size) -> Onion {
+  claim result.layers.size == peeled + 1
+  claim result.layers[0].name == piece.name and result.layers[0].value == piece.value
+
+  var onion = Onion { layers: [Layer { name: piece.name.bytes, value: piece.value.bytes }] }
+  for _ in 0..peeled { onion.peel() }
+  onion
+}
+
+fn Onion.peel(edit self) {
+  outer = @layers[@layers.size - 1]
+  @layers.push(Layer { name: decode(outer.name), value: decode(outer.value) })
+}
+
+fn decode(bytes: [u8]) -> List<u8> {
+  claim result == url.percent_decode_spec(bytes)
+
+  proof url.percent_decoded_matches_spec(bytes)
+  bytes.percent_decode_lenient()
+}
+
+pub fn Onion.peeled(self) -> Size { @layers.size - 1 }
+
+pub fn Onion.exposed(self) -> read Layer { @layers[@peeled()] }
+
+// Returns the address that peeling has revealed. A server decodes a value once before it uses it,
+// so even one that looks like an address as it's written is read only after a layer is off.
+pub fn Onion.address(self) -> Specimen? {
+  if @peeled() == 0 { return none }
+
+  specimen = Specimen(@exposed().value.utf8_lossy())
+  is_half_decoded = specimen.destination is :nowhere(_)
+    and specimen.address.user.is_empty()
+    and has_escape(specimen.address.host + specimen.address.port)
+  if specimen.is_convincing() and not is_half_decoded { specimen } else { none }
+}
+
+// Peeling stops at an address, whose own pieces are then peeled. Decoding all of it again would
+// move its cuts, and could turn the user name in "//bank.example%2F@a.example" into the host.
+pub fn Onion.can_peel(self) -> Bool {
+  if has_escape(@exposed().name) or has_escape(@exposed().value) { return @address() is none }
+  @peeled() == 0 and @hides_address()
+}
+
+pub fn Onion.hides_address(self) -> Bool {
+  var ahead = copy self
+  for _ in 0..look_ahead {
+    ahead.peel()
+    if ahead.address() is not none { return true }
+    if not has_escape(ahead.exposed().value) { break }
+  }
+
+  false
+}
+
+pub fn has_escape(bytes: [u8]) -> Bool {
+  for at in 0..bytes.size {
+    if is_escape_at(bytes, at) { return true }
+  }
+
+  false
+}
+
+pub fn is_escape_at(bytes: [u8], at: Int) -> Bool {
+  bytes[at..] is ['%', high, low, ..]
+    and high.to_digit(16) is not none
+    and low.to_digit(16) is not none
+}

@@ -1,0 +1,47 @@
+// A specimen is an address that's laid out for the page to draw.
+import ./address { Address, joined, split }
+import ./destination { Destination }
+import ./pieces { Piece, pieces_of, rejoined, written }
+
+pub type Specimen {
+  pub readonly text: Text,
+  pub readonly address: Address,
+  pub readonly pieces: List<Piece>,
+  pub readonly destination: Destination,
+}
+  // The colored pieces join back into exactly the text.
+  claim rejoined(@pieces) == @text and joined(@address) == @text
+  // No piece is colored as the host but the host, which holds no at sign.
+  claim every piece in @pieces {
+    if piece.part == :host { written(piece) == @address.host }
+  }
+  claim not @address.host.has('@')
+
+pub fn Specimen.new(text: Str) -> Specimen {
+  claim result.text == text and result.address == split(text)
+  claim result.destination == Destination.of(result.address)
+
+  address = split(text)
+  Specimen { text, pieces: pieces_of(address), destination: Destination.of(address), address }
+}
+
+// What's pasted is taken for an address, but a parameter's value has to look like one. Otherwise
+// "report.pdf" would be a host, and "ratio:3" a link to an app.
+pub fn Specimen.is_convincing(self) -> Bool {
+  match @address.kind() {
+    :missing => @is_convincing_without_scheme()
+    :other => not @address.slashes.is_empty()
+    :file => not @address.slashes.is_empty() or @address.path.starts_with("/")
+    :content => @address.path.has(',')
+    else => true
+  }
+}
+
+fn Specimen.is_convincing_without_scheme(self) -> Bool {
+  match @destination {
+    :same_site => @address.path.starts_with("/") and @address.query.has('=')
+    :web(_, _) if not @address.slashes.is_empty() => true
+    :web(:named(name), _) => name.ascii.starts_with("www.") or @address.path.starts_with("/")
+    else => false
+  }
+}
