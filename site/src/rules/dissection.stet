@@ -57,7 +57,7 @@ pub fn Dissection.peelings(self) -> List<Peeling> {
 fn Dissection.piece_at(self, route: Route) -> Piece? {
   var piece: Piece = try @pasted.pieces.get(try route.first())
   for depth in 1..route.size {
-    specimen = try Onion(piece, @peeled(route[..depth])).address()
+    specimen = try Onion(piece, @peeled(copy route[..depth])).address()
     piece = try specimen.pieces.get(route[depth])
   }
 

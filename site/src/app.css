@@ -1,0 +1,20 @@
+main {
+  display: grid;
+  grid-template-columns: minmax(0, 1fr);
+  gap: 1.25rem;
+  max-width: 78rem;
+  margin-inline: auto;
+  padding: 1.75rem clamp(0.75rem, 3vw, 2rem) 5rem;
+}
+
+header { display: flex; flex-wrap: wrap; gap: 0.25rem 1.5rem; align-items: baseline }
+header p { color: var(--muted-foreground) }
+h1 { font-size: clamp(1.75rem, 5vw, 2.25rem); letter-spacing: -0.015em }
+
+.waiting {
+  padding: 4rem 1rem;
+  border: 2px dashed var(--rule);
+  border-radius: 12px;
+  color: var(--muted-foreground);
+  text-align: center;
+}

@@ -1,0 +1,15 @@
+.run-escape { border-radius: 3px; background: color-mix(in srgb, var(--ink) 17%, transparent) }
+.run-foreign { text-decoration: underline wavy 1px; text-underline-offset: 0.2em }
+
+.run-invisible::before {
+  content: attr(data-sign);
+  margin-inline: 1px;
+  padding-inline: 0.2em;
+  border: 1px dashed;
+  border-radius: 3px;
+  font-size: 0.75em;
+  white-space: nowrap;
+}
+
+/* In a box of its own, a character can neither break the line nor reverse the text after it. */
+.run-invisible > span { display: inline-block; width: 0; height: 1px; overflow: hidden }
