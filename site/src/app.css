@@ -18,3 +18,11 @@ h1 { font-size: clamp(1.75rem, 5vw, 2.25rem); letter-spacing: -0.015em }
   color: var(--muted-foreground);
   text-align: center;
 }
+
+.summary {
+  --muted-foreground: #b9c2d9;
+  padding: clamp(0.85rem, 2.5vw, 1.4rem);
+  border-radius: 12px;
+  background: #1b2540;
+  color: #fff;
+}

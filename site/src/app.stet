@@ -1,6 +1,7 @@
 import ./bench
-import ./views/intake { Intake }
 import ./views/diagram { Diagram }
+import ./views/intake { Intake }
+import ./views/outcome { Outcome }
 
 view Page() {
   <main>
@@ -12,6 +13,7 @@ view Page() {
     if bench.current.pasted.text.is_blank() {
       <p class="waiting">"Paste a link, however long or strange, or try one of the examples."</p>
     } else {
+      <section class="summary dark"><Outcome specimen={bench.current.pasted}/></section>
       <section class="plate"><Diagram specimen={bench.current.pasted}/></section>
     }
   </main>

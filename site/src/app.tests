@@ -1,12 +1,10 @@
 import test_tabs { css, open_tab }
+import ./helpers { field, open_with }
 
 with test_tabs
 
-const field = "Paste a web address"
-
 test "each part is colored and labeled" {
-  tab = open_tab("/")
-  tab.type(field, "https://ann:pw@a.example:81/b?c=1#d")
+  tab = open_with("https://ann:pw@a.example:81/b?c=1#d")
   for (part, label, text) in [
     (css(".piece.part-scheme"), "scheme", "https://"),
     (css(".piece.part-user"), "user name", "ann"),
@@ -37,8 +35,7 @@ test "an example's pieces join back into what's in the field" {
 }
 
 test "an invisible character gets a sign" {
-  tab = open_tab("/")
-  tab.type(field, "https://a.example/\u{202e}fdp.exe")
+  tab = open_with("https://a.example/\u{202e}fdp.exe")
   expect tab.attribute(css(".piece .run-invisible"), "data-sign") == "‹U+202E›"
 }
 

@@ -1,0 +1,16 @@
+import ../rules/specimen { Specimen }
+import ../words/verdict { Verdict }
+import ./sentences { Sentences }
+
+pub view Outcome(specimen: Specimen) {
+  live verdict = Verdict.of(specimen)
+  live has_host = specimen.destination.machine() is not none
+
+  <div class="outcome" role="status">
+    <h2 class="eyebrow">
+      if @has_host { "A click would first contact" } else { "No host to name" }
+    </h2>
+    <p class="headline" class.first-host={@has_host}>{@verdict.headline}</p>
+    <p class="detail"><Sentences prose={@verdict.detail}/></p>
+  </div>
+}

@@ -1,0 +1,35 @@
+import test_tabs { css }
+import ../helpers { open_with }
+
+with test_tabs
+
+test "the host after the at sign is the one that's named" {
+  tab = open_with("https://bank.example:443@A.example:8443/")
+  expect tab.is_visible("A click would first contact")
+  expect tab.texts(css(".first-host")) == ["a.example"]
+  expect tab.has_text(css(".outcome"), "It connects on port 8443, with encryption.")
+}
+
+test "an international host is named as it's looked up" {
+  tab = open_with("http://münchen.example")
+  expect tab.texts(css(".outcome p")) == [
+    "xn--mnchen-3ya.example",
+    "That’s münchen.example in ASCII. It connects on port 80 without encryption, unless the browser upgrades it.",
+  ]
+}
+
+test "a link that contacts no host says what it does instead" {
+  (link, headline, detail) = each(
+    ("mailto:ann@a.example", "Starts an email", "Nothing is sent"),
+    ("javascript://a.example/%0A1", "Runs a script", "could contact any host"),
+    ("ssh://git@a.example", "Starts the app for ssh: links", "the host a.example."),
+    ("https://bank.example@", "This address is broken", "Its host is missing."),
+    ("https://a.example:99999", "This address is broken", "Its port"),
+    ("see a.example", "This isn’t a web address", "Paste the link by itself"),
+  )
+
+  tab = open_with(link)
+  expect tab.texts(css(".outcome .headline")) == [headline]
+    and tab.has_text(css(".outcome"), detail)
+  expect tab.count(css(".first-host")) == 0 and tab.is_visible("No host to name")
+}

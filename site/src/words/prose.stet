@@ -1,0 +1,27 @@
+// Sentences quote bits of an address. Those are set between two control characters, which an
+// address can't forge, since its own are replaced with signs first.
+import ../rules/runs { made_visible }
+
+pub data Phrase { text: Text, is_quoted: Bool }
+
+const fence = "\u{1}"
+const max_quoted_chars = 90
+
+pub fn quote(text: Str) -> Text { fence + made_visible(shorten(text)) + fence }
+
+// Both ends are kept, since it's the end of a host name that says whose it is.
+pub fn shorten(text: Str, max_chars: Int = max_quoted_chars) -> Text {
+  if text.char_count() <= max_chars { return text }
+  "{text.first_bytes(max_chars / 2)}…{text.last_bytes(max_chars / 2)}"
+}
+
+pub fn phrases(prose: Str) -> List<Phrase> {
+  var found = List<Phrase>()
+  for at, text in prose.split_text(fence) { found.push(Phrase { text, is_quoted: at % 2 == 1 }) }
+  found
+}
+
+pub fn plain(prose: Str) -> Text { prose.replace(fence, "`") }
+
+expect plain("See {quote("a\u{1}b")}.") == "See `a‹U+0001›b`."
+expect shorten("abcdefg", max_chars: 4) == "ab…fg" and shorten("abcd", max_chars: 4) == "abcd"

@@ -1,0 +1,69 @@
+// Says in words where a click goes.
+import ../rules/destination { Destination, Fault }
+import ../rules/host { Machine }
+import ../rules/scheme { Scheme }
+import ../rules/specimen { Specimen }
+import ./prose { quote, shorten }
+
+// The headline is the host if a click contacts one, and otherwise says what happens instead.
+pub data Verdict { headline: Text, detail: Text }
+
+pub fn Verdict.of(specimen: Specimen) -> Verdict {
+  Verdict { headline: headline(specimen.destination), detail: detail(specimen) }
+}
+
+fn headline(destination: Destination) -> Text {
+  match destination {
+    :web(machine, _) | :shared_file(machine) => machine.text()
+    :local_file => "Opens a file"
+    :app(scheme, _) => "Starts the app for {shorten(scheme)}: links"
+    :script => "Runs a script"
+    :content => "Opens content packed in the link"
+    :mail => "Starts an email"
+    :phone => "Starts a call or a text message"
+    :same_site => "Stays on the same site"
+    :nowhere(:not_an_address) => "This isn’t a web address"
+    :nowhere(_) => "This address is broken"
+  }
+}
+
+fn detail(specimen: Specimen) -> Text {
+  match specimen.destination {
+    :web(machine, port) => readable_name(machine) + connection(specimen.address.kind(), port)
+    :shared_file(_) =>
+      "It asks for a shared file. Windows may send that machine your sign-in details."
+    :local_file => "No host is named, though a path can lead to a network drive."
+    :app(_, some(machine)) =>
+      "The app decides what to contact. It’s given the host {quote(machine.text())}."
+    :app(_, none) => "The app decides what to contact."
+    :script => "The script would act as the page that it’s clicked in, and could contact any host."
+    :content => "The content could be a whole page, which could contact any host."
+    :mail | :phone => "Nothing is sent until you go on with it."
+    :same_site => "It names no host, so it leads to the site of whichever page it’s on."
+    :nowhere(fault) => explain(fault)
+  }
+}
+
+fn readable_name(machine: Machine) -> Text {
+  if machine is :named(name) and name.is_international() {
+    "That’s {quote(name.readable)} in ASCII. "
+  } else {
+    ""
+  }
+}
+
+fn connection(scheme: Scheme, port: u16?) -> Text {
+  on_port = if port is some(number) { " on port {number}" } else { "" }
+  match scheme {
+    :https => "It connects{on_port}, with encryption. That says nothing about who runs the host."
+    :http => "It connects{on_port} without encryption, unless the browser upgrades it."
+    else => "No scheme is written, so this takes it for a web address{on_port}."
+  }
+}
+
+table explain(fault: Fault) -> Str {
+  :no_host        => "Its host is missing."
+  :bad_host       => "Its host is neither a valid name nor a valid IP address."
+  :bad_port       => "Its port isn’t a number from 0 to 65535."
+  :not_an_address => "Paste the link by itself, without the words round it."
+}
