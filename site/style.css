@@ -12,6 +12,7 @@
 }
 
 html, body { background: var(--desk) }
+p { margin: 0 }
 
 /* Whatever stands for a part takes that part's ink. The host's isn't green, which would say "safe". */
 .part-margin { --ink: light-dark(#69625a, #aaa298) }
@@ -30,13 +31,16 @@ html, body { background: var(--desk) }
   text-transform: uppercase;
 }
 
-.plate {
-  display: grid;
-  grid-template-columns: minmax(0, 1fr);
-  gap: 0.9rem;
-  align-content: start;
-  padding: clamp(0.85rem, 2.5vw, 1.4rem);
-  border: 1px solid var(--rule);
-  border-radius: 12px;
-  background: var(--paper);
+/* Letters stay in the order written, so that right-to-left text can't rearrange an address. */
+.verbatim {
+  font-family: var(--font-address);
+  font-variant-ligatures: none;
+  line-height: 1.6;
+  line-break: anywhere;
+  unicode-bidi: isolate-override;
+  white-space: break-spaces;
+}
+
+@media (prefers-reduced-motion: no-preference) {
+  html { scroll-behavior: smooth }
 }

@@ -1,7 +1,8 @@
+import widgets/toasts
 import ./bench
-import ./views/diagram { Diagram }
 import ./views/intake { Intake }
 import ./views/outcome { Outcome }
+import ./views/plates { PastedPlate, PeeledPlate }
 
 view Page() {
   <main>
@@ -14,7 +15,9 @@ view Page() {
       <p class="waiting">"Paste a link, however long or strange, or try one of the examples."</p>
     } else {
       <section class="summary dark"><Outcome specimen={bench.current.pasted}/></section>
-      <section class="plate"><Diagram specimen={bench.current.pasted}/></section>
+      <PastedPlate specimen={bench.current.pasted}/>
+      for peeling in bench.peelings { <PeeledPlate peeling={peeling}/> }
     }
+    <toasts.ToastList/>
   </main>
 }

@@ -5,18 +5,19 @@ with test_tabs
 
 test "each part is colored and labeled" {
   tab = open_with("https://ann:pw@a.example:81/b?c=1#d")
-  for (part, label, text) in [
-    (css(".piece.part-scheme"), "scheme", "https://"),
-    (css(".piece.part-user"), "user name", "ann"),
-    (css(".piece.part-password"), "password", ":pw@"),
-    (css(".piece.part-host"), "host", "a.example"),
-    (css(".piece.part-port"), "port", ":81"),
-    (css(".piece.part-path"), "path", "/b"),
-    (css(".piece.part-query"), "query", "?c=1"),
-    (css(".piece.part-fragment"), "fragment", "#d"),
-  ] {
-    expect tab.texts(part) == [text] and tab.attribute(part, "data-label") == label
-  }
+  (part, label, text) = each(
+    ("scheme", "scheme", "https://"),
+    ("user", "user name", "ann"),
+    ("password", "password", ":pw@"),
+    ("host", "host", "a.example"),
+    ("port", "port", ":81"),
+    ("path", "path", "/b"),
+    ("query", "query", "?c=1"),
+    ("fragment", "fragment", "#d"),
+  )
+
+  expect tab.texts(css(".piece.part-{part}")) == [text]
+  expect tab.attribute(css(".piece.part-{part} .label"), "data-text") == label
 }
 
 test "an example's pieces join back into what's in the field" {

@@ -1,8 +1,34 @@
 // The page's state: what's been pasted, and how far it's been peeled.
+import widgets/toasts
 import ./examples { Example }
-import ./rules/dissection { Dissection }
+import ./rules/dissection { Dissection, Route }
 
 pub var current = Dissection(Example.wrapped.link())
+pub live peelings = @current.peelings()
 
 // A new text starts with every layer on.
 pub fn examine(text: Str) { @current = Dissection(text) }
+
+pub fn peel(route: Route) {
+  did_peel = @current.peel(route)
+  if @current.peeled(route) == 0 { return toasts.show("Nothing in that parameter is encoded.") }
+  if not did_peel { toasts.show("That one is already open.") }
+  show_plate(route)
+}
+
+pub fn put_back(route: Route) {
+  @current.put_back(route)
+  if @current.peeled(route) == 0 { focus_piece(route) }
+}
+
+pub fn close(route: Route) {
+  @current.close(route)
+  focus_piece(route)
+}
+
+// Ends the ids of a piece and of the plate that shows what's inside it.
+pub fn id_of(route: Route) -> Text { route.map(place => "{place}").join("-") }
+
+pub fn show_plate(route: Route) { Window.scroll_into_view("plate-{id_of(route)}") }
+
+fn focus_piece(route: Route) { Window.focus("piece-{id_of(route)}") }

@@ -1,33 +1,47 @@
-.diagram { font: clamp(0.875rem, 2vw, 1.0625rem)/1.6 var(--font-address); font-variant-ligatures: none }
+.diagram { font-size: clamp(0.875rem, 2vw, 1rem) }
 
-.piece { display: inline-block; max-width: calc(100% - 3px); margin: 0 3px 0.6rem 0; vertical-align: top }
+.piece {
+  display: inline-block;
+  width: auto;
+  max-width: calc(100% - 3px);
+  margin: 0 3px 0.6rem 0;
+  padding: 0;
+  background: none;
+  text-align: start;
+  vertical-align: top;
+}
 
-/* Labels are drawn from here, so that selecting the pieces copies only the address. */
-.piece::after {
-  content: attr(data-label);
+.tissue {
   display: block;
-  padding: 0.3rem 0.4rem 0 0.3rem;
+  padding: 0.2rem 0.3rem;
+  border-bottom: 2px solid var(--ink);
+  border-radius: 5px 5px 0 0;
+  background: color-mix(in srgb, var(--ink) 8%, transparent);
   color: var(--ink);
-  font: 600 0.6875rem/1.1 var(--font-sans);
+  transition: background 120ms;
+}
+
+.part-host .tissue { background: var(--ink); color: var(--paper); font-weight: 700 }
+button:hover .tissue { background: color-mix(in srgb, var(--ink) 16%, transparent) }
+
+/* The style sheet draws the tags, so that the diagram's own text is nothing but the address. */
+.tags { display: flex; flex-wrap: wrap; gap: 0 0.3rem; font: 600 0.6875rem/1.1rem var(--font-sans) }
+.tags > ::before { content: attr(data-text) }
+
+.label {
+  padding: 0.25rem 0.2rem 0 0.3rem;
+  border-left: 2px solid;
+  color: var(--ink);
   letter-spacing: 0.06em;
   text-transform: uppercase;
 }
 
-.starts-part::after { border-left: 2px solid }
-
-/* Letters stay in the order written, so that right-to-left text can't rearrange an address. */
-.tissue {
-  display: inline-block;
-  width: 100%;
-  padding: 0.2rem 0.3rem;
-  border-bottom: 2px solid var(--ink);
-  border-radius: 5px 5px 0 0;
-  background: color-mix(in srgb, var(--ink) 9%, transparent);
+.hint {
+  margin-top: 0.25rem;
+  padding-inline: 0.5rem;
+  border-radius: 1rem;
+  box-shadow: inset 0 0 0 1px var(--ink);
   color: var(--ink);
-  unicode-bidi: bidi-override;
-  vertical-align: top;
-  white-space: break-spaces;
-  line-break: anywhere;
 }
 
-.part-host .tissue { background: var(--ink); color: var(--paper); font-weight: 700 }
+.inviting { background: var(--ink); color: var(--paper) }

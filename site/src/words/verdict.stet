@@ -12,6 +12,13 @@ pub fn Verdict.of(specimen: Specimen) -> Verdict {
   Verdict { headline: headline(specimen.destination), detail: detail(specimen) }
 }
 
+// Only the outer host can decide whether anyone gets to an address that's nested in its link.
+pub fn if_followed(specimen: Specimen) -> Text {
+  verdict = Verdict.of(specimen)
+  if specimen.destination.machine() is none { return "{verdict.headline}. {verdict.detail}" }
+  "If you were sent on to this address, it would contact {quote(verdict.headline)}."
+}
+
 fn headline(destination: Destination) -> Text {
   match destination {
     :web(machine, _) | :shared_file(machine) => machine.text()

@@ -1,0 +1,82 @@
+// A plate shows the pasted address, or what peeling one piece has uncovered.
+import icons { Icon }
+import ../bench
+import ../rules/dissection { Peeling }
+import ../rules/onion { Layer }
+import ../rules/specimen { Specimen }
+import ../words/labels { layers_off, remarks_on, source_of }
+import ../words/prose { plain }
+import ../words/verdict { if_followed }
+import ./diagram { Diagram }
+import ./marked { Marked }
+import ./sentences { Sentences }
+
+const max_indents = 4
+
+pub view PastedPlate(specimen: Specimen) {
+  <section id="plate-" class="pasted">
+    <div class="plate">
+      <header><h2>"The address as pasted"</h2></header>
+      <Diagram specimen={specimen} route={[]}/>
+    </div>
+  </section>
+}
+
+pub view PeeledPlate(peeling: Peeling) {
+  live id = bench.id_of(peeling.route)
+
+  // The button goes with the last layer, so the plate keeps the focus for it.
+  <section id="plate-{@id}" class="peeled part-{peeling.piece.part.name}" tabindex="-1">
+    <div class="plate" style.--depth={min(peeling.route.size, max_indents)}>
+      <PeeledHeader peeling={peeling}/>
+      if peeling.specimen is some(specimen) {
+        <Diagram specimen={specimen} route={peeling.route}/>
+        <p class="followed"><Sentences prose={if_followed(specimen)}/></p>
+      } else {
+        <Layers layers={peeling.onion.layers}/>
+      }
+      for remark in remarks_on(peeling) { <p class="remark">{remark}</p> }
+      if peeling.onion.can_peel() {
+        <button class="again small primary" on.click={bench.peel(peeling.route)}>
+          <Icon name={icons.layers}/>"Peel another layer"
+        </button>
+      }
+    </div>
+  </section>
+}
+
+view PeeledHeader(peeling: Peeling) {
+  <header>
+    <h2>
+      <Icon name={icons.corner_down_right}/>
+      " Inside "
+      <Sentences prose={source_of(peeling)}/>
+    </h2>
+    <span class="count">{layers_off(peeling.onion.peeled())}</span>
+    <div class="tools">
+      if peeling.onion.peeled() > 1 {
+        <button class="small ghost" on.click={bench.put_back(peeling.route)}>
+          "Put a layer back"
+        </button>
+      }
+      <button
+        class="small ghost icon"
+        aria-label="Close {plain(source_of(peeling))}"
+        on.click={bench.close(peeling.route)}
+      >
+        <Icon name={icons.x}/>
+      </button>
+    </div>
+  </header>
+}
+
+view Layers(layers: [Layer]) {
+  <dl class="layers" translate="no">
+    for count, layer in layers key count {
+      <div>
+        <dt>{layers_off(count)}</dt>
+        <dd class="verbatim"><Marked text={layer.value.utf8_lossy()}/></dd>
+      </div>
+    }
+  </dl>
+}

@@ -1,0 +1,82 @@
+import test_tabs { css, open_tab }
+import ../helpers { field, open_with, piece }
+
+with test_tabs
+
+test "each click on a parameter takes off one layer, until none is left" {
+  tab = open_with("https://a.example?q=%252541")
+  expect tab.attribute(css(".hint"), "data-text") == "Peel a layer"
+  tab.click(piece("?q=%252541"))
+  expect tab.texts(css(".layers dd")) == ["%252541", "%2541"]
+  expect tab.attribute(css(".hint"), "data-text") == "Peel another"
+  tab.click(piece("?q=%252541"))
+  tab.click("Peel another layer")
+  expect not tab.is_visible("Peel another layer") and tab.is_focused(css(".peeled"))
+  tab.click(piece("?q=%252541"))
+  expect tab.is_visible("That one is already open.")
+  expect tab.texts(css(".layers dd")) == ["%252541", "%2541", "%41", "A"]
+  expect tab.texts(css(".layers dt"))
+    == ["As written", "1 layer off", "2 layers off", "3 layers off"]
+  expect tab.texts(css(".pasted .piece")).join("") == "https://a.example?q=%252541"
+}
+
+test "nested addresses are peeled open, and the first host stays the same" {
+  tab = open_tab("/")
+  tab.click(css(".pasted .inviting"))
+  tab.click(css(".peeled .inviting"))
+  expect tab.texts(css(".peeled h2")) == ["Inside the parameter url", "Inside the parameter to"]
+  expect tab.texts(css(".piece.part-host"))
+    == ["safelinks.mailguard.example", "click.newsletter.example", "account-check.example"]
+  expect tab.texts(css(".piece.part-user")) == ["www.paypal.com@"]
+  expect tab.texts(css(".followed"))[1]
+    == "If you were sent on to this address, it would contact account-check.example."
+  expect tab.texts(css(".first-host")) == ["safelinks.mailguard.example"]
+}
+
+test "repeated parameters are peeled separately, and keep their order" {
+  tab = open_with("https://a.example?id=%42&x=1&id=%41")
+  tab.click(piece("&id=%41"))
+  expect tab.texts(css(".layers dd")) == ["%41", "A"]
+  tab.click(piece("?id=%42"))
+  expect tab.texts(css(".layers dd")) == ["%42", "B", "%41", "A"]
+}
+
+test "an address in a path or a fragment is peeled too" {
+  tab = open_with("https://a.example/https:%2F%2Fb.example/1#javascript%3Aalert(1)")
+  tab.click(piece("/https:%2F%2Fb.example"))
+  tab.click(piece("#javascript%3Aalert(1)"))
+  expect tab.texts(css(".peeled h2")) == ["Inside the path", "Inside the fragment"]
+  expect tab.texts(css(".peeled .piece.part-host")) == ["b.example"]
+  expect tab.texts(css(".followed"))[1].starts_with("Runs a script. ")
+}
+
+test "a plain parameter says that it has nothing to peel" {
+  tab = open_with("https://a.example?q=100%")
+  tab.click(piece("?q=100%"))
+  expect tab.is_visible("Nothing in that parameter is encoded.") and tab.count(css(".peeled")) == 0
+}
+
+test "layers can be put back, and closing returns the focus to the piece" {
+  tab = open_with("https://a.example?q=%252541")
+  tab.double_click(piece("?q=%252541"))
+  expect tab.texts(css(".count")) == ["2 layers off"]
+  tab.click("Put a layer back")
+  expect tab.texts(css(".layers dd")) == ["%252541", "%2541"]
+  tab.click("Close the parameter `q`")
+  expect tab.count(css(".peeled")) == 0 and tab.is_focused(piece("?q=%252541"))
+}
+
+test "changing the address leaves nothing of the old one open" {
+  tab = open_with("https://a.example?q=%2541")
+  tab.click(piece("?q=%2541"))
+  tab.type(field, "https://a.example?q=%2542")
+  expect tab.count(css(".peeled")) == 0
+}
+
+test "plus signs and bytes that aren't text are remarked on" {
+  tab = open_with("https://a.example?q=caf%E9+noir")
+  tab.click(piece("?q=caf%E9+noir"))
+  expect tab.texts(css(".layers dd"))[1] == "caf\u{fffd}+noir"
+  expect tab.texts(css(".remark")).map(remark => remark.first_chars(10))
+    == ["Some of th", "Plus signs"]
+}

@@ -1,0 +1,62 @@
+// Short labels for pieces and their layers.
+import ../rules/dissection { Peeling, is_peelable }
+import ../rules/onion { Onion }
+import ../rules/pieces { Piece }
+import ./prose { quote }
+
+pub type Hint = address_inside | encoded | more_to_peel | peeled(Size)
+
+// Returns none if a click has nothing to peel or to show.
+pub fn Hint.of(piece: Piece, peeled: Size) -> Hint? {
+  if not is_peelable(piece) { return none }
+
+  onion = Onion(piece, peeled)
+  if peeled > 0 {
+    return if onion.can_peel() { :more_to_peel } else { :peeled(peeled) }
+  }
+
+  if not onion.can_peel() { return none }
+  if onion.hides_address() { :address_inside } else { :encoded }
+}
+
+pub fn Hint.text(self) -> Text {
+  match self {
+    :address_inside => "Address inside · click to peel"
+    :encoded => "Peel a layer"
+    :more_to_peel => "Peel another"
+    :peeled(peeled) => "{layers_off(peeled)} ↓"
+  }
+}
+
+pub fn layers_off(count: Int) -> Text {
+  if count == 0 { "As written" } else { "{count.with_noun("layer", "layers")} off" }
+}
+
+// Names where a peeling came from, as in "the parameter `next`".
+pub fn source_of(peeling: Peeling) -> Text {
+  name = peeling.onion.exposed().name.utf8_lossy()
+  if name.size > 1 {
+    "the parameter {quote(name.trim_suffix("="))}"
+  } else {
+    "the {peeling.piece.part.label}"
+  }
+}
+
+// Says what the exposed layer doesn't show by itself.
+pub fn remarks_on(peeling: Peeling) -> List<Text> {
+  var remarks = List<Text>()
+  layer = peeling.onion.exposed()
+  if layer == peeling.onion.layers[0] {
+    remarks.push("This address wasn’t encoded, so peeling changed nothing.")
+  }
+
+  if layer.value.utf8() is none {
+    remarks.push("Some of these bytes aren’t UTF-8 text, and are shown as \u{fffd}.")
+  }
+
+  if peeling.piece.is_parameter() and peeling.piece.value.has('+') {
+    remarks.push("Plus signs are left as they are. Most servers read an unencoded one as a space.")
+  }
+
+  remarks
+}
