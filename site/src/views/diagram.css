@@ -45,3 +45,5 @@ button:hover .tissue { background: color-mix(in srgb, var(--ink) 16%, transparen
 }
 
 .inviting { background: var(--ink); color: var(--paper) }
+.pin { margin-top: 0.25rem }
+.lit { outline: 2px solid var(--ink); outline-offset: 1px }

@@ -1,21 +1,36 @@
 import ../bench
+import ../notes/note { Note }
 import ../rules/dissection { Route }
 import ../rules/pieces { Piece }
 import ../rules/specimen { Specimen }
 import ../words/labels { Hint }
 import ./marked { Marked }
 
+data Pin { key number: Int, is_warning: Bool, is_lit: Bool }
+
+fn pins_by_piece(piece_count: Size, notes: [Note], lit_note: Int?) -> List<List<Pin>> {
+  var pins = List.filled(piece_count, List<Pin>())
+  for at, note in notes {
+    pin = Pin { number: at + 1, is_warning: note.is_warning, is_lit: lit_note == at }
+    for place in note.places { pins[place].push(pin) }
+  }
+
+  pins
+}
+
 // Draws an address as colored pieces, with a label under the first piece of each part.
-pub view Diagram(specimen: Specimen, route: Route) {
+pub view Diagram(specimen: Specimen, route: Route, notes: [Note], lit_note: Int?) {
+  live pins = pins_by_piece(specimen.pieces.size, notes, lit_note)
+
   <div class="diagram" translate="no">
     for at, piece in specimen.pieces key at {
       starts_part = at == 0 or specimen.pieces[at - 1].part != piece.part
-      <ColoredPiece piece={piece} route={route + [at]} has_label={starts_part}/>
+      <ColoredPiece piece={piece} route={route + [at]} has_label={starts_part} pins={@pins[at]}/>
     }
   </div>
 }
 
-view ColoredPiece(piece: Piece, route: Route, has_label: Bool) {
+view ColoredPiece(piece: Piece, route: Route, has_label: Bool, pins: [Pin]) {
   live peeled = bench.current.peeled(route)
   live hint = Hint.of(piece, @peeled)
 
@@ -25,17 +40,17 @@ view ColoredPiece(piece: Piece, route: Route, has_label: Bool) {
       class="plain piece part-{piece.part.name}"
       on.click={bench.peel(route)}
     >
-      <PieceBody piece={piece} has_label={has_label} hint={@hint}/>
+      <PieceBody piece={piece} has_label={has_label} hint={@hint} pins={pins}/>
     </button>
   } else {
     <span class="piece part-{piece.part.name}">
-      <PieceBody piece={piece} has_label={has_label} hint={none}/>
+      <PieceBody piece={piece} has_label={has_label} hint={none} pins={pins}/>
     </span>
   }
 }
 
-view PieceBody(piece: Piece, has_label: Bool, hint: Hint?) {
-  <span class="tissue verbatim">
+view PieceBody(piece: Piece, has_label: Bool, hint: Hint?, pins: [Pin]) {
+  <span class="tissue verbatim" class.lit={pins.any(pin => pin.is_lit)}>
     <Marked text={piece.opening}/>
     <b><Marked text={piece.name}/></b>
     <Marked text={piece.value}/>
@@ -43,6 +58,9 @@ view PieceBody(piece: Piece, has_label: Bool, hint: Hint?) {
   </span>
   <span class="tags">
     if has_label { <span class="label" data-text={piece.part.label}></span> }
+    for pin in pins {
+      <span class="pin" class.alarming={pin.is_warning} data-text="{pin.number}"></span>
+    }
     if hint is some(shown) {
       <span class="hint" class.inviting={shown == :address_inside} data-text={shown.text()}></span>
     }

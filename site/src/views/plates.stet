@@ -7,7 +7,7 @@ import ../rules/specimen { Specimen }
 import ../words/labels { layers_off, remarks_on, source_of }
 import ../words/prose { plain }
 import ../words/verdict { if_followed }
-import ./diagram { Diagram }
+import ./annotated { Annotated }
 import ./marked { Marked }
 import ./sentences { Sentences }
 
@@ -17,7 +17,7 @@ pub view PastedPlate(specimen: Specimen) {
   <section id="plate-" class="pasted">
     <div class="plate">
       <header><h2>"The address as pasted"</h2></header>
-      <Diagram specimen={specimen} route={[]}/>
+      <Annotated specimen={specimen} route={[]}/>
     </div>
   </section>
 }
@@ -30,7 +30,7 @@ pub view PeeledPlate(peeling: Peeling) {
     <div class="plate" style.--depth={min(peeling.route.size, max_indents)}>
       <PeeledHeader peeling={peeling}/>
       if peeling.specimen is some(specimen) {
-        <Diagram specimen={specimen} route={peeling.route}/>
+        <Annotated specimen={specimen} route={peeling.route}/>
         <p class="followed"><Sentences prose={if_followed(specimen)}/></p>
       } else {
         <Layers layers={peeling.onion.layers}/>
