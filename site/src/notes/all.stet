@@ -1,11 +1,12 @@
 import ../rules/specimen { Specimen }
 import ./at_sign
+import ./hosts { host_notes }
 import ./note { Note }
 
 // Warnings come first, and otherwise the notes follow the order of their pieces.
 pub fn notes_on(specimen: Specimen) -> List<Note> {
   candidates: List<Note?> = [at_sign.user_note(specimen), at_sign.late_at_sign_note(specimen)]
 
-  notes = candidates.filter_map(note => note)
+  notes = candidates.filter_map(note => note) + host_notes(specimen)
   notes.sorted_by(note => (not note.is_warning, note.places))
 }
