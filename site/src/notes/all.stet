@@ -2,6 +2,7 @@ import ../rules/specimen { Specimen }
 import ./at_sign
 import ./hosts
 import ./note { Note }
+import ./oddities
 import ./parameters
 import ./paths
 
@@ -12,10 +13,14 @@ pub fn notes_on(specimen: Specimen) -> List<Note> {
     at_sign.late_at_sign_note(specimen),
     paths.dot_segment_note(specimen),
     parameters.html_note(specimen),
+    oddities.line_break_note(specimen),
+    oddities.invisible_note(specimen),
+    oddities.slashes_note(specimen),
+    oddities.defanged_note(specimen),
   ]
 
-  notes = candidates.filter_map(note => note)
-    + hosts.host_notes(specimen)
+  notes = hosts.host_notes(specimen)
+    + candidates.filter_map(note => note)
     + parameters.repeat_notes(specimen)
   notes.sorted_by(note => (not note.is_warning, note.places))
 }
