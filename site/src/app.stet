@@ -1,11 +1,24 @@
 import widgets/toasts
 import ./bench
+import ./rules/specimen { Specimen }
 import ./views/intake { Intake }
 import ./views/outcome { Outcome }
 import ./views/plates { PastedPlate, PeeledPlate }
 
+// A whole link replaces the last one. If it were added to the end, the page would go on naming the
+// old link's host.
+fn paste(event: TextEvent) {
+  if event.text.is_blank() or (event.in_text_field and not Specimen(event.text).is_whole_link()) {
+    return
+  }
+
+  event.prevent_default()
+  bench.examine(event.text)
+  Window.scroll_to("top")
+}
+
 view Page() {
-  <main>
+  <main id="top" on.paste={paste(event)}>
     <header>
       <h1>"Web Address Anatomy"</h1>
       <p>"Take a link apart without opening it. What you paste never leaves this page."</p>

@@ -46,3 +46,22 @@ test "Clear empties the page, ready for a paste" {
   expect tab.value(field) == "" and tab.is_focused(field) and tab.count(css(".piece")) == 0
   expect tab.is_visible("Paste a link, however long or strange, or try one of the examples.")
 }
+
+test "a pasted link replaces the last one, wherever it's pasted" {
+  tab = open_tab("/")
+  link = each("https://b.example/", "b.example")
+  tab.paste(each(field, "Clear"), link)
+  expect tab.value(field) == link and tab.texts(css(".first-host")) == ["b.example"]
+}
+
+test "the rest of a broken link can be pasted after its start" {
+  tab = open_with("https://a.example/?q=%2")
+  tab.paste(field, "Fb.example&id=7")
+  expect tab.texts(css(".piece")).join("") == "https://a.example/?q=%2Fb.example&id=7"
+}
+
+test "a link isn't kept after a reload" {
+  tab = open_with("https://secret.example/")
+  tab.reload()
+  expect tab.texts(css(".first-host")) == ["safelinks.mailguard.example"]
+}
