@@ -21,6 +21,11 @@ h1 { font-size: clamp(1.75rem, 5vw, 2.25rem); letter-spacing: -0.015em }
 
 .summary {
   --muted-foreground: #b9c2d9;
+  --accent: #2c3960;
+  --muted: #2c3960;
+  display: grid;
+  grid-template-columns: repeat(auto-fit, minmax(min(26rem, 100%), 1fr));
+  gap: 1.25rem 2.5rem;
   padding: clamp(0.85rem, 2.5vw, 1.4rem);
   border-radius: 12px;
   background: #1b2540;

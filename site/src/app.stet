@@ -3,6 +3,7 @@ import ./bench
 import ./rules/specimen { Specimen }
 import ./views/intake { Intake }
 import ./views/outcome { Outcome }
+import ./views/overview { Overview }
 import ./views/plates { PastedPlate, PeeledPlate }
 
 // A whole link replaces the last one. If it were added to the end, the page would go on naming the
@@ -27,7 +28,10 @@ view Page() {
     if bench.current.pasted.text.is_blank() {
       <p class="waiting">"Paste a link, however long or strange, or try one of the examples."</p>
     } else {
-      <section class="summary dark"><Outcome specimen={bench.current.pasted}/></section>
+      <section class="summary dark">
+        <Outcome specimen={bench.current.pasted}/>
+        <Overview findings={bench.uncovered}/>
+      </section>
       <PastedPlate specimen={bench.current.pasted}/>
       for peeling in bench.peelings { <PeeledPlate peeling={peeling}/> }
     }

@@ -2,9 +2,11 @@
 import widgets/toasts
 import ./examples { Example }
 import ./rules/dissection { Dissection, Route }
+import ./words/findings { findings_in }
 
 pub var current = Dissection(Example.wrapped.link())
 pub live peelings = @current.peelings()
+pub live uncovered = findings_in(@current)
 
 // A new text starts with every layer on.
 pub fn examine(text: Str) { @current = Dissection(text) }

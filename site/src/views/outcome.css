@@ -1,4 +1,4 @@
 .outcome { display: grid; gap: 0.35rem; align-content: start; overflow-wrap: anywhere }
-.headline { font: 700 clamp(1.15rem, 4.5vw, 2.1rem)/1.25 var(--font-heading) }
+.headline { font: 700 clamp(1.15rem, 5vw, 1.9rem)/1.25 var(--font-heading) }
 .first-host { font-family: var(--font-address); letter-spacing: -0.02em }
 .detail { color: var(--muted-foreground); font-size: 0.9375rem }

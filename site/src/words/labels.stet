@@ -1,7 +1,7 @@
 // Short labels for pieces and their layers.
 import ../rules/dissection { Peeling, is_peelable }
 import ../rules/onion { Onion }
-import ../rules/pieces { Piece }
+import ../rules/pieces { Part, Piece }
 import ./prose { quote }
 
 pub type Hint = address_inside | encoded | more_to_peel | peeled(Size)
@@ -32,14 +32,12 @@ pub fn layers_off(count: Int) -> Text {
   if count == 0 { "As written" } else { "{count.with_noun("layer", "layers")} off" }
 }
 
-// Names where a peeling came from, as in "the parameter `next`".
-pub fn source_of(peeling: Peeling) -> Text {
-  name = peeling.onion.exposed().name.utf8_lossy()
-  if name.size > 1 {
-    "the parameter {quote(name.trim_suffix("="))}"
-  } else {
-    "the {peeling.piece.part.label}"
-  }
+pub fn source_of(peeling: Peeling) -> Text { name_of(peeling.piece.part, peeling.onion) }
+
+// Names a piece in prose, as in "the parameter `next`" or "the path".
+pub fn name_of(part: Part, onion: Onion) -> Text {
+  name = onion.exposed().name.utf8_lossy()
+  if name.size > 1 { "the parameter {quote(name.trim_suffix("="))}" } else { "the {part.label}" }
 }
 
 // Says what the exposed layer doesn't show by itself.

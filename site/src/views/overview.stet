@@ -1,0 +1,50 @@
+import extra/tree_view
+import ../bench
+import ../words/findings { Finding, still_wrapped }
+import ../words/prose { phrases, shorten }
+import ../words/verdict { Verdict }
+import ./sentences { Sentences }
+
+const max_label_chars = 60
+
+pub view Overview(findings: [Finding]) {
+  <div class="overview">
+    <h2 class="eyebrow">"Addresses inside it"</h2>
+    // The key opens every branch again when an address is uncovered.
+    if findings.size > 1 { <FindingTree key={findings.size} findings={findings}/> }
+    <p><Sentences prose={still_wrapped(bench.current, findings)}/></p>
+  </div>
+}
+
+// Each row leads to its plate.
+view FindingTree(findings: [Finding]) {
+  fn show(id: Str) {
+    finding = findings.first_where(it => row_id(it) == id) else return
+    bench.show_plate(finding.route)
+  }
+
+  <tree_view.Tree
+    label="Addresses uncovered"
+    items={[row_for(findings[0], findings)]}
+    selects_branches={true}
+    on.select={show(value)}
+  >
+    view text(row) {
+      <span class="found"><b>{row.label}</b>" "<small>{row.detail}</small></span>
+    }
+  </tree_view.Tree>
+}
+
+fn row_id(finding: Finding) -> Text { "row-{bench.id_of(finding.route)}" }
+
+fn row_for(finding: Finding, findings: [Finding]) -> tree_view.Item {
+  depth = finding.route.size
+  inside = findings.filter(it => it.route.size == depth + 1 and it.route[..depth] == finding.route)
+  tree_view.Item {
+    id: row_id(finding),
+    label: shorten(Verdict.of(finding.specimen).headline, max_chars: max_label_chars),
+    detail: phrases(finding.source).map(phrase => phrase.text).join(""),
+    children: inside.map(it => row_for(it, findings)),
+    starts_open: true,
+  }
+}

@@ -1,0 +1,30 @@
+import test_tabs { css, open_tab }
+import ../helpers { open_with, piece }
+
+with test_tabs
+
+test "the tree grows as addresses are uncovered" {
+  tab = open_tab("/")
+  expect tab.count(css(".found")) == 0
+  expect tab.is_visible("1 address is still wrapped up, in the parameter url.")
+  tab.click(css(".inviting"))
+  expect tab.is_visible("1 address is still wrapped up, in the parameter to.")
+  tab.click(css(".inviting"))
+  expect tab.texts(css(".found")) == [
+    "safelinks.mailguard.example as pasted",
+    "click.newsletter.example in the parameter url",
+    "account-check.example in the parameter to",
+  ]
+  expect tab.texts(css("[aria-level='3'] b")) == ["account-check.example"]
+  expect tab.is_visible("No more were spotted, but any host can still send you elsewhere.")
+}
+
+test "addresses side by side aren't shown as nested, and a half-peeled one is still wrapped" {
+  tab = open_with("https://a.example?u=//b.example&v=%252F%252Fc.example")
+  expect tab.is_visible("2 addresses are still wrapped up, in the parameter u and the parameter v.")
+  tab.click(piece("&v=%252F%252Fc.example"))
+  expect tab.is_visible("2 addresses are still wrapped up, in the parameter u and the parameter v.")
+  tab.click("Peel another layer")
+  tab.click(piece("?u=//b.example"))
+  expect tab.texts(css("[aria-level='2'] b")) == ["b.example", "c.example"]
+}
