@@ -20,5 +20,5 @@ li {
 
 li.alarming { background: color-mix(in srgb, var(--alarm) 8%, var(--paper)) }
 li.alarming h3 { color: var(--alarm) }
-h3 { display: flex; gap: 0.5rem; justify-content: space-between; font-size: 0.9375rem }
+h3 { display: flex; gap: 0.5rem; justify-content: space-between; margin: 0; font-size: 0.9375rem }
 p { grid-column: 2; max-width: 52rem; font-size: 0.875rem; line-height: 1.55 }

@@ -1,3 +1,5 @@
+import icons { Icon }
+import ../notes/all { notes_on }
 import ../rules/specimen { Specimen }
 import ../words/verdict { Verdict }
 import ./sentences { Sentences }
@@ -12,5 +14,8 @@ pub view Outcome(specimen: Specimen) {
     </h2>
     <p class="headline" class.first-host={@has_host}>{@verdict.headline}</p>
     <p class="detail"><Sentences prose={@verdict.detail}/></p>
+    for note in notes_on(specimen).filter(it => it.is_warning) key note.title {
+      <p class="caution"><Icon name={icons.triangle_alert}/>{note.title}</p>
+    }
   </div>
 }

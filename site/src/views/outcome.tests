@@ -14,7 +14,8 @@ test "an international host is named as it's looked up" {
   tab = open_with("http://münchen.example")
   expect tab.texts(css(".outcome p")) == [
     "xn--mnchen-3ya.example",
-    "That’s münchen.example in ASCII. It connects on port 80 without encryption, unless the browser upgrades it.",
+    "That’s the ASCII spelling of an international name. "
+      + "It connects on port 80 without encryption, unless the browser upgrades it.",
   ]
 }
 
@@ -32,4 +33,11 @@ test "a link that contacts no host says what it does instead" {
   expect tab.texts(css(".outcome .headline")) == [headline]
     and tab.has_text(css(".outcome"), detail)
   expect tab.count(css(".first-host")) == 0 and tab.is_visible("No host to name")
+}
+
+test "warnings are repeated beside the host, and a look-alike spelling isn't" {
+  tab = open_with("https://p\u{430}ypal.com/?a=1&a=2")
+  expect tab.texts(css(".first-host")) == ["xn--pypal-4ve.com"]
+  expect tab.texts(css(".caution")) == ["These letters only look Latin"]
+  expect not tab.has_text(css(".outcome"), "p\u{430}ypal")
 }

@@ -1,4 +1,5 @@
 code {
+  --ink: transparent;
   padding: 0.05em 0.25em;
   background: color-mix(in srgb, var(--foreground) 7%, transparent);
   color: var(--foreground);

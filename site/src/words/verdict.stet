@@ -36,7 +36,7 @@ fn headline(destination: Destination) -> Text {
 
 fn detail(specimen: Specimen) -> Text {
   match specimen.destination {
-    :web(machine, port) => readable_name(machine) + connection(specimen.address.kind(), port)
+    :web(machine, port) => spelling(machine) + connection(specimen.address.kind(), port)
     :shared_file(_) =>
       "It asks for a shared file. Windows may send that machine your sign-in details."
     :local_file => "No host is named, though a path can lead to a network drive."
@@ -51,9 +51,10 @@ fn detail(specimen: Specimen) -> Text {
   }
 }
 
-fn readable_name(machine: Machine) -> Text {
+// The readable spelling is left to the notes, since here a look-alike would seem to be vouched for.
+fn spelling(machine: Machine) -> Text {
   if machine is :named(name) and name.is_international() {
-    "That’s {quote(name.readable)} in ASCII. "
+    "That’s the ASCII spelling of an international name. "
   } else {
     ""
   }
