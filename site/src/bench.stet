@@ -34,3 +34,13 @@ pub fn id_of(route: Route) -> Text { route.map(place => "{place}").join("-") }
 pub fn show_plate(route: Route) { Window.scroll_into_view("plate-{id_of(route)}") }
 
 fn focus_piece(route: Route) { Window.focus("piece-{id_of(route)}") }
+
+pub action copy_text(text: Text) {
+  queue if running
+
+  if await Clipboard.write(text) {
+    toasts.show("Copied.", kind: :success)
+  } else {
+    toasts.show("This browser wouldn’t copy it.", kind: :error)
+  }
+}

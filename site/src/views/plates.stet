@@ -6,6 +6,7 @@ import ../rules/onion { Layer }
 import ../rules/specimen { Specimen }
 import ../words/labels { layers_off, remarks_on, source_of }
 import ../words/prose { plain }
+import ../words/report { report_on }
 import ../words/verdict { if_followed }
 import ./annotated { Annotated }
 import ./marked { Marked }
@@ -16,7 +17,14 @@ const max_indents = 4
 pub view PastedPlate(specimen: Specimen) {
   <section id="plate-" class="pasted">
     <div class="plate">
-      <header><h2>"The address as pasted"</h2></header>
+      <header>
+        <h2>"The address as pasted"</h2>
+        <div class="tools">
+          <button class="small ghost" on.click={bench.copy_text(report_on(bench.current))}>
+            <Icon name={icons.clipboard_list}/>"Copy a report"
+          </button>
+        </div>
+      </header>
       <Annotated specimen={specimen} route={[]}/>
     </div>
   </section>
@@ -59,6 +67,12 @@ view PeeledHeader(peeling: Peeling) {
           "Put a layer back"
         </button>
       }
+      <button
+        class="small ghost"
+        on.click={bench.copy_text(peeling.onion.exposed().value.utf8_lossy())}
+      >
+        "Copy"
+      </button>
       <button
         class="small ghost icon"
         aria-label="Close {plain(source_of(peeling))}"

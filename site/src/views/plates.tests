@@ -80,3 +80,27 @@ test "plus signs and bytes that aren't text are remarked on" {
   expect tab.texts(css(".remark")).map(remark => remark.first_chars(10))
     == ["Some of th", "Plus signs"]
 }
+
+test "Copy takes the layer that's exposed" {
+  tab = open_with("https://a.example?q=a%2541%20b")
+  tab.click(piece("?q=a%2541%20b"))
+  tab.click("Copy")
+  expect tab.copied() == "a%41 b" and tab.is_visible("Copied.")
+}
+
+test "the report has what's been uncovered, and says what hasn't" {
+  tab = open_with("https://a.example?u=//10.0.0.1&v=//c.example")
+  tab.click(piece("?u=//10.0.0.1"))
+  tab.click("Copy a report")
+  expect tab.copied()
+    == [
+      "A click would first contact `a.example`. It connects on port 443, with encryption. "
+        + "That says nothing about who runs the host.",
+      "",
+      "  There’s an address in the parameter `u`. "
+        + "If you were sent on to this address, it would contact `10.0.0.1`.",
+      "  - Note: The host is an IP address. It leads into the private network of whoever opens the link.",
+      "",
+      "Nested addresses: 1 address is still wrapped up, in the parameter `v`.",
+    ].join("\n")
+}

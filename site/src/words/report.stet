@@ -1,0 +1,37 @@
+// Writes up what's been uncovered as plain text, for a ticket or a reply.
+import ../notes/all { notes_on }
+import ../rules/dissection { Dissection }
+import ./findings { Finding, findings_in, still_wrapped }
+import ./prose { plain, quote }
+import ./verdict { Verdict, if_followed }
+
+// The link itself is left out, since the report's reader might click it.
+pub fn report_on(dissection: Dissection) -> Text {
+  findings = findings_in(dissection)
+  paragraphs =
+    findings.map(paragraph_on) + ["Nested addresses: {still_wrapped(dissection, findings)}"]
+  plain(paragraphs.join("\n\n"))
+}
+
+fn paragraph_on(finding: Finding) -> Text {
+  var lines: List<Text> = [opening_line(finding)]
+  for note in notes_on(finding.specimen) {
+    kind = if note.is_warning { "Warning" } else { "Note" }
+    lines.push("- {kind}: {note.title}. {note.body}")
+  }
+
+  lines.map(line => "  ".repeat(finding.route.size) + line).join("\n")
+}
+
+fn opening_line(finding: Finding) -> Text {
+  if not finding.route.is_empty() {
+    return "There’s an address {finding.source}. {if_followed(finding.specimen)}"
+  }
+
+  verdict = Verdict.of(finding.specimen)
+  if finding.specimen.destination.machine() is none {
+    return "{verdict.headline}. {verdict.detail}"
+  }
+
+  "A click would first contact {quote(verdict.headline)}. {verdict.detail}"
+}
