@@ -1,6 +1,6 @@
 // Works out which machine a host names, however it's spelled (URL Standard, section 3.5).
 import addr { Addr }
-import ./idna { Name }
+import ./idna { Name, normalize }
 import ./scheme { without_breaks }
 
 pub type Machine = named(Name) | numbered(Addr)
@@ -12,12 +12,12 @@ pub fn Machine.read(written: Str) -> Machine? {
   // Not even an encoded or a full-width at sign gets text before it shown as a host.
   claim if result is some(:named(name)) { not name.ascii.has('@') }
 
-  host = without_breaks(written)
-  if host.strip_prefix("[") is some(rest) {
+  host = try without_breaks(written).percent_decode()
+  if normalize(host).strip_prefix("[") is some(rest) {
     return :numbered(try read_ipv6(try rest.strip_suffix("]")))
   }
 
-  name = try Name.read(try host.percent_decode())
+  name = try Name.read(host)
   if name.ascii.is_empty() or name.ascii.bytes.any(c => forbidden.has(c)) { return none }
 
   labels = name.ascii.trim_suffix(".").split('.').list()
@@ -28,6 +28,9 @@ pub fn Machine.read(written: Str) -> Machine? {
 pub fn Machine.text(self) -> Text {
   match self {
     :named(name) => name.ascii
+    // Browsers write an IPv4 address inside an IPv6 one in hex, where `addr` would use dots.
+    :numbered(:v6(0, low)) if low >> 32 == 0xffff =>
+      "[::ffff:{u16.wrap(low >> 16).hex(1)}:{u16.wrap(low).hex(1)}]"
     :numbered(number) => if number is :v4(_) { "{number}" } else { "[{number}]" }
   }
 }

@@ -26,9 +26,16 @@ test "an IP address has many spellings" {
 test "a host that a browser refuses is refused" {
   expect sent(each("", "a b", "a%40b", "a＠b", "a\u{ff0f}b", "%FF", "\u{ad}", "a\u{202e}b", "⒈com"))
     == "refused"
-  expect sent(each("xn--", "xn--a", "xn--abc-", "\u{301}a")) == "refused"
+  expect sent(each("ü.xn--", "ü.xn--a", "ü.xn--abc-", "\u{301}a")) == "refused"
+  expect sent(each("\u{1a}", "ü".repeat(64))) == "refused"
   expect sent(each("256.0.0.1", "4294967296", "1.2.3.4.5", "a.1", "09", "1..1")) == "refused"
   expect sent(each("[1.2.3.4]", "[::1", "[::1]a", "99999999999999999999")) == "refused"
+}
+
+test "a host that Chromium contacts isn't called broken" {
+  name = "{each("xn--", "xn--a", "xn--abc-")}.example"
+  expect sent(name) == name
+  expect sent("\u{200b}[::FFFF:1.2.3.4]") == "[::ffff:102:304]"
 }
 
 test "the host that is sent names the same machine" (written: Text) {

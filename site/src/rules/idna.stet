@@ -8,16 +8,19 @@ import ./punycode
 pub data Name { ascii: Text, readable: Text }
 
 const punycode_prefix = "xn--"
+const max_label_chars = 63  // DNS can't look up a longer one.
 
 pub fn Name.read(written: Str) -> Name? {
+  is_plain_ascii = written.bytes.is_ascii() and not written.has_controls()
   var ascii = List<Text>(), readable = List<Text>()
   for label in normalize(written).split('.') {
-    letters = try letters_of(label)
-    if not is_valid_label(letters) { return none }
+    // Chromium looks up an ASCII name even if its Punycode is nonsense.
+    letters = letters_of(label)
+    if letters is none and not is_plain_ascii { return none }
     ascii.push(
       if label.bytes.is_ascii() { label } else { punycode_prefix + punycode.encode(label) }
     )
-    readable.push(letters)
+    readable.push(letters else label)
   }
 
   Name { ascii: ascii.join("."), readable: readable.join(".") }
@@ -26,12 +29,21 @@ pub fn Name.read(written: Str) -> Name? {
 pub fn Name.is_international(self) -> Bool { @ascii != @readable }
 
 fn letters_of(label: Str) -> Text? {
-  encoded = label.strip_prefix(punycode_prefix) else return label
+  letters: Text = if label.strip_prefix(punycode_prefix) is some(encoded) {
+    try decode_label(encoded)
+  } else {
+    label
+  }
+
+  if is_valid_label(letters) { letters } else { none }
+}
+
+fn decode_label(encoded: Str) -> Text? {
   letters = try punycode.decode(encoded)
   if letters.bytes.is_ascii() or normalize(letters) != letters { none } else { letters }
 }
 
-fn normalize(name: Str) -> Text { unicode.nfc(name.char_list().map(map_char).join("")) }
+pub fn normalize(name: Str) -> Text { unicode.nfc(name.char_list().map(map_char).join("")) }
 
 fn map_char(c: Char) -> Text {
   match c {
@@ -49,6 +61,7 @@ fn map_char(c: Char) -> Text {
 
 fn is_valid_label(label: Str) -> Bool {
   chars = label.char_list()
+  if chars.size > max_label_chars { return false }
   if chars.first() is some(first) and unicode.mark_category(first) is not none { return false }
   chars.all(
     c => c is not ('\u{fffd}' | '。') and unicode.category(c) is not (:private_use | :unassigned)

@@ -71,7 +71,7 @@ fn connection(scheme: Scheme, port: u16?) -> Text {
 
 table explain(fault: Fault) -> Str {
   :no_host        => "Its host is missing."
-  :bad_host       => "Its host is neither a valid name nor a valid IP address."
+  :bad_host       => "Its host isn’t a valid name or IP address, though a lenient browser may try it."
   :bad_port       => "Its port isn’t a number from 0 to 65535."
   :not_an_address => "Paste the link by itself, without the words round it."
 }
