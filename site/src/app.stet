@@ -2,6 +2,7 @@ import widgets/toasts
 import ./bench
 import ./rules/specimen { Specimen }
 import ./views/intake { Intake }
+import ./views/legend { Legend }
 import ./views/outcome { Outcome }
 import ./views/overview { Overview }
 import ./views/plates { PastedPlate, PeeledPlate }
@@ -35,6 +36,7 @@ view Page() {
       <PastedPlate specimen={bench.current.pasted}/>
       for peeling in bench.peelings { <PeeledPlate peeling={peeling}/> }
     }
+    <Legend/>
     <toasts.ToastList/>
   </main>
 }

@@ -65,3 +65,8 @@ test "a link isn't kept after a reload" {
   tab.reload()
   expect tab.texts(css(".first-host")) == ["safelinks.mailguard.example"]
 }
+
+test "the legend has the seven parts and percent encoding" {
+  expect open_tab("/").texts(css("footer dt")).join(", ").lower_ascii()
+    == "scheme, user name, host, port, path, query, fragment, percent encoding"
+}
