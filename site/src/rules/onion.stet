@@ -1,5 +1,6 @@
 // Peels the percent encoding off a piece, one layer at a time.
 import url
+import ./address { split }
 import ./pieces { Piece }
 import ./specimen { Specimen }
 
@@ -48,13 +49,23 @@ pub fn Onion.exposed(self) -> read Layer { @layers[@peeled()] }
 // Returns the address that peeling has revealed. A server decodes a value once before it uses it,
 // so even one that looks like an address as it's written is read only after a layer is off.
 pub fn Onion.address(self) -> Specimen? {
-  if @peeled() == 0 { return none }
+  if @peeled() == 0 or @has_two_readings() { return none }
 
   specimen = Specimen(@exposed().value.utf8_lossy())
   is_half_decoded = specimen.destination is :nowhere(_)
     and specimen.address.user.is_empty()
     and has_escape(specimen.address.host + specimen.address.port)
   if specimen.is_convincing() and not is_half_decoded { specimen } else { none }
+}
+
+// If "//bank.example%2F@a.example" is written just so, its host depends on whether it's decoded
+// before it's followed. Naming either host could mislead, so it isn't given as an address.
+pub fn Onion.has_two_readings(self) -> Bool {
+  written = split(@layers[0].value.utf8_lossy())
+  if written.slashes.is_empty() and written.kind() is not (:http | :https) { return false }
+
+  user = Onion(Piece { part: :user, value: written.user }, @peeled())
+  user.exposed().value.any(c => c is '/' | '\\' | '?' | '#')
 }
 
 // Peeling stops at an address, whose own pieces are then peeled. Decoding all of it again would
@@ -68,7 +79,7 @@ pub fn Onion.hides_address(self) -> Bool {
   var ahead = copy self
   for _ in 0..look_ahead {
     ahead.peel()
-    if ahead.address() is not none { return true }
+    if ahead.address() is not none or ahead.has_two_readings() { return true }
     if not has_escape(ahead.exposed().value) { break }
   }
 

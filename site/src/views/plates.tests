@@ -104,3 +104,13 @@ test "the report has what's been uncovered, and says what hasn't" {
       "Nested addresses: 1 address is still wrapped up, in the parameter `v`.",
     ].join("\n")
 }
+
+test "peeling never turns a user name that's in plain sight into a host" {
+  fragment = "#https://bank.example%2F@b.example"
+  tab = open_with("https://a.example{fragment}")
+  expect tab.is_visible("1 address is still wrapped up, in the fragment.")
+  tab.click(piece(fragment))
+  expect tab.texts(css(".layers dd"))[1] == "https://bank.example/@b.example"
+  expect tab.texts(css(".piece.part-host")) == ["a.example"]
+  expect tab.has_text(css(".remark"), "can be read in two ways")
+}

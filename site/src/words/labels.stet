@@ -44,6 +44,13 @@ pub fn name_of(part: Part, onion: Onion) -> Text {
 pub fn remarks_on(peeling: Peeling) -> List<Text> {
   var remarks = List<Text>()
   layer = peeling.onion.exposed()
+  if peeling.onion.has_two_readings() {
+    remarks.push(
+      "This address can be read in two ways, so no host is named. Decoding it ends its host "
+        + "section before the @, and there’s no telling whether the site decodes it. Don’t trust it."
+    )
+  }
+
   if layer == peeling.onion.layers[0] {
     remarks.push("This address wasn’t encoded, so peeling changed nothing.")
   }
