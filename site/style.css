@@ -32,7 +32,7 @@ p { margin: 0 }
   text-transform: uppercase;
 }
 
-/* Letters stay in the order written, so that right-to-left text can't rearrange an address. */
+/* Words stay in the order written, so that right-to-left text can't rearrange an address. */
 .verbatim {
   font-family: var(--font-address);
   font-variant-ligatures: none;

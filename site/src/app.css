@@ -26,6 +26,7 @@ h1 { font-size: clamp(1.75rem, 5vw, 2.25rem); letter-spacing: -0.015em }
   display: grid;
   grid-template-columns: repeat(auto-fit, minmax(min(26rem, 100%), 1fr));
   gap: 1.25rem 2.5rem;
+  min-height: 11.5rem;  /* The first rows of the tree don't push a piece out from under the pointer. */
   padding: clamp(0.85rem, 2.5vw, 1.4rem);
   border-radius: 12px;
   background: #1b2540;

@@ -70,3 +70,12 @@ test "the legend has the seven parts and percent encoding" {
   expect open_tab("/").texts(css("footer dt")).join(", ").lower_ascii()
     == "scheme, user name, host, port, path, query, fragment, percent encoding"
 }
+
+test "a long link fits a phone, even when it's peeled" {
+  set_time_limit(120s)
+  long = "x".repeat(60)
+  tab = open_with("https://{long}.com@{long}.{long}.example/{long}?{long}=//{long}.example")
+  tab.resize(340, 700)
+  tab.click(css(".inviting"))
+  expect tab.count(css(".found")) == 2 and not tab.overflows_horizontally(css("html"))
+}

@@ -1,4 +1,4 @@
-// Links to try. The hosts that play the villain end in .example, which nobody can register.
+// Links to try. Their hosts are reserved for examples, so none of them leads anywhere.
 pub table Example | title: Str {
   wrapped         | "Links inside links"
   at_sign         | "A name before the @"

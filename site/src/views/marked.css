@@ -1,5 +1,7 @@
 .run-escape { border-radius: 3px; background: color-mix(in srgb, var(--ink) 17%, transparent) }
-.run-foreign { text-decoration: underline wavy 1px; text-underline-offset: 0.2em }
+
+/* An Arabic or Hebrew word reads in its own direction, but stays between its own punctuation. */
+.run-foreign { unicode-bidi: isolate; text-decoration: underline wavy 1px; text-underline-offset: 0.2em }
 
 .run-invisible::before {
   content: attr(data-sign);

@@ -12,12 +12,13 @@ section { scroll-margin: 1rem; outline: none }
 
 .peeled .plate { margin-left: calc(var(--depth) * min(1.5vw, 1.25rem)); border-left: 4px solid var(--ink) }
 
-header { display: flex; flex-wrap: wrap; gap: 0 0.75rem; align-items: center; min-height: 2rem }
-h2 { font-size: 1.1875rem }
+header { display: flex; flex-wrap: wrap; gap: 0 0.5rem; align-items: center; min-height: 2rem }
+h2 { margin: 0; font-size: clamp(1rem, 3vw, 1.1875rem) }
 h2 :global(svg) { display: inline; color: var(--ink); vertical-align: -0.1em }
 .tools { display: flex; margin-left: auto }
 .count, .remark, .followed, dt { color: var(--muted-foreground); font-size: 0.875rem }
 .followed { padding-top: 0.6rem; border-top: 1px solid var(--rule) }
+.remark { color: var(--foreground) }
 .again { justify-self: start }
 
 .layers { display: grid; grid-template-columns: minmax(0, 1fr); gap: 0.15rem }
