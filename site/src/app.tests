@@ -79,3 +79,8 @@ test "a long link fits a phone, even when it's peeled" {
   tab.click(css(".inviting"))
   expect tab.count(css(".found")) == 2 and not tab.overflows_horizontally(css("html"))
 }
+
+test "random use never breaks the page" {
+  set_time_limit(120s)
+  open_tab("/").run_random_steps(40)
+}
