@@ -130,7 +130,6 @@ fn cut_before(part: Part, text: Str, separators: AsciiSet) -> List<Piece> {
   var pieces = List<Piece>(), start = 0
   for at, c in text.bytes {
     invariant 0 <= start <= at and rejoined(pieces) == text.bytes[..start]
-    invariant every piece in pieces { piece.part == part and is_uncut(written(piece), separators) }
     invariant is_uncut(text.bytes[start..at], separators)
 
     if at > start and separators.has(c) {

@@ -12,6 +12,7 @@ pub fn runs_of(text: Str) -> List<Run> {
 
   var runs = List<Run>(), start = 0
   while start < text.size {
+    // The runs so far spell the text up to `start`.
     invariant 0 <= start <= text.size
       and runs.flat_map(run => run.text.bytes) == text.bytes[..start]
 
