@@ -84,3 +84,10 @@ test "random use never breaks the page" {
   set_time_limit(120s)
   open_tab("/").run_random_steps(40)
 }
+
+test "a pasted link keeps its carriage return, which a field would drop" {
+  tab = open_tab("/")
+  tab.paste(field, "https://a.exa\r\nmple")
+  expect tab.count(css(".piece .run-invisible")) == 2
+    and tab.texts(css(".first-host")) == ["a.example"]
+}

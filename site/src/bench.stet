@@ -31,7 +31,12 @@ pub fn close(route: Route) {
 // Ends the ids of a piece and of the plate that shows what's inside it.
 pub fn id_of(route: Route) -> Text { route.map(place => "{place}").join("-") }
 
-pub fn show_plate(route: Route) { Window.scroll_into_view("plate-{id_of(route)}") }
+pub fn go_to_plate(route: Route) {
+  Window.focus("plate-{id_of(route)}")
+  show_plate(route)
+}
+
+fn show_plate(route: Route) { Window.scroll_into_view("plate-{id_of(route)}") }
 
 fn focus_piece(route: Route) { Window.focus("piece-{id_of(route)}") }
 

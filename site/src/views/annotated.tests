@@ -20,3 +20,13 @@ test "a nested address has notes of its own" {
   tab.click(piece("?u=//bank.example%40b.example"))
   expect tab.has_text(css(".peeled .note"), "The host is b.example.")
 }
+
+test "warnings come first, and each note has its own number and its own pieces" {
+  tab = open_with("https://a.example/../b?c=1&d=\u{200b}&c=2")
+  expect tab.texts(css(".note h3"))
+    == ["Some characters are invisible", "The path has dot segments", "A parameter is repeated"]
+  expect tab.texts(css(".note:has([data-text='3']) h3")) == ["A parameter is repeated"]
+  expect tab.texts(css(".piece:has([data-text='3'])")) == ["?c=1", "&c=2"]
+  tab.hover(css(".note", showing: "dot segments"))
+  expect tab.texts(css(".lit")) == ["/.."]
+}

@@ -20,7 +20,7 @@ pub view Overview(findings: [Finding]) {
 view FindingTree(findings: [Finding]) {
   fn show(id: Str) {
     finding = findings.first_where(it => row_id(it) == id) else return
-    bench.show_plate(finding.route)
+    bench.go_to_plate(finding.route)
   }
 
   <tree_view.Tree

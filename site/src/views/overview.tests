@@ -28,3 +28,12 @@ test "addresses side by side aren't shown as nested, and a half-peeled one is st
   tab.click(piece("?u=//b.example"))
   expect tab.texts(css("[aria-level='2'] b")) == ["b.example", "c.example"]
 }
+
+test "a row of the tree takes the focus to its plate" {
+  tab = open_with("https://a.example?u=//b.example")
+  tab.click(piece("?u=//b.example"))
+  tab.click(css(".found b", text: "b.example"))
+  expect tab.is_focused(css(".peeled"))
+  tab.click(css(".found b", text: "a.example"))
+  expect tab.is_focused(css(".pasted"))
+}

@@ -15,7 +15,7 @@ import ./sentences { Sentences }
 const max_indents = 4
 
 pub view PastedPlate(specimen: Specimen) {
-  <section id="plate-" class="pasted">
+  <section id="plate-" class="pasted" tabindex="-1">
     <div class="plate">
       <header>
         <h2>"The address as pasted"</h2>
