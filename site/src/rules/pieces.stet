@@ -43,7 +43,10 @@ pub fn pieces_of(address: Address) -> List<Piece> {
   claim every piece in result {
     if piece.part == :host { written(piece) == address.host }
   }
-  claim every piece in result { if piece.part == :query { is_uncut(written(piece), ampersand) } }
+
+  claim every piece in result {
+    if piece.part == :query { is_uncut(written(piece), ampersand) }
+  }
 
   whole(:margin, address.before)
     + scheme_pieces(address)

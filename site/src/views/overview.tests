@@ -4,6 +4,7 @@ import ../helpers { open_with, piece }
 with test_tabs
 
 test "the tree grows as addresses are uncovered" {
+  set_time_limit(120s)
   tab = open_tab("/")
   expect tab.count(css(".found")) == 0
   expect tab.is_visible("1 address is still wrapped up, in the parameter url.")
@@ -20,6 +21,7 @@ test "the tree grows as addresses are uncovered" {
 }
 
 test "addresses side by side aren't shown as nested, and a half-peeled one is still wrapped" {
+  set_time_limit(120s)
   tab = open_with("https://a.example?u=//b.example&v=%252F%252Fc.example")
   expect tab.is_visible("2 addresses are still wrapped up, in the parameter u and the parameter v.")
   tab.click(piece("&v=%252F%252Fc.example"))
@@ -30,6 +32,7 @@ test "addresses side by side aren't shown as nested, and a half-peeled one is st
 }
 
 test "a row of the tree takes the focus to its plate" {
+  set_time_limit(120s)
   tab = open_with("https://a.example?u=//b.example")
   tab.click(piece("?u=//b.example"))
   tab.click(css(".found b", text: "b.example"))

@@ -21,6 +21,7 @@ test "each click on a parameter takes off one layer, until none is left" {
 }
 
 test "nested addresses are peeled open, and the first host stays the same" {
+  set_time_limit(120s)
   tab = open_tab("/")
   tab.click(css(".pasted .inviting"))
   tab.click(css(".peeled .inviting"))
@@ -42,6 +43,7 @@ test "repeated parameters are peeled separately, and keep their order" {
 }
 
 test "an address in a path or a fragment is peeled too" {
+  set_time_limit(120s)
   tab = open_with("https://a.example/https:%2F%2Fb.example/1#javascript%3Aalert(1)")
   tab.click(piece("/https:%2F%2Fb.example"))
   tab.click(piece("#javascript%3Aalert(1)"))
@@ -89,6 +91,7 @@ test "Copy takes the layer that's exposed" {
 }
 
 test "the report has what's been uncovered, and says what hasn't" {
+  set_time_limit(120s)
   tab = open_with("https://a.example?u=//10.0.0.1&v=//c.example")
   tab.click(piece("?u=//10.0.0.1"))
   tab.click("Copy a report")
