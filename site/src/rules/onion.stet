@@ -1,6 +1,5 @@
 // Peels the percent encoding off a piece, one layer at a time.
 import url
-import ./address { split }
 import ./pieces { Piece }
 import ./specimen { Specimen }
 
@@ -51,7 +50,7 @@ pub fn Onion.exposed(self) -> read Layer { @layers[@peeled()] }
 pub fn Onion.address(self) -> Specimen? {
   if @peeled() == 0 or @has_two_readings() { return none }
 
-  specimen = Specimen(@exposed().value.utf8_lossy())
+  specimen = @reading(@peeled())
   is_half_decoded = specimen.destination is :nowhere(_)
     and specimen.address.user.is_empty()
     and has_escape(specimen.address.host + specimen.address.port)
@@ -61,11 +60,34 @@ pub fn Onion.address(self) -> Specimen? {
 // If "//bank.example%2F@a.example" is written just so, its host depends on whether it's decoded
 // before it's followed. Naming either host could mislead, so it isn't given as an address.
 pub fn Onion.has_two_readings(self) -> Bool {
-  written = split(@layers[0].value.utf8_lossy())
-  if written.slashes.is_empty() and written.kind() is not (:http | :https) { return false }
+  for depth in 0..@peeled() {
+    if @loses_user_name(depth) { return true }
+  }
 
-  user = Onion(Piece { part: :user, value: written.user }, @peeled())
+  false
+}
+
+// Says whether peeling has put the end of a host section into the user name of an earlier layer.
+fn Onion.loses_user_name(self, depth: Size) -> Bool {
+  if not @layers[depth].value.has('@') { return false }
+
+  earlier = @reading(depth)
+  user = Onion(Piece { part: :user, value: earlier.address.user }, @peeled() - depth)
   user.exposed().value.any(c => c is '/' | '\\' | '?' | '#')
+    and is_rival(earlier, @reading(@peeled()))
+}
+
+// Reads a layer as if it had been pasted, whether or not it looks like an address.
+fn Onion.reading(self, depth: Size) -> Specimen { Specimen(@layers[depth].value.utf8_lossy()) }
+
+// Says whether an earlier layer could be taken for an address as readily as the exposed one. That
+// isn't so of "https%3A%2F%2Fa.example%2F@ann", whose scheme shows only once it's decoded.
+fn is_rival(earlier: Specimen, exposed: Specimen) -> Bool {
+  not earlier.address.is_bare()
+    or earlier.is_convincing()
+    or (exposed.address.is_bare()
+      and not exposed.address.host.is_empty()
+      and exposed.is_convincing())
 }
 
 // Peeling stops at an address, whose own pieces are then peeled. Decoding all of it again would

@@ -42,3 +42,26 @@ test "peeling stops at an address, before its user name could become its host" {
   value = "https://bank.example%252F@a.example"
   expect host_inside(value, 1) == "a.example" and not onion(value, 1).can_peel()
 }
+
+test "no host is named where decoding would end the host section inside a user name" {
+  (value, peeled) = each(
+    ("https://bank.example%2F@evil.example/", 1),
+    ("www.bank.example%2F@evil.example/", 1),
+    ("www.bank.example%3F@evil.example", 1),
+    ("bank.example:80%2F@evil.example", 1),
+    ("ftp:bank.example%23@evil.example", 1),
+    ("https%3A%2F%2Fbank.example%5C@evil.example/", 1),
+    // These show their user names only once a layer is off.
+    ("www.bank.example%252F%40evil.example", 2),
+    ("%2F%2Fbank.example%252F%40evil.example%252Fa", 2),
+  )
+
+  expect host_inside(value, peeled) is none and onion(value, peeled).has_two_readings()
+}
+
+test "an at sign that an encoder left in a path or a query hides no host" {
+  value = "https%3A%2F%2Fa.example%2F{each("@ann.lee", "@ann%2Fposts", "%3Fto%3Dann@b.example")}"
+  expect host_inside(value, 1) == "a.example"
+  expect host_inside("%2Flogin%3Fto%3Dann@b.example", 1) == ""
+  expect not onion("sales%2Fsupport@b.example", 1).has_two_readings()
+}
