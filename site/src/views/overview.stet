@@ -1,6 +1,6 @@
 import extra/tree_view
 import ../bench
-import ../words/findings { Finding, still_wrapped }
+import ../words/findings { Finding, loose_ends }
 import ../words/prose { phrases, shorten }
 import ../words/verdict { Verdict }
 import ./sentences { Sentences }
@@ -12,7 +12,7 @@ pub view Overview(findings: [Finding]) {
     <h2 class="eyebrow">"Addresses inside it"</h2>
     // The key opens every branch again when an address is uncovered.
     if findings.size > 1 { <FindingTree key={findings.size} findings={findings}/> }
-    <p><Sentences prose={still_wrapped(bench.current, findings)}/></p>
+    <p><Sentences prose={loose_ends(bench.current, findings)}/></p>
   </div>
 }
 

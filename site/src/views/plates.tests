@@ -116,4 +116,5 @@ test "peeling never turns a user name that's in plain sight into a host" {
   expect tab.texts(css(".layers dd"))[1] == "https://bank.example/@b.example"
   expect tab.texts(css(".piece.part-host")) == ["a.example"]
   expect tab.has_text(css(".remark"), "can be read in two ways")
+  expect tab.is_visible("1 address can be read in two ways and can’t be trusted, in the fragment.")
 }

@@ -20,12 +20,24 @@ pub fn findings_in(dissection: Dissection) -> List<Finding> {
   })
 }
 
-// Says which pieces are known to hold an address, but haven't been peeled down to it.
-pub fn still_wrapped(dissection: Dissection, findings: [Finding]) -> Text {
-  sources = findings.flat_map(finding => wrapped_sources(dissection, finding))
-  if not sources.is_empty() {
-    return "{sources.size.with_noun("address is", "addresses are")} still wrapped up, in {series(sources)}."
+// Says which pieces are known to hold an address that isn't among the findings.
+pub fn loose_ends(dissection: Dissection, findings: [Finding]) -> Text {
+  var sentences = List<Text>()
+  doubtful = dissection.peelings().filter(it => it.onion.has_two_readings()).map(source_of)
+  if not doubtful.is_empty() {
+    how_many = doubtful.size.with_noun("address", "addresses")
+    sentences.push(
+      "{how_many} can be read in two ways and can’t be trusted, in {series(doubtful)}."
+    )
   }
+
+  wrapped = findings.flat_map(finding => wrapped_sources(dissection, finding))
+  if not wrapped.is_empty() {
+    how_many = wrapped.size.with_noun("address is", "addresses are")
+    sentences.push("{how_many} still wrapped up, in {series(wrapped)}.")
+  }
+
+  if not sentences.is_empty() { return sentences.join(" ") }
 
   how_many = if findings.size == 1 { "None" } else { "No more" }
   "{how_many} were spotted, but any host can still send you elsewhere."
@@ -36,6 +48,7 @@ fn wrapped_sources(dissection: Dissection, finding: Finding) -> List<Text> {
   for at, piece in finding.specimen.pieces {
     if not is_peelable(piece) { continue }
     onion = Onion(piece, dissection.peeled(copy finding.route + [at]))
+    if onion.peeled() > 0 and onion.has_two_readings() { continue }
     if onion.can_peel() and onion.hides_address() { sources.push(name_of(piece.part, onion)) }
   }
 

@@ -1,15 +1,14 @@
 // Writes up what's been uncovered as plain text, for a ticket or a reply.
 import ../notes/all { notes_on }
 import ../rules/dissection { Dissection }
-import ./findings { Finding, findings_in, still_wrapped }
+import ./findings { Finding, findings_in, loose_ends }
 import ./prose { plain, quote }
 import ./verdict { Verdict, if_followed }
 
 // The link itself is left out, since the report's reader might click it.
 pub fn report_on(dissection: Dissection) -> Text {
   findings = findings_in(dissection)
-  paragraphs =
-    findings.map(paragraph_on) + ["Nested addresses: {still_wrapped(dissection, findings)}"]
+  paragraphs = findings.map(paragraph_on) + ["Nested addresses: {loose_ends(dissection, findings)}"]
   plain(paragraphs.join("\n\n"))
 }
 

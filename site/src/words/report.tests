@@ -18,3 +18,12 @@ test "whatever is planted before the at sign, the report names the host after it
   expect report_on(Dissection("https://{planted}@real.example/"))
     .starts_with("A click would first contact `real.example`.")
 }
+
+test "an address with two readings stays in the report once it's peeled" {
+  var dissection = Dissection("https://a.example?u=//b.example#//bank.example%2F@c.example/%2541")
+  expect dissection.peel([3])
+  expect report_on(dissection).ends_with(
+    "Nested addresses: 1 address can be read in two ways and can’t be trusted, in the fragment. "
+      + "1 address is still wrapped up, in the parameter `u`."
+  )
+}
