@@ -26,6 +26,10 @@ pub fn Address.kind(self) -> Scheme { Scheme.read(@scheme) }
 // A bare address, such as "a.example/b", has nothing to mark where its host section begins.
 pub fn Address.is_bare(self) -> Bool { @scheme.is_empty() and @slashes.is_empty() }
 
+pub fn Address.ends_in_host_section(self) -> Bool {
+  not @host.is_empty() and @path.is_empty() and @query.is_empty() and @fragment.is_empty()
+}
+
 // What follows "mailto:" or "data:" is called a path too, but its slashes mean nothing.
 pub fn Address.has_segments(self) -> Bool {
   @kind().is_special() or without_breaks(@path).starts_with("/")

@@ -55,3 +55,38 @@ test "an inner address always joins back into its layer" (scraps: List<Scrap>, s
     }
   }
 }
+
+// Peels each piece as far as it goes, and returns the hosts that this uncovers.
+fn hosts_inside(text: Str, routes: [Route]) -> List<Text> {
+  var dissection = Dissection(text)
+  for route in routes {
+    while dissection.peel(route) {}
+  }
+
+  dissection.peelings().filter_map(peeling => peeling.specimen?.address.host)
+}
+
+test "no host is named where an ampersand has cut an address off before its at sign" {
+  start = each("?", "?u=", "#u=")
+  decoy =
+    each("https://bank.example", "www.bank.example:1", "//bank.example%2F", "%2F%2Fbank.example")
+  rest = each("&x@evil.example/", "&x%40evil.example", "&a=1&&@evil.example/?b=2")
+  expect hosts_inside("https://t.example{start}{decoy}{rest}", [[2]]).is_empty()
+}
+
+test "an ampersand cuts off the addresses inside an address too" {
+  text =
+    "https://t.example?https://u.example{each("?", "/", "#")}https://bank.example&x@evil.example/"
+  expect hosts_inside(text, [[2], [2, 2]]) == ["u.example"]
+}
+
+test "an at sign in a later parameter hides no ordinary host" {
+  query = each(
+    "?u=https://a.example&email=ann@b.example",
+    "?u=https%3A%2F%2Fa.example&email=ann%40b.example",
+    "?https://a.example/&ann@b.example",
+    "?https://a.example&to=/@ann",
+  )
+
+  expect hosts_inside("https://t.example{query}", [[2]]) == ["a.example"]
+}

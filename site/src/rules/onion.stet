@@ -1,5 +1,6 @@
 // Peels the percent encoding off a piece, one layer at a time.
 import url
+import ./overrun { Risk }
 import ./pieces { Piece }
 import ./specimen { Specimen }
 
@@ -7,7 +8,7 @@ import ./specimen { Specimen }
 pub data Layer { name: List<u8>, value: List<u8> }
 
 // The first layer is the piece as it was written.
-pub type Onion { pub readonly layers: List<Layer> }
+pub type Onion { pub readonly layers: List<Layer>, pub readonly overrun: Risk }
   claim @layers.size >= 1
   claim every at in 1..@layers.size { is_next_layer(@layers[at - 1], @layers[at]) }
 
@@ -24,7 +25,8 @@ pub fn Onion.new(piece: Piece, peeled: Size) -> Onion {
   claim result.layers.size == peeled + 1
   claim result.layers[0].name == piece.name and result.layers[0].value == piece.value
 
-  var onion = Onion { layers: [Layer { name: piece.name.bytes, value: piece.value.bytes }] }
+  written = Layer { name: piece.name.bytes, value: piece.value.bytes }
+  var onion = Onion { layers: [written], overrun: piece.overrun }
   for _ in 0..peeled { onion.peel() }
   onion
 }
@@ -57,18 +59,24 @@ pub fn Onion.address(self) -> Specimen? {
   if specimen.is_convincing() and not is_half_decoded { specimen } else { none }
 }
 
-// If "//bank.example%2F@a.example" is written just so, its host depends on whether it's decoded
-// before it's followed. Naming either host could mislead, so it isn't given as an address.
+// Some sites would find one host here, and some another. Naming either could mislead, so it isn't
+// given as an address.
 pub fn Onion.has_two_readings(self) -> Bool {
+  @peeled() > 0 and (@loses_user_name() or @risk_to_host() == :serious)
+}
+
+// If "//bank.example%2F@a.example" is written just so, its host depends on whether it's decoded
+// before it's followed.
+pub fn Onion.loses_user_name(self) -> Bool {
   for depth in 0..@peeled() {
-    if @loses_user_name(depth) { return true }
+    if @loses_user_name_of(depth) { return true }
   }
 
   false
 }
 
 // Says whether peeling has put the end of a host section into the user name of an earlier layer.
-fn Onion.loses_user_name(self, depth: Size) -> Bool {
+fn Onion.loses_user_name_of(self, depth: Size) -> Bool {
   if not @layers[depth].value.has('@') { return false }
 
   earlier = @reading(depth)
@@ -77,8 +85,24 @@ fn Onion.loses_user_name(self, depth: Size) -> Bool {
     and is_rival(earlier, @reading(@peeled()))
 }
 
+// Returns the risk that what looks like the host is only the start of a user name, whose at sign is
+// in a later piece.
+pub fn Onion.risk_to_host(self) -> Risk {
+  if @overrun == :absent { return :absent }
+
+  exposed = @reading(@peeled())
+  for depth in 0..@layers.size {
+    reading = @reading(depth)
+    if reading.address.ends_in_host_section() and is_rival(reading, exposed) { return @overrun }
+  }
+
+  :absent
+}
+
 // Reads a layer as if it had been pasted, whether or not it looks like an address.
-fn Onion.reading(self, depth: Size) -> Specimen { Specimen(@layers[depth].value.utf8_lossy()) }
+fn Onion.reading(self, depth: Size) -> Specimen {
+  Specimen(@layers[depth].value.utf8_lossy(), overrun: @overrun)
+}
 
 // Says whether an earlier layer could be taken for an address as readily as the exposed one. That
 // isn't so of "https%3A%2F%2Fa.example%2F@ann", whose scheme shows only once it's decoded.

@@ -1,5 +1,6 @@
 // Cuts an address's parts into the pieces that the page colors, such as one for each parameter.
 import ./address { Address, cut_at, joined }
+import ./overrun { Risk }
 
 pub table Part | label: Str {
   margin       | "ignored"
@@ -15,7 +16,14 @@ pub table Part | label: Str {
 
 // In "&id=7" the opening is "&", the name is "id=" and the value is "7". Only a scheme's slashes
 // and a user's at sign are closings.
-pub data Piece { part: Part, opening: Text = "", name: Text = "", value: Text, closing: Text = "" }
+pub data Piece {
+  part: Part,
+  opening: Text = "",
+  name: Text = "",
+  value: Text,
+  closing: Text = "",
+  overrun: Risk = :absent,
+}
 
 const slash = ascii_set("/")
 const either_slash = ascii_set("/\\")

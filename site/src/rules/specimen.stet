@@ -1,6 +1,7 @@
 // A specimen is an address that's laid out for the page to draw.
 import ./address { Address, joined, split }
 import ./destination { Destination }
+import ./overrun { Risk, with_overruns }
 import ./pieces { Piece, pieces_of, rejoined, written }
 
 pub type Specimen {
@@ -17,12 +18,14 @@ pub type Specimen {
   }
   claim not @address.host.has('@')
 
-pub fn Specimen.new(text: Str) -> Specimen {
+// A nested address is given the `overrun` of the piece that it was in.
+pub fn Specimen.new(text: Str, overrun: Risk = :absent) -> Specimen {
   claim result.text == text and result.address == split(text)
   claim result.destination == Destination.of(result.address)
 
   address = split(text)
-  Specimen { text, pieces: pieces_of(address), destination: Destination.of(address), address }
+  pieces = with_overruns(pieces_of(address), overrun)
+  Specimen { text, pieces, destination: Destination.of(address), address }
 }
 
 // Tells a link from a scrap of one, such as the second line of a link that an email has broken.

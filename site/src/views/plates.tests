@@ -118,3 +118,27 @@ test "peeling never turns a user name that's in plain sight into a host" {
   expect tab.has_text(css(".remark"), "can be read in two ways")
   expect tab.is_visible("1 address can be read in two ways and can’t be trusted, in the fragment.")
 }
+
+test "peeling names no host that an at sign after the ampersand would make a user name" {
+  set_time_limit(120s)
+  tab = open_with("https://t.example/?https://bank.example&x@evil.example/")
+  tab.click(piece("?https://bank.example"))
+  expect tab.texts(css(".piece.part-host")) == ["t.example"] and tab.count(css(".followed")) == 0
+  expect tab.has_text(css(".peeled"), "so no host is named. An @ comes after this piece")
+  expect tab.is_visible(
+    "1 address can be read in two ways and can’t be trusted, in the query. "
+      + "1 address is still wrapped up, in the query."
+  )
+  tab.click(piece("&x@evil.example/"))
+  expect tab.texts(css(".peeled .part-host")) == ["evil.example"]
+}
+
+test "an at sign in a later parameter's value is remarked on, and the host is named" {
+  set_time_limit(120s)
+  tab = open_with("https://t.example/?u=https://a.example&email=ann@b.example")
+  tab.click(piece("?u=https://a.example"))
+  expect tab.texts(css(".peeled .part-host")) == ["a.example"]
+  expect tab.has_text(css(".peeled"), "This takes the address to end at the next &")
+  tab.click("Copy a report")
+  expect tab.copied()?.contains("- Note: This takes the address to end at the next &") == true
+}

@@ -2,11 +2,11 @@
 import ../rules/dissection { Dissection, Route, is_peelable }
 import ../rules/onion { Onion }
 import ../rules/specimen { Specimen }
-import ./labels { name_of, source_of }
+import ./labels { doubt_about, name_of, source_of }
 import ./prose { series }
 
 // `source` is prose that says where the address was found.
-pub data Finding { route: Route, source: Text, specimen: Specimen }
+pub data Finding { route: Route, source: Text, specimen: Specimen, doubt: Text? = none }
 
 // The pasted address comes first, and each is followed by those inside it.
 pub fn findings_in(dissection: Dissection) -> List<Finding> {
@@ -16,6 +16,7 @@ pub fn findings_in(dissection: Dissection) -> List<Finding> {
       route: peeling.route,
       source: "in {source_of(peeling)}",
       specimen: try peeling.specimen,
+      doubt: doubt_about(peeling.onion),
     }
   })
 }

@@ -40,16 +40,28 @@ pub fn name_of(part: Part, onion: Onion) -> Text {
   if name.size > 1 { "the parameter {quote(name.trim_suffix("="))}" } else { "the {part.label}" }
 }
 
+// Says why the host of a nested address is in doubt, if it is.
+pub fn doubt_about(onion: Onion) -> Text? {
+  opening = "This address can be read in two ways, so no host is named."
+  if onion.loses_user_name() {
+    return "{opening} Decoding it ends its host section before the @, and there’s no telling "
+      + "whether the site decodes it. Don’t trust it."
+  }
+
+  match onion.risk_to_host() {
+    :serious => "{opening} An @ comes after this piece, and if the site reads on to it, what looks "
+      + "like the host is only a user name. Don’t trust it."
+    :slight => "This takes the address to end at the next &, as nearly every site does. One that "
+      + "read on to the @ in a later parameter could find another host."
+    :absent => none
+  }
+}
+
 // Says what the exposed layer doesn't show by itself.
 pub fn remarks_on(peeling: Peeling) -> List<Text> {
   var remarks = List<Text>()
   layer = peeling.onion.exposed()
-  if peeling.onion.has_two_readings() {
-    remarks.push(
-      "This address can be read in two ways, so no host is named. Decoding it ends its host "
-        + "section before the @, and there’s no telling whether the site decodes it. Don’t trust it."
-    )
-  }
+  if doubt_about(peeling.onion) is some(doubt) { remarks.push(doubt) }
 
   if layer == peeling.onion.layers[0] {
     remarks.push("This address wasn’t encoded, so peeling changed nothing.")

@@ -1,0 +1,51 @@
+// A nested address is cut off where its piece ends, but a site may read on. In
+// "?https://bank.example&x@a.example" it would come to an at sign, and find another host.
+import ./pieces { Piece }
+
+// The risk that a host section which is open at the end of a piece goes on to an at sign. It's
+// `slight` if the piece is a named parameter and the at sign is in the value of another, as in
+// "?next=https://a.example&email=ann@b.example", since nearly every site cuts those apart.
+pub type Risk = absent | slight | serious
+
+// A backslash is left out, since it ends a host section only under some schemes.
+const section_ends = ascii_set("/?#")
+
+// Text that's still encoded under this many layers is taken to hold an at sign.
+const max_layers = 8
+
+// Sets each piece's `overrun`. `at_end` is the risk at the end of the whole address, which a nested
+// one takes over from the piece that it was in.
+pub fn with_overruns(take pieces: List<Piece>, at_end: Risk) -> List<Piece> {
+  var if_named = at_end, if_nameless = at_end
+  for at in reverse 0..pieces.size {
+    pieces[at].overrun = if pieces[at].name.is_empty() { if_nameless } else { if_named }
+    if_named = risk_before(pieces[at], if_named, is_named: true)
+    if_nameless = risk_before(pieces[at], if_nameless, is_named: false)
+  }
+
+  pieces
+}
+
+// Returns the risk for an address that runs on into `piece`, given the risk beyond it. `is_named`
+// says whether that address is the value of a named parameter.
+fn risk_before(piece: Piece, beyond: Risk, is_named: Bool) -> Risk {
+  text = piece.text()
+  end = text.bytes.find_in_or_end(section_ends)
+  farther: Risk = if end == text.size { beyond } else { :absent }
+  if farther == :serious or not may_hold_at_sign(text.bytes[..end]) { return farther }
+
+  is_in_value = not piece.name.is_empty() and not may_hold_at_sign(piece.name)
+  if is_named and is_in_value { :slight } else { :serious }
+}
+
+fn may_hold_at_sign(text: [u8]) -> Bool {
+  var layer: List<u8> = text
+  for _ in 0..max_layers {
+    if layer.has('@') { return true }
+    next = layer.percent_decode_lenient()
+    if next.size == layer.size { return false }
+    layer = next
+  }
+
+  true
+}
