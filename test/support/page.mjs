@@ -8,7 +8,9 @@ import { extname, join } from "node:path";
 
 const mediaTypes = { ".html": "text/html", ".js": "text/javascript", ".css": "text/css" };
 
-// Calls `use` with a function that enters texts in the page, and returns what it drew for each.
+// Calls `use` with a function that enters texts in the page, and returns what it drew for each. Given
+// a piece's place too, it clicks that piece until nothing more comes off. A second function asks
+// Chromium's parser about a text.
 export async function withPage(use) {
   const server = await serve(process.env.SITE);
   const profile = await mkdtemp(join(tmpdir(), "anatomy-"));
@@ -16,7 +18,10 @@ export async function withPage(use) {
   const send = connect(chromium);
   try {
     const run = await openTab(send, `http://127.0.0.1:${server.address().port}/`);
-    await use((texts) => run(`(${enterEach})(${JSON.stringify(texts)})`));
+    await use(
+      (texts, place) => run(`(${enterEach})(${JSON.stringify(texts)}, ${place})`),
+      (text) => run(`(${parse})(${JSON.stringify(text)})`),
+    );
   } finally {
     send("Browser.close");
     await once(chromium, "exit");
@@ -26,9 +31,26 @@ export async function withPage(use) {
 }
 
 // This runs in the page. `parsed` is how Chromium itself reads the text, or null if it refuses to.
-async function enterEach(texts) {
+async function enterEach(texts, place) {
   const field = document.querySelector("textarea");
   const read = (selector) => [...document.querySelectorAll(selector)].map((it) => it.textContent).join("");
+  const peel = async () => {
+    const plates = [];
+    for (;;) {
+      const count = read(".count");
+      document.getElementById(`piece-${place}`)?.click();
+      await scheduler.yield();
+      if (read(".count") === count) return plates;
+      plates.push({
+        count: read(".count"),
+        exposed: read(".peeled .piece, .layers > :last-child dd"),
+        coloredHost: read(".peeled .piece.part-host"),
+        followed: read(".followed"),
+        firstHost: read(".first-host"),
+      });
+    }
+  };
+
   const drawings = [];
   for (const text of texts) {
     const start = performance.now();
@@ -42,10 +64,17 @@ async function enterEach(texts) {
       firstHost: read(".first-host"),
       detail: read(".detail"),
       parsed: url && { host: url.hostname, port: url.port, protocol: url.protocol },
+      plates: place === undefined ? [] : await peel(),
       milliseconds: performance.now() - start,
     });
   }
   return drawings;
+}
+
+// This runs in the page too.
+function parse(text) {
+  const url = URL.parse(text);
+  return url && { user: url.username, host: url.hostname };
 }
 
 async function serve(folder) {
