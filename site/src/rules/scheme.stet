@@ -21,7 +21,12 @@ table scheme_named(name: Str) -> Scheme {
 }
 
 // Reads a scheme as it was written, such as "HTTPS:".
-pub fn Scheme.read(written: Str) -> Scheme { scheme_named(scheme_name(written)) }
+pub fn Scheme.read(written: Str) -> Scheme {
+  claim if written == "https:" { result == :https }
+  claim if written == "http:" { result == :http }
+
+  scheme_named(scheme_name(written))
+}
 
 pub fn scheme_name(written: Str) -> Text { without_breaks(written).trim_suffix(":").lower_ascii() }
 
@@ -31,12 +36,23 @@ pub fn Scheme.is_special(self) -> Bool { self is :missing | :http | :https | :ne
 
 // Browsers drop tabs and line breaks wherever they are in an address.
 pub fn without_breaks(text: Str) -> Text {
+  claim if not text.has('\t') and not text.has('\n') and not text.has('\r') { result == text }
+
   text.replace("\t", "").replace("\n", "").replace("\r", "")
+}
+
+pub spec fn is_scheme(text: [u8]) -> Bool {
+  text.size > 1 and text[text.size - 1] == ':' and every c in text[..text.size - 1] {
+    c is 'a'..='z' | 'A'..='Z' | '0'..='9' | '+' | '-' | '.' | '\t' | '\n' | '\r'
+  }
 }
 
 // Returns the size of the scheme that begins `text`, with its colon, or 0 if there is none.
 pub fn scheme_size(text: Str) -> Int {
   claim 0 <= result <= text.size
+  claim result == 0 or is_scheme(text.bytes[..result])
+  claim if text.starts_with("https://") { result == "https:".size }
+  claim if text.starts_with("http://") { result == "http:".size }
 
   colon = text.bytes.skip(0, scheme_bytes)
   if text.get(colon) != ':' or text[0] is not ('a'..='z' | 'A'..='Z') { return 0 }
