@@ -1,7 +1,7 @@
 // Works out where a click on an address would go first.
 import ./address { Address }
 import ./host { Machine }
-import ./scheme { scheme_name, without_breaks }
+import ./scheme { scheme_name, unbroken, without_breaks }
 
 pub type Fault = no_host | bad_host | bad_port | not_an_address
 
@@ -17,9 +17,54 @@ pub type Destination =
   | same_site
   | nowhere(Fault)
 
+spec fn port_digits(address: Address) -> [u8] {
+  port = unbroken(address.port)
+  if port.first() == ':' { port[1..] } else { port }
+}
+
+spec fn has_valid_port(address: Address) -> Bool {
+  (every c in port_digits(address) { c is '0'..='9' })
+    and value_of_digits(port_digits(address), 10) <= 65535
+}
+
+spec fn is_port_of(port: u16?, address: Address) -> Bool {
+  digits = port_digits(address)
+  if digits.size > 0 {
+    return port is some(number) and number == value_of_digits(digits, 10)
+  }
+
+  match address.kind() {
+    :http => port == 80
+    :https => port == 443
+    else => port is none
+  }
+}
+
 pub fn Destination.of(address: Address) -> Destination {
   // The machine is read from the host alone, whatever is planted before the at sign.
   claim if result.machine() is some(machine) { Machine.read(address.host) == machine }
+  claim if result is :app(_, machine) { Machine.read(address.host) == machine }
+
+  // A web address leads to its host if that and its port are valid, and otherwise nowhere.
+  spec has_valid_host = not address.host.is_empty() and Machine.read(address.host) is not none
+  claim if address.kind() is :http | :https
+      or (address.kind() == :missing and not address.slashes.is_empty()) {
+    if has_valid_host and has_valid_port(address) {
+      result is :web(_, _)
+    } else {
+      result is :nowhere(_)
+    }
+  }
+
+  // So does a name with a dot in it, though it has no scheme or slashes.
+  claim if address.kind() == :missing and has_valid_host and has_valid_port(address) {
+    if Machine.read(address.host) is some(:named(name)) and name.ascii.has('.') {
+      result is :web(_, _)
+    }
+  }
+
+  claim if result is :web(_, port) { has_valid_port(address) and is_port_of(port, address) }
+  claim if result.machine() is not none { address.kind() is :http | :https | :missing | :file }
 
   match address.kind() {
     :http | :https => on_the_web(address)

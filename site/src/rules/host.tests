@@ -42,3 +42,18 @@ test "the host that is sent names the same machine" (written: Text) {
   machine = Machine.read(written) else return
   expect Machine.read(machine.text()) == machine
 }
+
+type Letter = Int where 0 <= it < 37
+type Label = List<Letter> where 1 <= it.size <= 63
+
+// The claims about a destination would all hold if every host were refused.
+test "an ordinary name is sent as it's written, in lower case" (labels: List<Label>) {
+  letters = "abcdefghijklmnopqrstuvwxyz0123456789-"
+  name = labels.map(label => label.map(at => letters[at..at + 1]).join("") + ".").join("") + "com"
+  expect sent(name) == name and sent(name.upper_ascii()) == name
+}
+
+test "an IPv4 address is the same in dots, in decimal and in hex" (number: u32) {
+  dotted = [24, 16, 8, 0].map(shift => "{u8.wrap(number >> shift)}").join(".")
+  expect sent(each(dotted, "{number}", "0x{number.hex(1)}")) == dotted
+}

@@ -34,11 +34,44 @@ pub fn scheme_name(written: Str) -> Text { without_breaks(written).trim_suffix("
 // with no scheme is read as a web address.
 pub fn Scheme.is_special(self) -> Bool { self is :missing | :http | :https | :network | :file }
 
+pub spec fn unbroken(text: [u8]) -> [u8] { text.filter(c => c is not ('\t' | '\n' | '\r')) }
+
 // Browsers drop tabs and line breaks wherever they are in an address.
 pub fn without_breaks(text: Str) -> Text {
-  claim if not text.has('\t') and not text.has('\n') and not text.has('\r') { result == text }
+  claim result == unbroken(text)
 
+  proof breaks_are_replaced(text)
   text.replace("\t", "").replace("\n", "").replace("\r", "")
+}
+
+proof fn breaks_are_replaced(text: [u8]) {
+  claim text.replace("\t", "").replace("\n", "").replace("\r", "") == unbroken(text)
+
+  replacing_filters(text, "\t")
+  replacing_filters(text.replace("\t", ""), "\n")
+  replacing_filters(text.replace("\t", "").replace("\n", ""), "\r")
+  breaks_are_filtered(text)
+}
+
+proof fn breaks_are_filtered(text: [u8]) {
+  claim text.filter(c => c != '\t').filter(c => c != '\n').filter(c => c != '\r') == unbroken(text)
+
+  if text.size > 0 {
+    breaks_are_filtered(text[1..])
+    prove text == [text[0]] + text[1..]
+  }
+}
+
+proof fn replacing_filters(text: [u8], dropped: [u8]) {
+  require dropped.size == 1
+  decreases text.size
+  claim text.replace(dropped, "") == text.filter(c => c != dropped[0])
+
+  if text.find_bytes(dropped) is some(at) {
+    replacing_filters(text[at + 1..], dropped)
+    prove text == text[..at] + dropped + text[at + 1..]
+    prove every c in text[..at] { c != dropped[0] }
+  }
 }
 
 pub spec fn is_scheme(text: [u8]) -> Bool {

@@ -17,6 +17,7 @@ pub type Specimen {
     if piece.part == :host { written(piece) == @address.host }
   }
   claim not @address.host.has('@')
+  claim @address == split(@text) and @destination == Destination.of(@address)
 
 // A nested address is given the `overrun` of the piece that it was in.
 pub fn Specimen.new(text: Str, overrun: Risk = :absent) -> Specimen {

@@ -9,6 +9,9 @@ import ./prose { quote, shorten }
 pub data Verdict { headline: Text, detail: Text }
 
 pub fn Verdict.of(specimen: Specimen) -> Verdict {
+  claim if specimen.destination.machine() is some(machine) { result.headline == machine.text() }
+  claim if specimen.destination is :web(_, some(port)) { result.detail.contains(" on port {port}") }
+
   Verdict { headline: headline(specimen.destination), detail: detail(specimen) }
 }
 
