@@ -1,6 +1,6 @@
 // A nested address is cut off where its piece ends, but a site may read on. In
 // "?https://bank.example&x@a.example" it would come to an at sign, and find another host.
-import ./pieces { Piece }
+import ./pieces { Part, Piece, colored, rejoined, written }
 
 // The risk that a host section which is open at the end of a piece goes on to an at sign. It's
 // `slight` if the piece is a named parameter and the at sign is in the value of another, as in
@@ -13,11 +13,32 @@ const section_ends = ascii_set("/?#")
 // Text that's still encoded under this many layers is taken to hold an at sign.
 const max_layers = 8
 
+spec fn differ_only_in_risk(first: [Piece], second: [Piece]) -> Bool {
+  first.size == second.size
+    and every at, piece in first { piece == Piece { ..second[at], overrun: piece.overrun } }
+}
+
+pub proof fn risks_change_no_color(first: [Piece], second: [Piece]) {
+  require differ_only_in_risk(first, second)
+  claim rejoined(first) == rejoined(second)
+  claim every part: Part { colored(first, part) == colored(second, part) }
+
+  if first.size > 0 {
+    risks_change_no_color(first[1..], second[1..])
+    prove first == [first[0]] + first[1..] and second == [second[0]] + second[1..]
+  }
+}
+
 // Sets each piece's `overrun`. `at_end` is the risk at the end of the whole address, which a nested
 // one takes over from the piece that it was in.
 pub fn with_overruns(take pieces: List<Piece>, at_end: Risk) -> List<Piece> {
+  claim differ_only_in_risk(result, pieces)
+
+  spec given = pieces
   var if_named = at_end, if_nameless = at_end
   for at in reverse 0..pieces.size {
+    invariant differ_only_in_risk(pieces, given)
+
     pieces[at].overrun = if pieces[at].name.is_empty() { if_nameless } else { if_named }
     if_named = risk_before(pieces[at], if_named, is_named: true)
     if_nameless = risk_before(pieces[at], if_nameless, is_named: false)

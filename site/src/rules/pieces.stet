@@ -44,7 +44,43 @@ pub spec fn written(piece: Piece) -> [u8] {
   piece.opening + piece.name + piece.value + piece.closing
 }
 
-pub spec fn rejoined(pieces: [Piece]) -> [u8] { pieces.flat_map(written) }
+pub spec fn rejoined(pieces: [Piece]) -> [u8] {
+  opaque
+  pieces.flat_map(written)
+}
+
+pub spec fn colored(pieces: [Piece], part: Part) -> [u8] {
+  opaque
+  pieces.flat_map(piece => if piece.part == part { written(piece) } else { [] })
+}
+
+// The pieces of each color join into that part of the address.
+pub spec fn are_colors_of(pieces: [Piece], address: Address) -> Bool {
+  colored(pieces, :margin) == address.before + address.after
+    and colored(pieces, :scheme) == address.scheme + address.slashes
+    and colored(pieces, :user) + colored(pieces, :password) == address.user
+    and colored(pieces, :host) == address.host
+    and colored(pieces, :port) == address.port
+    and colored(pieces, :path) == address.path
+    and colored(pieces, :query) == address.query
+    and colored(pieces, :fragment) == address.fragment
+}
+
+spec fn is_one_color(pieces: [Piece], part: Part, text: [u8]) -> Bool {
+  every other: Part {
+    colored(pieces, other) == if other == part { text } else { [] }
+  }
+}
+
+proof fn pieces_join(first: [Piece], second: [Piece]) {
+  about rejoined(first + second)
+  claim rejoined(first + second) == rejoined(first) + rejoined(second)
+}
+
+proof fn colors_join(first: [Piece], second: [Piece], part: Part) {
+  about colored(first + second, part)
+  claim colored(first + second, part) == colored(first, part) + colored(second, part)
+}
 
 pub fn pieces_of(address: Address) -> List<Piece> {
   claim rejoined(result) == joined(address)
@@ -55,6 +91,8 @@ pub fn pieces_of(address: Address) -> List<Piece> {
   claim every piece in result {
     if piece.part == :query { is_uncut(written(piece), ampersand) }
   }
+
+  claim are_colors_of(result, address)
 
   whole(:margin, address.before)
     + scheme_pieces(address)
@@ -70,6 +108,7 @@ pub fn pieces_of(address: Address) -> List<Piece> {
 fn whole(part: Part, text: Str) -> List<Piece> {
   claim rejoined(result) == text
   claim every piece in result { piece.part == part and written(piece) == text }
+  claim is_one_color(result, part, text)
 
   if text.is_empty() { [] } else { [Piece { part, value: text }] }
 }
@@ -77,6 +116,7 @@ fn whole(part: Part, text: Str) -> List<Piece> {
 fn scheme_pieces(address: Address) -> List<Piece> {
   claim rejoined(result) == address.scheme + address.slashes
   claim every piece in result { piece.part == :scheme }
+  claim is_one_color(result, :scheme, address.scheme + address.slashes)
 
   if address.scheme.is_empty() and address.slashes.is_empty() { return [] }
   [Piece { part: :scheme, value: address.scheme, closing: address.slashes }]
@@ -85,6 +125,10 @@ fn scheme_pieces(address: Address) -> List<Piece> {
 fn user_pieces(user: Str) -> List<Piece> {
   claim rejoined(result) == user
   claim every piece in result { piece.part is :user | :password }
+  claim colored(result, :user) + colored(result, :password) == user
+  claim every part: Part {
+    part is :user | :password or colored(result, part).is_empty()
+  }
 
   credentials = user.strip_suffix("@") else return whole(:user, user)
   (name, some(password)) =
@@ -96,6 +140,7 @@ fn user_pieces(user: Str) -> List<Piece> {
 fn path_pieces(address: Address) -> List<Piece> {
   claim rejoined(result) == address.path
   claim every piece in result { piece.part == :path }
+  claim is_one_color(result, :path, address.path)
 
   if not address.has_segments() { return whole(:path, address.path) }
 
@@ -115,6 +160,7 @@ fn embedded_link_start(path: Str) -> Int {
 fn fragment_pieces(fragment: Str) -> List<Piece> {
   claim rejoined(result) == fragment
   claim every piece in result { piece.part == :fragment }
+  claim is_one_color(result, :fragment, fragment)
 
   first_name = fragment[..name_size(fragment)]
   start = if first_name.is_empty() { fragment.size } else { first_name.bytes.find('?') else 0 }
@@ -127,9 +173,12 @@ fn fragment_pieces(fragment: Str) -> List<Piece> {
 pub fn parameters(part: Part, text: Str) -> List<Piece> {
   claim rejoined(result) == text
   claim every piece in result { piece.part == part }
+  claim is_one_color(result, part, text)
   claim every piece in result {
     every at, c in written(piece) { at == 0 or c != '&' }
   }
+
+  claim every at in 1..result.size { written(result[at]).first() == '&' }
 
   cut_before(part, text, ampersand)
 }
@@ -138,11 +187,16 @@ pub fn parameters(part: Part, text: Str) -> List<Piece> {
 fn cut_before(part: Part, text: Str, separators: AsciiSet) -> List<Piece> {
   claim rejoined(result) == text
   claim every piece in result { piece.part == part and is_uncut(written(piece), separators) }
+  claim every at in 1..result.size { written(result[at]).first() is some(c) and separators.has(c) }
 
   var pieces = List<Piece>(), start = 0
   for at, c in text.bytes {
     invariant 0 <= start <= at and rejoined(pieces) == text.bytes[..start]
     invariant is_uncut(text.bytes[start..at], separators)
+    invariant pieces.is_empty() or (start < at and separators.has(text[start]))
+    invariant every done in 1..pieces.size {
+      written(pieces[done]).first() is some(c) and separators.has(c)
+    }
 
     if at > start and separators.has(c) {
       pieces.push(read_piece(part, text[start..at]))
@@ -160,6 +214,10 @@ spec fn is_uncut(run: [u8], separators: AsciiSet) -> Bool {
 
 fn read_piece(part: Part, text: Str) -> Piece {
   claim written(result) == text and result.part == part
+
+  // The name ends at the first equals sign, and all that follows is the value.
+  claim result.opening.size <= 1 and result.closing.is_empty()
+  claim every at, c in result.name.bytes { (c == '=') == (at == result.name.size - 1) }
 
   openings = if part == :path { either_slash } else { parameter_openings }
   (opening, rest) = cut_at(text, min(1, text.bytes.skip(0, openings)))

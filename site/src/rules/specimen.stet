@@ -1,8 +1,8 @@
 // A specimen is an address that's laid out for the page to draw.
 import ./address { Address, joined, split }
 import ./destination { Destination }
-import ./overrun { Risk, with_overruns }
-import ./pieces { Piece, pieces_of, rejoined, written }
+import ./overrun { Risk, risks_change_no_color, with_overruns }
+import ./pieces { Piece, are_colors_of, pieces_of, rejoined, written }
 
 pub type Specimen {
   pub readonly text: Text,
@@ -12,11 +12,19 @@ pub type Specimen {
 }
   // The colored pieces join back into exactly the text.
   claim rejoined(@pieces) == @text and joined(@address) == @text
+  claim are_colors_of(@pieces, @address)
   // No piece is colored as the host but the host, which holds no at sign.
   claim every piece in @pieces {
     if piece.part == :host { written(piece) == @address.host }
   }
   claim not @address.host.has('@')
+  // No two parameters of the query share a piece.
+  claim every piece in @pieces {
+    if piece.part == :query {
+      every at, c in written(piece) { at == 0 or c != '&' }
+    }
+  }
+  // This makes the claims of `split` and `Destination.of` true of every address that's drawn.
   claim @address == split(@text) and @destination == Destination.of(@address)
 
 // A nested address is given the `overrun` of the piece that it was in.
@@ -25,7 +33,10 @@ pub fn Specimen.new(text: Str, overrun: Risk = :absent) -> Specimen {
   claim result.destination == Destination.of(result.address)
 
   address = split(text)
-  pieces = with_overruns(pieces_of(address), overrun)
+  cut = pieces_of(address)
+  spec before = cut
+  pieces = with_overruns(cut, overrun)
+  proof risks_change_no_color(pieces, before)
   Specimen { text, pieces, destination: Destination.of(address), address }
 }
 
