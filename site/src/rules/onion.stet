@@ -21,9 +21,22 @@ pub spec fn is_next_layer(outer: Layer, inner: Layer) -> Bool {
     and inner.value == url.percent_decode_spec(outer.value)
 }
 
+pub spec fn decoded(text: [u8], times: Int) -> [u8] {
+  if times <= 0 { text } else { url.percent_decode_spec(decoded(text, times - 1)) }
+}
+
+pub spec fn is_peeled_from(onion: Onion, piece: Piece, count: Int) -> Bool {
+  onion.layers.size == count + 1
+    and onion.overrun == piece.overrun
+    and every depth, layer in onion.layers {
+      layer.name == decoded(piece.name, depth) and layer.value == decoded(piece.value, depth)
+    }
+}
+
 pub fn Onion.new(piece: Piece, peeled: Size) -> Onion {
   claim result.layers.size == peeled + 1
   claim result.layers[0].name == piece.name and result.layers[0].value == piece.value
+  claim is_peeled_from(result, piece, peeled)
 
   written = Layer { name: piece.name.bytes, value: piece.value.bytes }
   var onion = Onion { layers: [written], overrun: piece.overrun }
@@ -50,6 +63,18 @@ pub fn Onion.exposed(self) -> read Layer { @layers[@peeled()] }
 // Returns the address that peeling has revealed. A server decodes a value once before it uses it,
 // so even one that looks like an address as it's written is read only after a layer is off.
 pub fn Onion.address(self) -> Specimen? {
+  spec last = Specimen(@layers[@layers.size - 1].value.utf8_lossy(), overrun: @overrun)
+  claim if result is some(specimen) { @layers.size > 1 and specimen == last }
+
+  // A web address with a valid host is given, unless an at sign puts that in doubt.
+  claim if @layers.size > 1
+      and last.address.kind() is :http | :https
+      and last.destination is :web(_, _) {
+    result is not none
+      or @overrun == :serious
+      or any depth in 0..@layers.size - 1 { @layers[depth].value.has('@') }
+  }
+
   if @peeled() == 0 or @has_two_readings() { return none }
 
   specimen = @reading(@peeled())
@@ -117,6 +142,10 @@ fn is_rival(earlier: Specimen, exposed: Specimen) -> Bool {
 // Peeling stops at an address, whose own pieces are then peeled. Decoding all of it again would
 // move its cuts, and could turn the user name in "//bank.example%2F@a.example" into the host.
 pub fn Onion.can_peel(self) -> Bool {
+  spec value = @layers[@layers.size - 1].value
+  claim if @address() is not none { not result }
+  claim if @address() is none and url.percent_decode_spec(value) != value { result }
+
   if has_escape(@exposed().name) or has_escape(@exposed().value) { return @address() is none }
   @peeled() == 0 and @hides_address()
 }
@@ -133,7 +162,11 @@ pub fn Onion.hides_address(self) -> Bool {
 }
 
 pub fn has_escape(bytes: [u8]) -> Bool {
+  claim result or url.percent_decode_spec(bytes) == bytes
+
   for at in 0..bytes.size {
+    invariant url.percent_decode_spec(bytes) == bytes[..at] + url.percent_decode_spec(bytes[at..])
+
     if is_escape_at(bytes, at) { return true }
   }
 
