@@ -1,5 +1,5 @@
 // A dissection is a pasted address, and how far each of its pieces has been peeled.
-import ./onion { Onion }
+import ./onion { Onion, is_peeled_from }
 import ./pieces { Piece }
 import ./specimen { Specimen }
 
@@ -10,6 +10,20 @@ pub type Route = List<Int>
 pub data Peeling { key route: Route, piece: Piece, onion: Onion, specimen: Specimen? }
 
 pub type Dissection { pub readonly pasted: Specimen, counts: Map<Route, Size> = Map() }
+  // Only a piece that's in view has layers off.
+  claim every route, count in @counts {
+    count > 0 and found_at(@pasted, @counts, route) is not none
+  }
+
+// Returns the piece that a route leads to, when each piece on the way has its count of layers off.
+spec fn found_at(pasted: Specimen, counts: Map<Route, Size>, route: Route) -> Piece? {
+  decreases route.size
+
+  place = try route.last()
+  outer = route[..route.size - 1]
+  if outer.is_empty() { return pasted.pieces.get(place) }
+  piece_inside(try found_at(pasted, counts, outer), counts.get(outer) else 0, place)
+}
 
 pub fn Dissection.new(text: Str) -> Dissection {
   claim result.pasted.text == text
@@ -26,43 +40,140 @@ pub fn Dissection.peel(edit self, route: Route) -> Bool {
   claim @peeled(route) == (old self).peeled(route) + (if result { 1 } else { 0 })
   claim every other: Route { other == route or @peeled(other) == (old self).peeled(other) }
   claim @pasted == old @pasted
+  claim result
+    == (found_at(@pasted, old @counts, route) is some(found)
+      and found.part is :path | :query | :fragment
+      and Onion(found, (old self).peeled(route)).can_peel())
 
   piece = @piece_at(route) else return false
   if not is_peelable(piece) or not Onion(piece, @peeled(route)).can_peel() { return false }
   @counts[route] = @peeled(route) + 1
+  prove every other, _ in @counts { found_at(@pasted, @counts, other) is not none } by {
+    if route.size < other.size {
+      outer_pieces_are_found(@pasted, old @counts, other, route.size + 1)
+    }
+
+    prove other.size <= route.size or other[..route.size] != route
+    only_outer_counts_matter(@pasted, old @counts, @counts, other)
+  }
+
   true
 }
 
 // Puts one layer back, which covers up all that was found under it.
 pub fn Dissection.put_back(edit self, route: Route) {
+  claim @peeled(route) == max(0, (old self).peeled(route) - 1)
+  claim every other: Route {
+    other == route
+      or @peeled(other) == if route.is_prefix_of(other) { 0 } else { (old self).peeled(other) }
+  }
+
+  claim @pasted == old @pasted
+
   left = @peeled(route) - 1
   @close(route)
   if left > 0 { @counts[route] = left }
+  prove every other, _ in @counts { found_at(@pasted, @counts, other) is not none } by {
+    only_outer_counts_matter(@pasted, old @counts, @counts, other)
+  }
 }
 
 // Puts every layer back.
 pub fn Dissection.close(edit self, route: Route) {
+  claim every other: Route {
+    @peeled(other) == if route.is_prefix_of(other) { 0 } else { (old self).peeled(other) }
+  }
+
+  claim @pasted == old @pasted
+
   @counts.retain((other, _) => other.size < route.size or other[..route.size] != route)
+  prove every other, _ in @counts { found_at(@pasted, @counts, other) is not none } by {
+    only_outer_counts_matter(@pasted, old @counts, @counts, other)
+  }
 }
 
 // They're in the order of their pieces, and each is followed by those inside it.
 pub fn Dissection.peelings(self) -> List<Peeling> {
-  @counts.keys().sorted().map(route => {
+  // Each peeled piece is listed once, and no other.
+  claim is_permutation(result.map(it => it.route), @counts.keys())
+  claim every at in 1..result.size { not (result[at].route < result[at - 1].route) }
+
+  // It has as many layers off as its count says, and its address is read from the last of them.
+  claim every it in result { found_at(@pasted, @counts, it.route) == it.piece }
+  claim every it in result { is_peeled_from(it.onion, it.piece, @peeled(it.route)) }
+  claim every it in result { it.specimen == it.onion.address() }
+
+  in_order(@counts.keys()).map(route => {
     piece = @piece_at(route) else panic("a peeled piece has been covered up")
     onion = Onion(piece, @peeled(route))
     Peeling { route, piece, specimen: onion.address(), onion }
   })
 }
 
+fn in_order(routes: [Route]) -> List<Route> {
+  claim is_permutation(result, routes)
+  claim every at in 1..result.size { not (result[at] < result[at - 1]) }
+
+  routes.sorted()
+}
+
 fn Dissection.piece_at(self, route: Route) -> Piece? {
-  var piece: Piece = try @pasted.pieces.get(try route.first())
+  claim result == found_at(@pasted, @counts, route)
+
+  var piece: Piece? = @pasted.pieces.get(try route.first())
   for depth in 1..route.size {
-    specimen = try Onion(piece, @peeled(copy route[..depth])).address()
-    piece = try specimen.pieces.get(route[depth])
+    invariant piece == found_at(@pasted, @counts, route[..depth])
+
+    if piece is some(outer) {
+      piece = piece_inside(outer, @peeled(copy route[..depth]), route[depth])
+    }
   }
 
   piece
 }
 
+// Returns a piece of the address that shows when `peeled` layers are off `outer`.
+fn piece_inside(outer: Piece, peeled: Size, place: Int) -> Piece? {
+  claim if Onion(outer, peeled).address() is some(inner) {
+    result == inner.pieces.get(place)
+  } else {
+    result is none
+  }
+
+  specimen = try Onion(outer, peeled).address()
+  specimen.pieces.get(place)
+}
+
 // A user name is never opened, since an address encoded in it would be shown with a host.
 pub fn is_peelable(piece: Piece) -> Bool { piece.part is :path | :query | :fragment }
+
+// What a route leads to depends only on the counts of the pieces on the way.
+proof fn only_outer_counts_matter(
+  pasted: Specimen,
+  before: Map<Route, Size>,
+  after: Map<Route, Size>,
+  route: Route,
+) {
+  require every depth in 1..route.size { before.get(route[..depth]) == after.get(route[..depth]) }
+  decreases route.size
+  claim found_at(pasted, before, route) == found_at(pasted, after, route)
+
+  if route.size > 1 {
+    only_outer_counts_matter(pasted, before, after, route[..route.size - 1])
+  }
+}
+
+proof fn outer_pieces_are_found(
+  pasted: Specimen,
+  counts: Map<Route, Size>,
+  route: Route,
+  depth: Int,
+) {
+  require found_at(pasted, counts, route) is not none and 1 <= depth <= route.size
+  decreases route.size
+  claim found_at(pasted, counts, route[..depth]) is not none
+
+  if depth < route.size {
+    outer_pieces_are_found(pasted, counts, route[..route.size - 1], depth)
+  }
+}
