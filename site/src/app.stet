@@ -1,11 +1,15 @@
 import widgets/toasts
 import ./bench
+import ./rules/dissection { Dissection }
 import ./rules/specimen { Specimen }
 import ./views/intake { Intake }
 import ./views/legend { Legend }
 import ./views/outcome { Outcome }
 import ./views/overview { Overview }
 import ./views/plates { PastedPlate, PeeledPlate }
+
+// Every peel goes through `bench.peel`, which takes off one layer at most.
+claim never uses Dissection.peel except [bench.peel]
 
 // A whole link replaces the last one. If it were added to the end, the page would go on naming the
 // old link's host.

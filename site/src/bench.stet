@@ -12,6 +12,8 @@ pub live uncovered = findings_in(@current)
 pub fn examine(text: Str) { @current = Dissection(text) }
 
 pub fn peel(route: Route) {
+  claim Dissection.peel(route: route) called and Dissection.peel.calls.size == 1
+
   did_peel = @current.peel(route)
   if @current.peeled(route) == 0 { return toasts.show("Nothing in that parameter is encoded.") }
   if not did_peel { toasts.show("That one is already open.") }

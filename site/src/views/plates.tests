@@ -1,3 +1,4 @@
+import random
 import test_tabs { css, open_tab }
 import ../helpers { field, open_with, piece }
 
@@ -141,4 +142,50 @@ test "an at sign in a later parameter's value is remarked on, and the host is na
   expect tab.has_text(css(".peeled"), "This takes the address to end at the next &")
   tab.click("Copy a report")
   expect tab.copied()?.contains("- Note: This takes the address to end at the next &") == true
+}
+
+type Move = peel | peel_again | put_back | close
+
+// These are pieces 9 to 11, which would come out of order if their places were sorted as text.
+const repeated = "https://a.example?a&b&c&d&e&f&g&id=%252543&id=%252541&id=%252542"
+
+const layers_of: List<List<Text>> = [
+  ["%252543", "%2543", "%43", "C"],
+  ["%252541", "%2541", "%41", "A"],
+  ["%252542", "%2542", "%42", "B"],
+]
+
+test "the plates agree with a plain count of clicks" {
+  set_time_limit(120s)
+  tab = open_with(repeated)
+  var counts = [0, 0, 0], dice = random.new(1)
+  for _ in 0..120 {
+    at = dice.below(3)
+    match Move.all[dice.below(Move.all.size)] {
+      :peel => {
+        tab.click(piece("&id={layers_of[at][0]}"))
+        counts[at] = min(3, counts[at] + 1)
+      }
+      :peel_again => if 0 < counts[at] < 3 {
+        tab.click(css("#plate-{9 + at} button", text: "Peel another layer"))
+        counts[at] += 1
+      }
+      :put_back => if counts[at] > 1 {
+        tab.click(css("#plate-{9 + at} button", text: "Put a layer back"))
+        counts[at] -= 1
+      }
+      :close => if counts[at] > 0 {
+        tab.click(css("#plate-{9 + at} button.icon"))
+        counts[at] = 0
+      }
+    }
+
+    var shown = List<Text>()
+    for place, count in counts {
+      if count > 0 { shown.extend(layers_of[place][..=count]) }
+    }
+
+    expect tab.texts(css(".layers dd")) == shown
+    expect tab.texts(css(".piece")).join("") == repeated
+  }
 }

@@ -10,6 +10,13 @@ pub data Finding { route: Route, source: Text, specimen: Specimen, doubt: Text? 
 
 // The pasted address comes first, and each is followed by those inside it.
 pub fn findings_in(dissection: Dissection) -> List<Finding> {
+  claim result.size >= 1 and result[0].specimen == dissection.pasted
+  claim every finding in result[1..] {
+    any it in dissection.peelings() {
+      it.route == finding.route and it.specimen == finding.specimen
+    }
+  }
+
   pasted = Finding { route: [], source: "as pasted", specimen: dissection.pasted }
   [pasted] + dissection.peelings().filter_map(peeling => {
     Finding {
