@@ -50,6 +50,10 @@ pub spec fn joined(address: Address) -> [u8] {
 
 pub spec fn host_section(address: Address) -> [u8] { address.user + address.host + address.port }
 
+pub spec fn host_start(address: Address) -> Int {
+  address.before.size + address.scheme.size + address.slashes.size + address.user.size
+}
+
 // Of ASCII, a margin holds only spaces, control characters, brackets and quotes.
 spec fn is_margin(text: [u8]) -> Bool {
   every c in text {

@@ -1,8 +1,11 @@
 // Peels the percent encoding off a piece, one layer at a time.
 import url
+import ./address { host_start, planted_text_is_not_the_host, split }
 import ./overrun { Risk }
 import ./pieces { Piece }
 import ./specimen { Specimen }
+
+part proofs/onion
 
 // These are bytes, since an escape such as %FF doesn't decode to text.
 pub data Layer { name: List<u8>, value: List<u8> }
@@ -33,6 +36,10 @@ pub spec fn is_peeled_from(onion: Onion, piece: Piece, count: Int) -> Bool {
     }
 }
 
+spec fn stays_in_section(text: [u8]) -> Bool {
+  every c in text { c is not ('/' | '\\' | '?' | '#') }
+}
+
 pub fn Onion.new(piece: Piece, peeled: Size) -> Onion {
   claim result.layers.size == peeled + 1
   claim result.layers[0].name == piece.name and result.layers[0].value == piece.value
@@ -60,19 +67,44 @@ pub fn Onion.peeled(self) -> Size { @layers.size - 1 }
 
 pub fn Onion.exposed(self) -> read Layer { @layers[@peeled()] }
 
+// Peeling hasn't ended the host section inside an earlier layer's user name, if that layer has a
+// scheme or slashes, or the exposed address goes without them too.
+spec fn keeps_user_name(onion: Onion, depth: Size) -> Bool {
+  opaque
+
+  require depth < onion.peeled()
+
+  text = onion.layers[depth].value.utf8_lossy()
+  if not onion.layers[depth].value.has('@') { return true }
+  if text.size > Size.max_items() { return true }  // Only a proof's text can be so long.
+
+  earlier = split(text)
+  stays_in_section(decoded(earlier.user, onion.peeled() - depth))
+    or (earlier.is_bare() and not onion.exposes_bare_address())
+}
+
 // Returns the address that peeling has revealed. A server decodes a value once before it uses it,
 // so even one that looks like an address as it's written is read only after a layer is off.
 pub fn Onion.address(self) -> Specimen? {
-  spec last = Specimen(@layers[@layers.size - 1].value.utf8_lossy(), overrun: @overrun)
-  claim if result is some(specimen) { @layers.size > 1 and specimen == last }
+  // It's read from the exposed layer, and isn't decoded any further.
+  claim if result is some(specimen) {
+    @layers.size > 1 and specimen.text == @layers[@layers.size - 1].value.utf8_lossy()
+  }
 
-  // A web address with a valid host is given, unless an at sign puts that in doubt.
-  claim if @layers.size > 1
-      and last.address.kind() is :http | :https
-      and last.destination is :web(_, _) {
-    result is not none
-      or @overrun == :serious
-      or any depth in 0..@layers.size - 1 { @layers[depth].value.has('@') }
+  // No earlier layer's user name has been lost on the way to it.
+  claim if result is not none {
+    every depth in 0..@peeled() { keeps_user_name(self, depth) }
+  }
+
+  claim if result is some(specimen) and specimen.address.is_bare() {
+    specimen.address.host.is_empty() or @exposes_bare_address()
+  }
+
+  // A valid web address is given, unless an at sign puts its host in doubt.
+  claim if result is none and @peeled() > 0 and @reading(@peeled()) returns exposed {
+    if exposed.address.kind() is :http | :https and exposed.destination is :web(_, _) {
+      @overrun == :serious or any depth in 0..@peeled() { @layers[depth].value.has('@') }
+    }
   }
 
   if @peeled() == 0 or @has_two_readings() { return none }
@@ -84,6 +116,42 @@ pub fn Onion.address(self) -> Specimen? {
   if specimen.is_convincing() and not is_half_decoded { specimen } else { none }
 }
 
+// Whatever is planted between a piece's "https://" and an at sign, and however many layers come
+// off, the host of the address that's given begins after that at sign.
+pub proof fn peeling_makes_no_host_of_planted_text(
+  onion: Onion,
+  piece: Piece,
+  count: Size,
+  start: [u8],
+  planted: [u8],
+  rest: [u8],
+) {
+  require start == "https://" or start == "http://"
+  require piece.value == start + planted + "@" + rest and stays_in_section(planted)
+  require planted.size > 0 and planted[0] > ' '
+  require is_peeled_from(onion, piece, count) and is_utf8(decoded(piece.value, count))
+  claim if onion.address() is some(specimen) and onion.reading(0) returns _ {
+    host_start(specimen.address) > start.size + decoded(planted, count).size
+  }
+
+  if onion.address() is some(specimen) and onion.reading(0) returns written {
+    prove onion.layers[0].value == piece.value and written.text == piece.value
+    prove onion.layers[0].value[start.size + planted.size] == '@'
+    user_begins_with_planted(written, start, planted, rest)
+    user = written.address.user
+    prove user == planted + "@" + user[planted.size + 1..]
+    prove not written.address.is_bare()
+    prove keeps_user_name(onion, 0)
+    unfold keeps_user_name(onion, 0)
+    prove stays_in_section(decoded(user, count))
+    peeling_keeps_at_sign(planted, user[planted.size + 1..], count)
+    prove stays_in_section(decoded(planted, count))
+    peeling_keeps_at_sign(start + planted, rest, count)
+    peeling_keeps_plain_start(start, planted, count)
+    host_follows_planted(specimen, start, decoded(planted, count), decoded(rest, count))
+  }
+}
+
 // Some sites would find one host here, and some another. Naming either could mislead, so it isn't
 // given as an address.
 pub fn Onion.has_two_readings(self) -> Bool {
@@ -93,6 +161,11 @@ pub fn Onion.has_two_readings(self) -> Bool {
 // If "//bank.example%2F@a.example" is written just so, its host depends on whether it's decoded
 // before it's followed.
 pub fn Onion.loses_user_name(self) -> Bool {
+  claim result or every depth in 0..@peeled() { keeps_user_name(self, depth) }
+  claim if result {
+    any depth in 0..@peeled() { @layers[depth].value.has('@') }
+  }
+
   for depth in 0..@peeled() {
     if @loses_user_name_of(depth) { return true }
   }
@@ -102,12 +175,17 @@ pub fn Onion.loses_user_name(self) -> Bool {
 
 // Says whether peeling has put the end of a host section into the user name of an earlier layer.
 fn Onion.loses_user_name_of(self, depth: Size) -> Bool {
+  require depth < @peeled()
+  claim result or keeps_user_name(self, depth)
+  claim if result { @layers[depth].value.has('@') }
+
   if not @layers[depth].value.has('@') { return false }
 
   earlier = @reading(depth)
   user = Onion(Piece { part: :user, value: earlier.address.user }, @peeled() - depth)
-  user.exposed().value.any(c => c is '/' | '\\' | '?' | '#')
-    and is_rival(earlier, @reading(@peeled()))
+  prove user.exposed().value == decoded(earlier.address.user, @peeled() - depth)
+  proof unfold keeps_user_name(self, depth)
+  user.exposed().value.any(c => c is '/' | '\\' | '?' | '#') and @is_rival(earlier)
 }
 
 // Returns the risk that what looks like the host is only the start of a user name, whose at sign is
@@ -115,10 +193,9 @@ fn Onion.loses_user_name_of(self, depth: Size) -> Bool {
 pub fn Onion.risk_to_host(self) -> Risk {
   if @overrun == :absent { return :absent }
 
-  exposed = @reading(@peeled())
   for depth in 0..@layers.size {
     reading = @reading(depth)
-    if reading.address.ends_in_host_section() and is_rival(reading, exposed) { return @overrun }
+    if reading.address.ends_in_host_section() and @is_rival(reading) { return @overrun }
   }
 
   :absent
@@ -126,17 +203,22 @@ pub fn Onion.risk_to_host(self) -> Risk {
 
 // Reads a layer as if it had been pasted, whether or not it looks like an address.
 fn Onion.reading(self, depth: Size) -> Specimen {
+  require depth < @layers.size
+  claim result.text == @layers[depth].value.utf8_lossy()
+  claim result.address == split(@layers[depth].value.utf8_lossy())
+
   Specimen(@layers[depth].value.utf8_lossy(), overrun: @overrun)
 }
 
 // Says whether an earlier layer could be taken for an address as readily as the exposed one. That
 // isn't so of "https%3A%2F%2Fa.example%2F@ann", whose scheme shows only once it's decoded.
-fn is_rival(earlier: Specimen, exposed: Specimen) -> Bool {
-  not earlier.address.is_bare()
-    or earlier.is_convincing()
-    or (exposed.address.is_bare()
-      and not exposed.address.host.is_empty()
-      and exposed.is_convincing())
+fn Onion.is_rival(self, earlier: Specimen) -> Bool {
+  not earlier.address.is_bare() or earlier.is_convincing() or @exposes_bare_address()
+}
+
+fn Onion.exposes_bare_address(self) -> Bool {
+  exposed = @reading(@peeled())
+  exposed.address.is_bare() and not exposed.address.host.is_empty() and exposed.is_convincing()
 }
 
 // Peeling stops at an address, whose own pieces are then peeled. Decoding all of it again would

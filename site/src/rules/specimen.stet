@@ -25,7 +25,8 @@ pub type Specimen {
     }
   }
   // This makes the claims of `split` and `Destination.of` true of every address that's drawn.
-  claim @address == split(@text) and @destination == Destination.of(@address)
+  claim @address == split(@text)
+  claim @destination == Destination.of(@address)
 
 // A nested address is given the `overrun` of the piece that it was in.
 pub fn Specimen.new(text: Str, overrun: Risk = :absent) -> Specimen {
@@ -35,6 +36,8 @@ pub fn Specimen.new(text: Str, overrun: Risk = :absent) -> Specimen {
   address = split(text)
   cut = pieces_of(address)
   spec before = cut
+  prove joined(address) == text
+  prove rejoined(before) == text
   pieces = with_overruns(cut, overrun)
   proof risks_change_no_color(pieces, before)
   Specimen { text, pieces, destination: Destination.of(address), address }

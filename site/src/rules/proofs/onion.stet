@@ -1,0 +1,77 @@
+part of onion
+
+proof fn decoding_keeps_at_sign(before: [u8], after: [u8]) {
+  decreases before.size
+  claim url.percent_decode_spec(before + "@" + after)
+    == url.percent_decode_spec(before) + "@" + url.percent_decode_spec(after)
+
+  text = before + "@" + after
+  if before.size >= 1 {
+    decoding_keeps_at_sign(before[1..], after)
+    prove text[1..] == before[1..] + "@" + after
+  }
+
+  if before.size >= 3 {
+    decoding_keeps_at_sign(before[3..], after)
+    prove text[3..] == before[3..] + "@" + after
+  }
+}
+
+proof fn peeling_keeps_at_sign(before: [u8], after: [u8], times: Int) {
+  claim decoded(before + "@" + after, times) == decoded(before, times) + "@" + decoded(after, times)
+
+  if times > 0 {
+    peeling_keeps_at_sign(before, after, times - 1)
+    decoding_keeps_at_sign(decoded(before, times - 1), decoded(after, times - 1))
+  }
+}
+
+proof fn decoding_keeps_plain_start(start: [u8], rest: [u8]) {
+  require not start.has('%')
+  decreases start.size
+  claim url.percent_decode_spec(start + rest) == start + url.percent_decode_spec(rest)
+
+  if start.size > 0 {
+    decoding_keeps_plain_start(start[1..], rest)
+    prove (start + rest)[1..] == start[1..] + rest
+  }
+}
+
+proof fn peeling_keeps_plain_start(start: [u8], rest: [u8], times: Int) {
+  require not start.has('%')
+  claim decoded(start + rest, times) == start + decoded(rest, times)
+
+  if times > 0 {
+    peeling_keeps_plain_start(start, rest, times - 1)
+    decoding_keeps_plain_start(start, decoded(rest, times - 1))
+  }
+}
+
+proof fn user_begins_with_planted(specimen: Specimen, start: [u8], planted: [u8], rest: [u8]) {
+  require start == "https://" or start == "http://"
+  require specimen.text == start + planted + "@" + rest and stays_in_section(planted)
+  require split(specimen.text) returns _
+  require planted.size > 0 and planted[0] > ' '
+  claim specimen.address.user.starts_with(planted + "@")
+
+  address = specimen.address
+  user_start = address.before.size + address.scheme.size + address.slashes.size
+  host_follows_planted(specimen, start, planted, rest)
+  prove specimen.text.starts_with("https://") or specimen.text.starts_with("http://")
+  prove address.before.is_empty() and address.scheme.size == start.size - 2
+  prove specimen.text[address.scheme.size..user_start] == address.slashes
+  prove specimen.text[user_start..host_start(address)] == address.user
+  prove specimen.text[user_start] != '/'
+  prove if user_start > start.size { address.slashes[2] == planted[0] }
+  prove user_start == start.size
+}
+
+proof fn host_follows_planted(specimen: Specimen, start: [u8], planted: [u8], rest: [u8]) {
+  require start == "https://" or start == "http://"
+  require specimen.text == start + planted + "@" + rest and stays_in_section(planted)
+  claim host_start(specimen.address) - specimen.address.user.size
+    <= start.size + planted.size
+    < host_start(specimen.address)
+
+  planted_text_is_not_the_host(specimen.text, start.size, start.size + planted.size)
+}
