@@ -100,6 +100,12 @@ pub fn Onion.address(self) -> Specimen? {
     specimen.address.host.is_empty() or @exposes_bare_address()
   }
 
+  // If a site may well read on to an at sign in a later piece, the host section has ended by then.
+  claim if result is some(specimen) and @overrun == :serious {
+    address = specimen.address
+    address.host.is_empty() or (address.path + address.query + address.fragment).size > 0
+  }
+
   // A valid web address is given, unless an at sign puts its host in doubt.
   claim if result is none and @peeled() > 0 and @reading(@peeled()) returns exposed {
     if exposed.address.kind() is :http | :https and exposed.destination is :web(_, _) {
@@ -191,6 +197,11 @@ fn Onion.loses_user_name_of(self, depth: Size) -> Bool {
 // Returns the risk that what looks like the host is only the start of a user name, whose at sign is
 // in a later piece.
 pub fn Onion.risk_to_host(self) -> Risk {
+  claim result == :absent or result == @overrun
+  claim if @reading(@peeled()) returns exposed {
+    if exposed.address.ends_in_host_section() and exposed.is_convincing() { result == @overrun }
+  }
+
   if @overrun == :absent { return :absent }
 
   for depth in 0..@layers.size {

@@ -29,19 +29,77 @@ pub proof fn risks_change_no_color(first: [Piece], second: [Piece]) {
   }
 }
 
+spec fn has_no_section_end(text: [u8]) -> Bool {
+  every c in text { c is not ('/' | '?' | '#') }
+}
+
+spec fn comes_to_at_sign(text: [u8]) -> Bool {
+  any at, c in text { c == '@' and has_no_section_end(text[..at]) }
+}
+
+// A piece is at risk if the text after it comes to an at sign, and seriously so if it has no name.
+pub spec fn are_risks_marked(pieces: [Piece]) -> Bool {
+  opaque
+  every at, piece in pieces {
+    if comes_to_at_sign(rejoined(pieces[at + 1..])) { is_marked(piece) }
+  }
+}
+
+spec fn is_marked(piece: Piece) -> Bool {
+  piece.overrun == :serious or (piece.overrun == :slight and not piece.name.is_empty())
+}
+
+proof fn at_sign_is_here_or_beyond(here: [u8], beyond: [u8]) {
+  claim if comes_to_at_sign(here + beyond) {
+    comes_to_at_sign(here) or (has_no_section_end(here) and comes_to_at_sign(beyond))
+  }
+
+  prove every at, c in here + beyond {
+    if c == '@' and has_no_section_end((here + beyond)[..at]) {
+      if at < here.size {
+        here[at] == '@' and has_no_section_end(here[..at])
+      } else {
+        beyond[at - here.size] == '@' and has_no_section_end(here + beyond[..at - here.size])
+      }
+    }
+  }
+}
+
 // Sets each piece's `overrun`. `at_end` is the risk at the end of the whole address, which a nested
 // one takes over from the piece that it was in.
 pub fn with_overruns(take pieces: List<Piece>, at_end: Risk) -> List<Piece> {
   claim differ_only_in_risk(result, pieces)
+  claim are_risks_marked(result)
+  claim if result.last() is some(last) { last.overrun == at_end }
 
   spec given = pieces
   var if_named = at_end, if_nameless = at_end
   for at in reverse 0..pieces.size {
     invariant differ_only_in_risk(pieces, given)
+    invariant if at == pieces.size {
+      if_named == at_end and if_nameless == at_end
+    } else {
+      pieces[pieces.size - 1].overrun == at_end
+    }
 
+    invariant if comes_to_at_sign(rejoined(given[at..])) {
+      if_named != :absent and if_nameless == :serious
+    }
+
+    invariant every done in at..pieces.size {
+      if comes_to_at_sign(rejoined(given[done + 1..])) { is_marked(pieces[done]) }
+    }
+
+    prove given[at..] == [given[at]] + given[at + 1..]
+    prove rejoined(given[at..]) == written(given[at]) + rejoined(given[at + 1..])
+    proof at_sign_is_here_or_beyond(written(given[at]), rejoined(given[at + 1..]))
     pieces[at].overrun = if pieces[at].name.is_empty() { if_nameless } else { if_named }
     if_named = risk_before(pieces[at], if_named, is_named: true)
     if_nameless = risk_before(pieces[at], if_nameless, is_named: false)
+  }
+
+  prove every at in 0..pieces.size { rejoined(pieces[at + 1..]) == rejoined(given[at + 1..]) } by {
+    risks_change_no_color(pieces[at + 1..], given[at + 1..])
   }
 
   pieces
@@ -50,6 +108,13 @@ pub fn with_overruns(take pieces: List<Piece>, at_end: Risk) -> List<Piece> {
 // Returns the risk for an address that runs on into `piece`, given the risk beyond it. `is_named`
 // says whether that address is the value of a named parameter.
 fn risk_before(piece: Piece, beyond: Risk, is_named: Bool) -> Risk {
+  claim if comes_to_at_sign(written(piece)) {
+    result == :serious
+      or (result == :slight and is_named and not piece.name.is_empty() and not piece.name.has('@'))
+  }
+
+  claim if has_no_section_end(written(piece)) { Int(result) >= Int(beyond) }
+
   text = piece.text()
   end = text.bytes.find_in_or_end(section_ends)
   farther: Risk = if end == text.size { beyond } else { :absent }
@@ -60,8 +125,12 @@ fn risk_before(piece: Piece, beyond: Risk, is_named: Bool) -> Risk {
 }
 
 fn may_hold_at_sign(text: [u8]) -> Bool {
+  claim if text.has('@') { result }
+
   var layer: List<u8> = text
   for _ in 0..max_layers {
+    invariant if text.has('@') { layer == text }
+
     if layer.has('@') { return true }
     next = layer.percent_decode_lenient()
     if next.size == layer.size { return false }

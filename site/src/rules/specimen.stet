@@ -1,7 +1,7 @@
 // A specimen is an address that's laid out for the page to draw.
 import ./address { Address, joined, split }
 import ./destination { Destination }
-import ./overrun { Risk, risks_change_no_color, with_overruns }
+import ./overrun { Risk, are_risks_marked, risks_change_no_color, with_overruns }
 import ./pieces { Piece, are_colors_of, pieces_of, rejoined, written }
 
 pub type Specimen {
@@ -24,6 +24,7 @@ pub type Specimen {
       every at, c in written(piece) { at == 0 or c != '&' }
     }
   }
+  claim are_risks_marked(@pieces)
   // This makes the claims of `split` and `Destination.of` true of every address that's drawn.
   claim @address == split(@text)
   claim @destination == Destination.of(@address)
