@@ -132,10 +132,6 @@ pub proof fn planted_text_is_not_the_host(text: Str, start: Size, at_sign: Size)
 
   if split(text) returns address {
     rest = address.path + address.query + address.fragment
-    prove text.starts_with("https://") or text.starts_with("http://")
-    prove address.before.is_empty() and address.scheme.size == start - 2
-    prove if not rest.is_empty() { rest[0] is '/' | '\\' | '?' | '#' }
-    prove if not rest.is_empty() and host_section(address).is_empty() { rest[0] != '/' }
     at_sign_is_in_user(
       text[start - 2..],
       at_sign - start + 2,
@@ -167,9 +163,6 @@ proof fn at_sign_is_in_user(
   }
 
   claim slashes.size <= at_sign < slashes.size + user.size
-
-  prove if not rest.is_empty() { text[slashes.size + user.size + host.size] == rest[0] }
-  prove if user.size + host.size > 0 { text[slashes.size] != '/' }
 }
 
 pub fn cut_at(text: Str, at: Int) -> (Str, Str) {

@@ -122,6 +122,7 @@ fn Dissection.piece_at(self, route: Route) -> Piece? {
 
   var piece: Piece? = @pasted.pieces.get(try route.first())
   for depth in 1..route.size {
+    // The route has been followed this far.
     invariant piece == found_at(@pasted, @counts, route[..depth])
 
     if piece is some(outer) {

@@ -155,6 +155,7 @@ pub proof fn peeling_makes_no_host_of_planted_text(
     peeling_keeps_at_sign(start + planted, rest, count)
     peeling_keeps_plain_start(start, planted, count)
     host_follows_planted(specimen, start, decoded(planted, count), decoded(rest, count))
+    prove host_start(specimen.address) > start.size + decoded(planted, count).size
   }
 }
 
@@ -190,7 +191,6 @@ fn Onion.loses_user_name_of(self, depth: Size) -> Bool {
   earlier = @reading(depth)
   user = Onion(Piece { part: :user, value: earlier.address.user }, @peeled() - depth)
   prove user.exposed().value == decoded(earlier.address.user, @peeled() - depth)
-  proof unfold keeps_user_name(self, depth)
   user.exposed().value.any(c => c is '/' | '\\' | '?' | '#') and @is_rival(earlier)
 }
 

@@ -49,22 +49,6 @@ spec fn is_marked(piece: Piece) -> Bool {
   piece.overrun == :serious or (piece.overrun == :slight and not piece.name.is_empty())
 }
 
-proof fn at_sign_is_here_or_beyond(here: [u8], beyond: [u8]) {
-  claim if comes_to_at_sign(here + beyond) {
-    comes_to_at_sign(here) or (has_no_section_end(here) and comes_to_at_sign(beyond))
-  }
-
-  prove every at, c in here + beyond {
-    if c == '@' and has_no_section_end((here + beyond)[..at]) {
-      if at < here.size {
-        here[at] == '@' and has_no_section_end(here[..at])
-      } else {
-        beyond[at - here.size] == '@' and has_no_section_end(here + beyond[..at - here.size])
-      }
-    }
-  }
-}
-
 // Sets each piece's `overrun`. `at_end` is the risk at the end of the whole address, which a nested
 // one takes over from the piece that it was in.
 pub fn with_overruns(take pieces: List<Piece>, at_end: Risk) -> List<Piece> {
@@ -75,7 +59,6 @@ pub fn with_overruns(take pieces: List<Piece>, at_end: Risk) -> List<Piece> {
   spec given = pieces
   var if_named = at_end, if_nameless = at_end
   for at in reverse 0..pieces.size {
-    invariant differ_only_in_risk(pieces, given)
     invariant if at == pieces.size {
       if_named == at_end and if_nameless == at_end
     } else {
@@ -91,8 +74,6 @@ pub fn with_overruns(take pieces: List<Piece>, at_end: Risk) -> List<Piece> {
     }
 
     prove given[at..] == [given[at]] + given[at + 1..]
-    prove rejoined(given[at..]) == written(given[at]) + rejoined(given[at + 1..])
-    proof at_sign_is_here_or_beyond(written(given[at]), rejoined(given[at + 1..]))
     pieces[at].overrun = if pieces[at].name.is_empty() { if_nameless } else { if_named }
     if_named = risk_before(pieces[at], if_named, is_named: true)
     if_nameless = risk_before(pieces[at], if_nameless, is_named: false)

@@ -56,10 +56,7 @@ proof fn breaks_are_replaced(text: [u8]) {
 proof fn breaks_are_filtered(text: [u8]) {
   claim text.filter(c => c != '\t').filter(c => c != '\n').filter(c => c != '\r') == unbroken(text)
 
-  if text.size > 0 {
-    breaks_are_filtered(text[1..])
-    prove text == [text[0]] + text[1..]
-  }
+  if text.size > 0 { breaks_are_filtered(text[1..]) }
 }
 
 proof fn replacing_filters(text: [u8], dropped: [u8]) {
@@ -88,6 +85,8 @@ pub fn scheme_size(text: Str) -> Int {
   claim if text.starts_with("http://") { result == "http:".size }
 
   colon = text.bytes.skip(0, scheme_bytes)
+  prove if text.starts_with("https://") { colon == 5 and text.bytes[..colon] == "https" }
+  prove if text.starts_with("http://") { colon == 4 and text.bytes[..colon] == "http" }
   if text.get(colon) != ':' or text[0] is not ('a'..='z' | 'A'..='Z') { return 0 }
   if is_bare_host(text[..colon], without_breaks(text[colon + 1..])) { 0 } else { colon + 1 }
 }

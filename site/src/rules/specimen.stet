@@ -37,8 +37,6 @@ pub fn Specimen.new(text: Str, overrun: Risk = :absent) -> Specimen {
   address = split(text)
   cut = pieces_of(address)
   spec before = cut
-  prove joined(address) == text
-  prove rejoined(before) == text
   pieces = with_overruns(cut, overrun)
   proof risks_change_no_color(pieces, before)
   Specimen { text, pieces, destination: Destination.of(address), address }

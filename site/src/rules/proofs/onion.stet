@@ -1,20 +1,13 @@
 part of onion
 
+// An at sign is no hex digit, so no escape spans one.
 proof fn decoding_keeps_at_sign(before: [u8], after: [u8]) {
   decreases before.size
   claim url.percent_decode_spec(before + "@" + after)
     == url.percent_decode_spec(before) + "@" + url.percent_decode_spec(after)
 
-  text = before + "@" + after
-  if before.size >= 1 {
-    decoding_keeps_at_sign(before[1..], after)
-    prove text[1..] == before[1..] + "@" + after
-  }
-
-  if before.size >= 3 {
-    decoding_keeps_at_sign(before[3..], after)
-    prove text[3..] == before[3..] + "@" + after
-  }
+  if before.size >= 1 { decoding_keeps_at_sign(before[1..], after) }
+  if before.size >= 3 { decoding_keeps_at_sign(before[3..], after) }
 }
 
 proof fn peeling_keeps_at_sign(before: [u8], after: [u8], times: Int) {
@@ -31,10 +24,7 @@ proof fn decoding_keeps_plain_start(start: [u8], rest: [u8]) {
   decreases start.size
   claim url.percent_decode_spec(start + rest) == start + url.percent_decode_spec(rest)
 
-  if start.size > 0 {
-    decoding_keeps_plain_start(start[1..], rest)
-    prove (start + rest)[1..] == start[1..] + rest
-  }
+  if start.size > 0 { decoding_keeps_plain_start(start[1..], rest) }
 }
 
 proof fn peeling_keeps_plain_start(start: [u8], rest: [u8], times: Int) {
@@ -62,8 +52,6 @@ proof fn user_begins_with_planted(specimen: Specimen, start: [u8], planted: [u8]
   prove specimen.text[address.scheme.size..user_start] == address.slashes
   prove specimen.text[user_start..host_start(address)] == address.user
   prove specimen.text[user_start] != '/'
-  prove if user_start > start.size { address.slashes[2] == planted[0] }
-  prove user_start == start.size
 }
 
 proof fn host_follows_planted(specimen: Specimen, start: [u8], planted: [u8], rest: [u8]) {
