@@ -162,7 +162,7 @@ pub proof fn peeling_makes_no_host_of_planted_text(
 // Some sites would find one host here, and some another. Naming either could mislead, so it isn't
 // given as an address.
 pub fn Onion.has_two_readings(self) -> Bool {
-  @peeled() > 0 and (@loses_user_name() or @risk_to_host() == :serious)
+  @peeled() > 0 and (@loses_user_name() or (@overrun == :serious and @is_open_ended()))
 }
 
 // If "//bank.example%2F@a.example" is written just so, its host depends on whether it's decoded
@@ -197,19 +197,18 @@ fn Onion.loses_user_name_of(self, depth: Size) -> Bool {
 // Returns the risk that what looks like the host is only the start of a user name, whose at sign is
 // in a later piece.
 pub fn Onion.risk_to_host(self) -> Risk {
-  claim result == :absent or result == @overrun
+  if @overrun != :absent and @is_open_ended() { @overrun } else { :absent }
+}
+
+// Says whether some layer is an address whose host section lasts to the end of the piece.
+fn Onion.is_open_ended(self) -> Bool {
   claim if @reading(@peeled()) returns exposed {
-    if exposed.address.ends_in_host_section() and exposed.is_convincing() { result == @overrun }
+    if exposed.address.ends_in_host_section() and exposed.is_convincing() { result }
   }
 
-  if @overrun == :absent { return :absent }
-
-  for depth in 0..@layers.size {
-    reading = @reading(depth)
-    if reading.address.ends_in_host_section() and @is_rival(reading) { return @overrun }
-  }
-
-  :absent
+  addresses = @layers.map(layer => split(layer.value.utf8_lossy()))
+  if addresses.any(it => it.ends_in_host_section() and not it.is_bare()) { return true }
+  addresses.any(it => it.ends_in_host_section()) and @exposes_bare_address()
 }
 
 // Reads a layer as if it had been pasted, whether or not it looks like an address.
