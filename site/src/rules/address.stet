@@ -85,7 +85,9 @@ pub fn split(text: Str) -> Address {
   // Nor does it run on, to an at sign in the path, the query or the fragment.
   claim every c in result.user + result.host + result.port { c is not ('/' | '?' | '#') }
 
-  claim if result.kind().is_special() { not host_section(result).has('\\') }
+  claim if result.kind() is :missing | :http | :https | :network | :file {
+    not host_section(result).has('\\')
+  }
 
   // The parts round the section swallow none of it.
   claim is_margin(result.before) and is_margin(result.after)

@@ -80,6 +80,8 @@ pub fn Destination.of(address: Address) -> Destination {
 
 // Returns the machine that the click itself contacts. What an app does with a link is up to it.
 pub fn Destination.machine(self) -> Machine? {
+  claim if self is :web(machine, _) { result == machine }
+
   match self {
     :web(machine, _) | :shared_file(machine) => machine
     else => none
