@@ -13,24 +13,37 @@ It's written in Stet, whose pages are experimental, and has been tried only in C
 
 ## The rules that it keeps
 
-The proofs are about the functions in site/src/rules/, for calls that return. That those don't panic, and that the page draws their answers, is only tested.
+The proofs are about the values that the page is given to draw, for calls that return. That those calls don't panic, that each button calls the right one, and that the page draws their answers, is only tested.
 
-**The colored pieces join back into exactly what was pasted.** This is proved for any text, and for each nested address and the text that it was read from.
+**The colored pieces join back into exactly what was pasted.** This is proved for any text, and for each nested address and the layer that it was read from. It's also proved that the pieces of each color join into that part of the address, so a host always gets its piece. Where the user name gives way to the password, and where a path or a fragment is cut into pieces, is only tested.
 
-**Text before the at sign in the host section is never presented as the host.** It's proved that the host and port hold no at sign, that a host's section ends only at a `/`, `\`, `?`, `#` or the end of the link, that a piece colored as the host has the host's text, and that the machine which a click contacts is read from that text alone. Finding the link's ends and the start of its host section, and turning the host into a name or an IP address, are only tested.
+**Text before the at sign in the host section is never presented as the host.** It's proved that the host and port hold no at sign, that the host section ends at the first `/`, `?` or `#` (or `\` in a web address), and that the margins, the scheme and the slashes can't swallow an at sign. If the text begins with `https://` or `http://`, whatever is planted before the at sign is proved to come before the host. Recognizing other schemes and spellings, whether a link that isn't a web address has a host section, and which characters outside ASCII a margin takes, are only tested.
 
-**Repeated parameters keep their order.** It's proved that the query is cut at every `&` into pieces in the order written, and that every position of a name is listed, in rising order. Reading the names, and the wording of the note, are only tested.
+For a nested address, these are proved too:
+- If a piece's value is `https://` or `http://`, a name and an at sign, then the host comes after that at sign or isn't named, however many layers are off. This leaves out a name that begins with a space or a control character, and a layer that isn't UTF-8.
+- No host is named if peeling has put a `/`, `\`, `?` or `#` into the user name of an earlier layer. This leaves out a layer whose scheme and slashes were still encoded, as in `https%3A%2F%2Fa.example%2F@ann`, which is only tested.
+- A piece is marked if the text after it comes to an at sign before any `/`, `?` or `#`. If it has no name and its address ends in the host section, no host is named. Encoded at signs, what's done for a named parameter, and handing the mark to an address inside that one, are only tested.
 
-**Each click decodes only one layer.** It's proved that a peel adds one to that piece's count of layers or else nothing, that it changes no other piece's count, and that each layer is the one before it decoded once. Which pieces can be peeled, and which layers count as addresses, is only tested.
+**The page names the host that a click contacts first.** It's proved that an http or https address leads to a machine exactly when its host can be read and its port is valid, that the machine is read from the host alone, that the port is the one written or else 80 or 443, and that the verdict gives both. Reading a host's spelling as a name or an IP address is only tested, and so is whether a `file:` link, or a bare word or number, names a machine.
+
+**Repeated parameters keep their order.** It's proved that the query is cut at every `&` into pieces in the order written, that every position of a name is listed, in rising order, and that the plates are in the order of their pieces. Reading the names, and the wording of the note, are only tested.
+
+**Each click decodes only one layer.** It's proved that:
+- The page peels through one function, which adds one to that piece's count of layers or else nothing, and changes no other count. It does add one if the piece is in a path, a query or a fragment, and its value is still encoded and isn't yet an address.
+- There's one plate for each peeled piece, whose last layer is that piece decoded as many times as its count says. A nested address is read from that layer, and the addresses in the tree and the report come from the plates.
+- Putting a layer back takes one from the count, and closing clears it. Both close the pieces inside that one, and leave all others alone. A peeled piece is never left inside one that's covered up.
+
+Which layers count as addresses is only tested, except that a valid http or https one is proved to count where no at sign puts it in doubt.
 
 **A link is never sent, loaded, saved or made clickable.** package.stet denies the page's code the network, navigation, links and storage, and the compiler checks that.
 
-The notes and the report are only tested. test/against_chromium.mjs enters 4,000 awkward links in the built page, and compares the host and port that it shows with those from Chromium's own parser.
+The notes and the report are only tested. test/against_chromium.mjs enters 4,000 awkward links in the built page, and compares the host and port that it shows with those from Chromium's own parser. test/peel_against_chromium.mjs does so for the hosts of over a thousand nested links, a click at a time, and checks that what Chromium takes for a user name is never shown as a host.
 
 ## What to know
 
 - The page can't see redirects. A nested address is only somewhere that the outer host might send you.
 - Peeling stops at an address, and goes on in that address's own pieces. If decoding would turn a visible user name into a host, as in `#https://bank.example%2F@a.example`, the page says so and names neither.
+- The same goes if an `&` cuts an address off before an at sign, as in `?https://bank.example&x@a.example`. The exception is a named parameter with the at sign in another one's value, as in `?next=https://a.example&email=ann@b.example`. Honest links look like that, and nearly every site cuts them at the `&`, so the host is named, with a remark.
 - Only percent encoding is peeled, so an address in Base64 isn't spotted, and a `+` stays a `+`. Bytes that aren't UTF-8 are shown as �. The "Address inside" tag looks eight layers ahead, though you can peel deeper.
 - Text with no scheme is read as an address bar would read it. Spaces, brackets or quotes round a link are shown as ignored.
 - Pasting a whole link replaces the last one, and pasting a scrap into the field inserts it. Editing the field closes what was peeled, and the browser turns its carriage returns into line feeds.
