@@ -15,3 +15,7 @@ test "names in another case or another part aren't repeats" {
 test "an ampersand from HTML is pointed out" {
   expect first_body("https://a.example?a=1&amp;b=2").ends_with("called `amp;b`.")
 }
+
+test "a name is a repeat though a line break falls inside it" {
+  expect titles("https://a.example?next=1&ne\nxt=2").has("A parameter is repeated")
+}

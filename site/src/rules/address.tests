@@ -62,3 +62,8 @@ test "any text can be split" (scraps: List<Scrap>, tail: Text) {
   address = split(text)
   expect address.before + cuts(text).replace("|", "") + address.after == text.replace("|", "")
 }
+
+test "a link may begin on the line after its opening bracket" {
+  address = split("<\nhttps://a.example\n>")
+  expect (address.before, address.host, address.after) == ("<\n", "a.example", "\n>")
+}

@@ -90,3 +90,9 @@ test "an at sign in a later parameter hides no ordinary host" {
 
   expect hosts_inside("https://t.example{query}", [[2]]) == ["a.example"]
 }
+
+test "an escape is peeled though a line break falls inside it" {
+  text = "https://t.example?u=https%3A%2F%2Fevil.example%2\nF%40bank.example"
+  expect hosts_inside(text, [[2]]) == ["evil.example"]
+  expect hosts_inside("https://t.example?u=https%\r\n3A%2F%2Fa.example", [[2]]) == ["a.example"]
+}
