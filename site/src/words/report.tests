@@ -1,3 +1,4 @@
+import ../rules/dissection { Route }
 import ../rules/samples { Scrap, text_of }
 
 test "any text can be peeled and written up, with no invisible character left" (
@@ -26,4 +27,55 @@ test "an address with two readings stays in the report once it's peeled" {
     "Nested addresses: 1 address can be read in two ways and can’t be trusted, in the fragment. "
       + "1 address is still wrapped up, in the parameter `u`."
   )
+}
+
+fn peel_everything(edit dissection: Dissection, route: Route, piece_count: Size) {
+  for place in 0..piece_count {
+    inner: Route = route + [place]
+    while dissection.peel(inner) {}
+    specimen = dissection.peelings().first_where(it => it.route == inner)?.specimen else continue
+    peel_everything(edit dissection, inner, specimen.pieces.size)
+  }
+}
+
+// Returns the lines of the report, once all that can be peeled has been.
+fn full_report(text: Str) -> List<Text> {
+  var dissection = Dissection(text)
+  piece_count = dissection.pasted.pieces.size
+  peel_everything(edit dissection, [], piece_count)
+  report_on(dissection).lines().map(line => "{line}")
+}
+
+// Returns a copy of the link with a line break in it, if that does more than add a note.
+fn misread_wrapping(link: Str) -> Text? {
+  expected = full_report(link)
+  for count in 0..=link.char_count() {
+    first_line = link.first_chars(count)
+    wrapped = "{first_line}\r\n{link[first_line.size..]}"
+    lines = full_report(wrapped).filter(line => not line.contains("There are line breaks"))
+    if lines != expected { return wrapped }
+  }
+
+  none
+}
+
+test "a line break changes nothing that's found in a link" (scraps: List<Scrap>) {
+  set_time_limit(120s)
+  start = each("", "https://", "file:", "https://a.example", "https://a.example?")
+  link = start + text_of(scraps[..min(scraps.size, 8)].filter(scrap => scrap != :line_break))
+  expect misread_wrapping(link) is none
+}
+
+test "a line break changes none of the notes" {
+  link = each(
+    "<https://a.example?u=https%253A%252F%252Fb.example&amp;id=1&%75=2&&>",
+    "https://a.example/x/%2e./https://b.example/c?https://c.example/?d=1",
+    "https://a.example#@b.example",
+    "https://a.example?//b.example&x%40c.example",
+    "hxxps://bank%2Eexample@a[.]example",
+    "file://C:/a",
+    "http://0x7f.1:80",
+  )
+
+  expect misread_wrapping(link) is none
 }
