@@ -40,7 +40,8 @@ pub fn late_at_sign_note(specimen: Specimen) -> Note? {
   machine = try specimen.destination.machine()
   place = try specimen.pieces.find_where(piece => piece.part is :path | :query | :fragment)
   piece = specimen.pieces[place]
-  (between, some(decoy)) = piece.value.cut('@') else return none
+  value = without_breaks(piece.value)
+  (between, some(decoy)) = value.cut('@') else return none
 
   // "/@ann" is an ordinary path, and "?to=ann@a.example" an ordinary parameter.
   is_decoy =

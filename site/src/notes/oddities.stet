@@ -41,11 +41,13 @@ pub fn slashes_note(specimen: Specimen) -> Note? {
 pub fn defanged_note(specimen: Specimen) -> Note? {
   address = specimen.address
   scheme = scheme_name(address.scheme)
-  if scheme is not ("hxxp" | "hxxps") and not address.host.contains("[.]") { return none }
+  if scheme is not ("hxxp" | "hxxps") and not without_breaks(address.host).contains("[.]") {
+    return none
+  }
 
   // It's split again, since a backslash ends the host section under http but not under hxxp.
   rest = "{address.slashes}{address.user}{address.host}{address.port}{address.path}"
-  machine = try Specimen("http:{rest.replace("[.]", ".")}").destination.machine()
+  machine = try Specimen("http:{without_breaks(rest).replace("[.]", ".")}").destination.machine()
   body = "People write {quote("hxxp")} or {quote("[.]")} so that a suspect link can’t be clicked. "
     + "With that undone, its host is {quote(machine.text())}."
   places = places_where(specimen, piece => piece.part is :scheme | :host)

@@ -1,5 +1,6 @@
 import ../rules/pieces { Piece }
 import ../rules/repeats { Key, places_by_key }
+import ../rules/scheme { without_breaks }
 import ../rules/specimen { Specimen }
 import ../words/prose { quote, series }
 import ./note { Note, places_where }
@@ -20,13 +21,17 @@ pub fn repeat_notes(specimen: Specimen) -> List<Note> {
 }
 
 fn quoted_value(piece: Piece) -> Text {
-  if piece.name.is_empty() or piece.value.is_empty() { "no value" } else { quote(piece.value) }
+  value = without_breaks(piece.value)
+  if piece.name.is_empty() or value.is_empty() { "no value" } else { quote(value) }
 }
 
 pub fn html_note(specimen: Specimen) -> Note? {
-  places = places_where(specimen, piece => piece.opening == "&" and piece.name.starts_with("amp;"))
-  name = specimen.pieces[try places.first()].name.trim_suffix("=")
+  places =
+    places_where(specimen, piece => piece.opening == "&" and sent_name(piece).starts_with("amp;"))
+  name = sent_name(specimen.pieces[try places.first()])
   body = "HTML writes {quote("&")} as {quote("&amp;")}. As the link stands here, it has a "
     + "parameter called {quote(name)}."
   Note { title: "This may have been copied from HTML", body, places }
 }
+
+fn sent_name(piece: Piece) -> Text { without_breaks(piece.name).trim_suffix("=") }

@@ -179,12 +179,20 @@ fn cut_margins(text: Str) -> (Str, Str, Str) {
   claim result.0 + result.1 + result.2 == text
   claim is_margin(result.0) and is_margin(result.2)
 
-  unindented = without_first_blanks(text)
-  trimmed = without_last_blanks(unindented)
+  (outer_before, trimmed, _) = cut_blanks(text)
   wrapper = wrapper_size(trimmed)
-  (before, rest) = cut_at(text, text.size - unindented.size + wrapper)
-  (link, after) = cut_at(rest, trimmed.size - 2 * wrapper)
-  (before, link, after)
+  (inner_before, link, _) = cut_blanks(trimmed[wrapper..trimmed.size - wrapper])
+  (before, rest) = cut_at(text, outer_before.size + wrapper + inner_before.size)
+  (before, link, rest[link.size..])
+}
+
+fn cut_blanks(text: Str) -> (Str, Str, Str) {
+  claim result.0 + result.1 + result.2 == text
+  claim is_margin(result.0) and is_margin(result.2)
+
+  (before, rest) = cut_at(text, text.size - without_first_blanks(text).size)
+  (middle, after) = cut_at(rest, without_last_blanks(rest).size)
+  (before, middle, after)
 }
 
 fn without_first_blanks(text: Str) -> Str {

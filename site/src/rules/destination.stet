@@ -46,7 +46,7 @@ pub fn Destination.of(address: Address) -> Destination {
   claim if result is :app(_, machine) { Machine.read(address.host) == machine }
 
   // A web address leads to its host if that and its port are valid, and otherwise nowhere.
-  spec has_valid_host = not address.host.is_empty() and Machine.read(address.host) is not none
+  spec has_valid_host = unbroken(address.host).size > 0 and Machine.read(address.host) is not none
   claim if address.kind() is :http | :https
       or (address.kind() == :missing and not address.slashes.is_empty()) {
     if has_valid_host and has_valid_port(address) {
@@ -89,7 +89,7 @@ pub fn Destination.machine(self) -> Machine? {
 }
 
 fn on_the_web(address: Address) -> Destination {
-  if address.host.is_empty() { return :nowhere(:no_host) }
+  if without_breaks(address.host).is_empty() { return :nowhere(:no_host) }
 
   machine = Machine.read(address.host) else return :nowhere(:bad_host)
   digits = without_breaks(address.port).trim_prefix(":")
@@ -116,9 +116,10 @@ fn without_scheme(address: Address) -> Destination {
 
   // An address bar would search for a single word or number, and not visit it.
   destination = on_the_web(address)
+  (host, port) = (without_breaks(address.host), without_breaks(address.port))
   is_host = match destination.machine() {
-    some(:named(name)) => name.ascii.has('.') or name.ascii == "localhost" or address.port.size > 1
-    some(:numbered(_)) => address.host.to_int() is none or not address.path.is_empty()
+    some(:named(name)) => name.ascii.has('.') or name.ascii == "localhost" or port.size > 1
+    some(:numbered(_)) => host.to_int() is none or not address.path.is_empty()
     none => false
   }
 
@@ -126,13 +127,13 @@ fn without_scheme(address: Address) -> Destination {
 }
 
 fn on_a_disk(address: Address) -> Destination {
-  // In file://C:/notes.txt, the drive's letter stands where a host would.
-  if address.user.is_empty() and address.host.size == 1 and address.port == ":" {
-    return :local_file
-  }
+  (host, port) = (without_breaks(address.host), without_breaks(address.port))
 
-  if not address.user.is_empty() or not address.port.is_empty() { return :nowhere(:bad_host) }
-  if without_breaks(address.host).is_empty() { return :local_file }
+  // In file://C:/notes.txt, the drive's letter stands where a host would.
+  if address.user.is_empty() and host.size == 1 and port == ":" { return :local_file }
+
+  if not address.user.is_empty() or not port.is_empty() { return :nowhere(:bad_host) }
+  if host.is_empty() { return :local_file }
 
   machine = Machine.read(address.host) else return :nowhere(:bad_host)
   if machine.text() == "localhost" { :local_file } else { :shared_file(machine) }

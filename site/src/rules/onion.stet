@@ -3,6 +3,7 @@ import url
 import ./address { host_start, planted_text_is_not_the_host, split }
 import ./overrun { Risk }
 import ./pieces { Piece }
+import ./scheme { unbroken, without_breaks }
 import ./specimen { Specimen }
 
 part proofs/onion
@@ -10,7 +11,7 @@ part proofs/onion
 // These are bytes, since an escape such as %FF doesn't decode to text.
 pub data Layer { name: List<u8>, value: List<u8> }
 
-// The first layer is the piece as it was written.
+// The first layer is the piece as a browser sends it, without any line breaks.
 pub type Onion { pub readonly layers: List<Layer>, pub readonly overrun: Risk }
   claim @layers.size >= 1
   claim every at in 1..@layers.size { is_next_layer(@layers[at - 1], @layers[at]) }
@@ -32,7 +33,8 @@ pub spec fn is_peeled_from(onion: Onion, piece: Piece, count: Int) -> Bool {
   onion.layers.size == count + 1
     and onion.overrun == piece.overrun
     and every depth, layer in onion.layers {
-      layer.name == decoded(piece.name, depth) and layer.value == decoded(piece.value, depth)
+      layer.name == decoded(unbroken(piece.name), depth)
+        and layer.value == decoded(unbroken(piece.value), depth)
     }
 }
 
@@ -42,11 +44,12 @@ spec fn stays_in_section(text: [u8]) -> Bool {
 
 pub fn Onion.new(piece: Piece, peeled: Size) -> Onion {
   claim result.layers.size == peeled + 1
-  claim result.layers[0].name == piece.name and result.layers[0].value == piece.value
+  claim result.layers[0].name == unbroken(piece.name)
+    and result.layers[0].value == unbroken(piece.value)
   claim is_peeled_from(result, piece, peeled)
 
-  written = Layer { name: piece.name.bytes, value: piece.value.bytes }
-  var onion = Onion { layers: [written], overrun: piece.overrun }
+  sent = Layer { name: without_breaks(piece.name).bytes, value: without_breaks(piece.value).bytes }
+  var onion = Onion { layers: [sent], overrun: piece.overrun }
   for _ in 0..peeled { onion.peel() }
   onion
 }
@@ -61,6 +64,19 @@ fn decode(bytes: [u8]) -> List<u8> {
 
   proof url.percent_decoded_matches_spec(bytes)
   bytes.percent_decode_lenient()
+}
+
+fn decode_repeatedly(bytes: [u8], times: Size) -> List<u8> {
+  claim result == decoded(bytes, times)
+
+  var layer: List<u8> = bytes
+  for done in 0..times {
+    invariant layer == decoded(bytes, done)
+
+    layer = decode(layer)
+  }
+
+  layer
 }
 
 pub fn Onion.peeled(self) -> Size { @layers.size - 1 }
@@ -133,15 +149,18 @@ pub proof fn peeling_makes_no_host_of_planted_text(
   rest: [u8],
 ) {
   require start == "https://" or start == "http://"
-  require piece.value == start + planted + "@" + rest and stays_in_section(planted)
+  require unbroken(piece.value) == start + planted + "@" + rest and stays_in_section(planted)
   require planted.size > 0 and planted[0] > ' '
-  require is_peeled_from(onion, piece, count) and is_utf8(decoded(piece.value, count))
+  require is_peeled_from(onion, piece, count) and is_utf8(decoded(unbroken(piece.value), count))
   claim if onion.address() is some(specimen) and onion.reading(0) returns _ {
     host_start(specimen.address) > start.size + decoded(planted, count).size
   }
 
   if onion.address() is some(specimen) and onion.reading(0) returns written {
-    prove onion.layers[0].value == piece.value and written.text == piece.value
+    sent = without_breaks(piece.value)
+    prove onion.layers[0].value == decoded(unbroken(piece.value), 0)
+    prove onion.layers[0].value == sent
+    prove written.text == sent
     prove onion.layers[0].value[start.size + planted.size] == '@'
     user_begins_with_planted(written, start, planted, rest)
     user = written.address.user
@@ -189,9 +208,8 @@ fn Onion.loses_user_name_of(self, depth: Size) -> Bool {
   if not @layers[depth].value.has('@') { return false }
 
   earlier = @reading(depth)
-  user = Onion(Piece { part: :user, value: earlier.address.user }, @peeled() - depth)
-  prove user.exposed().value == decoded(earlier.address.user, @peeled() - depth)
-  user.exposed().value.any(c => c is '/' | '\\' | '?' | '#') and @is_rival(earlier)
+  user = decode_repeatedly(earlier.address.user, @peeled() - depth)
+  user.any(c => c is '/' | '\\' | '?' | '#') and @is_rival(earlier)
 }
 
 // Returns the risk that what looks like the host is only the start of a user name, whose at sign is

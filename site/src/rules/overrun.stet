@@ -1,6 +1,7 @@
 // A nested address is cut off where its piece ends, but a site may read on. In
 // "?https://bank.example&x@a.example" it would come to an at sign, and find another host.
 import ./pieces { Part, Piece, colored, rejoined, written }
+import ./scheme { without_breaks }
 
 // The risk that a host section which is open at the end of a piece goes on to an at sign. It's
 // `slight` if the piece is a named parameter and the at sign is in the value of another, as in
@@ -99,18 +100,18 @@ fn risk_before(piece: Piece, beyond: Risk, is_named: Bool) -> Risk {
   text = piece.text()
   end = text.bytes.find_in_or_end(section_ends)
   farther: Risk = if end == text.size { beyond } else { :absent }
-  if farther == :serious or not may_hold_at_sign(text.bytes[..end]) { return farther }
+  if farther == :serious or not may_hold_at_sign(text[..end]) { return farther }
 
   is_in_value = not piece.name.is_empty() and not may_hold_at_sign(piece.name)
   if is_named and is_in_value { :slight } else { :serious }
 }
 
-fn may_hold_at_sign(text: [u8]) -> Bool {
+fn may_hold_at_sign(text: Str) -> Bool {
   claim if text.has('@') { result }
 
-  var layer: List<u8> = text
+  var layer = without_breaks(text).into_bytes()
   for _ in 0..max_layers {
-    invariant if text.has('@') { layer == text }
+    invariant if text.has('@') { layer.has('@') }
 
     if layer.has('@') { return true }
     next = layer.percent_decode_lenient()

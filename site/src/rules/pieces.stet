@@ -1,6 +1,7 @@
 // Cuts an address's parts into the pieces that the page colors, such as one for each parameter.
 import ./address { Address, cut_at, joined }
 import ./overrun { Risk }
+import ./scheme { without_breaks }
 
 pub table Part | label: Str {
   margin       | "ignored"
@@ -37,7 +38,7 @@ pub fn Piece.text(self) -> Text {
 }
 
 pub fn Piece.is_parameter(self) -> Bool {
-  not @name.is_empty() or (@part == :query and not @value.is_empty())
+  not @name.is_empty() or (@part == :query and not without_breaks(@value).is_empty())
 }
 
 pub spec fn written(piece: Piece) -> [u8] {
@@ -152,8 +153,15 @@ fn path_pieces(address: Address) -> List<Piece> {
 
 // Archives and proxies end their path with another address, which is kept in one piece.
 fn embedded_link_start(path: Str) -> Int {
-  lower = path.lower_ascii()
-  min(lower.find_bytes("/http://") else path.size, lower.find_bytes("/https://") else path.size)
+  segments = path.split('/').list()
+  names = segments.map(segment => without_breaks(segment).lower_ascii())
+  for at in 1..names.size - 2 {
+    if names[at] is "http:" | "https:" and names[at + 1].is_empty() {
+      return segments[..at].join("/").size
+    }
+  }
+
+  path.size
 }
 
 // Apps keep parameters in the fragment too, as in "#token=1&state=2" or "#/login?next=3".
@@ -228,5 +236,5 @@ fn read_piece(part: Part, text: Str) -> Piece {
 // In "?https://a.example/?b=c" the equals sign belongs to the inner address, so there's no name.
 fn name_size(pair: Str) -> Int {
   equals = pair.bytes.find('=') else return 0
-  if pair[..equals].contains("://") { 0 } else { equals + 1 }
+  if without_breaks(pair[..equals]).contains("://") { 0 } else { equals + 1 }
 }

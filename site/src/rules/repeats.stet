@@ -1,5 +1,6 @@
 // Finds the parameters that share a name.
 import ./pieces { Part, Piece }
+import ./scheme { without_breaks }
 
 // A server decodes names before it compares them, so "%69d" repeats "id".
 pub data Key { part: Part, name: List<u8> }
@@ -8,7 +9,7 @@ pub fn Key.of(piece: Piece) -> Key? {
   if not piece.is_parameter() { return none }
 
   name = if piece.name.is_empty() { piece.value[..] } else { piece.name.trim_suffix("=") }
-  Key { part: piece.part, name: name.percent_decode_lenient(plus_is_space: true) }
+  Key { part: piece.part, name: without_breaks(name).percent_decode_lenient(plus_is_space: true) }
 }
 
 // Returns the positions at which each key is found.
