@@ -96,3 +96,8 @@ test "an escape is peeled though a line break falls inside it" {
   expect hosts_inside(text, [[2]]) == ["evil.example"]
   expect hosts_inside("https://t.example?u=https%\r\n3A%2F%2Fa.example", [[2]]) == ["a.example"]
 }
+
+test "peeling an address makes no host of a user name in one inside it" {
+  text = "https://t.example?https://u.example?https://bank.example%2F@evil.example"
+  expect not hosts_inside(text, [[2], [2, 2]]).has("bank.example")
+}
