@@ -1,4 +1,4 @@
-import ./samples { Scrap, text_of }
+import ./samples { Scrap, fully_peeled, text_of }
 
 // Its pieces 2 and 3 are the parameters, and piece 2 of the inner address is another.
 const link = "https://a.example?to=https%3A%2F%2Fb.example%3Fq%3D%252541&to=%252542"
@@ -100,4 +100,43 @@ test "an escape is peeled though a line break falls inside it" {
 test "peeling an address makes no host of a user name in one inside it" {
   text = "https://t.example?https://u.example?https://bank.example%2F@evil.example"
   expect not hosts_inside(text, [[2], [2, 2]]).has("bank.example")
+}
+
+table Carrier | start: Str {
+  parameter   | "https://t.example/?u="
+  query       | "https://t.example?"
+  fragment    | "//t.example/#"
+  route       | "https://t.example/#/go?u="
+  path        | "https://t.example/2020/"
+}
+
+table Filler     | text: Str {
+  letter         | "x"
+  port           | ":1"
+  ampersand      | "&"
+  slash          | "%2F"
+  backslash      | "%5C"
+  question_mark  | "%3F"
+  hash           | "%23"
+  parameter      | "%26v%3D"
+  deep_slash     | "%252F"
+  deep_parameter | "%2526v%253D"
+}
+
+type Carriers = List<Carrier> where 1 <= it.size <= 4
+type Fillers = List<Filler> where it.size <= 3
+
+fn all_hosts_inside(text: Str) -> List<Text> {
+  fully_peeled(text).peelings().filter_map(peeling => peeling.specimen?.address.host)
+}
+
+test "a user name in plain sight is never a host, however many addresses carry it" (
+  carriers: Carriers,
+  fillers: Fillers,
+) {
+  set_time_limit(120s)
+  planted =
+    each("https://", "ftp:", "//", "www.") + "bank.example" + fillers.map(it => it.text).join("")
+  text = carriers.map(it => it.start).join("") + "{planted}@evil.example/"
+  expect not all_hosts_inside(text).any(host => host.contains("bank"))
 }

@@ -1,3 +1,5 @@
+import ./dissection { Dissection, Route }
+
 // Random text rarely looks like an address, so generated tests build theirs from these scraps.
 pub table Scrap   | text: Str {
   https           | "https://"
@@ -28,3 +30,20 @@ pub table Scrap   | text: Str {
 }
 
 pub fn text_of(scraps: [Scrap]) -> Text { scraps.map(scrap => scrap.text).join("") }
+
+// Clicks every piece at every depth, until nothing more comes off.
+pub fn fully_peeled(text: Str) -> Dissection {
+  var dissection = Dissection(text)
+  piece_count = dissection.pasted.pieces.size
+  peel_everything(edit dissection, [], piece_count)
+  dissection
+}
+
+fn peel_everything(edit dissection: Dissection, route: Route, piece_count: Size) {
+  for place in 0..piece_count {
+    inner: Route = route + [place]
+    while dissection.peel(inner) {}
+    specimen = dissection.peelings().first_where(it => it.route == inner)?.specimen else continue
+    peel_everything(edit dissection, inner, specimen.pieces.size)
+  }
+}

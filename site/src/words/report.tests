@@ -1,5 +1,4 @@
-import ../rules/dissection { Route }
-import ../rules/samples { Scrap, text_of }
+import ../rules/samples { Scrap, fully_peeled, text_of }
 
 test "any text can be peeled and written up, with no invisible character left" (
   scraps: List<Scrap>,
@@ -29,21 +28,8 @@ test "an address with two readings stays in the report once it's peeled" {
   )
 }
 
-fn peel_everything(edit dissection: Dissection, route: Route, piece_count: Size) {
-  for place in 0..piece_count {
-    inner: Route = route + [place]
-    while dissection.peel(inner) {}
-    specimen = dissection.peelings().first_where(it => it.route == inner)?.specimen else continue
-    peel_everything(edit dissection, inner, specimen.pieces.size)
-  }
-}
-
-// Returns the lines of the report, once all that can be peeled has been.
 fn full_report(text: Str) -> List<Text> {
-  var dissection = Dissection(text)
-  piece_count = dissection.pasted.pieces.size
-  peel_everything(edit dissection, [], piece_count)
-  report_on(dissection).lines().map(line => "{line}")
+  report_on(fully_peeled(text)).lines().map(line => "{line}")
 }
 
 // Returns a copy of the link with a line break in it, if that does more than add a note.
