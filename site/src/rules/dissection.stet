@@ -1,6 +1,6 @@
 // A dissection is a pasted address, and how far each of its pieces has been peeled.
 import ./onion { Onion, is_peeled_from }
-import ./pieces { Piece }
+import ./pieces { Piece, is_peelable }
 import ./specimen { Specimen }
 
 // The route [3, 5] leads to piece 5 of the address that's inside piece 3 of the pasted one.
@@ -144,9 +144,6 @@ fn piece_inside(outer: Piece, peeled: Size, place: Int) -> Piece? {
   specimen = try Onion(outer, peeled).address()
   specimen.pieces.get(place)
 }
-
-// A user name is never opened, since an address encoded in it would be shown with a host.
-pub fn is_peelable(piece: Piece) -> Bool { piece.part is :path | :query | :fragment }
 
 // What a route leads to depends only on the counts of the pieces on the way.
 proof fn only_outer_counts_matter(

@@ -140,3 +140,41 @@ test "a user name in plain sight is never a host, however many addresses carry i
   text = carriers.map(it => it.start).join("") + "{planted}@evil.example/"
   expect not all_hosts_inside(text).any(host => host.contains("bank"))
 }
+
+// Encoders differ in what they leave alone.
+table Encoder | spared: Str {
+  thorough    | ""
+  for_paths   | "/"
+  for_queries | ":/@"
+}
+
+fn Encoder.encode(self, text: Str) -> Text {
+  text.char_list()
+    .map(c => if @spared.chars.has(c) { "{c}" } else { "{c}".percent_encode() })
+    .join("")
+}
+
+type Encoders = List<Encoder> where 1 <= it.size <= 4
+
+test "an honest at sign hides no host, however often its link is wrapped" (encoders: Encoders) {
+  set_time_limit(120s)
+  var text: Text = "https://a.example" + each(
+    "/@ann/posts?from=%2Fhome",
+    "/leave.php?list=a%26b&email=ann@b.example",
+    "/login?email=ann@b.example&next=%2Fcart#top",
+    "/maps/Caf%C3%A9/@48.1,11.5,17z/",
+  )
+
+  for encoder in encoders { text = "https://t.example/go?u={encoder.encode(text)}&id=7" }
+  expect all_hosts_inside(text) == List<Text>.filled(encoders.size - 1, "t.example") + ["a.example"]
+}
+
+test "a user name is no host, even if it's nested deeper than the page looks ahead" {
+  text = "https://t.example?".repeat(12) + "https://bank.example%2F@evil.example"
+  expect not all_hosts_inside(text).has("bank.example")
+}
+
+test "a decoded ampersand makes no host of a user name further in" {
+  text = "https://t.example?u=".repeat(2) + "//t.example/www.bank.example%26v%3D@evil.example/"
+  expect not all_hosts_inside(text).has("www.bank.example")
+}

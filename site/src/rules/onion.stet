@@ -1,8 +1,8 @@
 // Peels the percent encoding off a piece, one layer at a time.
 import url
 import ./address { host_start, planted_text_is_not_the_host, split }
-import ./overrun { Risk }
-import ./pieces { Piece }
+import ./overrun { Risk, with_overruns }
+import ./pieces { Piece, is_peelable, pieces_of }
 import ./scheme { unbroken, without_breaks }
 import ./specimen { Specimen }
 
@@ -132,10 +132,14 @@ pub fn Onion.address(self) -> Specimen? {
   if @peeled() == 0 or @has_two_readings() { return none }
 
   specimen = @reading(@peeled())
+  if is_ready_to_lay_out(specimen) { specimen } else { none }
+}
+
+fn is_ready_to_lay_out(specimen: Specimen) -> Bool {
   is_half_decoded = specimen.destination is :nowhere(_)
     and specimen.address.user.is_empty()
     and has_escape(specimen.address.host + specimen.address.port)
-  if specimen.is_convincing() and not is_half_decoded { specimen } else { none }
+  specimen.is_convincing() and not is_half_decoded
 }
 
 // Whatever is planted between a piece's "https://" and an at sign, and however many layers come
@@ -181,7 +185,8 @@ pub proof fn peeling_makes_no_host_of_planted_text(
 // Some sites would find one host here, and some another. Naming either could mislead, so it isn't
 // given as an address.
 pub fn Onion.has_two_readings(self) -> Bool {
-  @peeled() > 0 and (@loses_user_name() or (@overrun == :serious and @is_open_ended()))
+  if @peeled() == 0 { return false }
+  @loses_user_name() or (@overrun == :serious and @is_open_ended()) or @disturbs_inner_host()
 }
 
 // If "//bank.example%2F@a.example" is written just so, its host depends on whether it's decoded
@@ -210,6 +215,59 @@ fn Onion.loses_user_name_of(self, depth: Size) -> Bool {
   earlier = @reading(depth)
   user = decode_repeatedly(earlier.address.user, @peeled() - depth)
   user.any(c => c is '/' | '\\' | '?' | '#') and @is_rival(earlier)
+}
+
+// A layer comes off all the addresses inside this one too. If that could move the host of one, its
+// own layers would no longer show it, so the doubt has to be raised here.
+pub fn Onion.disturbs_inner_host(self) -> Bool {
+  claim if result {
+    @overrun == :serious or any depth in 0..@peeled() { @layers[depth].value.has('@') }
+  }
+
+  if not (@overrun == :serious or @layers[..@peeled()].any(layer => layer.value.has('@'))) {
+    return false
+  }
+
+  if not is_ready_to_lay_out(@reading(@peeled())) { return false }
+
+  for depth in 0..@peeled() {
+    value = @layers[depth].value
+    if value == @exposed().value { break }
+    if holds_host_at_stake(value.utf8_lossy(), @overrun, @peeled() - depth) { return true }
+  }
+
+  false
+}
+
+// An at sign that's nested too deep to look at is taken to put a host at stake.
+fn holds_host_at_stake(text: Str, overrun: Risk, peeled: Size) -> Bool {
+  var pieces = pieces_near_at_signs(text, overrun)
+  for _ in 0..look_ahead {
+    if pieces.any(piece => is_host_at_stake(piece, peeled)) { return true }
+    pieces = pieces.flat_map(piece => pieces_near_at_signs(piece.value, piece.overrun))
+  }
+
+  not pieces.is_empty()
+}
+
+// A path such as ".a@b" is its own only piece, and is left out.
+fn pieces_near_at_signs(text: Str, overrun: Risk) -> List<Piece> {
+  with_overruns(pieces_of(split(text)), overrun)
+    .filter(piece => is_peelable(piece) and piece.value != text)
+    .filter(piece => piece.value.has('@') or piece.overrun == :serious)
+}
+
+// An ampersand counts here, since it will be decoded before the pieces are cut.
+fn is_host_at_stake(piece: Piece, peeled: Size) -> Bool {
+  ahead = Onion(piece, peeled + look_ahead)
+  if ahead.risk_to_host() == :serious { return true }
+
+  written = ahead.reading(0)
+  user = decode_repeatedly(written.address.user, peeled)
+  if not user.any(c => c is '/' | '\\' | '?' | '#' | '&') { return false }
+
+  stump = Piece { part: piece.part, value: ahead.exposed().value.cut('&').0.utf8_lossy() }
+  ahead.is_rival(written) or Onion(stump, 0).exposes_bare_address()
 }
 
 // Returns the risk that what looks like the host is only the start of a user name, whose at sign is

@@ -41,6 +41,9 @@ pub fn Piece.is_parameter(self) -> Bool {
   not @name.is_empty() or (@part == :query and not without_breaks(@value).is_empty())
 }
 
+// A user name is never opened, since an address encoded in it would be shown with a host.
+pub fn is_peelable(piece: Piece) -> Bool { piece.part is :path | :query | :fragment }
+
 pub spec fn written(piece: Piece) -> [u8] {
   piece.opening + piece.name + piece.value + piece.closing
 }

@@ -134,6 +134,15 @@ test "peeling names no host that an at sign after the ampersand would make a use
   expect tab.texts(css(".peeled .part-host")) == ["evil.example"]
 }
 
+test "a plate says so if peeling has disturbed a user name further in" {
+  query = "?https://u.example?https://bank.example%2F@evil.example"
+  tab = open_with("https://t.example{query}")
+  tab.click(piece(query))
+  expect tab.texts(css(".piece.part-host")) == ["t.example"]
+  expect tab.has_text(css(".remark"), "so no host is named. There’s another address inside it")
+  expect tab.is_visible("1 address can be read in two ways and can’t be trusted, in the query.")
+}
+
 test "an at sign in a later parameter's value is remarked on, and the host is named" {
   set_time_limit(120s)
   tab = open_with("https://t.example/?u=https://a.example&email=ann@b.example")

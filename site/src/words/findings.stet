@@ -1,6 +1,7 @@
 // Sums up the addresses that have been uncovered so far.
-import ../rules/dissection { Dissection, Route, is_peelable }
+import ../rules/dissection { Dissection, Route }
 import ../rules/onion { Onion }
+import ../rules/pieces { is_peelable }
 import ../rules/specimen { Specimen }
 import ./labels { doubt_about, name_of, source_of }
 import ./prose { series }

@@ -1,7 +1,7 @@
 // Short labels for pieces and their layers.
-import ../rules/dissection { Peeling, is_peelable }
+import ../rules/dissection { Peeling }
 import ../rules/onion { Onion }
-import ../rules/pieces { Part, Piece }
+import ../rules/pieces { Part, Piece, is_peelable }
 import ./prose { quote }
 
 pub type Hint = address_inside | encoded | more_to_peel | peeled(Size)
@@ -46,6 +46,11 @@ pub fn doubt_about(onion: Onion) -> Text? {
   if onion.loses_user_name() {
     return "{opening} Decoding it ends its host section before the @, and there’s no telling "
       + "whether the site decodes it. Don’t trust it."
+  }
+
+  if onion.disturbs_inner_host() {
+    return "{opening} There’s another address inside it, where decoding may make a host of what "
+      + "comes before an @. Don’t trust it."
   }
 
   match onion.risk_to_host() {
