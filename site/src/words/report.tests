@@ -65,3 +65,12 @@ test "a line break changes none of the notes" {
 
   expect misread_wrapping(link) is none
 }
+
+test "an app isn't said to be given a host that it never gets" {
+  expect not report_on(Dissection("ftp://bank.example:pass/word@evil.example")).contains("bank")
+}
+
+test "a number in an app's link or a phone's isn't said to be an IP address" {
+  expect report_on(Dissection("meeting://123456")).contains("It’s given the host `123456`.")
+  expect not report_on(Dissection("tel://5551234")).contains("IP address")
+}
