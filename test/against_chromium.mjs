@@ -2,10 +2,8 @@
 // Enters thousands of awkward links in the built page. The pieces on the screen have to join back
 // exactly, and the host and port have to be those that Chromium's own parser finds.
 import assert from "node:assert/strict";
-import { makeLink } from "./support/links.mjs";
+import { makeAppLink, makeLink } from "./support/links.mjs";
 import { withPage } from "./support/page.mjs";
-
-const linkCount = 4000;
 
 function isRight({ text, pieces, firstHost, detail, parsed }) {
   if (pieces !== text) return false;
@@ -15,12 +13,31 @@ function isRight({ text, pieces, firstHost, detail, parsed }) {
   return firstHost === parsed.host && detail.match(/port (\d+)/)[1] === port;
 }
 
-await withPage(async (enter) => {
-  const drawings = await enter(Array.from({ length: linkCount }, makeLink));
-  const wrong = drawings.filter((drawing) => !isRight(drawing));
-  for (const { text, firstHost, parsed } of wrong.slice(0, 40)) {
-    console.error(JSON.stringify({ text, firstHost, chromium: parsed?.host }));
+// The page shows a sign for an invisible character, where Chromium encodes all that aren't ASCII.
+const asEncoded = (shown) =>
+  shown
+    .replace(/‹U\+(\w+)›/g, (_, hex) => String.fromCodePoint(parseInt(hex, 16)))
+    .replace(/[^ -~]+/g, encodeURIComponent);
+
+// Under ftp: and wss: a host has to be named. Other apps' hosts may be any text, and needn't be.
+function isRightForApp({ text, pieces, firstHost, detail, parsed }) {
+  if (pieces !== text || firstHost !== "") return false;
+
+  const given = detail.match(/given the host (.*)\.$/)?.[1];
+  return given ? asEncoded(given) === parsed?.host : !["ftp:", "wss:"].includes(parsed?.protocol);
+}
+
+async function compare(enter, count, make, check) {
+  const drawings = await enter(Array.from({ length: count }, make));
+  const wrong = drawings.filter((drawing) => !check(drawing));
+  for (const { text, firstHost, detail, parsed } of wrong.slice(0, 40)) {
+    console.error(JSON.stringify({ text, firstHost, detail, chromium: parsed?.host }));
   }
   assert.equal(wrong.length, 0);
-  assert.ok(drawings.filter((drawing) => drawing.parsed).length > linkCount / 4);
+  assert.ok(drawings.filter((drawing) => drawing.parsed).length > count / 4);
+}
+
+await withPage(async (enter) => {
+  await compare(enter, 4000, makeLink, isRight);
+  await compare(enter, 1000, makeAppLink, isRightForApp);
 });

@@ -64,6 +64,7 @@ pub fn Destination.of(address: Address) -> Destination {
   }
 
   claim if result is :web(_, port) { has_valid_port(address) and is_port_of(port, address) }
+  claim if address.kind() is :network | :other { (result is :app(_, _)) == has_valid_port(address) }
   claim if result.machine() is not none { address.kind() is :http | :https | :missing | :file }
 
   match address.kind() {
