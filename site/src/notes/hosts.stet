@@ -3,7 +3,7 @@ import unicode
 import ../rules/host { Machine }
 import ../rules/idna { Name }
 import ../rules/runs { code_of }
-import ../rules/scheme { without_breaks }
+import ../rules/scheme { Scheme, without_breaks }
 import ../rules/specimen { Specimen }
 import ../words/prose { quote, series }
 import ./look_alikes { as_it_looks, mixes_alphabets }
@@ -12,13 +12,11 @@ import ./note { Note, places_where }
 const familiar_endings: List<Text> = ["com", "org", "gov", "edu"]
 
 pub fn host_notes(specimen: Specimen) -> List<Note> {
-  if specimen.destination is :nowhere(_) { return [] }
-
-  machine = Machine.read(specimen.address.host) else return []
+  machine = specimen.destination.named_machine() else return []
   written = without_breaks(specimen.address.host)
   notes: List<Note?> = match machine {
     :named(name) => [international_note(name), prefix_note(name), spelling_note(written, name)]
-    :numbered(_) => [number_note(written, machine)]
+    :numbered(_) => [number_note(written, machine, specimen.address.kind())]
   }
 
   places = places_where(specimen, piece => piece.part == :host)
@@ -78,7 +76,7 @@ fn spelling_note(written: Str, name: Name) -> Note? {
   Note { title: "The host’s spelling is disguised", body, is_warning: true }
 }
 
-fn number_note(written: Str, machine: Machine) -> Note {
+fn number_note(written: Str, machine: Machine, scheme: Scheme) -> Note {
   whereabouts = match machine {
     :numbered(number) if number.scope() is :loopback | :unspecified =>
       "It leads back to the computer that opens the link."
@@ -88,8 +86,9 @@ fn number_note(written: Str, machine: Machine) -> Note {
   }
 
   if machine is :numbered(:v4(_)) and written != machine.text() {
-    body = "Browsers read {quote(written)} as {quote(machine.text())}. {whereabouts}"
-    return Note { title: "This is an IP address in disguise", body, is_warning: true }
+    (readers, verb) = if scheme.is_special() { ("Browsers", "is") } else { ("Some apps", "may be") }
+    body = "{readers} read {quote(written)} as {quote(machine.text())}. {whereabouts}"
+    return Note { title: "This {verb} an IP address in disguise", body, is_warning: true }
   }
 
   Note { title: "The host is an IP address", body: whereabouts }

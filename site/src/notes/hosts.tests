@@ -35,3 +35,9 @@ test "disguised spellings are undone" {
   expect first_body("http://192.168.0.1").starts_with("It leads into the private network")
   expect titles("http://{each("8.8.8.8", "[::1]")}") == ["The host is an IP address"]
 }
+
+test "a number is surely an IP address only where a browser reads the host" {
+  expect titles("{each("http", "ftp")}://2130706433") == ["This is an IP address in disguise!"]
+  expect titles("smb://2130706433") == ["This may be an IP address in disguise!"]
+  expect first_body("smb://2130706433").starts_with("Some apps read `2130706433` as `127.0.0.1`.")
+}

@@ -71,7 +71,7 @@ pub fn Destination.of(address: Address) -> Destination {
     :http | :https => on_the_web(address)
     :missing => without_scheme(address)
     :file => on_a_disk(address)
-    :network | :other => :app(scheme_name(address.scheme), Machine.read(address.host))
+    :network | :other => in_an_app(address)
     :script => :script
     :content => :content
     :mail => :mail
@@ -89,16 +89,31 @@ pub fn Destination.machine(self) -> Machine? {
   }
 }
 
+// Returns the machine that the link names, whether it's the click or an app that would contact it.
+pub fn Destination.named_machine(self) -> Machine? {
+  if self is :app(_, machine) { machine } else { @machine() }
+}
+
 fn on_the_web(address: Address) -> Destination {
   if without_breaks(address.host).is_empty() { return :nowhere(:no_host) }
 
   machine = Machine.read(address.host) else return :nowhere(:bad_host)
-  digits = without_breaks(address.port).trim_prefix(":")
+  digits = port_text(address)
   if digits.is_empty() { return :web(machine, usual_port(address)) }
 
-  number = digits.parse_digits_max(10, u16.max_value()) else return :nowhere(:bad_port)
+  number = parse_port(digits) else return :nowhere(:bad_port)
   :web(machine, u16(number))
 }
+
+fn in_an_app(address: Address) -> Destination {
+  digits = port_text(address)
+  if not digits.is_empty() and parse_port(digits) is none { return :nowhere(:bad_port) }
+  :app(scheme_name(address.scheme), Machine.read(address.host))
+}
+
+fn port_text(address: Address) -> Text { without_breaks(address.port).trim_prefix(":") }
+
+fn parse_port(digits: Str) -> Int? { digits.parse_digits_max(10, u16.max_value()) }
 
 pub fn usual_port(address: Address) -> u16? {
   match address.kind() {

@@ -1,7 +1,8 @@
 // Says in words where a click goes.
+import ../rules/address { Address }
 import ../rules/destination { Destination, Fault }
 import ../rules/host { Machine }
-import ../rules/scheme { Scheme }
+import ../rules/scheme { Scheme, without_breaks }
 import ../rules/specimen { Specimen }
 import ./prose { quote, shorten }
 
@@ -43,8 +44,7 @@ fn detail(specimen: Specimen) -> Text {
     :shared_file(_) =>
       "It asks for a shared file. Windows may send that machine your sign-in details."
     :local_file => "No host is named, though a path can lead to a network drive."
-    :app(_, some(machine)) =>
-      "The app decides what to contact. It’s given the host {quote(machine.text())}."
+    :app(_, some(machine)) => handover(specimen.address, machine)
     :app(_, none) => "The app decides what to contact."
     :script => "The script would act as the page that it’s clicked in, and could contact any host."
     :content => "The content could be a whole page, which could contact any host."
@@ -52,6 +52,22 @@ fn detail(specimen: Specimen) -> Text {
     :same_site => "It names no host, so it leads to the site of whichever page it’s on."
     :nowhere(fault) => explain(fault)
   }
+}
+
+// Under a scheme that it doesn't know, a browser passes the host on as it's written. One with
+// brackets is the exception, since it may be respelled or refused.
+fn handover(address: Address, machine: Machine) -> Text {
+  plainly = "The app decides what to contact."
+  if address.kind().is_special() {
+    return "{plainly} It’s given the host {quote(machine.text())}."
+  }
+
+  written = without_breaks(address.host)
+  with_guess = "The app decides what to contact, which may be {quote(machine.text())}."
+  if written.has('[') { return with_guess }
+
+  opening = if written.lower_ascii() == machine.text() { plainly } else { with_guess }
+  "{opening} It’s given the host {quote(written)}."
 }
 
 // The readable spelling is left to the notes, since here a look-alike would seem to be vouched for.
