@@ -19,3 +19,8 @@ test "a defanged link's host is restored" {
   expect defanged_note(Specimen(link)) is some(note)
     and note.body.ends_with("{quote("a.example")}.")
 }
+
+test "a defanged link is restored under its own scheme" {
+  expect defanged_note(Specimen(`ssh://bank.example\@a[.]example`)) is some(note)
+    and note.body.ends_with("{quote("a.example")}.")
+}
