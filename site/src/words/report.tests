@@ -19,6 +19,21 @@ test "whatever is planted before the at sign, the report names the host after it
     .starts_with("A click would first contact `real.example`.")
 }
 
+test "under any scheme, only the note on a user name speaks of it" (scraps: List<Scrap>) {
+  (start, section_ends) = each(
+    ("https://", `/?#\`),
+    ("hxxps://", `/?#\`),
+    ("ftp://", `/?#\`),
+    ("//", `/?#\`),
+    ("ssh://", "/?#"),
+  )
+
+  planted = Text.from_chars(text_of(scraps).char_list().filter(c => not section_ends.chars.has(c)))
+  report = report_on(Dissection("{start}bank.example{planted}@real{each(".", "[.]")}example/"))
+  expect report.contains("`real.example`")
+  expect report.lines().all(line => not line.contains("bank") or line.contains("only a user name"))
+}
+
 test "an address with two readings stays in the report once it's peeled" {
   var dissection = Dissection("https://a.example?u=//b.example#//bank.example%2F@c.example/%2541")
   expect dissection.peel([3])
