@@ -47,7 +47,9 @@ pub fn defanged_note(specimen: Specimen) -> Note? {
 
   // It's split again, since a backslash ends the host section under http but not under hxxp.
   rest = "{address.slashes}{address.user}{address.host}{address.port}{address.path}"
-  machine = try Specimen("http:{without_breaks(rest).replace("[.]", ".")}").destination.machine()
+  real_scheme = if scheme is "" | "hxxp" | "hxxps" { "http" } else { scheme[..] }
+  restored = Specimen("{real_scheme}:{without_breaks(rest).replace("[.]", ".")}")
+  machine = try restored.destination.named_machine()
   body = "People write {quote("hxxp")} or {quote("[.]")} so that a suspect link can’t be clicked. "
     + "With that undone, its host is {quote(machine.text())}."
   places = places_where(specimen, piece => piece.part is :scheme | :host)
