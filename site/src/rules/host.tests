@@ -38,6 +38,10 @@ test "a host that Chromium contacts isn't called broken" {
   expect sent("\u{200b}[::FFFF:1.2.3.4]") == "[::ffff:102:304]"
 }
 
+test "an IPv4 address may be disguised inside an IPv6 one" {
+  expect sent("[::ffff:{each("0x7f.0.0.1", "0177.0.0.01")}]") == "[::ffff:7f00:1]"
+}
+
 test "the host that is sent names the same machine" (written: Text) {
   machine = Machine.read(written) else return
   expect Machine.read(machine.text()) == machine
