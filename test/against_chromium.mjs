@@ -2,7 +2,7 @@
 // Enters thousands of awkward links in the built page. The pieces on the screen have to join back
 // exactly, and the host and port have to be those that Chromium's own parser finds.
 import assert from "node:assert/strict";
-import { makeAppLink, makeLink } from "./support/links.mjs";
+import { makeAppLink, makeLink, makeNumberedLink } from "./support/links.mjs";
 import { withPage } from "./support/page.mjs";
 
 function isRight({ text, pieces, firstHost, detail, parsed }) {
@@ -40,4 +40,5 @@ async function compare(enter, count, make, check) {
 await withPage(async (enter) => {
   await compare(enter, 4000, makeLink, isRight);
   await compare(enter, 1000, makeAppLink, isRightForApp);
+  await compare(enter, 1000, makeNumberedLink, isRight);
 });

@@ -15,3 +15,13 @@ export const pick = (choices) => choices[below(choices.length)];
 const makeRest = () => Array.from({ length: 1 + below(6) }, () => pick(scraps)).join("");
 export const makeLink = () => pick(webStarts) + makeRest();
 export const makeAppLink = () => pick(appStarts) + makeRest();
+
+// Its host is an IP address of either kind, or nearly one, in any spelling.
+export function makeNumberedLink() {
+  const several = (count, choices) => Array.from({ length: count }, () => pick(choices));
+  const numbers = ["0", "1", "127", "255", "00", "0177", "0x", "0X7f", "0x0001", "%31", "256", "08"];
+  const dotted = several(pick([1, 2, 3, 4, 4, 4, 4, 5]), numbers).join(".") + pick(["", "", "", "."]);
+  const groups = (count) => several(count, ["0:", "0:", "1:", "FFFF:", "00ab:"]).join("");
+  const start = pick([groups(5 + below(3)), `${groups(below(4)) || ":"}:${groups(below(4))}`]);
+  return `http://${pick([dotted, `[${start}${dotted}]`, `[${start}${pick(["0", "a", "00001"])}]`])}/`;
+}
