@@ -35,8 +35,11 @@ pub fn Machine.text(self) -> Text {
   }
 }
 
+// Chromium lets an IPv4 address at the end be in hex or octal, if it has all four numbers.
 fn read_ipv6(text: Str) -> Addr? {
-  if text.has(':') { addr.parse(text) } else { none }
+  (groups, some(last)) = text.cut_last(':') else return none
+  labels = last.split('.').list()
+  if labels.size == 4 { addr.parse("{groups}:{try read_ipv4(labels)}") } else { addr.parse(text) }
 }
 
 fn is_number(label: Str) -> Bool {
