@@ -16,6 +16,11 @@ test "decorated and invisible characters come out plain" {
   expect sent("ⓔｘa\u{ad}m\u{200b}𝐩le。com") == "example.com"
 }
 
+test "an ASCII name is read the same with or without a soft hyphen" {
+  name = "a{Char(u8(each(0..128)))}b.example"
+  expect sent(name) == sent("{name}\u{ad}")
+}
+
 test "an IP address has many spellings" {
   expect sent(each("127.0.0.1.", "127.1", "2130706433", "0x7F.0x.1", "0177.0.0.01")) == "127.0.0.1"
   expect sent("4294967295") == "255.255.255.255"

@@ -11,12 +11,12 @@ const punycode_prefix = "xn--"
 const max_label_chars = 63  // DNS can't look up a longer one.
 
 pub fn Name.read(written: Str) -> Name? {
-  is_plain_ascii = written.bytes.is_ascii() and not written.has_controls()
+  is_plain = is_plain_ascii(written)
   var ascii = List<Text>(), readable = List<Text>()
   for label in normalize(written).split('.') {
     // Chromium looks up an ASCII name even if its Punycode is nonsense.
     letters = letters_of(label)
-    if letters is none and not is_plain_ascii { return none }
+    if letters is none and not is_plain { return none }
     ascii.push(
       if label.bytes.is_ascii() { label } else { punycode_prefix + punycode.encode(label) }
     )
@@ -43,7 +43,13 @@ fn decode_label(encoded: Str) -> Text? {
   if letters.bytes.is_ascii() or normalize(letters) != letters { none } else { letters }
 }
 
-pub fn normalize(name: Str) -> Text { unicode.nfc(name.char_list().map(map_char).join("")) }
+pub fn normalize(name: Str) -> Text {
+  // Every parameter's value is tried as a host, however long it is, so this case has to be quick.
+  if is_plain_ascii(name) { return name.lower_ascii() }
+  unicode.nfc(name.char_list().map(map_char).join(""))
+}
+
+fn is_plain_ascii(name: Str) -> Bool { name.bytes.all(c => c is ' '..='~') }
 
 fn map_char(c: Char) -> Text {
   match c {
