@@ -38,6 +38,9 @@ async function compare(enter, count, make, check) {
 }
 
 await withPage(async (enter) => {
+  const [{ text, selected }] = await enter(["https://ann@a.example/b\u200b?c=%41&d=1#e"]);
+  assert.equal(selected, text);
+
   await compare(enter, 4000, makeLink, isRight);
   await compare(enter, 1000, makeAppLink, isRightForApp);
   await compare(enter, 1000, makeNumberedLink, isRight);

@@ -34,6 +34,10 @@ export async function withPage(use) {
 async function enterEach(texts, place) {
   const field = document.querySelector("textarea");
   const read = (selector) => [...document.querySelectorAll(selector)].map((it) => it.textContent).join("");
+  const select = (selector) => {
+    getSelection().selectAllChildren(document.querySelector(selector));
+    return getSelection().toString();
+  };
   const peel = async () => {
     const plates = [];
     for (;;) {
@@ -61,6 +65,7 @@ async function enterEach(texts, place) {
     drawings.push({
       text,
       pieces: read(".piece"),
+      selected: select(".diagram"),
       firstHost: read(".first-host"),
       detail: read(".detail"),
       parsed: url && { host: url.hostname, port: url.port, protocol: url.protocol },
