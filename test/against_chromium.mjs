@@ -1,12 +1,12 @@
 #!/usr/bin/env node
 // Enters thousands of awkward links in the built page. The pieces on the screen have to join back
-// exactly, and the host and port have to be those that Chromium's own parser finds.
+// exactly, even in a selection, and the host and port have to be those that Chromium's parser finds.
 import assert from "node:assert/strict";
 import { makeAppLink, makeLink, makeNumberedLink } from "./support/links.mjs";
 import { withPage } from "./support/page.mjs";
 
-function isRight({ text, pieces, firstHost, detail, parsed }) {
-  if (pieces !== text) return false;
+function isRight({ text, pieces, selected, firstHost, detail, parsed }) {
+  if (pieces !== text || selected !== text) return false;
   if (parsed === null) return firstHost === "";
 
   const port = parsed.port || (parsed.protocol === "https:" ? "443" : "80");
@@ -20,8 +20,8 @@ const asEncoded = (shown) =>
     .replace(/[^ -~]+/g, encodeURIComponent);
 
 // Under ftp: and wss: a host has to be named. Other apps' hosts may be any text, and needn't be.
-function isRightForApp({ text, pieces, firstHost, detail, parsed }) {
-  if (pieces !== text || firstHost !== "") return false;
+function isRightForApp({ text, pieces, selected, firstHost, detail, parsed }) {
+  if (pieces !== text || selected !== text || firstHost !== "") return false;
 
   const given = detail.match(/given the host (.*)\.$/)?.[1];
   return given ? asEncoded(given) === parsed?.host : !["ftp:", "wss:"].includes(parsed?.protocol);
@@ -30,8 +30,8 @@ function isRightForApp({ text, pieces, firstHost, detail, parsed }) {
 async function compare(enter, count, make, check) {
   const drawings = await enter(Array.from({ length: count }, make));
   const wrong = drawings.filter((drawing) => !check(drawing));
-  for (const { text, firstHost, detail, parsed } of wrong.slice(0, 40)) {
-    console.error(JSON.stringify({ text, firstHost, detail, chromium: parsed?.host }));
+  for (const { text, selected, firstHost, detail, parsed } of wrong.slice(0, 40)) {
+    console.error(JSON.stringify({ text, selected, firstHost, detail, chromium: parsed?.host }));
   }
   assert.equal(wrong.length, 0);
   assert.ok(drawings.filter((drawing) => drawing.parsed).length > count / 4);
