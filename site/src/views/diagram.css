@@ -7,12 +7,17 @@
   margin: 0 3px 0.6rem 0;
   padding: 0;
   background: none;
+  line-height: 0;
   text-align: start;
   vertical-align: top;
 }
 
+/* Nothing in a piece is a block, since each would add a line break to what someone copies. */
+.tissue, .tags > * { display: inline-block; vertical-align: top }
+.tags::before { content: "\A"; white-space: pre }
+
 .tissue {
-  display: block;
+  min-width: 100%;
   padding: 0.2rem 0.3rem;
   border-bottom: 2px solid var(--ink);
   border-radius: 5px 5px 0 0;
@@ -25,7 +30,8 @@
 button:hover .tissue { background: color-mix(in srgb, var(--ink) 16%, transparent) }
 
 /* The style sheet draws the tags, so that the diagram's own text is nothing but the address. */
-.tags { display: flex; flex-wrap: wrap; gap: 0 0.3rem; font: 600 0.6875rem/1.1rem var(--font-sans) }
+.tags > * { font: 600 0.6875rem/1.1rem var(--font-sans) }
+.tags > :not(:last-child) { margin-right: 0.3rem }
 .tags > ::before { content: attr(data-text) }
 
 .label {

@@ -13,5 +13,6 @@
   white-space: nowrap;
 }
 
-/* In a box of its own, a character can neither break the line nor reverse the text after it. */
-.run-invisible > span { display: inline-block; width: 0; height: 1px; overflow: hidden }
+/* In a box of its own, a character can neither break the line nor reverse the text after it. A box
+   with no size would be left out of a copy. */
+.run-invisible > span { display: inline-block; width: 1px; height: 1px; overflow: hidden }
