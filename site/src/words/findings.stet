@@ -18,6 +18,13 @@ pub fn findings_in(dissection: Dissection) -> List<Finding> {
     }
   }
 
+  // No address that's been uncovered is left out.
+  claim every it in dissection.peelings() {
+    it.specimen is none or any finding in result {
+      it.route == finding.route and it.specimen == finding.specimen
+    }
+  }
+
   pasted = Finding { route: [], source: "as pasted", specimen: dissection.pasted }
   [pasted] + dissection.peelings().filter_map(peeling => {
     Finding {

@@ -11,13 +11,21 @@ pub data Verdict { headline: Text, detail: Text }
 
 pub fn Verdict.of(specimen: Specimen) -> Verdict {
   claim if specimen.destination.machine() is some(machine) { result.headline == machine.text() }
-  claim if specimen.destination is :web(_, some(port)) { result.detail.contains(" on port {port}") }
+  claim if specimen.destination is :web(_, some(port)) {
+    result.detail.contains(" on port {port},")
+      or result.detail.contains(" on port {port} ")
+      or result.detail.contains(" on port {port}.")
+  }
 
   Verdict { headline: headline(specimen.destination), detail: detail(specimen) }
 }
 
 // Only the outer host can decide whether anyone gets to an address that's nested in its link.
 pub fn if_followed(specimen: Specimen) -> Text {
+  claim if specimen.destination.machine() is some(machine) {
+    result.ends_with("{quote(machine.text())}.")
+  }
+
   verdict = Verdict.of(specimen)
   if specimen.destination.machine() is none { return "{verdict.headline}. {verdict.detail}" }
   "If you were sent on to this address, it would contact {quote(verdict.headline)}."
