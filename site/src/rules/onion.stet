@@ -171,14 +171,14 @@ pub proof fn peeling_makes_no_host_of_planted_text(
     prove user == planted + "@" + user[planted.size + 1..]
     prove not written.address.is_bare()
     prove keeps_user_name(onion, 0)
-    unfold keeps_user_name(onion, 0)
     prove stays_in_section(decoded(user, count))
     peeling_keeps_at_sign(planted, user[planted.size + 1..], count)
+
+    // So the planted text is still inside the host section once it's decoded.
     prove stays_in_section(decoded(planted, count))
     peeling_keeps_at_sign(start + planted, rest, count)
     peeling_keeps_plain_start(start, planted, count)
     host_follows_planted(specimen, start, decoded(planted, count), decoded(rest, count))
-    prove host_start(specimen.address) > start.size + decoded(planted, count).size
   }
 }
 
@@ -266,6 +266,7 @@ fn is_host_at_stake(piece: Piece, peeled: Size) -> Bool {
   user = decode_repeatedly(written.address.user, peeled)
   if not user.any(c => c is '/' | '\\' | '?' | '#' | '&') { return false }
 
+  // What's left before an ampersand may look like an address, though the whole piece doesn't.
   stump = Piece { part: piece.part, value: ahead.exposed().value.cut('&').0.utf8_lossy() }
   ahead.is_rival(written) or Onion(stump, 0).exposes_bare_address()
 }

@@ -111,8 +111,6 @@ fn may_hold_at_sign(text: Str) -> Bool {
 
   var layer = without_breaks(text).into_bytes()
   for _ in 0..max_layers {
-    invariant if text.has('@') { layer.has('@') }
-
     if layer.has('@') { return true }
     next = layer.percent_decode_lenient()
     if next.size == layer.size { return false }

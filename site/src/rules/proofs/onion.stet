@@ -47,10 +47,7 @@ proof fn user_begins_with_planted(specimen: Specimen, start: [u8], planted: [u8]
   address = specimen.address
   user_start = address.before.size + address.scheme.size + address.slashes.size
   host_follows_planted(specimen, start, planted, rest)
-  prove specimen.text.starts_with("https://") or specimen.text.starts_with("http://")
-  prove address.before.is_empty() and address.scheme.size == start.size - 2
   prove specimen.text[address.scheme.size..user_start] == address.slashes
-  prove specimen.text[user_start..host_start(address)] == address.user
   prove specimen.text[user_start] != '/'
 }
 
