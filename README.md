@@ -11,43 +11,54 @@ It's written in Stet, whose pages are experimental, and has been tried only in C
     stet test --thorough --scripts   # runs the tests
     stet release                     # writes the site to site/dist
 
+## Questions for the owner
+
+1. **Should a host be named when a later parameter's value has an at sign?** `?u=https://bank.example&x=@evil.example` names bank.example. Its plate and the report add a remark, and the tree doesn't. Refusing would also hide the host in the honest `?next=https://a.example&email=ann@b.example`, which nearly every site cuts at the `&`.
+2. **And when an encoder has left an at sign alone?** `?u=https%3A%2F%2Fbank.example%2F@evil.example` names bank.example, which is right once it's decoded. Refusing would hide the host of honest `/@ann` links.
+3. **Should a paste into the field always replace the link?** Today the page guesses. It takes `<https://a.example>.` and `localhost:3000/x` for scraps, adds them to the old link, and may go on naming that one's host. It takes a second line such as `report.pdf?id=7` for a whole link, and drops the first. Always replacing would end both mistakes, but a link couldn't be pasted in two halves.
+4. **Should a parameter's name be searched for an address?** In `?//b.example/?q=1` and `?https%3A%2F%2Fb.example=`, all before the `=` counts as a name, so no address is spotted.
+5. **Should dot segments be worked out before a path is peeled?** `/https://b.example/../c.example` opens as b.example, though the site is asked for `/https://c.example`, as the note on it says.
+
 ## The rules that it keeps
 
 The proofs are about the values that the page is given to draw, for calls that return. That those calls don't panic, that each button calls the right one, and that the page draws their answers, is only tested.
 
-**The colored pieces join back into exactly what was pasted.** This is proved for any text, and for each nested address and the layer that it was read from. It's also proved that the pieces of each color join into that part of the address, so a host always gets its piece. Where the user name gives way to the password, and where a path or a fragment is cut into pieces, is only tested.
+**The colored pieces join back into exactly what was pasted.** This is proved for any text, and for each nested address and the layer that it was read from. It's also proved that the pieces of each color join into that part of the address, so a host always gets its piece. Where the user name gives way to the password, and where a path or a fragment is cut into pieces, is only tested. So is that selecting the pieces gives the link.
 
 **Text before the at sign in the host section is never presented as the host.** It's proved that the host and port hold no at sign, that the host section ends at the first `/`, `?` or `#` (or `\` in a web address), and that the margins, the scheme and the slashes can't swallow an at sign. If the text begins with `https://` or `http://`, whatever is planted before the at sign is proved to come before the host. Recognizing other schemes and spellings, whether a link that isn't a web address has a host section, and which characters outside ASCII a margin takes, are only tested.
 
-For a nested address, these are proved too:
+For a nested address, these are proved of one piece and its own layers:
 - If a piece's value is `https://` or `http://`, a name and an at sign, then the host comes after that at sign or isn't named, however many layers are off. This leaves out a name that begins with a space or a control character, and a layer that isn't UTF-8.
 - No host is named if peeling has put a `/`, `\`, `?` or `#` into the user name of an earlier layer. This leaves out a layer whose scheme and slashes were still encoded, as in `https%3A%2F%2Fa.example%2F@ann`, which is only tested.
 - A piece is marked if the text after it comes to an at sign before any `/`, `?` or `#`. If it has no name and its address ends in the host section, no host is named. Encoded at signs, what's done for a named parameter, and handing the mark to an address inside that one, are only tested.
 
-**The page names the host that a click contacts first.** It's proved that an http or https address leads to a machine exactly when its host can be read and its port is valid, that the machine is read from the host alone, that the port is the one written or else 80 or 443, and that the verdict gives both. Reading a host's spelling as a name or an IP address is only tested, and so is whether a `file:` link, or a bare word or number, names a machine.
+That peeling an outer address makes no host of a user name further in is only tested.
+
+**The page names the host that a click contacts first.** It's proved that an http or https address leads to a machine exactly when its host can be read and its port is valid, that the machine is read from the host alone, that the port is the one written or else 80 or 443, and that the verdict gives both. A nested address's sentence is proved to quote its own machine. Reading a host's spelling as a name or an IP address is only tested, and so are the host that an app is given, and whether a `file:` link, or a bare word or number, names a machine.
 
 **Repeated parameters keep their order.** It's proved that the query is cut at every `&` into pieces in the order written, that every position of a name is listed, in rising order, and that the plates are in the order of their pieces. Reading the names, and the wording of the note, are only tested.
 
 **Each click decodes only one layer.** It's proved that:
 - The page peels through one function, which adds one to that piece's count of layers or else nothing, and changes no other count. It does add one if the piece is in a path, a query or a fragment, and its value is still encoded and isn't yet an address.
-- There's one plate for each peeled piece, whose last layer is that piece decoded as many times as its count says. A nested address is read from that layer, and the addresses in the tree and the report come from the plates.
+- There's one plate for each peeled piece, whose last layer is that piece, without its tabs and line breaks, decoded as many times as its count says. A nested address is read from that layer, and the list that the tree and the report are made from has the plates' addresses and no others.
 - Putting a layer back takes one from the count, and closing clears it. Both close the pieces inside that one, and leave all others alone. A peeled piece is never left inside one that's covered up.
 
-Which layers count as addresses is only tested, except that a valid http or https one is proved to count where no at sign puts it in doubt.
+Which layers count as addresses is only tested, except that a valid http or https one is proved to count if no earlier layer has an at sign and its piece isn't marked. The claims would let every piece be marked, so it's tests that show that honest links open.
 
 **A link is never sent, loaded, saved or made clickable.** package.stet denies the page's code the network, navigation, links and storage, and the compiler checks that.
 
-The notes and the report are only tested. test/against_chromium.mjs enters 4,000 awkward links in the built page, and compares the host and port that it shows with those from Chromium's own parser. test/peel_against_chromium.mjs does so for the hosts of over a thousand nested links, a click at a time, and checks that what Chromium takes for a user name is never shown as a host.
+The notes and the report are only tested. test/against_chromium.mjs enters 6,000 awkward links in the built page, and compares the host and port that it shows with those from Chromium's own parser. test/peel_against_chromium.mjs does so for the hosts of over a thousand nested links, a click at a time, and checks that what Chromium takes for a user name is never shown as a host.
 
 ## What to know
 
 - The page can't see redirects. A nested address is only somewhere that the outer host might send you.
-- Peeling stops at an address, and goes on in that address's own pieces. If decoding would turn a visible user name into a host, as in `#https://bank.example%2F@a.example`, the page says so and names neither.
-- The same goes if an `&` cuts an address off before an at sign, as in `?https://bank.example&x@a.example`. The exception is a named parameter with the at sign in another one's value, as in `?next=https://a.example&email=ann@b.example`. Honest links look like that, and nearly every site cuts them at the `&`, so the host is named, with a remark.
+- Peeling stops at an address, and goes on in that address's own pieces. If decoding would turn a visible user name into a host, as in `#https://bank.example%2F@a.example`, the page says so and names neither. If that user name is further in, the address round it isn't opened either, and nor is an encoded one with a visible at sign more than eight addresses in.
+- The same goes if an `&` cuts an address off before an at sign, as in `?https://bank.example&x@a.example`. The exception is a named parameter with the at sign in another one's value (question 1).
+- Tabs and line breaks stay in the colored pieces, but are dropped before a piece is peeled, as a browser drops them.
 - Only percent encoding is peeled, so an address in Base64 isn't spotted, and a `+` stays a `+`. Bytes that aren't UTF-8 are shown as �. The "Address inside" tag looks eight layers ahead, though you can peel deeper.
 - Text with no scheme is read as an address bar would read it. Spaces, brackets or quotes round a link are shown as ignored.
 - Pasting a whole link replaces the last one, and pasting a scrap into the field inserts it. Editing the field closes what was peeled, and the browser turns its carriage returns into line feeds.
-- Browsers differ on odd hosts. The page names a few international ones that Chromium refuses, such as those with a misplaced joiner. It calls a host broken if it has a space, or an international label of over 63 characters, which Chromium may still parse.
+- Browsers differ on odd hosts. The page names some international ones that Chromium refuses, such as those with a misplaced joiner, or with letters of both directions in one label. It calls a host broken if it has a space, or an international label of over 63 characters, which Chromium may still parse.
 - The list of look-alike letters is short. A link with no warning isn't thereby safe.
 
 ## The code
