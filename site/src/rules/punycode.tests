@@ -16,3 +16,8 @@ test "what isn't Punycode is refused" {
 }
 
 test "a label reads back as it was" (label: Text) { expect decode(encode(label)) == label }
+
+test "a very long label reads back too" {
+  label = "a".repeat(2000) + "\u{10ffff}"
+  expect decode(encode(label)) == label
+}
