@@ -4,7 +4,7 @@
 const base = 36
 const first_bias = 72
 const first_code = 128
-const max_number = 0x7fff_ffff
+const max_number = 1 << 50  // Reading one more digit can't overflow.
 const digits = "abcdefghijklmnopqrstuvwxyz0123456789"
 
 pub fn encode(label: Str) -> Text {
