@@ -65,7 +65,7 @@ async function enterEach(texts, place) {
     drawings.push({
       text,
       pieces: read(".piece"),
-      selected: select(".diagram"),
+      selected: place === undefined ? select(".diagram") : null,
       firstHost: read(".first-host"),
       detail: read(".detail"),
       parsed: url && { host: url.hostname, port: url.port, protocol: url.protocol },
