@@ -60,6 +60,28 @@ test "the rest of a broken link can be pasted after its start" {
   expect tab.texts(css(".piece")).join("") == "https://a.example/?q=%2Fb.example&id=7"
 }
 
+test "a paste at the end of the field replaces the link, a blank one doesn't, and typing goes on" {
+  tab = open_with("https://bank.example/login")
+  tab.paste(field, "localhost:3000/x")
+  expect tab.value(field) == "localhost:3000/x" and tab.texts(css(".first-host")) == ["localhost"]
+  expect tab.has_text(css(".outcome"), "on port 3000.")
+  tab.paste(field, "  ")
+  expect tab.value(field) == "localhost:3000/x"
+  tab.press("y")
+  expect tab.texts(css(".piece")).join("") == "localhost:3000/xy"
+  tab.press("backspace")
+  expect tab.texts(css(".piece")).join("") == "localhost:3000/x"
+}
+
+test "a paste over a selection leaves nothing of the old link" {
+  set_time_limit(120s)
+  tab = open_with("https://bank.example/login")
+  for _ in 0.."login".size { tab.press_in(field, "shift+left") }
+  tab.paste(field, "<https://evil.example>.")
+  expect tab.texts(css(".piece")).join("") == "<https://evil.example>."
+  expect tab.is_visible("This isn’t a web address") and not tab.screen().contains("bank.example")
+}
+
 test "a link isn't kept after a reload" {
   tab = open_with("https://secret.example/")
   tab.reload()
