@@ -14,6 +14,12 @@ claim never uses Dissection.peel except [bench.peel]
 // A whole link replaces the last one. If it were added to the end, the page would go on naming the
 // old link's host.
 fn paste(event: TextEvent) {
+  claim if event.text.is_blank() {
+    bench.examine never called
+  } else {
+    bench.examine(text: event.text) called and bench.examine.calls.size == 1
+  }
+
   if event.text.is_blank() or (event.in_text_field and not Specimen(event.text).is_whole_link()) {
     return
   }

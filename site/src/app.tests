@@ -1,5 +1,6 @@
 import test_tabs { css, open_tab }
-import ./helpers { field, open_with }
+import ./helpers { field, open_with, piece }
+import ./rules/samples { Scrap, text_of }
 
 with test_tabs
 
@@ -80,6 +81,16 @@ test "a paste over a selection leaves nothing of the old link" {
   tab.paste(field, "<https://evil.example>.")
   expect tab.texts(css(".piece")).join("") == "<https://evil.example>."
   expect tab.is_visible("This isn’t a web address") and not tab.screen().contains("bank.example")
+}
+
+test "any paste replaces the link and closes its plates, unless it's blank" (scraps: List<Scrap>) {
+  set_time_limit(120s)
+  (link, pasted) = ("https://old.example/?q=%41", text_of(scraps))
+  tab = open_with(link)
+  tab.click(piece("?q=%41"))
+  tab.paste(each(field, "Clear", css("h1")), pasted)
+  expect tab.value(field) == if pasted.is_blank() { link } else { pasted }
+  expect tab.count(css(".peeled")) == if pasted.is_blank() { 1 } else { 0 }
 }
 
 test "a link isn't kept after a reload" {
