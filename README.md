@@ -15,7 +15,6 @@ It's written in Stet, whose pages are experimental, and has been tried only in C
 
 1. **Should a host be named when a later parameter's value has an at sign?** `?u=https://bank.example&x=@evil.example` names bank.example. Its plate and the report add a remark, and the tree doesn't. Refusing would also hide the host in the honest `?next=https://a.example&email=ann@b.example`, which nearly every site cuts at the `&`.
 2. **And when an encoder has left an at sign alone?** `?u=https%3A%2F%2Fbank.example%2F@evil.example` names bank.example, which is right once it's decoded. Refusing would hide the host of honest `/@ann` links.
-3. **Should a paste into the field always replace the link?** Today the page guesses. It takes `<https://a.example>.` and `localhost:3000/x` for scraps, adds them to the old link, and may go on naming that one's host. It takes a second line such as `report.pdf?id=7` for a whole link, and drops the first. Always replacing would end both mistakes, but a link couldn't be pasted in two halves.
 4. **Should a parameter's name be searched for an address?** In `?//b.example/?q=1` and `?https%3A%2F%2Fb.example=`, all before the `=` counts as a name, so no address is spotted.
 5. **Should dot segments be worked out before a path is peeled?** `/https://b.example/../c.example` opens as b.example, though the site is asked for `/https://c.example`, as the note on it says.
 
@@ -24,6 +23,8 @@ It's written in Stet, whose pages are experimental, and has been tried only in C
 The proofs are about the values that the page is given to draw, for calls that return. That those calls don't panic, that each button calls the right one, and that the page draws their answers, is only tested.
 
 **The colored pieces join back into exactly what was pasted.** This is proved for any text, and for each nested address and the layer that it was read from. It's also proved that the pieces of each color join into that part of the address, so a host always gets its piece. Where the user name gives way to the password, and where a path or a fragment is cut into pieces, is only tested. So is that selecting the pieces gives the link.
+
+**A paste replaces the whole link and closes what was peeled,** in the field or outside it, wherever the caret is and whatever is selected. A paste of white space alone changes nothing. It's proved that the paste handler passes on exactly the pasted text, unless that's blank. That the browser doesn't also put it into the field is only tested.
 
 **Text before the at sign in the host section is never presented as the host.** It's proved that the host and port hold no at sign, that the host section ends at the first `/`, `?` or `#` (or `\` in a web address), and that the margins, the scheme and the slashes can't swallow an at sign. If the text begins with `https://` or `http://`, whatever is planted before the at sign is proved to come before the host. Recognizing other schemes and spellings, whether a link that isn't a web address has a host section, and which characters outside ASCII a margin takes, are only tested.
 
@@ -57,7 +58,7 @@ The notes and the report are only tested. test/against_chromium.mjs enters 6,000
 - Tabs and line breaks stay in the colored pieces, but are dropped before a piece is peeled, as a browser drops them.
 - Only percent encoding is peeled, so an address in Base64 isn't spotted, and a `+` stays a `+`. Bytes that aren't UTF-8 are shown as �. The "Address inside" tag looks eight layers ahead, though you can peel deeper.
 - Text with no scheme is read as an address bar would read it. Spaces, brackets or quotes round a link are shown as ignored.
-- Pasting a whole link replaces the last one, and pasting a scrap into the field inserts it. Editing the field closes what was peeled, and the browser turns its carriage returns into line feeds.
+- A link can't be pasted in two halves. Typing, or dragging text into the field, edits the link that's there. Editing the field closes what was peeled, and the browser turns its carriage returns into line feeds.
 - Browsers differ on odd hosts. The page names some international ones that Chromium refuses, such as those with a misplaced joiner, or with letters of both directions in one label. It calls a host broken if it has a space, or an international label of over 63 characters, which Chromium may still parse.
 - The list of look-alike letters is short. A link with no warning isn't thereby safe.
 

@@ -1,7 +1,6 @@
 import widgets/toasts
 import ./bench
 import ./rules/dissection { Dissection }
-import ./rules/specimen { Specimen }
 import ./views/intake { Intake }
 import ./views/legend { Legend }
 import ./views/outcome { Outcome }
@@ -11,8 +10,8 @@ import ./views/plates { PastedPlate, PeeledPlate }
 // Every peel goes through `bench.peel`, which takes off one layer at most.
 claim never uses Dissection.peel except [bench.peel]
 
-// A whole link replaces the last one. If it were added to the end, the page would go on naming the
-// old link's host.
+// A paste replaces the whole link. If it were added to the old one, the page could go on naming
+// that one's host.
 fn paste(event: TextEvent) {
   claim if event.text.is_blank() {
     bench.examine never called
@@ -20,11 +19,8 @@ fn paste(event: TextEvent) {
     bench.examine(text: event.text) called and bench.examine.calls.size == 1
   }
 
-  if event.text.is_blank() or (event.in_text_field and not Specimen(event.text).is_whole_link()) {
-    return
-  }
-
   event.prevent_default()
+  if event.text.is_blank() { return }
   bench.examine(event.text)
   Window.scroll_to("top")
 }

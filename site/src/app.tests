@@ -1,3 +1,4 @@
+import random
 import test_tabs { css, open_tab }
 import ./helpers { field, open_with, piece }
 import ./rules/samples { Scrap, text_of }
@@ -55,10 +56,11 @@ test "a pasted link replaces the last one, wherever it's pasted" {
   expect tab.value(field) == link and tab.texts(css(".first-host")) == ["b.example"]
 }
 
-test "the rest of a broken link can be pasted after its start" {
+test "the second half of a link replaces the first, as the field warns" {
   tab = open_with("https://a.example/?q=%2")
+  expect tab.is_visible("A paste replaces the whole link.")
   tab.paste(field, "Fb.example&id=7")
-  expect tab.texts(css(".piece")).join("") == "https://a.example/?q=%2Fb.example&id=7"
+  expect tab.texts(css(".piece")).join("") == "Fb.example&id=7"
 }
 
 test "a paste at the end of the field replaces the link, a blank one doesn't, and typing goes on" {
@@ -83,14 +85,22 @@ test "a paste over a selection leaves nothing of the old link" {
   expect tab.is_visible("This isn’t a web address") and not tab.screen().contains("bank.example")
 }
 
-test "any paste replaces the link and closes its plates, unless it's blank" (scraps: List<Scrap>) {
+test "any paste replaces the link and closes its plates, unless it's blank" {
   set_time_limit(120s)
-  (link, pasted) = ("https://old.example/?q=%41", text_of(scraps))
-  tab = open_with(link)
-  tab.click(piece("?q=%41"))
-  tab.paste(each(field, "Clear", css("h1")), pasted)
-  expect tab.value(field) == if pasted.is_blank() { link } else { pasted }
-  expect tab.count(css(".peeled")) == if pasted.is_blank() { 1 } else { 0 }
+  link = "https://old.example/?q=%41"
+  target = each(field, "Clear", css("h1"))
+  tab = open_tab("/")
+  var dice = random.new(1)
+  for first in Scrap.all {
+    more = List.filled_by(1 + dice.below(5), _ => Scrap.all[dice.below(Scrap.all.size)])
+    for pasted in [text_of([first]), first.text + text_of(more)] {
+      tab.type(field, link)
+      tab.click(piece("?q=%41"))
+      tab.paste(target, pasted)
+      expect tab.value(field) == if pasted.is_blank() { link } else { pasted }
+      expect tab.count(css(".peeled")) == if pasted.is_blank() { 1 } else { 0 }
+    }
+  }
 }
 
 test "a link isn't kept after a reload" {

@@ -42,12 +42,6 @@ pub fn Specimen.new(text: Str, overrun: Risk = :absent) -> Specimen {
   Specimen { text, pieces, destination: Destination.of(address), address }
 }
 
-// Tells a link from a scrap of one, such as the second line of a link that an email has broken.
-pub fn Specimen.is_whole_link(self) -> Bool {
-  if not @address.scheme.is_empty() { return @is_convincing() }
-  @address.host.has('.') and @address.host.bytes.find_in(ascii_set("%&=")) is none
-}
-
 // What's pasted is taken for an address, but a parameter's value has to look like one. Otherwise
 // "report.pdf" would be a host, and "ratio:3" a link to an app.
 pub fn Specimen.is_convincing(self) -> Bool {

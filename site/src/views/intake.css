@@ -1,4 +1,5 @@
 section { display: grid; grid-template-columns: minmax(0, 1fr) auto; gap: 0.25rem; align-items: center }
+.caption { display: flex; flex-wrap: wrap; gap: 0 0.75rem; align-items: baseline; font-size: 0.875rem }
 .clear { grid-area: 1 / 2 }
 
 textarea {

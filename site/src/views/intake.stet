@@ -10,10 +10,14 @@ pub view Intake() {
   }
 
   <section>
-    <label class="eyebrow" for="address">"Paste a web address"</label>
+    <div class="caption">
+      <label class="eyebrow" for="address">"Paste a web address"</label>
+      <span id="paste-rule" class="muted">"A paste replaces the whole link."</span>
+    </div>
     // Some browsers send what's typed to a server to check its spelling.
     <textarea
       id="address"
+      aria-describedby="paste-rule"
       placeholder="https://…"
       spellcheck="false"
       autocapitalize="off"
