@@ -153,6 +153,47 @@ test "an at sign in a later parameter's value is remarked on, and the host is na
   expect tab.copied()?.contains("- Note: This takes the address to end at the next &") == true
 }
 
+const removal = "the browser removes that text before it sends the request"
+
+test "no host is named from a segment that dot segments remove" {
+  set_time_limit(120s)
+  path = "/https://bank.example{each("/..", "/x/../..")}/evil.example"
+  tab = open_with("https://r.example{path}")
+  tab.click(piece(path))
+  expect tab.texts(css(".first-host")) == ["r.example"]
+  expect tab.has_text(css(".pasted .note"), "asks for is /https://evil.example.")
+  expect tab.texts(css(".piece.part-host")) == ["r.example"]
+  expect tab.count(css(".followed")) == 0 and tab.count(css(".found")) == 0
+  expect tab.has_text(css(".peeled"), removal)
+  expect tab.is_visible("1 address loses its host to dot segments, in the path.")
+  tab.click("Copy a report")
+  expect tab.copied() is some(report)
+    and report.ends_with("1 address loses its host to dot segments, in the path.")
+    and not report.contains("bank")
+}
+
+test "an encoded address that's removed names no host, and the one after it does" {
+  set_time_limit(120s)
+  (removed, kept) = ("/https%3A%2F%2Fbank.example", "/https%3A%2F%2Fevil.example")
+  tab = open_with("https://r.example/go{removed}/%2e%2E{kept}")
+  tab.click(piece(removed))
+  expect tab.count(css(".followed")) == 0 and tab.has_text(css(".peeled"), removal)
+  tab.click(piece(kept))
+  expect tab.texts(css(".piece.part-host")) == ["r.example", "evil.example"]
+  expect tab.texts(css(".found b")) == ["r.example", "evil.example"]
+}
+
+test "dot segments remove a host from a nested address's path too" {
+  set_time_limit(120s)
+  query = "?u=https%3A%2F%2Fr.example%2Fhttps%3A%2F%2Fbank.example%2F..%2Fevil.example"
+  tab = open_with("https://q.example/{query}")
+  tab.click(piece(query))
+  tab.click(piece("/https://bank.example/../evil.example"))
+  expect tab.texts(css(".piece.part-host")) == ["q.example", "r.example"]
+  expect tab.texts(css(".found b")) == ["q.example", "r.example"]
+  expect tab.has_text(css(".peeled.part-path"), removal)
+}
+
 type Move = peel | peel_again | put_back | close
 
 // These are pieces 9 to 11, which would come out of order if their places were sorted as text.
