@@ -1,3 +1,4 @@
+import url
 import ./samples { Scrap, fully_peeled, text_of }
 
 // Its pieces 2 and 3 are the parameters, and piece 2 of the inner address is another.
@@ -177,4 +178,96 @@ test "a user name is no host, even if it's nested deeper than the page looks ahe
 test "a decoded ampersand makes no host of a user name further in" {
   text = "https://t.example?u=".repeat(2) + "//t.example/www.bank.example%26v%3D@evil.example/"
   expect not all_hosts_inside(text).has("www.bank.example")
+}
+
+table Segment  | text: Str {
+  folder       | "/x"
+  empty        | "/"
+  backslashed  | `\x`
+  three_dots   | "/..."
+  stay         | "/."
+  encoded_stay | "/%2E"
+  up           | "/.."
+  back_up      | `\..`
+  encoded_up   | "/%2e%2E"
+  first_up     | "/%2e."
+  second_up    | "/.%2e"
+  broken_up    | "/.\n%\t2e"
+}
+
+type Segments = List<Segment> where it.size <= 5
+
+fn path_of(segments: [Segment]) -> Text { segments.map(it => it.text).join("") }
+
+// This is the model, which works out dot segments with the standard library.
+fn asked_for(path: Str) -> Text {
+  url.remove_dot_segments(path.replace("\n", "").replace("\t", "").replace(`\`, "/"))
+}
+
+table Spelling | text: Str {
+  plain        | "https://bank.example"
+  signed_in    | "HTTP://ann@bank.example:81"
+  slashed      | "https:////bank.example"
+  padded       | "https://%2F/%0A/bank.example"
+  encoded      | "https%3A%2F%2Fbank.example%2Fa%2Fb"
+  twice        | "https%253A%252F%252Fbank.example"
+  bare         | "www.bank.example"
+  app          | "ssh%3A%2F%2Fbank.example"
+  carried      | "%2Flogin%3F%FF%3D%C3%A9%26next%3Dhttps%253A%252F%252Fbank.example"
+}
+
+test "a host in a path is named exactly if it's in the path that's asked for" (
+  before: Segments,
+  spelling: Spelling,
+  after: Segments,
+) {
+  set_time_limit(120s)
+  path = "{path_of(before)}/{spelling.text}{path_of(after)}"
+  site = "https://r.example{path}"
+  text = each(site, "https://q.example/{each("?u=", "#", "")}{site.percent_encode()}")
+  expect all_hosts_inside(text).any(host => host.contains("bank"))
+    == asked_for(path).contains("bank")
+}
+
+// Once it's decoded, each of these cuts an address in another place.
+table Disguise | text: Str {
+  absent       | ""
+  folders      | "%2Fa%2Fb"
+  segments     | "/a%2Fb/.."
+  query        | "/%3F/.."
+  fragment     | "%23"
+  later_up     | "/%252e%252e"
+}
+
+type Disguises = List<Disguise> where it.size <= 3
+
+test "a host isn't named if either of two sites is never given it" (
+  disguises: Disguises,
+  after: Segments,
+) {
+  set_time_limit(120s)
+  start = "/https://b.example"
+  path = start
+    + each("/", "%3Fu=", "/%FF%0A%23")
+    + each("https://", "https%3A%2F%2F")
+    + "bank.example{disguises.map(it => it.text).join("")}{path_of(after)}"
+  if all_hosts_inside("https://r.example{path}").has("bank.example") {
+    expect asked_for(path).contains("bank.example")
+    passed_on = asked_for(path).trim_prefix(start).percent_decode_lenient().utf8_lossy()
+    end = passed_on.bytes.find_in_or_end(ascii_set("?#"))
+    expect (asked_for(passed_on[..end]) + passed_on[end..]).contains("bank.example")
+  }
+}
+
+test "dot segments that leave a host's segment in place change nothing" {
+  (rest, place) = each(
+    ("/https://b.example/x/../y", 2),
+    ("/x/../https://b.example", 4),
+    ("/https%3A%2F%2Fb.example%2F..%2Fc", 2),
+    ("/?u=https://b.example/../c.example", 3),
+  )
+
+  var dissection = Dissection("https://r.example{rest}")
+  expect dissection.peel([place])
+  expect dissection.peelings()[0].specimen?.address.host == "b.example"
 }
