@@ -1,5 +1,5 @@
 import url
-import ../rules/scheme { without_breaks }
+import ../rules/dots { as_read, has_dot_segment }
 import ../rules/specimen { Specimen }
 import ../words/prose { quote }
 import ./note { Note, places_where }
@@ -9,11 +9,11 @@ pub fn dot_segment_note(specimen: Specimen) -> Note? {
 
   places = places_where(
     specimen,
-    piece => piece.part == :path and has_dot_segment(as_read(specimen, piece.value)),
+    piece => piece.part == :path and has_dot_segment(as_read(specimen.address, piece.value)),
   )
   if places.is_empty() { return none }
 
-  path = as_read(specimen, specimen.address.path)
+  path = as_read(specimen.address, specimen.address.path)
   outcome = if path.starts_with("/") {
     "A browser works these out first, so the path that it asks for is {quote(url.remove_dot_segments(path))}."
   } else {
@@ -28,13 +28,4 @@ pub fn dot_segment_note(specimen: Specimen) -> Note? {
 
   body = "{quote(".")} stays in the same folder, and {quote("..")} goes up one.{encoded} {outcome}"
   Note { title: "The path has dot segments", body, places }
-}
-
-fn as_read(specimen: Specimen, path: Str) -> Text {
-  unbroken = without_breaks(path)
-  if specimen.address.kind().is_special() { unbroken.replace(`\`, "/") } else { unbroken }
-}
-
-fn has_dot_segment(path: Str) -> Bool {
-  path.lower_ascii().replace("%2e", ".").split('/').list().any(segment => segment is "." | "..")
 }

@@ -1,0 +1,95 @@
+// Finds the text that a browser removes from a path as it works out the dot segments.
+import ./address { Address }
+import ./scheme { without_breaks }
+
+// Says of each byte of a text whether it's removed. Tabs and line breaks aren't counted, and the
+// bytes past the end of the list all stay.
+pub type Removals = List<Bool>
+
+pub table Segment | descent: Int {
+  ordinary        | 1
+  one_dot         | 0
+  two_dots        | -1
+}
+
+pub fn Segment.read(written: Str) -> Segment {
+  match written.lower_ascii().replace("%2e", ".") {
+    "." => :one_dot
+    ".." => :two_dots
+    else => :ordinary
+  }
+}
+
+// Returns some of the address's path, with a slash wherever a browser would cut it.
+pub fn as_read(address: Address, path: Str) -> Text {
+  unbroken = without_breaks(path)
+  if address.kind().is_special() { unbroken.replace(`\`, "/") } else { unbroken }
+}
+
+pub fn has_dot_segment(path: Str) -> Bool {
+  path.split('/').list().any(segment => Segment.read(segment) != :ordinary)
+}
+
+// A segment goes together with the slash before it.
+pub fn removed_by_path(address: Address) -> Removals {
+  path = as_read(address, address.path)
+  if not address.has_segments() or not has_dot_segment(path) { return [] }
+
+  segments = path.split('/').list()
+  start = without_breaks(before_host(address) + address.host + address.port).size
+  var removals = List.filled(start, false)
+  for at, is_removed in removed_segments(segments.map(segment => Segment.read(segment))) {
+    removals.grow_by(segments[at].size + (if at == 0 { 0 } else { "/".size }), is_removed)
+  }
+
+  removals
+}
+
+fn before_host(address: Address) -> Text {
+  address.before + address.scheme + address.slashes + address.user
+}
+
+// At some point, these segments have gone up this many more times than they've gone down.
+spec fn climb_by(segments: [Segment], levels: Int) -> Bool {
+  any end in 0..=segments.size { segments[..end].sum(it => it.descent) <= -levels }
+}
+
+proof fn climb_after_first(segments: [Segment], levels: Int) {
+  require segments.size > 0
+  claim climb_by(segments, levels)
+    == (levels <= 0 or climb_by(segments[1..], levels + segments[0].descent))
+
+  prove segments[..0].sum(it => it.descent) == 0
+  prove every end in 1..=segments.size {
+    segments[..end].sum(it => it.descent)
+      == segments[0].descent + segments[1..][..end - 1].sum(it => it.descent)
+  }
+
+  prove every end in 0..segments.size {
+    segments[..end + 1].sum(it => it.descent)
+      == segments[0].descent + segments[1..][..end].sum(it => it.descent)
+  }
+}
+
+fn removed_segments(segments: [Segment]) -> List<Bool> {
+  claim result.size == segments.size
+  claim every at, segment in segments {
+    result[at] == (segment != :ordinary or climb_by(segments[at + 1..], 1))
+  }
+
+  var removed = List.filled(segments.size, false), climbs = 0
+  for at in reverse 0..segments.size {
+    invariant every levels: Int { climb_by(segments[at..], levels) == (levels <= climbs) }
+    invariant every done in at..segments.size {
+      removed[done] == (segments[done] != :ordinary or climb_by(segments[done + 1..], 1))
+    }
+
+    removed[at] = segments[at] != :ordinary or climbs > 0
+    climbs = max(0, climbs - segments[at].descent)
+    prove every levels: Int { climb_by(segments[at..], levels) == (levels <= climbs) } by {
+      climb_after_first(segments[at..], levels)
+    }
+  }
+
+  removed
+}
