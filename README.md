@@ -16,7 +16,6 @@ It's written in Stet, whose pages are experimental, and has been tried only in C
 1. **Should a host be named when a later parameter's value has an at sign?** `?u=https://bank.example&x=@evil.example` names bank.example. Its plate and the report add a remark, and the tree doesn't. Refusing would also hide the host in the honest `?next=https://a.example&email=ann@b.example`, which nearly every site cuts at the `&`.
 2. **And when an encoder has left an at sign alone?** `?u=https%3A%2F%2Fbank.example%2F@evil.example` names bank.example, which is right once it's decoded. Refusing would hide the host of honest `/@ann` links.
 4. **Should a parameter's name be searched for an address?** In `?//b.example/?q=1` and `?https%3A%2F%2Fb.example=`, all before the `=` counts as a name, so no address is spotted.
-5. **Should dot segments be worked out before a path is peeled?** `/https://b.example/../c.example` opens as b.example, though the site is asked for `/https://c.example`, as the note on it says.
 
 ## The rules that it keeps
 
@@ -37,6 +36,10 @@ That peeling an outer address makes no host of a user name further in is only te
 
 **The page names the host that a click contacts first.** It's proved that an http or https address leads to a machine exactly when its host can be read and its port is valid, that the machine is read from the host alone, that the port is the one written or else 80 or 443, and that the verdict gives both. A nested address's sentence is proved to quote its own machine. Reading a host's spelling as a name or an IP address is only tested, and so are the host that an app is given, and whether a `file:` link, or a bare word or number, names a machine.
 
+**No nested host is named from text that dot segments remove.** In `/https://bank.example/../evil.example`, the `..` removes the segment that holds bank.example. So that address isn't opened, no host is named for it or for any inside it, and its plate says why. This holds however the address and the dots are spelled, and in the paths of nested addresses too. The pieces stay as written, and only the note gives the path that results. Dot segments that leave the host's segment in place change nothing.
+
+It's proved that a segment counts as removed exactly when it's a dot segment or the later ones climb out of it, and that no address is opened if a byte of its host is marked as removed. Recognizing dot segments, and carrying the marks from the segments to the pieces, their layers and the addresses inside them, are only tested.
+
 **Repeated parameters keep their order.** It's proved that the query is cut at every `&` into pieces in the order written, that every position of a name is listed, in rising order, and that the plates are in the order of their pieces. Reading the names, and the wording of the note, are only tested.
 
 **Each click decodes only one layer.** It's proved that:
@@ -44,17 +47,19 @@ That peeling an outer address makes no host of a user name further in is only te
 - There's one plate for each peeled piece, whose last layer is that piece, without its tabs and line breaks, decoded as many times as its count says. A nested address is read from that layer, and the list that the tree and the report are made from has the plates' addresses and no others.
 - Putting a layer back takes one from the count, and closing clears it. Both close the pieces inside that one, and leave all others alone. A peeled piece is never left inside one that's covered up.
 
-Which layers count as addresses is only tested, except that a valid http or https one is proved to count if no earlier layer has an at sign and its piece isn't marked. The claims would let every piece be marked, so it's tests that show that honest links open.
+Which layers count as addresses is only tested, except that a valid http or https one is proved to count if no earlier layer has an at sign, its piece isn't marked, and its host isn't marked as removed. The claims would let every piece be marked, so it's tests that show that honest links open.
 
 **A link is never sent, loaded, saved or made clickable.** package.stet denies the page's code the network, navigation, links and storage, and the compiler checks that.
 
-The notes and the report are only tested. test/against_chromium.mjs enters 6,000 awkward links in the built page, and compares the host and port that it shows with those from Chromium's own parser. test/peel_against_chromium.mjs does so for the hosts of over a thousand nested links, a click at a time, and checks that what Chromium takes for a user name is never shown as a host.
+The notes and the report are only tested. test/against_chromium.mjs enters 6,000 awkward links in the built page, and compares the host and port that it shows with those from Chromium's own parser. test/peel_against_chromium.mjs does so for the hosts of over a thousand nested links, a click at a time, and checks that what Chromium takes for a user name is never shown as a host, and that a host in a path is named just when Chromium keeps it there.
 
 ## What to know
 
 - The page can't see redirects. A nested address is only somewhere that the outer host might send you.
 - Peeling stops at an address, and goes on in that address's own pieces. If decoding would turn a visible user name into a host, as in `#https://bank.example%2F@a.example`, the page says so and names neither. If that user name is further in, the address round it isn't opened either, and nor is an encoded one with a visible at sign more than eight addresses in.
 - The same goes if an `&` cuts an address off before an at sign, as in `?https://bank.example&x@a.example`. The exception is a named parameter with the at sign in another one's value (question 1).
+- A nested address is read with a layer off, so an encoded slash in its path then counts as a slash. A host is left unnamed if the dot segments remove it either from that address as it's shown, or from what the outer path leaves of it.
+- In a link to an app, a backslash after a dot segment ends it, as in Chromium. The URL Standard says otherwise.
 - Tabs and line breaks stay in the colored pieces, but are dropped before a piece is peeled, as a browser drops them.
 - Only percent encoding is peeled, so an address in Base64 isn't spotted, and a `+` stays a `+`. Bytes that aren't UTF-8 are shown as �. The "Address inside" tag looks eight layers ahead, though you can peel deeper.
 - Text with no scheme is read as an address bar would read it. Spaces, brackets or quotes round a link are shown as ignored.

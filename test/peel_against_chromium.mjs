@@ -83,7 +83,25 @@ async function checkDecoys(enter, parse) {
   }
 }
 
+// A host in a path is named exactly if it's still in the path that Chromium would ask for.
+async function checkDotSegments(enter, parse) {
+  const segments = ["x", "", "...", "..%2F", "..;", "%252e%252e", ".", "%2e", "..", "%2E.", ".%2e", "%2e%2E", ".\n."];
+  const counts = { kept: 0, removed: 0 };
+  while (counts.kept < 150 || counts.removed < 150) {
+    const link = encoded("https://bank.example/a", below(3));
+    const rest = Array.from({ length: 1 + below(5) }, () => pick(["/", "/", "\\"]) + pick(segments));
+    const text = `${pick([outer, outer, "ftp://t.example", "app://t.example"])}/${link}${rest.join("")}`;
+    const [{ plates }] = await enter([text], place);
+
+    const isKept = (await parse(text)).path.includes("bank.example");
+    assert.equal(namedHost(plates.at(-1)), isKept ? "bank.example" : undefined, text);
+    for (const plate of plates) assert.equal(plate.remarks.includes("the browser removes"), !isKept, text);
+    counts[isKept ? "kept" : "removed"]++;
+  }
+}
+
 await withPage(async (enter, parse) => {
   await checkWrappedLinks(enter, parse);
   await checkDecoys(enter, parse);
+  await checkDotSegments(enter, parse);
 });

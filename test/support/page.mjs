@@ -50,6 +50,7 @@ async function enterEach(texts, place) {
         exposed: read(".peeled .piece, .layers > :last-child dd"),
         coloredHost: read(".peeled .piece.part-host"),
         followed: read(".followed"),
+        remarks: read(".remark"),
         firstHost: read(".first-host"),
       });
     }
@@ -79,7 +80,7 @@ async function enterEach(texts, place) {
 // This runs in the page too.
 function parse(text) {
   const url = URL.parse(text);
-  return url && { user: url.username, host: url.hostname };
+  return url && { user: url.username, host: url.hostname, path: url.pathname };
 }
 
 async function serve(folder) {

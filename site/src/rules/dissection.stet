@@ -120,7 +120,7 @@ fn in_order(routes: [Route]) -> List<Route> {
 fn Dissection.piece_at(self, route: Route) -> Piece? {
   claim result == found_at(@pasted, @counts, route)
 
-  var piece: Piece? = @pasted.pieces.get(try route.first())
+  var piece: Piece? = copy @pasted.pieces.get(try route.first())
   for depth in 1..route.size {
     // The route has been followed this far.
     invariant piece == found_at(@pasted, @counts, route[..depth])

@@ -271,3 +271,18 @@ test "dot segments that leave a host's segment in place change nothing" {
   expect dissection.peel([place])
   expect dissection.peelings()[0].specimen?.address.host == "b.example"
 }
+
+test "no host is named inside an address that has lost its own" {
+  text = "https://r.example/https://bank.example/../x/https://c.example"
+  expect all_hosts_inside(text).is_empty()
+}
+
+test "a removed host stays unnamed though a layer moves the cuts round it" {
+  rest = each(
+    "/https%3A%2F%2Fbank.example%2Fx/../y",
+    "%3Fu=https://bank.example/../evil.example",
+    "/https://bank.example/%3F/../%252e%252e/evil.example",
+  )
+
+  expect all_hosts_inside("https://r.example/https://b.example{rest}") == ["b.example"]
+}

@@ -18,6 +18,7 @@ test "a dot segment is removed, and two dots take the nearest segment that's lef
 
 test "dots count only where a browser cuts a segment" {
   expect starred(`https://h/a\..\b`) == `https://h*****\b`
+  expect starred(`app://h/a/b/..\.\c\..`) == `app://h/a*******\c\..`
   text = each(`app://h/a\..\b`, "data:a/..", "https://h/a/..%2F", "https://h/a/%252e%252e", "")
   expect starred(text) == text
 }

@@ -1,6 +1,7 @@
 // Peels the percent encoding off a piece, one layer at a time.
 import url
 import ./address { host_start, planted_text_is_not_the_host, split }
+import ./dots { Removals, keeps_host, removes_host }
 import ./overrun { Risk, with_overruns }
 import ./pieces { Piece, is_peelable, pieces_of }
 import ./scheme { unbroken, without_breaks }
@@ -11,8 +12,9 @@ part proofs/onion
 // These are bytes, since an escape such as %FF doesn't decode to text.
 pub data Layer { name: List<u8>, value: List<u8> }
 
-// The first layer is the piece as a browser sends it, without any line breaks.
-pub type Onion { pub readonly layers: List<Layer>, pub readonly overrun: Risk }
+// The first layer is the piece as a browser sends it, without any line breaks. `removed` is about
+// that layer's value.
+pub type Onion { pub readonly layers: List<Layer>, pub readonly overrun: Risk, removed: Removals }
   claim @layers.size >= 1
   claim every at in 1..@layers.size { is_next_layer(@layers[at - 1], @layers[at]) }
 
@@ -32,6 +34,7 @@ pub spec fn decoded(text: [u8], times: Int) -> [u8] {
 pub spec fn is_peeled_from(onion: Onion, piece: Piece, count: Int) -> Bool {
   onion.layers.size == count + 1
     and onion.overrun == piece.overrun
+    and onion.removed == piece.removed
     and every depth, layer in onion.layers {
       layer.name == decoded(unbroken(piece.name), depth)
         and layer.value == decoded(unbroken(piece.value), depth)
@@ -49,7 +52,7 @@ pub fn Onion.new(piece: Piece, peeled: Size) -> Onion {
   claim is_peeled_from(result, piece, peeled)
 
   sent = Layer { name: without_breaks(piece.name).bytes, value: without_breaks(piece.value).bytes }
-  var onion = Onion { layers: [sent], overrun: piece.overrun }
+  var onion = Onion { layers: [sent], overrun: piece.overrun, removed: piece.removed }
   for _ in 0..peeled { onion.peel() }
   onion
 }
@@ -122,14 +125,19 @@ pub fn Onion.address(self) -> Specimen? {
     address.host.is_empty() or (address.path + address.query + address.fragment).size > 0
   }
 
-  // A valid web address is given, unless an at sign puts its host in doubt.
+  // Dot segments remove none of its host.
+  claim if result is some(specimen) { keeps_host(specimen.address, @removed_at(@peeled())) }
+
+  // A valid web address is given, unless an at sign or a dot segment puts its host in doubt.
   claim if result is none and @peeled() > 0 and @reading(@peeled()) returns exposed {
     if exposed.address.kind() is :http | :https and exposed.destination is :web(_, _) {
-      @overrun == :serious or any depth in 0..@peeled() { @layers[depth].value.has('@') }
+      @overrun == :serious
+        or not keeps_host(exposed.address, @removed_at(@peeled()))
+        or any depth in 0..@peeled() { @layers[depth].value.has('@') }
     }
   }
 
-  if @peeled() == 0 or @has_two_readings() { return none }
+  if @peeled() == 0 or @has_two_readings() or @exposes_removed_host() { return none }
 
   specimen = @reading(@peeled())
   if is_ready_to_lay_out(specimen) { specimen } else { none }
@@ -180,6 +188,44 @@ pub proof fn peeling_makes_no_host_of_planted_text(
     peeling_keeps_plain_start(start, planted, count)
     host_follows_planted(specimen, start, decoded(planted, count), decoded(rest, count))
   }
+}
+
+// Says whether dot segments remove the host of an address that's exposed, or that more peeling
+// would expose. No site is ever given that host, so it isn't given as an address.
+pub fn Onion.loses_host(self) -> Bool {
+  if not @removed.has(true) { return false }
+
+  var ahead = copy self
+  for _ in 0..look_ahead {
+    if ahead.exposes_removed_host() { return true }
+    if not ahead.can_peel() { break }
+    ahead.peel()
+  }
+
+  false
+}
+
+fn Onion.exposes_removed_host(self) -> Bool {
+  if not @removed.has(true) { return false }
+
+  exposed = split(@exposed().value.utf8_lossy())
+  removes_host(exposed, @removed_at(@peeled())) and @reading(@peeled()).is_convincing()
+}
+
+// Follows the removed text into a layer. It begins and ends at slashes, so no escape or character
+// is partly removed, and each stretch can be decoded by itself.
+fn Onion.removed_at(self, depth: Size) -> Removals {
+  if not @removed.has(true) { return [] }
+
+  var removals: Removals = [], start = 0
+  for at, is_removed in @removed {
+    if @removed.get(at + 1) == is_removed { continue }
+    stretch = decode_repeatedly(@layers[0].value[start..=at], depth)
+    removals.grow_by(without_breaks(stretch.utf8_lossy()).size, is_removed)
+    start = at + 1
+  }
+
+  removals
 }
 
 // Some sites would find one host here, and some another. Naming either could mislead, so it isn't
@@ -294,7 +340,7 @@ fn Onion.reading(self, depth: Size) -> Specimen {
   claim result.text == @layers[depth].value.utf8_lossy()
   claim result.address == split(@layers[depth].value.utf8_lossy())
 
-  Specimen(@layers[depth].value.utf8_lossy(), overrun: @overrun)
+  Specimen(@layers[depth].value.utf8_lossy(), overrun: @overrun, removed: @removed_at(depth))
 }
 
 // Says whether an earlier layer could be taken for an address as readily as the exposed one. That
@@ -323,7 +369,10 @@ pub fn Onion.hides_address(self) -> Bool {
   var ahead = copy self
   for _ in 0..look_ahead {
     ahead.peel()
-    if ahead.address() is not none or ahead.has_two_readings() { return true }
+    if ahead.address() is not none or ahead.has_two_readings() or ahead.exposes_removed_host() {
+      return true
+    }
+
     if not has_escape(ahead.exposed().value) { break }
   }
 

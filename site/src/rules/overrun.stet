@@ -1,6 +1,6 @@
 // A nested address is cut off where its piece ends, but a site may read on. In
 // "?https://bank.example&x@a.example" it would come to an at sign, and find another host.
-import ./pieces { Part, Piece, colored, rejoined, written }
+import ./pieces { Piece, differ_only_in_marks, marks_change_no_color, rejoined, written }
 import ./scheme { without_breaks }
 
 // The risk that a host section which is open at the end of a piece goes on to an at sign. It's
@@ -13,22 +13,6 @@ const section_ends = ascii_set("/?#")
 
 // Text that's still encoded under this many layers is taken to hold an at sign.
 const max_layers = 8
-
-spec fn differ_only_in_risk(first: [Piece], second: [Piece]) -> Bool {
-  first.size == second.size
-    and every at, piece in first { piece == Piece { ..second[at], overrun: piece.overrun } }
-}
-
-pub proof fn risks_change_no_color(first: [Piece], second: [Piece]) {
-  require differ_only_in_risk(first, second)
-  claim rejoined(first) == rejoined(second)
-  claim every part: Part { colored(first, part) == colored(second, part) }
-
-  if first.size > 0 {
-    risks_change_no_color(first[1..], second[1..])
-    prove first == [first[0]] + first[1..] and second == [second[0]] + second[1..]
-  }
-}
 
 spec fn has_no_section_end(text: [u8]) -> Bool {
   every c in text { c is not ('/' | '?' | '#') }
@@ -53,7 +37,7 @@ spec fn is_marked(piece: Piece) -> Bool {
 // Sets each piece's `overrun`. `at_end` is the risk at the end of the whole address, which a nested
 // one takes over from the piece that it was in.
 pub fn with_overruns(take pieces: List<Piece>, at_end: Risk) -> List<Piece> {
-  claim differ_only_in_risk(result, pieces)
+  claim differ_only_in_marks(result, pieces)
   claim are_risks_marked(result)
   claim if result.last() is some(last) { last.overrun == at_end }
 
@@ -81,7 +65,7 @@ pub fn with_overruns(take pieces: List<Piece>, at_end: Risk) -> List<Piece> {
   }
 
   prove every at in 0..pieces.size { rejoined(pieces[at + 1..]) == rejoined(given[at + 1..]) } by {
-    risks_change_no_color(pieces[at + 1..], given[at + 1..])
+    marks_change_no_color(pieces[at + 1..], given[at + 1..])
   }
 
   pieces

@@ -1,5 +1,6 @@
 // Cuts an address's parts into the pieces that the page colors, such as one for each parameter.
 import ./address { Address, cut_at, joined }
+import ./dots { Removals }
 import ./overrun { Risk }
 import ./scheme { without_breaks }
 
@@ -24,10 +25,11 @@ pub data Piece {
   value: Text,
   closing: Text = "",
   overrun: Risk = :absent,
+  removed: Removals = [],  // What dot segments remove from the value
 }
 
 const slash = ascii_set("/")
-const either_slash = ascii_set("/\\")
+pub const either_slash = ascii_set("/\\")
 const ampersand = ascii_set("&")
 const parameter_openings = ascii_set("?&#")
 
@@ -84,6 +86,23 @@ proof fn pieces_join(first: [Piece], second: [Piece]) {
 proof fn colors_join(first: [Piece], second: [Piece], part: Part) {
   about colored(first + second, part)
   claim colored(first + second, part) == colored(first, part) + colored(second, part)
+}
+
+pub spec fn differ_only_in_marks(first: [Piece], second: [Piece]) -> Bool {
+  first.size == second.size and every at, piece in first {
+    piece == Piece { ..second[at], overrun: piece.overrun, removed: piece.removed }
+  }
+}
+
+pub proof fn marks_change_no_color(first: [Piece], second: [Piece]) {
+  require differ_only_in_marks(first, second)
+  claim rejoined(first) == rejoined(second)
+  claim every part: Part { colored(first, part) == colored(second, part) }
+
+  if first.size > 0 {
+    marks_change_no_color(first[1..], second[1..])
+    prove first == [first[0]] + first[1..] and second == [second[0]] + second[1..]
+  }
 }
 
 pub fn pieces_of(address: Address) -> List<Piece> {

@@ -1,8 +1,9 @@
 // A specimen is an address that's laid out for the page to draw.
 import ./address { Address, joined, split }
 import ./destination { Destination }
-import ./overrun { Risk, are_risks_marked, risks_change_no_color, with_overruns }
-import ./pieces { Piece, are_colors_of, pieces_of, rejoined, written }
+import ./dots { Removals, removed_from, with_removals }
+import ./overrun { Risk, are_risks_marked, with_overruns }
+import ./pieces { Piece, are_colors_of, marks_change_no_color, pieces_of, rejoined, written }
 
 pub type Specimen {
   pub readonly text: Text,
@@ -29,16 +30,17 @@ pub type Specimen {
   claim @address == split(@text)
   claim @destination == Destination.of(@address)
 
-// A nested address is given the `overrun` of the piece that it was in.
-pub fn Specimen.new(text: Str, overrun: Risk = :absent) -> Specimen {
+// A nested address is given the `overrun` of the piece that it was in, and what's `removed` from
+// it.
+pub fn Specimen.new(text: Str, overrun: Risk = :absent, removed: Removals = []) -> Specimen {
   claim result.text == text and result.address == split(text)
   claim result.destination == Destination.of(result.address)
 
   address = split(text)
   cut = pieces_of(address)
   spec before = cut
-  pieces = with_overruns(cut, overrun)
-  proof risks_change_no_color(pieces, before)
+  pieces = with_overruns(with_removals(cut, removed_from(text, address, removed)), overrun)
+  proof marks_change_no_color(pieces, before)
   Specimen { text, pieces, destination: Destination.of(address), address }
 }
 

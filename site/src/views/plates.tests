@@ -194,6 +194,18 @@ test "dot segments remove a host from a nested address's path too" {
   expect tab.has_text(css(".peeled.part-path"), removal)
 }
 
+test "a removed address says so from the first click, and each click still takes off one layer" {
+  tab = open_with("https://r.example/%252F%252Fbank.example/../caf%C3%A9/..")
+  tab.click(piece("/%252F%252Fbank.example"))
+  expect tab.texts(css(".layers dd")) == ["%252F%252Fbank.example", "%2F%2Fbank.example"]
+  expect tab.has_text(css(".peeled"), removal)
+  tab.click("Peel another layer")
+  tab.click(piece("/caf%C3%A9"))
+  expect tab.texts(css(".layers dd"))[2..] == ["//bank.example", "caf%C3%A9", "café"]
+  expect tab.count(css(".remark")) == 1 and tab.has_text(css("#plate-2"), removal)
+  expect tab.is_visible("1 address loses its host to dot segments, in the path.")
+}
+
 type Move = peel | peel_again | put_back | close
 
 // These are pieces 9 to 11, which would come out of order if their places were sorted as text.

@@ -39,7 +39,15 @@ pub fn findings_in(dissection: Dissection) -> List<Finding> {
 // Says which pieces are known to hold an address that isn't among the findings.
 pub fn loose_ends(dissection: Dissection, findings: [Finding]) -> Text {
   var sentences = List<Text>()
-  doubtful = dissection.peelings().filter(it => it.onion.has_two_readings()).map(source_of)
+  peelings = dissection.peelings()
+  removed = peelings.filter(it => it.onion.loses_host()).map(source_of)
+  if not removed.is_empty() {
+    how_many = removed.size.with_noun("address loses its host", "addresses lose their hosts")
+    sentences.push("{how_many} to dot segments, in {series(removed)}.")
+  }
+
+  doubtful =
+    peelings.filter(it => it.onion.has_two_readings() and not it.onion.loses_host()).map(source_of)
   if not doubtful.is_empty() {
     how_many = doubtful.size.with_noun("address", "addresses")
     sentences.push(
@@ -64,7 +72,7 @@ fn wrapped_sources(dissection: Dissection, finding: Finding) -> List<Text> {
   for at, piece in finding.specimen.pieces {
     if not is_peelable(piece) { continue }
     onion = Onion(piece, dissection.peeled(copy finding.route + [at]))
-    if onion.peeled() > 0 and onion.has_two_readings() { continue }
+    if onion.peeled() > 0 and (onion.loses_host() or onion.has_two_readings()) { continue }
     if onion.can_peel() and onion.hides_address() { sources.push(name_of(piece.part, onion)) }
   }
 

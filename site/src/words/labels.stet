@@ -42,6 +42,11 @@ pub fn name_of(part: Part, onion: Onion) -> Text {
 
 // Says why the host of a nested address is in doubt, if it is.
 pub fn doubt_about(onion: Onion) -> Text? {
+  if onion.loses_host() {
+    return "No host is named for this address, or for any inside it. Dot segments cancel the "
+      + "segment that holds its host, so the browser removes that text before it sends the request."
+  }
+
   opening = "This address can be read in two ways, so no host is named."
   if onion.loses_user_name() {
     return "{opening} Decoding it ends its host section before the @, and there’s no telling "

@@ -89,3 +89,10 @@ test "a number in an app's link or a phone's isn't said to be an IP address" {
   expect report_on(Dissection("meeting://123456")).contains("It’s given the host `123456`.")
   expect not report_on(Dissection("tel://5551234")).contains("IP address")
 }
+
+test "no note or verdict names a host from a removed segment" {
+  inner = each("hxxps:///bank.example", "hxxps://bank[.]example", "file://bank.example/a")
+  link = "https://r.example/{inner.percent_encode()}"
+  expect full_report(link).any(line => line.contains("`bank.example`"))
+  expect not full_report("{link}/..").any(line => line.contains("bank"))
+}
