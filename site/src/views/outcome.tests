@@ -1,5 +1,5 @@
 import test_tabs { css }
-import ../helpers { open_with }
+import ../helpers { open_with, piece }
 
 with test_tabs
 
@@ -40,4 +40,23 @@ test "warnings are repeated beside the host, and a look-alike spelling isn't" {
   expect tab.texts(css(".first-host")) == ["xn--pypal-4ve.com"]
   expect tab.texts(css(".caution")) == ["These letters only look Latin"]
   expect not tab.has_text(css(".outcome"), "p\u{430}ypal")
+}
+
+const host_section = ".piece.part-user, .piece.part-password, .piece.part-host, .piece.part-port"
+
+test "text that isn't an address has no user name, host or port" {
+  text =
+    each("see https://a.example/x please", "<https://evil.example>.", "ask ann:x@a.example now")
+  tab = open_with(text)
+  expect tab.is_visible("This isn’t a web address")
+  expect tab.count(css(host_section)) == 0 and tab.count(css(".note")) == 0
+  expect tab.attribute(css(".piece:first-child .label"), "data-text") == "text"
+  expect tab.texts(css(".piece")).join("") == text
+}
+
+test "a parameter can be peeled in text that isn't an address" {
+  tab = open_with("see https://a.example/x?q=%2541")
+  tab.click(piece("?q=%2541"))
+  expect tab.texts(css(".layers dd")) == ["%2541", "%41"]
+  expect tab.count(css(host_section)) == 0
 }
