@@ -19,6 +19,10 @@ pub type Specimen {
     if piece.part == :host { written(piece) == @address.host }
   }
   claim not @address.host.has('@')
+  // Text that isn't an address has no host section.
+  claim if @destination == :nowhere(:not_an_address) {
+    every piece in @pieces { piece.part is not (:user | :password | :host | :port) }
+  }
   // No two parameters of the query share a piece.
   claim every piece in @pieces {
     if piece.part == :query {
