@@ -21,7 +21,7 @@ It's written in Stet, whose pages are experimental, and has been tried only in C
 
 The proofs are about the values that the page is given to draw, for calls that return. That those calls don't panic, that each button calls the right one, and that the page draws their answers, is only tested.
 
-**The colored pieces join back into exactly what was pasted.** This is proved for any text, and for each nested address and the layer that it was read from. It's also proved that the pieces of each color join into that part of the address, so a host always gets its piece. Where the user name gives way to the password, and where a path or a fragment is cut into pieces, is only tested. So is that selecting the pieces gives the link.
+**The colored pieces join back into exactly what was pasted.** This is proved for any text, and for each nested address and the layer that it was read from. It's also proved that the pieces of each color join into that part of the address, so an address's host always gets its piece. Where the user name gives way to the password, and where a path or a fragment is cut into pieces, is only tested. So is that selecting the pieces gives the link.
 
 **A paste replaces the whole link and closes what was peeled,** in the field or outside it, wherever the caret is and whatever is selected. A paste of white space alone changes nothing. It's proved that the paste handler passes on exactly the pasted text, unless that's blank. That the browser doesn't also put it into the field is only tested.
 
@@ -35,6 +35,8 @@ For a nested address, these are proved of one piece and its own layers:
 That peeling an outer address makes no host of a user name further in is only tested.
 
 **The page names the host that a click contacts first.** It's proved that an http or https address leads to a machine exactly when its host can be read and its port is valid, that the machine is read from the host alone, that the port is the one written or else 80 or 443, and that the verdict gives both. A nested address's sentence is proved to quote its own machine. Reading a host's spelling as a name or an IP address is only tested, and so are the host that an app is given, and whether a `file:` link, or a bare word or number, names a machine.
+
+**Text that isn't an address has no user name, host or port.** What stands in their place is one piece, labeled "text", and gets no note about a user name. It's proved that no piece of such text is colored as a user name, password, host or port. Which texts get that verdict, and that their parameters can still be peeled, are only tested. An address that's merely broken keeps its labels.
 
 **No nested host is named from text that dot segments remove.** In `/https://bank.example/../evil.example`, the `..` removes the segment that holds bank.example. So that address isn't opened, no host is named for it or for any inside it, and its plate says why. This holds however the address and the dots are spelled, and in the paths of nested addresses too. The pieces stay as written, and only the note gives the path that results. Dot segments that leave the host's segment in place change nothing.
 

@@ -16,7 +16,7 @@ html, body { background: var(--desk) }
 p { margin: 0 }
 
 /* Whatever stands for a part takes that part's ink. The host's isn't green, which would say "safe". */
-.part-margin { --ink: light-dark(#69625a, #aaa298) }
+.part-margin, .part-words { --ink: light-dark(#69625a, #aaa298) }
 .part-scheme { --ink: light-dark(#6a3fc0, #bda2f7) }
 .part-user, .part-password { --ink: var(--alarm) }
 .part-host { --ink: light-dark(#1b2540, #eef1fa) }

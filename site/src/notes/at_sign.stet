@@ -8,6 +8,8 @@ import ./note { Note, places_where }
 const dots_and_slashes = ".\u{3002}\u{ff0e}\u{ff61}\u{2024}/\u{2044}\u{2215}"
 
 pub fn user_note(specimen: Specimen) -> Note? {
+  if specimen.destination == :nowhere(:not_an_address) { return none }
+
   credentials = try specimen.address.user.strip_suffix("@")
   name = without_breaks(credentials.cut(':').0).percent_decode_lenient().utf8_lossy()
   places = places_where(specimen, piece => piece.part is :user | :password)

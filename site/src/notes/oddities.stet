@@ -52,6 +52,6 @@ pub fn defanged_note(specimen: Specimen) -> Note? {
   machine = try restored.destination.named_machine()
   body = "People write {quote("hxxp")} or {quote("[.]")} so that a suspect link can’t be clicked. "
     + "With that undone, its host is {quote(machine.text())}."
-  places = places_where(specimen, piece => piece.part is :scheme | :host)
+  places = places_where(specimen, piece => piece.part is :scheme | :host | :words)
   Note { title: "This link has been defanged", body, places }
 }

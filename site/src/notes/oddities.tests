@@ -24,3 +24,7 @@ test "a defanged link is restored under its own scheme" {
   expect defanged_note(Specimen(`ssh://bank.example\@a[.]example`)) is some(note)
     and note.body.ends_with("{quote("a.example")}.")
 }
+
+test "a defanged name isn't an address, but its note is still pinned to it" {
+  expect defanged_note(Specimen("a[.]example/b")) is some(note) and note.places == [0]
+}

@@ -1,5 +1,5 @@
 // Cuts an address's parts into the pieces that the page colors, such as one for each parameter.
-import ./address { Address, cut_at, joined }
+import ./address { Address, cut_at, host_section, joined }
 import ./dots { Removals }
 import ./overrun { Risk }
 import ./scheme { without_breaks }
@@ -11,6 +11,7 @@ pub table Part | label: Str {
   password     | "password"
   host         | "host"
   port         | "port"
+  words        | "text"  // This takes the host section's place in what isn't an address.
   path         | "path"
   query        | "query"
   fragment     | "fragment"
@@ -61,15 +62,22 @@ pub spec fn colored(pieces: [Piece], part: Part) -> [u8] {
 }
 
 // The pieces of each color join into that part of the address.
-pub spec fn are_colors_of(pieces: [Piece], address: Address) -> Bool {
+pub spec fn are_colors_of(pieces: [Piece], address: Address, is_address: Bool) -> Bool {
   colored(pieces, :margin) == address.before + address.after
     and colored(pieces, :scheme) == address.scheme + address.slashes
-    and colored(pieces, :user) + colored(pieces, :password) == address.user
-    and colored(pieces, :host) == address.host
-    and colored(pieces, :port) == address.port
+    and are_host_section_colors(pieces, address, is_address)
     and colored(pieces, :path) == address.path
     and colored(pieces, :query) == address.query
     and colored(pieces, :fragment) == address.fragment
+}
+
+spec fn are_host_section_colors(pieces: [Piece], address: Address, is_address: Bool) -> Bool {
+  if not is_address { return colored(pieces, :words) == host_section(address) }
+
+  colored(pieces, :user) + colored(pieces, :password) == address.user
+    and colored(pieces, :host) == address.host
+    and colored(pieces, :port) == address.port
+    and colored(pieces, :words).is_empty()
 }
 
 spec fn is_one_color(pieces: [Piece], part: Part, text: [u8]) -> Bool {
@@ -105,7 +113,7 @@ pub proof fn marks_change_no_color(first: [Piece], second: [Piece]) {
   }
 }
 
-pub fn pieces_of(address: Address) -> List<Piece> {
+pub fn pieces_of(address: Address, is_address: Bool = true) -> List<Piece> {
   claim rejoined(result) == joined(address)
   claim every piece in result {
     if piece.part == :host { written(piece) == address.host }
@@ -115,13 +123,13 @@ pub fn pieces_of(address: Address) -> List<Piece> {
     if piece.part == :query { is_uncut(written(piece), ampersand) }
   }
 
-  claim are_colors_of(result, address)
+  claim are_colors_of(result, address, is_address)
+  claim is_address
+    or every piece in result { piece.part is not (:user | :password | :host | :port) }
 
   whole(:margin, address.before)
     + scheme_pieces(address)
-    + user_pieces(address.user)
-    + whole(:host, address.host)
-    + whole(:port, address.port)
+    + host_section_pieces(address, is_address)
     + path_pieces(address)
     + parameters(:query, address.query)
     + fragment_pieces(address.fragment)
@@ -143,6 +151,14 @@ fn scheme_pieces(address: Address) -> List<Piece> {
 
   if address.scheme.is_empty() and address.slashes.is_empty() { return [] }
   [Piece { part: :scheme, value: address.scheme, closing: address.slashes }]
+}
+
+fn host_section_pieces(address: Address, is_address: Bool) -> List<Piece> {
+  if not is_address {
+    return whole(:words, address.user + address.host + address.port)
+  }
+
+  user_pieces(address.user) + whole(:host, address.host) + whole(:port, address.port)
 }
 
 fn user_pieces(user: Str) -> List<Piece> {

@@ -13,7 +13,7 @@ pub type Specimen {
 }
   // The colored pieces join back into exactly the text.
   claim rejoined(@pieces) == @text and joined(@address) == @text
-  claim are_colors_of(@pieces, @address)
+  claim are_colors_of(@pieces, @address, @destination != :nowhere(:not_an_address))
   // No piece is colored as the host but the host, which holds no at sign.
   claim every piece in @pieces {
     if piece.part == :host { written(piece) == @address.host }
@@ -41,11 +41,12 @@ pub fn Specimen.new(text: Str, overrun: Risk = :absent, removed: Removals = []) 
   claim result.destination == Destination.of(result.address)
 
   address = split(text)
-  cut = pieces_of(address)
+  destination = Destination.of(address)
+  cut = pieces_of(address, is_address: destination != :nowhere(:not_an_address))
   spec before = cut
   pieces = with_overruns(with_removals(cut, removed_from(text, address, removed)), overrun)
   proof marks_change_no_color(pieces, before)
-  Specimen { text, pieces, destination: Destination.of(address), address }
+  Specimen { text, pieces, destination, address }
 }
 
 // What's pasted is taken for an address, but a parameter's value has to look like one. Otherwise

@@ -1,14 +1,14 @@
 import ../rules/pieces { Part }
 
 table meaning(part: Part) -> Str? {
-  :scheme              => "How to connect, or which app to start."
-  :user                => "Anything before the host section’s last @. It has no say in where you go."
-  :host                => "The machine that a click contacts. Read it from the right."
-  :port                => "Which door of the host to knock on. It’s usually left out."
-  :path                => "What to ask the host for."
-  :query               => "Parameters for the host. Other addresses often hide here."
-  :fragment            => "It isn’t sent to the host, but the page’s scripts can read it."
-  :margin or :password => none
+  :scheme                        => "How to connect, or which app to start."
+  :user                          => "Anything before the host section’s last @. It has no say in where you go."
+  :host                          => "The machine that a click contacts. Read it from the right."
+  :port                          => "Which door of the host to knock on. It’s usually left out."
+  :path                          => "What to ask the host for."
+  :query                         => "Parameters for the host. Other addresses often hide here."
+  :fragment                      => "It isn’t sent to the host, but the page’s scripts can read it."
+  :margin or :password or :words => none
 }
 
 pub view Legend() {

@@ -60,3 +60,8 @@ test "a parameter can be peeled in text that isn't an address" {
   expect tab.texts(css(".layers dd")) == ["%2541", "%41"]
   expect tab.count(css(host_section)) == 0
 }
+
+test "an address that's only broken keeps its labels" {
+  tab = open_with("https://ann@a b:x")
+  expect tab.texts(css(host_section)) == ["ann@", "a b", ":x"]
+}
