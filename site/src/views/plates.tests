@@ -84,6 +84,23 @@ test "plus signs and bytes that aren't text are remarked on" {
     == ["Some of th", "Plus signs"]
 }
 
+test "an encoded name is listed with its value, and a plain one isn't" {
+  tab = open_with("https://r.example/?a%2541=1&b=%2541")
+  tab.double_click(piece("?a%2541=1"))
+  tab.double_click(piece("&b=%2541"))
+  expect tab.texts(css("#plate-3 dd")) == ["a%2541=1", "a%41=1", "aA=1"]
+  expect tab.texts(css("#plate-4 dd")) == ["%2541", "%41", "A"]
+}
+
+test "a name is shown as it's decoded, but isn't searched for an address" {
+  (written, decoded) =
+    each(("ids%5B%5D=7", "ids[]=7"), ("https%3A%2F%2Fb.example=", "https://b.example="))
+  tab = open_with("https://r.example/?{written}")
+  tab.click(piece("?{written}"))
+  expect tab.texts(css(".layers dd")) == [written, decoded]
+  expect tab.texts(css(".piece.part-host")) == ["r.example"]
+}
+
 test "Copy takes the layer that's exposed" {
   tab = open_with("https://a.example?q=a%2541%20b")
   tab.click(piece("?q=a%2541%20b"))
