@@ -101,6 +101,26 @@ test "a name is shown as it's decoded, but isn't searched for an address" {
   expect tab.texts(css(".piece.part-host")) == ["r.example"]
 }
 
+test "each click on a parameter lists something new, and bytes that aren't text are remarked on" {
+  set_time_limit(120s)
+  unencoded: List<Text> = ["", "a", "100%"]
+  scraps: List<Text> = unencoded + ["%41", "%2541", "%4\n1", "%FF"]
+  opening = each("?", "#")
+  tab = open_tab("/")
+  for name in scraps {
+    for value in scraps {
+      if unencoded.has(name) and unencoded.has(value) { continue }
+
+      tab.type(field, "https://r.example{opening}{name}={value}")
+      tab.double_click(css("#piece-2"))
+      layers = tab.texts(css(".layers dd"))
+      expect layers.size >= 2 and Set.of(layers).size == layers.size
+      expect layers.all(layer => layer.has('=') != unencoded.has(name))
+      expect tab.has_text(css(".peeled"), "aren’t UTF-8") == (name == "%FF" or value == "%FF")
+    }
+  }
+}
+
 test "Copy takes the layer that's exposed" {
   tab = open_with("https://a.example?q=a%2541%20b")
   tab.click(piece("?q=a%2541%20b"))
