@@ -15,7 +15,6 @@ It's written in Stet, whose pages are experimental, and has been tried only in C
 
 1. **Should a host be named when a later parameter's value has an at sign?** `?u=https://bank.example&x=@evil.example` names bank.example. Its plate and the report add a remark, and the tree doesn't. Refusing would also hide the host in the honest `?next=https://a.example&email=ann@b.example`, which nearly every site cuts at the `&`.
 2. **And when an encoder has left an at sign alone?** `?u=https%3A%2F%2Fbank.example%2F@evil.example` names bank.example, which is right once it's decoded. Refusing would hide the host of honest `/@ann` links.
-4. **Should a parameter's name be searched for an address?** In `?//b.example/?q=1` and `?https%3A%2F%2Fb.example=`, all before the `=` counts as a name, so no address is spotted.
 
 ## The rules that it keeps
 
@@ -63,6 +62,8 @@ The notes and the report are only tested. test/against_chromium.mjs enters 6,000
 - A nested address is read with a layer off, so an encoded slash in its path then counts as a slash. A host is left unnamed if the dot segments remove it either from that address as it's shown, or from what the outer path leaves of it.
 - In a link to an app, a backslash after a dot segment ends it, as in Chromium. The URL Standard says otherwise.
 - Tabs and line breaks stay in the colored pieces, but are dropped before a piece is peeled, as a browser drops them.
+- If a parameter's name is encoded, each listed layer shows the name, the `=` and the value. Other parameters list only the value, and Copy always takes only the value.
+- A parameter's name isn't searched for an address, so none is spotted in `?//b.example/?q=1` or `?https%3A%2F%2Fb.example=`.
 - Only percent encoding is peeled, so an address in Base64 isn't spotted, and a `+` stays a `+`. Bytes that aren't UTF-8 are shown as �. The "Address inside" tag looks eight layers ahead, though you can peel deeper.
 - Text with no scheme is read as an address bar would read it. Spaces, brackets or quotes round a link are shown as ignored.
 - A link can't be pasted in two halves. Typing, or dragging text into the field, edits the link that's there. Editing the field closes what was peeled, and the browser turns its carriage returns into line feeds.

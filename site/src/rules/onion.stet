@@ -86,6 +86,11 @@ pub fn Onion.peeled(self) -> Size { @layers.size - 1 }
 
 pub fn Onion.exposed(self) -> read Layer { @layers[@peeled()] }
 
+// Returns what the page lists for a layer. A name is left out if peeling wouldn't change it.
+pub fn Onion.listing(self, layer: Layer) -> List<u8> {
+  if has_escape(@layers[0].name) { layer.name + layer.value } else { layer.value }
+}
+
 // Peeling hasn't ended the host section inside an earlier layer's user name, if that layer has a
 // scheme or slashes, or the exposed address goes without them too.
 spec fn keeps_user_name(onion: Onion, depth: Size) -> Bool {

@@ -2,7 +2,7 @@
 import icons { Icon }
 import ../bench
 import ../rules/dissection { Peeling }
-import ../rules/onion { Layer }
+import ../rules/onion { Onion }
 import ../rules/specimen { Specimen }
 import ../words/labels { layers_off, remarks_on, source_of }
 import ../words/prose { plain }
@@ -41,7 +41,7 @@ pub view PeeledPlate(peeling: Peeling) {
         <Annotated specimen={specimen} route={peeling.route}/>
         <p class="followed"><Sentences prose={if_followed(specimen)}/></p>
       } else {
-        <Layers layers={peeling.onion.layers}/>
+        <Layers onion={peeling.onion}/>
       }
       for remark in remarks_on(peeling) { <p class="remark">{remark}</p> }
       if peeling.onion.can_peel() {
@@ -84,12 +84,12 @@ view PeeledHeader(peeling: Peeling) {
   </header>
 }
 
-view Layers(layers: [Layer]) {
+view Layers(onion: Onion) {
   <dl class="layers" translate="no">
-    for count, layer in layers key count {
+    for count, layer in onion.layers key count {
       <div>
         <dt>{layers_off(count)}</dt>
-        <dd class="verbatim"><Marked text={layer.value.utf8_lossy()}/></dd>
+        <dd class="verbatim"><Marked text={onion.listing(layer).utf8_lossy()}/></dd>
       </div>
     }
   </dl>

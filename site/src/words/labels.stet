@@ -77,7 +77,7 @@ pub fn remarks_on(peeling: Peeling) -> List<Text> {
     remarks.push("This address wasn’t encoded, so peeling changed nothing.")
   }
 
-  if layer.value.utf8() is none {
+  if peeling.onion.listing(layer).utf8() is none {
     remarks.push("Some of these bytes aren’t UTF-8 text, and are shown as \u{fffd}.")
   }
 
