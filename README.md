@@ -11,11 +11,6 @@ It's written in Stet, whose pages are experimental, and has been tried only in C
     stet test --thorough --scripts   # runs the tests
     stet release                     # writes the site to site/dist
 
-## Questions for the owner
-
-1. **Should a host be named when a later parameter's value has an at sign?** `?u=https://bank.example&x=@evil.example` names bank.example. Its plate and the report add a remark, and the tree doesn't. Refusing would also hide the host in the honest `?next=https://a.example&email=ann@b.example`, which nearly every site cuts at the `&`.
-2. **And when an encoder has left an at sign alone?** `?u=https%3A%2F%2Fbank.example%2F@evil.example` names bank.example, which is right once it's decoded. Refusing would hide the host of honest `/@ann` links.
-
 ## The rules that it keeps
 
 The proofs are about the values that the page is given to draw, for calls that return. That those calls don't panic, that each button calls the right one, and that the page draws their answers, is only tested.
@@ -58,7 +53,8 @@ The notes and the report are only tested. test/against_chromium.mjs enters 6,000
 
 - The page can't see redirects. A nested address is only somewhere that the outer host might send you.
 - Peeling stops at an address, and goes on in that address's own pieces. If decoding would turn a visible user name into a host, as in `#https://bank.example%2F@a.example`, the page says so and names neither. If that user name is further in, the address round it isn't opened either, and nor is an encoded one with a visible at sign more than eight addresses in.
-- The same goes if an `&` cuts an address off before an at sign, as in `?https://bank.example&x@a.example`. The exception is a named parameter with the at sign in another one's value (question 1).
+- The same goes if an `&` cuts an address off before an at sign, as in `?https://bank.example&x@a.example`. The exception is a named parameter with the at sign in another one's value, since nearly every site cuts at the `&`. So `?next=https://a.example&email=ann@b.example` names a.example, and `?u=https://bank.example&x=@evil.example` names bank.example. The plate and the report add a remark, and the tree doesn't.
+- An at sign that an encoder has left alone in a nested path doesn't hide the host. `?u=https%3A%2F%2Fbank.example%2F@evil.example` names bank.example, which is right once it's decoded.
 - A nested address is read with a layer off, so an encoded slash in its path then counts as a slash. A host is left unnamed if the dot segments remove it either from that address as it's shown, or from what the outer path leaves of it.
 - In a link to an app, a backslash after a dot segment ends it, as in Chromium. The URL Standard says otherwise.
 - Tabs and line breaks stay in the colored pieces, but are dropped before a piece is peeled, as a browser drops them.
