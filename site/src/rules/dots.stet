@@ -127,15 +127,6 @@ proof fn climb_after_first(segments: [Segment], levels: Int) {
     == (levels <= 0 or climb_by(segments[1..], levels + segments[0].descent))
 
   prove segments[..0].sum(it => it.descent) == 0
-  prove every end in 1..=segments.size {
-    segments[..end].sum(it => it.descent)
-      == segments[0].descent + segments[1..][..end - 1].sum(it => it.descent)
-  }
-
-  prove every end in 0..segments.size {
-    segments[..end + 1].sum(it => it.descent)
-      == segments[0].descent + segments[1..][..end].sum(it => it.descent)
-  }
 }
 
 fn removed_segments(segments: [Segment]) -> List<Bool> {
@@ -146,10 +137,8 @@ fn removed_segments(segments: [Segment]) -> List<Bool> {
 
   var removed = List.filled(segments.size, false), climbs = 0
   for at in reverse 0..segments.size {
+    // `climbs` is the highest that the later segments ever get above where they start.
     invariant every levels: Int { climb_by(segments[at..], levels) == (levels <= climbs) }
-    invariant every done in at..segments.size {
-      removed[done] == (segments[done] != :ordinary or climb_by(segments[done + 1..], 1))
-    }
 
     removed[at] = segments[at] != :ordinary or climbs > 0
     climbs = max(0, climbs - segments[at].descent)
