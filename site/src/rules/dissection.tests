@@ -286,3 +286,14 @@ test "a removed host stays unnamed though a layer moves the cuts round it" {
 
   expect all_hosts_inside("https://r.example/https://b.example{rest}") == ["b.example"]
 }
+
+test "whatever text is round a removed segment, its host isn't named" (
+  before: List<Scrap>,
+  after: List<Scrap>,
+) {
+  set_time_limit(120s)
+  in_path = text_of(before.filter(scrap => scrap is not (:question_mark | :hash)))
+  gone = "/{each("", "%3F", "%23", "%26u=")}https%3A%2F%2Fgone.example%2Fx/../"
+  text = "https://r.example/https://b.example/{in_path}{gone}{text_of(after)}"
+  expect not all_hosts_inside(text).any(host => host.contains("gone"))
+}
