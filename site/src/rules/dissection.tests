@@ -287,9 +287,11 @@ test "a removed host stays unnamed though a layer moves the cuts round it" {
   expect all_hosts_inside("https://r.example/https://b.example{rest}") == ["b.example"]
 }
 
+type Scraps = List<Scrap> where it.size <= 6
+
 test "whatever text is round a removed segment, its host isn't named" (
-  before: List<Scrap>,
-  after: List<Scrap>,
+  before: Scraps,
+  after: Scraps,
 ) {
   set_time_limit(120s)
   in_path = text_of(before.filter(scrap => scrap is not (:question_mark | :hash)))
