@@ -43,7 +43,7 @@ It's proved that a segment counts as removed exactly when it's a dot segment or 
 - There's one plate for each peeled piece, whose last layer is that piece, without its tabs and line breaks, decoded as many times as its count says. A nested address is read from that layer, and the list that the tree and the report are made from has the plates' addresses and no others.
 - Putting a layer back takes one from the count, and closing clears it. Both close the pieces inside that one, and leave all others alone. A peeled piece is never left inside one that's covered up.
 
-Which layers count as addresses is only tested, except that a valid http or https one is proved to count if no earlier layer has an at sign, its piece isn't marked, and its host isn't marked as removed. The claims would let every piece be marked, so it's tests that show that honest links open.
+Which layers count as addresses is only tested, except that a valid http or https one is proved to count if no earlier layer has an at sign, its piece isn't marked for a later one, and its host isn't marked as removed. The claims would let every piece have either mark, so it's tests that show that honest links open.
 
 **A link is never sent, loaded, saved or made clickable.** package.stet denies the page's code the network, navigation, links and storage, and the compiler checks that.
 
