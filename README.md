@@ -2,7 +2,7 @@
 
 A page that takes a link apart without opening it, and says which host a click would contact first.
 
-Paste a link anywhere on the page, or pick an example. Its scheme, user name, host, port, path, query and fragment are colored and labeled. Click a parameter, or an encoded piece of the path or fragment, to peel off one layer of percent encoding. If that uncovers another address, it's laid out below and can be peeled in its turn. Numbered notes explain names planted before an at sign, international and look-alike hosts, disguised IP addresses, dot segments, repeated parameters and invisible characters. "Copy a report" writes up what you've uncovered, for a ticket.
+Paste a link anywhere on the page, or pick an example. Its scheme, user name, host, port, path, query and fragment are colored and labeled. Click a parameter, or an encoded piece of the path or fragment, to peel off one layer of percent encoding, Base64 or Proofpoint's wrapping. If that uncovers another address, it's laid out below and can be peeled in its turn. Numbered notes explain names planted before an at sign, international and look-alike hosts, disguised IP addresses, dot segments, repeated parameters and invisible characters. The summary at the top has the first host, which breaks only at its dots unless one label is too wide, and a tree of the nested ones, with the titles of their warnings. "Copy a report" writes up what you've uncovered, for a ticket.
 
 It's written in Stet, whose pages are experimental, and has been tried only in Chromium. There's no server. The tests need Node 22.15 or later, and Chromium.
 
@@ -10,6 +10,17 @@ It's written in Stet, whose pages are experimental, and has been tried only in C
     stet prove --thorough            # proves the claims
     stet test --thorough --scripts   # runs the tests
     stet release                     # writes the site to site/dist
+
+## The kinds of layer
+
+Each takes one click, at any depth. The plate and the report name the kinds that came off, in order.
+
+- **Percent encoding.** Each `%` with two hex digits becomes that byte.
+- **Base64,** in a parameter's value, a path segment or a piece of the fragment, once its percent encoding is off. All of it has to be Base64, with `+/` or `-_` and with or without padding, after any leading `a1`, which Bing adds. It has to decode to UTF-8 text that begins with `http://` or `https://`, in any case, or would after more percent or Base64 layers. Padding doesn't make such a piece a parameter's name.
+- **Proofpoint v2,** in a parameter `u` that holds no `%`, where the path is `/v2/url`. Each `_` becomes `/`, and each `-` with two hex digits becomes that byte.
+- **Proofpoint v3,** where the path begins `/v3/__`. The path from `/__` is one piece, which opens all the text up to `__;`, even if that's in the query. Each `*` stands for the next of the bytes that are in Base64 between `__;` and `!`, and `**` with a letter, a digit, `-` or `_` for a run of 2 to 65. If `__;` is missing or repeated, or the bytes can't be read or aren't used up exactly, the plate says that the wrapper is cut short or damaged, and names no host.
+
+Proofpoint's two are read only in an address whose host is urldefense.com, urldefense.us or urldefense.proofpoint.com.
 
 ## The rules that it keeps
 
@@ -38,7 +49,7 @@ It's proved that a segment counts as removed exactly when it's a dot segment or 
 
 **Repeated parameters keep their order.** It's proved that the query is cut at every `&` into pieces in the order written, that every position of a name is listed, in rising order, and that the plates are in the order of their pieces. Reading the names, and the wording of the note, are only tested.
 
-**Each click decodes only one layer.** It's proved that:
+**Each click takes off one layer, of one kind.** It's proved that:
 - The page peels through one function, which adds one to that piece's count of layers or else nothing, and changes no other count. It does add one if the piece is in a path, a query or a fragment, and its value is still encoded and isn't yet an address.
 - There's one plate for each peeled piece, whose last layer is that piece, without its tabs and line breaks, decoded as many times as its count says. A nested address is read from that layer, and the list that the tree and the report are made from has the plates' addresses and no others.
 - Putting a layer back takes one from the count, and closing clears it. Both close the pieces inside that one, and leave all others alone. A peeled piece is never left inside one that's covered up.
@@ -60,7 +71,7 @@ The notes and the report are only tested. test/against_chromium.mjs enters 6,000
 - Tabs and line breaks stay in the colored pieces, but are dropped before a piece is peeled, as a browser drops them.
 - If a parameter's name is encoded, each listed layer shows the name, the `=` and the value. Other parameters list only the value, and Copy always takes only the value.
 - A parameter's name isn't searched for an address, so none is spotted in `?//b.example/?q=1` or `?https%3A%2F%2Fb.example=`.
-- Only percent encoding is peeled, so an address in Base64 isn't spotted, and a `+` stays a `+`. Bytes that aren't UTF-8 are shown as �. The "Address inside" tag looks eight layers ahead, though you can peel deeper.
+- Only those four kinds are peeled. So an address isn't spotted in JSON, even if that's in Base64, or in any other wrapper, such as one that's compressed or encrypted. Percent decoding leaves a `+` as it is. Bytes that aren't UTF-8 are shown as �. The "Address inside" tag looks eight layers ahead, though you can peel deeper.
 - Text with no scheme is read as an address bar would read it. Spaces, brackets or quotes round a link are shown as ignored.
 - A link can't be pasted in two halves. Typing, or dragging text into the field, edits the link that's there. Editing the field closes what was peeled, and the browser turns its carriage returns into line feeds.
 - Browsers differ on odd hosts. The page names some international ones that Chromium refuses, such as those with a misplaced joiner, or with letters of both directions in one label. It calls a host broken if it has a space, or an international label of over 63 characters, which Chromium may still parse.
