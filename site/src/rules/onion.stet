@@ -2,6 +2,7 @@
 import url
 import ./address { host_start, planted_text_is_not_the_host, split }
 import ./dots { Removals, keeps_host, removes_host }
+import ./encoding { Encoding }
 import ./overrun { Risk, with_overruns }
 import ./pieces { Piece, is_peelable, pieces_of }
 import ./scheme { unbroken, without_breaks }
@@ -9,8 +10,9 @@ import ./specimen { Specimen }
 
 part proofs/onion
 
-// These are bytes, since an escape such as %FF doesn't decode to text.
-pub data Layer { name: List<u8>, value: List<u8> }
+// These are bytes, since an escape such as %FF doesn't decode to text. `under` is what came off to
+// expose them. Nothing did for the first layer, or if a click only opened an address.
+pub data Layer { name: List<u8>, value: List<u8>, under: Encoding? = none }
 
 // The first layer is the piece as a browser sends it, without any line breaks. `removed` is about
 // that layer's value.
@@ -59,7 +61,12 @@ pub fn Onion.new(piece: Piece, peeled: Size) -> Onion {
 
 fn Onion.peel(edit self) {
   outer = @layers[@layers.size - 1]
-  @layers.push(Layer { name: decode(outer.name), value: decode(outer.value) })
+  under = @next_encoding()
+  @layers.push(Layer { name: decode(outer.name), value: decode(outer.value), under })
+}
+
+fn Onion.next_encoding(self) -> Encoding? {
+  if has_escape(@exposed().name) or has_escape(@exposed().value) { :percent } else { none }
 }
 
 fn decode(bytes: [u8]) -> List<u8> {
@@ -85,6 +92,9 @@ fn decode_repeatedly(bytes: [u8], times: Size) -> List<u8> {
 pub fn Onion.peeled(self) -> Size { @layers.size - 1 }
 
 pub fn Onion.exposed(self) -> read Layer { @layers[@peeled()] }
+
+// Returns the kinds of layer that have come off, in order.
+pub fn Onion.encodings(self) -> List<Encoding> { @layers.filter_map(layer => layer.under) }
 
 // Returns what the page lists for a layer. A name is left out if peeling wouldn't change it.
 pub fn Onion.listing(self, layer: Layer) -> List<u8> {
@@ -366,7 +376,7 @@ pub fn Onion.can_peel(self) -> Bool {
   claim if @address() is not none { not result }
   claim if @address() is none and url.percent_decode_spec(value) != value { result }
 
-  if has_escape(@exposed().name) or has_escape(@exposed().value) { return @address() is none }
+  if @next_encoding() is not none { return @address() is none }
   @peeled() == 0 and @hides_address()
 }
 

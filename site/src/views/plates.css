@@ -20,6 +20,7 @@ h2 :global(svg) { display: inline; color: var(--ink); vertical-align: -0.1em }
 .followed { padding-top: 0.6rem; border-top: 1px solid var(--rule) }
 .remark { color: var(--foreground) }
 .again { justify-self: start }
+.kinds { color: var(--ink); font-size: 0.875rem; font-weight: 600 }
 
 .layers { display: grid; grid-template-columns: minmax(0, 1fr); gap: 0.15rem }
 .layers > div { display: flex; flex-wrap: wrap; gap: 0 0.5rem; align-items: baseline; padding: 0.35rem 0.5rem }

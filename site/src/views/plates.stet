@@ -4,7 +4,7 @@ import ../bench
 import ../rules/dissection { Peeling }
 import ../rules/onion { Onion }
 import ../rules/specimen { Specimen }
-import ../words/labels { layers_off, remarks_on, source_of }
+import ../words/labels { kinds_off, layers_off, remarks_on, source_of }
 import ../words/prose { plain }
 import ../words/report { report_on }
 import ../words/verdict { if_followed }
@@ -61,6 +61,7 @@ view PeeledHeader(peeling: Peeling) {
       <Sentences prose={source_of(peeling)}/>
     </h2>
     <span class="count">{layers_off(peeling.onion.peeled())}</span>
+    if kinds_off(peeling.onion) is some(kinds) { <span class="kinds">{kinds}</span> }
     <div class="tools">
       if peeling.onion.peeled() > 1 {
         <button class="small ghost" on.click={bench.put_back(peeling.route)}>

@@ -3,11 +3,17 @@ import ../rules/dissection { Dissection, Route }
 import ../rules/onion { Onion }
 import ../rules/pieces { is_peelable }
 import ../rules/specimen { Specimen }
-import ./labels { doubt_about, name_of, source_of }
+import ./labels { doubt_about, kinds_off, name_of, source_of }
 import ./prose { series }
 
-// `source` is prose that says where the address was found.
-pub data Finding { route: Route, source: Text, specimen: Specimen, doubt: Text? = none }
+// `source` is prose that says where the address was found, and `kinds` names the layers over it.
+pub data Finding {
+  route: Route,
+  source: Text,
+  specimen: Specimen,
+  kinds: Text? = none,
+  doubt: Text? = none,
+}
 
 // The pasted address comes first, and each is followed by those inside it.
 pub fn findings_in(dissection: Dissection) -> List<Finding> {
@@ -31,6 +37,7 @@ pub fn findings_in(dissection: Dissection) -> List<Finding> {
       route: peeling.route,
       source: "in {source_of(peeling)}",
       specimen: try peeling.specimen,
+      kinds: kinds_off(peeling.onion),
       doubt: doubt_about(peeling.onion),
     }
   })

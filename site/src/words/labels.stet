@@ -32,6 +32,12 @@ pub fn layers_off(count: Int) -> Text {
   if count == 0 { "As written" } else { "{count.with_noun("layer", "layers")} off" }
 }
 
+// Names the kinds of layer that have come off, in order, if any has.
+pub fn kinds_off(onion: Onion) -> Text? {
+  labels = onion.encodings().map(encoding => encoding.label)
+  if labels.is_empty() { none } else { labels.join(", then ") }
+}
+
 pub fn source_of(peeling: Peeling) -> Text { name_of(peeling.piece.part, peeling.onion) }
 
 // Names a piece in prose, as in "the parameter `next`" or "the path".
@@ -73,7 +79,7 @@ pub fn remarks_on(peeling: Peeling) -> List<Text> {
   layer = peeling.onion.exposed()
   if doubt_about(peeling.onion) is some(doubt) { remarks.push(doubt) }
 
-  if layer == peeling.onion.layers[0] {
+  if peeling.onion.encodings().is_empty() {
     remarks.push("This address wasn’t encoded, so peeling changed nothing.")
   }
 

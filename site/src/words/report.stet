@@ -14,6 +14,7 @@ pub fn report_on(dissection: Dissection) -> Text {
 
 fn paragraph_on(finding: Finding) -> Text {
   var lines: List<Text> = [opening_line(finding)]
+  if finding.kinds is some(kinds) { lines.push("- Peeled off: {kinds}.") }
   if finding.doubt is some(doubt) { lines.push("- Note: {doubt}") }
   for note in notes_on(finding.specimen) {
     kind = if note.is_warning { "Warning" } else { "Note" }

@@ -1,0 +1,4 @@
+// The kinds of layer that can be peeled off a piece.
+pub table Encoding | label: Str {
+  percent          | "percent encoding"
+}
