@@ -1,4 +1,5 @@
 // The kinds of layer that can be peeled off a piece.
 pub table Encoding | label: Str {
   percent          | "percent encoding"
+  base64           | "Base64"
 }

@@ -1,6 +1,7 @@
-// Peels the percent encoding off a piece, one layer at a time.
+// Peels the encodings off a piece, one layer at a time.
 import url
 import ./address { host_start, planted_text_is_not_the_host, split }
+import ./base64 { is_base64_of }
 import ./dots { Removals, keeps_host, removes_host }
 import ./encoding { Encoding }
 import ./overrun { Risk, with_overruns }
@@ -25,6 +26,12 @@ const look_ahead = 8
 
 // The standard library's definition decodes each escape once, so "%2541" gives "%41" and not "A".
 pub spec fn is_next_layer(outer: Layer, inner: Layer) -> Bool {
+  if inner.under == :base64 {
+    return inner.name == outer.name
+      and is_base64_of(outer.value, inner.value)
+      and not outer.value.has('@')
+  }
+
   inner.name == url.percent_decode_spec(outer.name)
     and inner.value == url.percent_decode_spec(outer.value)
 }
@@ -37,10 +44,8 @@ pub spec fn is_peeled_from(onion: Onion, piece: Piece, count: Int) -> Bool {
   onion.layers.size == count + 1
     and onion.overrun == piece.overrun
     and onion.removed == piece.removed
-    and every depth, layer in onion.layers {
-      layer.name == decoded(unbroken(piece.name), depth)
-        and layer.value == decoded(unbroken(piece.value), depth)
-    }
+    and onion.layers[0].name == unbroken(piece.name)
+    and onion.layers[0].value == unbroken(piece.value)
 }
 
 spec fn stays_in_section(text: [u8]) -> Bool {
@@ -61,11 +66,16 @@ pub fn Onion.new(piece: Piece, peeled: Size) -> Onion {
 
 fn Onion.peel(edit self) {
   outer = @layers[@layers.size - 1]
-  under = @next_encoding()
-  @layers.push(Layer { name: decode(outer.name), value: decode(outer.value), under })
+  under = @escaping()
+  if under is none and base64.peel(outer.value) is some(value) {
+    @layers.push(Layer { name: outer.name, value, under: :base64 })
+  } else {
+    @layers.push(Layer { name: decode(outer.name), value: decode(outer.value), under })
+  }
 }
 
-fn Onion.next_encoding(self) -> Encoding? {
+// Returns the kind of the exposed layer's escapes, which come off before any Base64.
+fn Onion.escaping(self) -> Encoding? {
   if has_escape(@exposed().name) or has_escape(@exposed().value) { :percent } else { none }
 }
 
@@ -232,6 +242,11 @@ fn Onion.exposes_removed_host(self) -> Bool {
 fn Onion.removed_at(self, depth: Size) -> Removals {
   if not @removed.has(true) { return [] }
 
+  // Base64 that loses any of its text is taken to be all removed.
+  if @layers[..=depth].any(layer => layer.under == :base64) {
+    return List.filled(without_breaks(@layers[depth].value.utf8_lossy()).size, true)
+  }
+
   var removals: Removals = [], start = 0
   for at, is_removed in @removed {
     if @removed.get(at + 1) == is_removed { continue }
@@ -375,8 +390,12 @@ pub fn Onion.can_peel(self) -> Bool {
   spec value = @layers[@layers.size - 1].value
   claim if @address() is not none { not result }
   claim if @address() is none and url.percent_decode_spec(value) != value { result }
+  claim if @address() is none and base64.peel(@exposed().value) returns some(_) { result }
 
-  if @next_encoding() is not none { return @address() is none }
+  if @escaping() is not none or base64.peel(@exposed().value) is not none {
+    return @address() is none
+  }
+
   @peeled() == 0 and @hides_address()
 }
 
@@ -384,11 +403,13 @@ pub fn Onion.hides_address(self) -> Bool {
   var ahead = copy self
   for _ in 0..look_ahead {
     ahead.peel()
+    if ahead.exposed().under == :base64 { return true }  // It's a layer only if it hides one.
     if ahead.address() is not none or ahead.has_two_readings() or ahead.exposes_removed_host() {
       return true
     }
 
-    if not has_escape(ahead.exposed().value) { break }
+    value = ahead.exposed().value
+    if not has_escape(value) and base64.peel(value) is none { break }
   }
 
   false

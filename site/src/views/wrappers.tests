@@ -16,3 +16,53 @@ test "the plate and the report name what came off, and nothing for an address th
     and report.contains("`b.example`.\n  - Peeled off: percent encoding, then percent encoding.\n")
     and report.contains("`c.example`.\n\n")
 }
+
+const tagged = ".piece:has(.inviting)"
+
+test "one click opens Bing's link, and an email address in Base64 is left alone" {
+  set_time_limit(120s)
+  (link, email) = ("&u=a1aHR0cHM6Ly9iLmV4YW1wbGUvP3E9JTQx", "&e=YW5uQGIuZXhhbXBsZQ")
+  tab = open_with("https://www.bing.com/ck/a?p=abc{link}{email}")
+  expect tab.texts(css(tagged)) == [link] and tab.count(css(".hint")) == 1
+  expect tab.is_visible("1 address is still wrapped up, in the parameter u.")
+  tab.click(piece(email))
+  expect tab.count(css(".peeled")) == 0
+  tab.click(piece(link))
+  expect tab.texts(css(".peeled .piece")).join("") == "https://b.example/?q=%41"
+  expect tab.texts(css(".kinds")) == ["Base64"]
+}
+
+test "percent encoding and Base64 come off a click at a time, and can be put back" {
+  set_time_limit(120s)
+  query = "?r=aHR0cHMlM0ElMkYlMkZiLmV4YW1wbGU%3D"
+  tab = open_with("https://t.example/c{query}")
+  for layer in ["aHR0cHMlM0ElMkYlMkZiLmV4YW1wbGU=", "https%3A%2F%2Fb.example"] {
+    tab.click(piece(query))
+    expect tab.texts(css(".layers dd")).last() == layer
+    expect tab.is_visible("1 address is still wrapped up, in the parameter r.")
+  }
+
+  tab.click(piece(query))
+  expect tab.texts(css(".peeled .piece")).join("") == "https://b.example"
+  expect tab.texts(css(".kinds")) == ["percent encoding, then Base64, then percent encoding"]
+  expect tab.texts(css(".found b")) == ["t.example", "b.example"]
+  tab.click("Put a layer back")
+  expect tab.count(css(".found")) == 0
+  expect tab.texts(css(".kinds")) == ["percent encoding, then Base64"]
+}
+
+test "a plus sign in Base64 isn't said to be left as it is" {
+  set_time_limit(120s)
+  tab = open_with("https://t.example/?u=aHR0cHM6Ly9iLmV4YW1wbGUvfn5+")
+  tab.click(css(tagged))
+  expect tab.texts(css(".peeled .piece")).join("") == "https://b.example/~~~"
+  expect tab.count(css(".remark")) == 0
+}
+
+test "no host is named from a wrapper that dot segments remove" {
+  tab = open_with("https://t.example/aHR0cHM6Ly9iLmV4YW1wbGUv/../x")
+  tab.click(css(tagged))
+  expect tab.count(css(".peeled .part-host, .followed, .found")) == 0
+  expect tab.has_text(css(".remark"), "Dot segments cancel the segment that holds its host")
+  expect tab.is_visible("1 address loses its host to dot segments, in the path.")
+}

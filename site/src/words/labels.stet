@@ -87,7 +87,9 @@ pub fn remarks_on(peeling: Peeling) -> List<Text> {
     remarks.push("Some of these bytes aren’t UTF-8 text, and are shown as \u{fffd}.")
   }
 
-  if peeling.piece.is_parameter() and peeling.piece.value.has('+') {
+  // In Base64, a plus sign is a digit.
+  is_base64 = peeling.onion.encodings().has(:base64)
+  if peeling.piece.is_parameter() and peeling.piece.value.has('+') and not is_base64 {
     remarks.push("Plus signs are left as they are. Most servers read an unencoded one as a space.")
   }
 

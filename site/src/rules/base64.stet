@@ -1,0 +1,65 @@
+// Finds the links that are hidden in Base64. Most tokens that look like Base64 are ids or
+// signatures, which are left alone.
+import codec
+import ./onion { is_escape_at }
+
+const alphabet = ascii_set_where(c => {
+  c is 'A'..='Z' | 'a'..='z' | '0'..='9' | '+' | '/' | '-' | '_' | '='
+})
+
+const bing_prefix = "a1"
+
+pub spec fn is_base64_of(token: [u8], bytes: [u8]) -> Bool {
+  digits = if token.starts_with("a1") { token[2..] } else { token }
+  codec.base64_decoded_across_lines(digits) is some(decoded) and decoded == bytes
+}
+
+// Unlike the library, this refuses line breaks.
+pub fn read(text: [u8]) -> List<u8>? {
+  if text.skip(0, alphabet) == text.size { codec.from_base64(text) } else { none }
+}
+
+// Returns what's under the token, if it's a layer of Base64.
+pub fn peel(token: [u8]) -> List<u8>? {
+  claim if result is some(inner) { is_base64_of(token, inner) and is_utf8(inner) }
+  claim if token.has('%') or token.has('@') { result is none }
+
+  inner = try read_token(token)
+  if leads_to_link(inner) { inner } else { none }
+}
+
+fn read_token(token: [u8]) -> List<u8>? {
+  bytes = try read(token.strip_prefix(bing_prefix) else token)
+  if bytes.utf8() is none { none } else { bytes }
+}
+
+fn leads_to_link(text: [u8]) -> Bool {
+  var layer = without_escapes(text)
+  while not layer.is_empty() {
+    if layer.starts_with_no_case_ascii("http://") or layer.starts_with_no_case_ascii("https://") {
+      return true
+    }
+
+    inner = read_token(layer) else return false
+    layer = without_escapes(inner)
+  }
+
+  false
+}
+
+// Takes off every layer of percent encoding, in one pass however many there are.
+pub fn without_escapes(text: [u8]) -> List<u8> {
+  if not text.has('%') { return text }
+
+  var plain = List<u8>()
+  for c in text {
+    plain.push(c)
+    while plain.size >= 3 and is_escape_at(plain, plain.size - 3) {
+      byte = plain[plain.size - 3..].percent_decode_lenient()
+      plain.truncate(plain.size - 3)
+      plain.append(byte)
+    }
+  }
+
+  plain
+}

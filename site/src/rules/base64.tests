@@ -1,0 +1,88 @@
+import ./onion { Onion }
+import ./pieces { Piece }
+
+test "either alphabet is read, with or without padding or Bing's prefix" {
+  link = each("http://", "HTTPS://", "hTtp://") + "b.example/???>>>é" + each("", "a", "ab")
+  options = codec.Base64Options { url: each(false, true), padded: each(false, true) }
+  expect peel(each("", "a1") + codec.base64_with(link, options)) == link.bytes
+}
+
+test "a token that hides no web link is left alone" {
+  text =
+    each("", "ann@b.example", "ftp://b.example", "https:/b.example", " https://b.example", "a1")
+  expect peel(codec.base64(text)) is none and peel(codec.base64(codec.base64(text))) is none
+  expect peel(codec.base64(`{"u":"https://b.example"}`)) is none
+  expect peel(codec.base64(concat(["https://b.example/", [0xff]]))) is none
+}
+
+test "all of a token has to be Base64" {
+  token = codec.base64("https://b.example/")
+  expect peel(token) is not none
+  expect peel(token + each(".", "\n", " ", "=", "A", "%41%41")) is none
+  expect peel(each("A1", "a2", "a1a1", " ") + token) is none
+}
+
+table Symbol | text: Str {
+  percent    | "%"
+  two        | "2"
+  three      | "3"
+  five       | "5"
+  escape     | "%25"
+  other      | "x"
+}
+
+test "one pass takes off as many escapes as any number of layers" (symbols: List<Symbol>) {
+  text = symbols.map(symbol => symbol.text).join("")
+  var layer: List<u8> = text.bytes
+  for _ in 0..text.size { layer = layer.percent_decode_lenient() }
+  expect without_escapes(text) == layer
+}
+
+type Wrapping = percent | standard | url_safe | bing
+type Wrappings = List<Wrapping> where 1 <= it.size <= 12
+
+test "each click undoes just the last wrapping that's left" (wrappings: Wrappings) {
+  var texts: List<Text> = ["https://b.example/???>>>?q=%41"], kinds = List<Text>()
+  for wrapping in wrappings {
+    inner = texts[texts.size - 1]
+    outer = match wrapping {
+      :percent => inner.percent_encode()
+      :standard => codec.base64(inner)
+      :url_safe => codec.base64_url(inner)
+      :bing => "a1" + codec.base64_url(inner)
+    }
+
+    if outer == inner { continue }
+    texts.push(outer)
+    kinds.push(if wrapping == :percent { "percent" } else { "base64" })
+  }
+
+  piece = Piece { part: :query, name: "u=", value: texts[kinds.size] }
+  for count in 0..kinds.size { expect Onion(piece, count).can_peel() }
+  onion = Onion(piece, kinds.size)
+  expect onion.layers.map(layer => layer.value.utf8_lossy()) == texts.reversed()
+  expect onion.encodings().map(it => "{it.name}") == kinds.reversed()
+  expect onion.address()?.address.host == "b.example" and not onion.can_peel()
+}
+
+test "Base64 is spotted however many layers are under it" {
+  var link = "https://b.example"
+  for _ in 0..10 { link = link.percent_encode() }
+  for _ in 0..10 { link = codec.base64(link) }
+  expect Onion(Piece { part: :query, value: link }, 0).hides_address()
+}
+
+test "an encoded name comes off before its value's Base64, and not with it" {
+  onion = Onion(Piece { part: :query, name: "%75=", value: "aHR0cHM6Ly9iLmV4YW1wbGUv" }, 2)
+  expect onion.layers.map(layer => (layer.name + layer.value).utf8_lossy())
+    == ["%75=aHR0cHM6Ly9iLmV4YW1wbGUv", "u=aHR0cHM6Ly9iLmV4YW1wbGUv", "u=https://b.example/"]
+}
+
+test "a user name that shows under Base64 never becomes a host" {
+  piece = Piece { part: :query, value: codec.base64("https://bank.example%2F@evil.example") }
+  expect Onion(piece, 1).address()?.address.host == "evil.example"
+  expect not Onion(piece, 1).can_peel()
+
+  cut_off = Piece { part: :query, value: codec.base64("https://bank.example"), overrun: :serious }
+  expect Onion(cut_off, 1).address() is none and Onion(cut_off, 1).has_two_readings()
+}
