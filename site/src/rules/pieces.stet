@@ -1,5 +1,6 @@
 // Cuts an address's parts into the pieces that the page colors, such as one for each parameter.
 import ./address { Address, cut_at, host_section, joined }
+import ./base64 { without_escapes }
 import ./dots { Removals }
 import ./overrun { Risk }
 import ./scheme { without_breaks }
@@ -272,7 +273,9 @@ fn read_piece(part: Part, text: Str) -> Piece {
 }
 
 // In "?https://a.example/?b=c" the equals sign belongs to the inner address, so there's no name.
+// Nor is there if it pads a link that's in Base64.
 fn name_size(pair: Str) -> Int {
   equals = pair.bytes.find('=') else return 0
-  if without_breaks(pair[..equals]).contains("://") { 0 } else { equals + 1 }
+  if without_breaks(pair[..equals]).contains("://") { return 0 }
+  if base64.peel(without_escapes(without_breaks(pair))) is none { equals + 1 } else { 0 }
 }

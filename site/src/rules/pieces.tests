@@ -23,6 +23,13 @@ test "a parameter's name ends at its first equals sign" {
     == ["a=|b=c", "|flag", "=|d", "|https://a.example/?e=f"]
 }
 
+test "padding makes no name of a link in Base64, though it does of any other token" {
+  token = "aHR0cHM6Ly9iLmV4YW1wbGUv" + each("YWI=", "YQ==", "YQ=\n=", "YQ=%3D", "fn5%2BYQ==")
+  pieces = parameters(each(Part.query, Part.fragment), "?{token}&u={token}&YQ==&{token}x")
+  expect pieces[..3].map(piece => piece.name) == ["", "u=", "YQ="]
+  expect not pieces[3].name.is_empty()
+}
+
 test "a path is cut only where it has segments" {
   expect texts(`https://a.example/b\c//`, :path) == ["/b", `\c`, "/", "/"]
   expect texts(`app://a.example/b\c`, :path) == [`/b\c`]

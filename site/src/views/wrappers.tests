@@ -51,6 +51,15 @@ test "percent encoding and Base64 come off a click at a time, and can be put bac
   expect tab.texts(css(".kinds")) == ["percent encoding, then Base64"]
 }
 
+test "a padded fragment opens in one click, and its user name isn't taken for its host" {
+  set_time_limit(120s)
+  tab = open_with("https://t.example/#aHR0cHM6Ly9iYW5rLmV4YW1wbGVAZXZpbC5leGFtcGxlLw==")
+  tab.click(css(".piece.part-fragment"))
+  expect tab.texts(css(".peeled .piece")).join("") == "https://bank.example@evil.example/"
+  expect tab.texts(css(".peeled h2")) == ["Inside the fragment"]
+  expect tab.texts(css(".found b")) == ["t.example", "evil.example"]
+}
+
 test "a plus sign in Base64 isn't said to be left as it is" {
   set_time_limit(120s)
   tab = open_with("https://t.example/?u=aHR0cHM6Ly9iLmV4YW1wbGUvfn5+")
