@@ -28,8 +28,19 @@ pub fn peel(token: [u8]) -> List<u8>? {
   if leads_to_link(inner) { inner } else { none }
 }
 
+// Returns what `more` would add to the text under a layer, as far as it's Base64 of UTF-8 text.
+pub fn read_on(token: [u8], more: [u8]) -> Text? {
+  inner = try peel(token)
+  (digits, _) = concat([without_prefix(token), more[..more.skip(0, alphabet)]]).cut('=')
+  spare = if digits.size % 4 == 1 { 1 } else { 0 }  // One digit is less than a byte.
+  added = (try read(digits[..digits.size - spare]))[inner.size..]
+  added[..(added.find_invalid_utf8() else added.size)].utf8_lossy()
+}
+
+fn without_prefix(token: [u8]) -> [u8] { token.strip_prefix(bing_prefix) else token }
+
 fn read_token(token: [u8]) -> List<u8>? {
-  bytes = try read(token.strip_prefix(bing_prefix) else token)
+  bytes = try read(without_prefix(token))
   if bytes.utf8() is none { none } else { bytes }
 }
 

@@ -1,3 +1,4 @@
+import codec
 import url
 import ./samples { Scrap, fully_peeled, text_of }
 
@@ -90,6 +91,21 @@ test "an at sign in a later parameter hides no ordinary host" {
   )
 
   expect hosts_inside("https://t.example{query}", [[2]]) == ["a.example"]
+}
+
+test "no host is named where a slash in Base64 has cut an address off before its at sign" {
+  planted = each("\u{7f}", ":1\u{f}é", "\u{7f}ab".repeat(30))
+  token = codec.base64("https://bank.example{planted}{each("@", "%40")}evil.example/")
+  expect token.has('/')
+  expect hosts_inside("https://t.example/{each("", "a1")}{token}", [[2]]).is_empty()
+  expect hosts_inside("https://t.example?{token}", [[2]]) == ["evil.example"]
+}
+
+test "the segments after an honest link in Base64 don't hide its host" {
+  host = each("b.example", "ab.example", "abc.example")
+  rest = each("", "@ann", "1/".repeat(20), "AAAAAAA.html", "gEBAQEBA")
+  expect hosts_inside("https://t.example/{codec.base64_url("https://{host}")}/{rest}", [[2]])
+    == [host]
 }
 
 test "an escape is peeled though a line break falls inside it" {

@@ -1,5 +1,6 @@
 // A nested address is cut off where its piece ends, but a site may read on. In
 // "?https://bank.example&x@a.example" it would come to an at sign, and find another host.
+import ./base64 { without_escapes }
 import ./pieces { Piece, differ_only_in_marks, marks_change_no_color, rejoined, written }
 import ./scheme { without_breaks }
 
@@ -13,6 +14,9 @@ const section_ends = ascii_set("/?#")
 
 // Text that's still encoded under this many layers is taken to hold an at sign.
 const max_layers = 8
+
+// So is Base64 that still spells a host section after this many more segments.
+const max_segments = 8
 
 spec fn has_no_section_end(text: [u8]) -> Bool {
   every c in text { c is not ('/' | '?' | '#') }
@@ -60,6 +64,7 @@ pub fn with_overruns(take pieces: List<Piece>, at_end: Risk) -> List<Piece> {
 
     prove given[at..] == [given[at]] + given[at + 1..]
     pieces[at].overrun = if pieces[at].name.is_empty() { if_nameless } else { if_named }
+    if spells_at_sign(pieces[at], pieces[at + 1..]) { pieces[at].overrun = :serious }
     if_named = risk_before(pieces[at], if_named, is_named: true)
     if_nameless = risk_before(pieces[at], if_nameless, is_named: false)
   }
@@ -88,6 +93,26 @@ fn risk_before(piece: Piece, beyond: Risk, is_named: Bool) -> Risk {
 
   is_in_value = not piece.name.is_empty() and not may_hold_at_sign(piece.name)
   if is_named and is_in_value { :slight } else { :serious }
+}
+
+// A slash is a digit of Base64, so a site may read a link in one segment on into the later ones.
+fn spells_at_sign(piece: Piece, later: [Piece]) -> Bool {
+  claim if result { later.size > 0 }
+
+  if piece.part != :path or later.is_empty() { return false }
+
+  token = without_escapes(without_breaks(piece.value))
+  if base64.peel(token) is none { return false }
+
+  near = base64.read_on(token, path_text(later, max_segments)) else return false
+  (section, beyond) = near.cut_in(section_ends)
+  may_hold_at_sign(section)
+    or (beyond is none and base64.read_on(token, path_text(later, 2 * max_segments)) != near)
+}
+
+fn path_text(pieces: [Piece], count: Size) -> List<u8> {
+  segments = pieces[..min(count, pieces.size)].filter(piece => piece.part == :path)
+  without_escapes(without_breaks(segments.map(segment => segment.text()).join("")))
 }
 
 fn may_hold_at_sign(text: Str) -> Bool {
