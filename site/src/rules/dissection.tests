@@ -1,6 +1,6 @@
 import codec
 import url
-import ./samples { Scrap, fully_peeled, text_of }
+import ./samples { Scrap, all_hosts_inside, text_of }
 
 // Its pieces 2 and 3 are the parameters, and piece 2 of the inner address is another.
 const link = "https://a.example?to=https%3A%2F%2Fb.example%3Fq%3D%252541&to=%252542"
@@ -142,10 +142,6 @@ table Filler     | text: Str {
 
 type Carriers = List<Carrier> where 1 <= it.size <= 4
 type Fillers = List<Filler> where it.size <= 3
-
-fn all_hosts_inside(text: Str) -> List<Text> {
-  fully_peeled(text).peelings().filter_map(peeling => peeling.specimen?.address.host)
-}
 
 test "a user name in plain sight is never a host, however many addresses carry it" (
   carriers: Carriers,

@@ -2,4 +2,5 @@
 pub table Encoding | label: Str {
   percent          | "percent encoding"
   base64           | "Base64"
+  proofpoint_v2    | "Proofpoint v2"
 }

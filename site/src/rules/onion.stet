@@ -8,6 +8,7 @@ import ./overrun { Risk, with_overruns }
 import ./pieces { Piece, is_peelable, pieces_of }
 import ./scheme { unbroken, without_breaks }
 import ./specimen { Specimen }
+import ./wrapper { Wrapper }
 
 part proofs/onion
 
@@ -15,11 +16,20 @@ part proofs/onion
 // expose them. Nothing did for the first layer, or if a click only opened an address.
 pub data Layer { name: List<u8>, value: List<u8>, under: Encoding? = none }
 
-// The first layer is the piece as a browser sends it, without any line breaks. `removed` is about
-// that layer's value.
-pub type Onion { pub readonly layers: List<Layer>, pub readonly overrun: Risk, removed: Removals }
+// The first layer is the piece as a browser sends it, without any line breaks, or else its
+// wrapper's respelled text. `removed` is about that layer's value.
+pub type Onion {
+  pub readonly layers: List<Layer>,
+  pub readonly overrun: Risk,
+  removed: Removals,
+  wrapper: Wrapper?,
+}
   claim @layers.size >= 1
   claim every at in 1..@layers.size { is_next_layer(@layers[at - 1], @layers[at]) }
+  // Only a wrapper is peeled as Proofpoint's, and only once.
+  claim every at, layer in @layers {
+    layer.under is none | some(:percent | :base64) or (at == 1 and @wrapper is not none)
+  }
 
 // This bounds the work of looking ahead. People can peel as deep as they like.
 const look_ahead = 8
@@ -43,9 +53,13 @@ pub spec fn decoded(text: [u8], times: Int) -> [u8] {
 pub spec fn is_peeled_from(onion: Onion, piece: Piece, count: Int) -> Bool {
   onion.layers.size == count + 1
     and onion.overrun == piece.overrun
-    and onion.removed == piece.removed
+    and onion.wrapper == piece.wrapper
     and onion.layers[0].name == unbroken(piece.name)
-    and onion.layers[0].value == unbroken(piece.value)
+    and if piece.wrapper is some(wrapper) {
+      onion.layers[0].value == wrapper.respelled and onion.removed == wrapper.removed
+    } else {
+      onion.layers[0].value == unbroken(piece.value) and onion.removed == piece.removed
+    }
 }
 
 spec fn stays_in_section(text: [u8]) -> Bool {
@@ -54,12 +68,15 @@ spec fn stays_in_section(text: [u8]) -> Bool {
 
 pub fn Onion.new(piece: Piece, peeled: Size) -> Onion {
   claim result.layers.size == peeled + 1
-  claim result.layers[0].name == unbroken(piece.name)
-    and result.layers[0].value == unbroken(piece.value)
   claim is_peeled_from(result, piece, peeled)
 
-  sent = Layer { name: without_breaks(piece.name).bytes, value: without_breaks(piece.value).bytes }
-  var onion = Onion { layers: [sent], overrun: piece.overrun, removed: piece.removed }
+  (value, removed) = match piece.wrapper {
+    some(wrapper) => (wrapper.respelled, wrapper.removed)
+    none => (without_breaks(piece.value).into_bytes(), piece.removed)
+  }
+
+  sent = Layer { name: without_breaks(piece.name).bytes, value }
+  var onion = Onion { layers: [sent], overrun: piece.overrun, removed, wrapper: piece.wrapper }
   for _ in 0..peeled { onion.peel() }
   onion
 }
@@ -76,6 +93,7 @@ fn Onion.peel(edit self) {
 
 // Returns the kind of the exposed layer's escapes, which come off before any Base64.
 fn Onion.escaping(self) -> Encoding? {
+  if @peeled() == 0 and @wrapper is some(wrapper) { return wrapper.encoding }
   if has_escape(@exposed().name) or has_escape(@exposed().value) { :percent } else { none }
 }
 
@@ -107,7 +125,10 @@ pub fn Onion.exposed(self) -> read Layer { @layers[@peeled()] }
 pub fn Onion.encodings(self) -> List<Encoding> { @layers.filter_map(layer => layer.under) }
 
 // Returns what the page lists for a layer. A name is left out if peeling wouldn't change it.
-pub fn Onion.listing(self, layer: Layer) -> List<u8> {
+pub fn Onion.listing(self, depth: Size) -> List<u8> {
+  if depth == 0 and @wrapper is some(wrapper) { return wrapper.written.bytes }
+
+  layer = @layers[depth]
   if has_escape(@layers[0].name) { layer.name + layer.value } else { layer.value }
 }
 
@@ -187,7 +208,7 @@ pub proof fn peeling_makes_no_host_of_planted_text(
 ) {
   require start == "https://" or start == "http://"
   require unbroken(piece.value) == start + planted + "@" + rest and stays_in_section(planted)
-  require planted.size > 0 and planted[0] > ' '
+  require planted.size > 0 and planted[0] > ' ' and piece.wrapper is none
   require is_peeled_from(onion, piece, count) and is_utf8(decoded(unbroken(piece.value), count))
   claim if onion.address() is some(specimen) and onion.reading(0) returns _ {
     host_start(specimen.address) > start.size + decoded(planted, count).size

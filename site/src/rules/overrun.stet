@@ -42,6 +42,7 @@ spec fn is_marked(piece: Piece) -> Bool {
 // one takes over from the piece that it was in.
 pub fn with_overruns(take pieces: List<Piece>, at_end: Risk) -> List<Piece> {
   claim differ_only_in_marks(result, pieces)
+  claim every at, piece in result { piece.wrapper == pieces[at].wrapper }
   claim are_risks_marked(result)
   claim if result.last() is some(last) { last.overrun == at_end }
 

@@ -4,6 +4,7 @@ import ./base64 { without_escapes }
 import ./dots { Removals }
 import ./overrun { Risk }
 import ./scheme { without_breaks }
+import ./wrapper { Wrapper }
 
 pub table Part | label: Str {
   margin       | "ignored"
@@ -27,7 +28,8 @@ pub data Piece {
   value: Text,
   closing: Text = "",
   overrun: Risk = :absent,
-  removed: Removals = [],  // What dot segments remove from the value
+  removed: Removals = [],    // What dot segments remove from the value
+  wrapper: Wrapper? = none,  // The layer of Proofpoint's that a click on it takes off
 }
 
 const slash = ascii_set("/")
@@ -99,7 +101,12 @@ proof fn colors_join(first: [Piece], second: [Piece], part: Part) {
 
 pub spec fn differ_only_in_marks(first: [Piece], second: [Piece]) -> Bool {
   first.size == second.size and every at, piece in first {
-    piece == Piece { ..second[at], overrun: piece.overrun, removed: piece.removed }
+    piece == Piece {
+      ..second[at],
+      overrun: piece.overrun,
+      removed: piece.removed,
+      wrapper: piece.wrapper,
+    }
   }
 }
 

@@ -39,6 +39,10 @@ pub fn fully_peeled(text: Str) -> Dissection {
   dissection
 }
 
+pub fn all_hosts_inside(text: Str) -> List<Text> {
+  fully_peeled(text).peelings().filter_map(peeling => peeling.specimen?.address.host)
+}
+
 fn peel_everything(edit dissection: Dissection, route: Route, piece_count: Size) {
   for place in 0..piece_count {
     inner: Route = route + [place]

@@ -4,6 +4,7 @@ import ./destination { Destination }
 import ./dots { Removals, removed_from, with_removals }
 import ./overrun { Risk, are_risks_marked, with_overruns }
 import ./pieces { Piece, are_colors_of, marks_change_no_color, pieces_of, rejoined, written }
+import ./proofpoint { is_proofpoint, with_wrappers }
 
 pub type Specimen {
   pub readonly text: Text,
@@ -30,6 +31,8 @@ pub type Specimen {
     }
   }
   claim are_risks_marked(@pieces)
+  // No piece is read as Proofpoint's unless the address has one of its hosts.
+  claim every piece in @pieces { piece.wrapper is none or is_proofpoint(@destination) }
   // This makes the claims of `split` and `Destination.of` true of every address that's drawn.
   claim @address == split(@text)
   claim @destination == Destination.of(@address)
@@ -44,7 +47,8 @@ pub fn Specimen.new(text: Str, overrun: Risk = :absent, removed: Removals = []) 
   destination = Destination.of(address)
   cut = pieces_of(address, is_address: destination != :nowhere(:not_an_address))
   spec before = cut
-  pieces = with_overruns(with_removals(cut, removed_from(text, address, removed)), overrun)
+  removals = removed_from(text, address, removed)
+  pieces = with_overruns(with_wrappers(with_removals(cut, removals), address), overrun)
   proof marks_change_no_color(pieces, before)
   Specimen { text, pieces, destination, address }
 }

@@ -87,10 +87,10 @@ view PeeledHeader(peeling: Peeling) {
 
 view Layers(onion: Onion) {
   <dl class="layers" translate="no">
-    for count, layer in onion.layers key count {
+    for count in 0..=onion.peeled() {
       <div>
         <dt>{layers_off(count)}</dt>
-        <dd class="verbatim"><Marked text={onion.listing(layer).utf8_lossy()}/></dd>
+        <dd class="verbatim"><Marked text={onion.listing(count).utf8_lossy()}/></dd>
       </div>
     }
   </dl>

@@ -75,3 +75,29 @@ test "no host is named from a wrapper that dot segments remove" {
   expect tab.has_text(css(".remark"), "Dot segments cancel the segment that holds its host")
   expect tab.is_visible("1 address loses its host to dot segments, in the path.")
 }
+
+const v2_rest = "/v2/url?u=https-3A__my-2Dshop.example_a-5Fb-3Fq-3D-2541-2D41&d=Dw"
+
+test "one click on u opens Proofpoint's version 2" {
+  set_time_limit(120s)
+  tab = open_with("https://urldefense.proofpoint.com{v2_rest}")
+  expect tab.is_visible("1 address is still wrapped up, in the parameter u.")
+  tab.click(css(tagged))
+  expect tab.texts(css(".peeled .piece")).join("") == "https://my-shop.example/a_b?q=%41-41"
+  expect tab.texts(css(".kinds")) == ["Proofpoint v2"]
+}
+
+test "no address is spotted where the host only looks like Proofpoint's" {
+  tab = open_with("https://urldefense.proofpoint.com{each("@", ".")}evil.example{v2_rest}")
+  expect tab.count(css(".hint")) == 0
+  expect tab.is_visible("None were spotted, but any host can still send you elsewhere.")
+}
+
+test "a wrapper is listed as it was written" {
+  tab = open_with("https://urldefense.com/v2/url?u=a_-2541")
+  tab.double_click(piece("?u=a_-2541"))
+  expect tab.texts(css(".layers dd")) == ["a_-2541", "a/%41", "a/A"]
+  expect tab.texts(css(".kinds")) == ["Proofpoint v2, then percent encoding"]
+  tab.click("Put a layer back")
+  expect tab.texts(css(".kinds")) == ["Proofpoint v2"]
+}

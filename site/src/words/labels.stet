@@ -76,14 +76,13 @@ pub fn doubt_about(onion: Onion) -> Text? {
 // Says what the exposed layer doesn't show by itself.
 pub fn remarks_on(peeling: Peeling) -> List<Text> {
   var remarks = List<Text>()
-  layer = peeling.onion.exposed()
   if doubt_about(peeling.onion) is some(doubt) { remarks.push(doubt) }
 
   if peeling.onion.encodings().is_empty() {
     remarks.push("This address wasn’t encoded, so peeling changed nothing.")
   }
 
-  if peeling.onion.listing(layer).utf8() is none {
+  if peeling.onion.listing(peeling.onion.peeled()).utf8() is none {
     remarks.push("Some of these bytes aren’t UTF-8 text, and are shown as \u{fffd}.")
   }
 
