@@ -74,6 +74,11 @@ pub fn with_removals(take pieces: List<Piece>, removals: Removals) -> List<Piece
   pieces
 }
 
+// Returns the share of an address's removals that's about the text after the `start` of its path.
+pub fn removed_after(address: Address, start: Str, removals: Removals) -> Removals {
+  share_of(removals, path_start(address) + start.size, removals.size)
+}
+
 fn share_of(removals: Removals, start: Size, size: Size) -> Removals {
   removals[min(start, removals.size)..min(start + size, removals.size)]
 }
@@ -103,13 +108,16 @@ fn removed_by_path(address: Address) -> Removals {
   if not address.has_segments() or not has_dot_segment(path) { return [] }
 
   segments = path.split('/').list()
-  start = without_breaks(before_host(address) + address.host + address.port).size
-  var removals = List.filled(start, false)
+  var removals = List.filled(path_start(address), false)
   for at, is_removed in removed_segments(segments.map(segment => Segment.read(segment))) {
     removals.grow_by(segments[at].size + (if at == 0 { 0 } else { "/".size }), is_removed)
   }
 
   removals
+}
+
+fn path_start(address: Address) -> Size {
+  without_breaks(before_host(address) + address.host + address.port).size
 }
 
 fn before_host(address: Address) -> Text {

@@ -3,4 +3,5 @@ pub table Encoding | label: Str {
   percent          | "percent encoding"
   base64           | "Base64"
   proofpoint_v2    | "Proofpoint v2"
+  proofpoint_v3    | "Proofpoint v3"
 }

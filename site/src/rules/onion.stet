@@ -6,6 +6,7 @@ import ./dots { Removals, keeps_host, removes_host }
 import ./encoding { Encoding }
 import ./overrun { Risk, with_overruns }
 import ./pieces { Piece, is_peelable, pieces_of }
+import ./proofpoint { v3_start }
 import ./scheme { unbroken, without_breaks }
 import ./specimen { Specimen }
 import ./wrapper { Wrapper }
@@ -121,6 +122,9 @@ pub fn Onion.peeled(self) -> Size { @layers.size - 1 }
 
 pub fn Onion.exposed(self) -> read Layer { @layers[@peeled()] }
 
+// A click on a damaged wrapper opens a plate that says so, and decodes nothing.
+pub fn Onion.is_damaged(self) -> Bool { @wrapper is some(wrapper) and wrapper.encoding is none }
+
 // Returns the kinds of layer that have come off, in order.
 pub fn Onion.encodings(self) -> List<Encoding> { @layers.filter_map(layer => layer.under) }
 
@@ -174,8 +178,15 @@ pub fn Onion.address(self) -> Specimen? {
   // Dot segments remove none of its host.
   claim if result is some(specimen) { keeps_host(specimen.address, @removed_at(@peeled())) }
 
-  // A valid web address is given, unless an at sign or a dot segment puts its host in doubt.
-  claim if result is none and @peeled() > 0 and @reading(@peeled()) returns exposed {
+  // A wrapper that's cut short or damaged names no host.
+  claim if @is_damaged() { result is none }
+
+  // Any other valid web address is given, unless an at sign or a dot segment puts its host in
+  // doubt.
+  claim if result is none
+      and not @is_damaged()
+      and @peeled() > 0
+      and @reading(@peeled()) returns exposed {
     if exposed.address.kind() is :http | :https and exposed.destination is :web(_, _) {
       @overrun == :serious
         or not keeps_host(exposed.address, @removed_at(@peeled()))
@@ -183,7 +194,8 @@ pub fn Onion.address(self) -> Specimen? {
     }
   }
 
-  if @peeled() == 0 or @has_two_readings() or @exposes_removed_host() { return none }
+  if @peeled() == 0 or @is_damaged() { return none }
+  if @has_two_readings() or @exposes_removed_host() { return none }
 
   specimen = @reading(@peeled())
   if is_ready_to_lay_out(specimen) { specimen } else { none }
@@ -282,7 +294,7 @@ fn Onion.removed_at(self, depth: Size) -> Removals {
 // Some sites would find one host here, and some another. Naming either could mislead, so it isn't
 // given as an address.
 pub fn Onion.has_two_readings(self) -> Bool {
-  if @peeled() == 0 { return false }
+  if @peeled() == 0 or @is_damaged() { return false }
   @loses_user_name() or (@overrun == :serious and @is_open_ended()) or @disturbs_inner_host()
 }
 
@@ -349,7 +361,16 @@ fn holds_host_at_stake(text: Str, overrun: Risk, peeled: Size) -> Bool {
 
 // A path such as ".a@b" is its own only piece, and is left out.
 fn pieces_near_at_signs(text: Str, overrun: Risk) -> List<Piece> {
-  with_overruns(pieces_of(split(text)), overrun)
+  address = split(text)
+  var pieces = pieces_of(address)
+  if v3_start(address) is not none {
+    // The wrapped address begins after the underscores.
+    for edit piece in pieces {
+      if piece.part == :path { piece.value = without_breaks(piece.value).trim_prefix("__") }
+    }
+  }
+
+  with_overruns(pieces, overrun)
     .filter(piece => is_peelable(piece) and piece.value != text)
     .filter(piece => piece.value.has('@') or piece.overrun == :serious)
 }
@@ -410,9 +431,14 @@ fn Onion.exposes_bare_address(self) -> Bool {
 pub fn Onion.can_peel(self) -> Bool {
   spec value = @layers[@layers.size - 1].value
   claim if @address() is not none { not result }
-  claim if @address() is none and url.percent_decode_spec(value) != value { result }
-  claim if @address() is none and base64.peel(@exposed().value) returns some(_) { result }
+  claim if @peeled() == 0 and @wrapper is not none { result }
+  claim if @address() is none and not @is_damaged() {
+    if url.percent_decode_spec(value) != value or base64.peel(@exposed().value) is not none {
+      result
+    }
+  }
 
+  if @is_damaged() { return @peeled() == 0 }
   if @escaping() is not none or base64.peel(@exposed().value) is not none {
     return @address() is none
   }
@@ -421,6 +447,8 @@ pub fn Onion.can_peel(self) -> Bool {
 }
 
 pub fn Onion.hides_address(self) -> Bool {
+  if @is_damaged() { return true }
+
   var ahead = copy self
   for _ in 0..look_ahead {
     ahead.peel()

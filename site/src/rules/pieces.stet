@@ -3,6 +3,7 @@ import ./address { Address, cut_at, host_section, joined }
 import ./base64 { without_escapes }
 import ./dots { Removals }
 import ./overrun { Risk }
+import ./proofpoint { v3_start }
 import ./scheme { without_breaks }
 import ./wrapper { Wrapper }
 
@@ -192,7 +193,7 @@ fn path_pieces(address: Address) -> List<Piece> {
   if not address.has_segments() { return whole(:path, address.path) }
 
   slashes = if address.kind().is_special() { either_slash } else { slash }
-  (path, link) = cut_at(address.path, embedded_link_start(address.path))
+  (path, link) = cut_at(address.path, v3_start(address) else embedded_link_start(address.path))
   segments = cut_before(:path, path, slashes)
   if link.is_empty() { segments } else { segments + [read_piece(:path, link)] }
 }

@@ -1,10 +1,15 @@
 // Finds the pieces in which Proofpoint's mail filter has wrapped a link.
 import ./address { Address }
+import ./base64
 import ./destination { Destination }
-import ./dots { as_read }
-import ./pieces { Piece, differ_only_in_marks }
+import ./dots { Removals, as_read, removed_after }
+import ./pieces { Piece, differ_only_in_marks, either_slash }
 import ./scheme { without_breaks }
 import ./wrapper { Wrapper }
+
+const v2_path = "/v2/url"
+const v3_opening = "/v3/__"
+const v3_closing = "__;"
 
 // A dot at the end of a name leads to the same host.
 pub spec fn is_proofpoint(destination: Destination) -> Bool {
@@ -21,16 +26,34 @@ fn has_proofpoint_host(address: Address) -> Bool {
   host is "urldefense.com" | "urldefense.us" | "urldefense.proofpoint.com"
 }
 
-// Sets the `wrapper` of each of an address's pieces.
-pub fn with_wrappers(take pieces: List<Piece>, address: Address) -> List<Piece> {
+// Returns where in the path the piece that opens a version 3 wrapper begins.
+pub fn v3_start(address: Address) -> Int? {
+  claim result is none or is_proofpoint(Destination.of(address))
+
+  if not as_read(address, address.path).starts_with(v3_opening) { return none }
+  if not has_proofpoint_host(address) { return none }
+  1 + address.path.bytes[1..].find_in_or_end(either_slash)
+}
+
+// Sets the `wrapper` of each of an address's pieces. `removals` is about the whole address.
+pub fn with_wrappers(
+  take pieces: List<Piece>,
+  address: Address,
+  removals: Removals,
+) -> List<Piece> {
   claim differ_only_in_marks(result, pieces)
   claim every piece in result {
     piece.wrapper is none or is_proofpoint(Destination.of(address))
   }
 
-  is_v2 = as_read(address, address.path) == "/v2/url" and has_proofpoint_host(address)
+  is_v2 = as_read(address, address.path) == v2_path and has_proofpoint_host(address)
   for at in 0..pieces.size {
     pieces[at].wrapper = if is_v2 { v2_wrapper(pieces[at]) } else { none }
+  }
+
+  if v3_start(address) is not none {
+    last = pieces.find_last_where(piece => piece.part == :path) else panic("the path has no piece")
+    pieces[last].wrapper = v3_wrapper(address, removals)
   }
 
   pieces
@@ -44,4 +67,19 @@ fn v2_wrapper(piece: Piece) -> Wrapper? {
   // With no escape in it, there's no layer to take off.
   wrapper = Wrapper.v2(without_breaks(piece.value), piece.removed)
   if wrapper.respelled.has('%') { wrapper } else { none }
+}
+
+// The fragment is left out, since Proofpoint is never sent it.
+fn v3_wrapper(address: Address, removals: Removals) -> Wrapper {
+  sent = without_breaks(address.path + address.query)
+  rest = sent[v3_opening.size..]
+  read_v3(rest, removed_after(address, v3_opening, removals)) else Wrapper.damaged(rest)
+}
+
+fn read_v3(text: Str, removed: Removals) -> Wrapper? {
+  (wrapped, some(tail)) = text.cut_text(v3_closing) else return none
+  if tail.contains(v3_closing) { return none }
+
+  (digits, some(_)) = tail.cut('!') else return none
+  Wrapper.v3(wrapped, try base64.read(digits), removed)
 }

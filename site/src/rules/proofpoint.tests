@@ -1,6 +1,9 @@
+import codec
 import ./samples { all_hosts_inside, fully_peeled }
+import ./specimen { Specimen }
 
 const v2 = "https://urldefense.proofpoint.com/v2/url"
+const v3 = "https://urldefense.com/v3/__"
 
 // Returns the kind and the result of each click on the first piece that can be peeled.
 fn clicks(link: Str) -> List<Text> {
@@ -20,6 +23,7 @@ test "a wrapper is read at each of Proofpoint's hosts, however that's spelled" {
   )
 
   expect all_hosts_inside("{start}/v2/url?u=https-3A__b.example") == ["b.example"]
+  expect all_hosts_inside("{start}/v3/__https://b.example__;!!Ab$") == ["b.example"]
 }
 
 test "no wrapper is read at any other host" {
@@ -37,6 +41,10 @@ test "no wrapper is read at any other host" {
   )
 
   expect not all_hosts_inside("https://{section}/v2/url?u=https-3A__b.example").has("b.example")
+  pasted = Specimen("https://{section}/v3/__https://b.example__;!!Ab$")
+  expect pasted.pieces.all(
+    piece => piece.wrapper is none and not piece.value.starts_with("__https://")
+  )
 }
 
 test "version 2 is read only in the parameter u of its own path" {
@@ -84,4 +92,58 @@ test "version 2 names a host only if the dot segments round its address leave it
   start = "https://r.example/{v2}%3Fu=https-3A________b.example"
   expect all_hosts_inside("{start}/..") == ["urldefense.proofpoint.com"]
   expect all_hosts_inside("{start}/x/..") == ["urldefense.proofpoint.com", "b.example"]
+}
+
+test "version 3 decodes its stars in one pass, and nothing else" {
+  (wrapped, unwrapped) = each(
+    ("a%41-41_+__;!!", "a%41-41_+"),
+    ("*A*__;KkI=!", "*AB"),
+    ("**B**A__;w6k_Pj4!", "é?>>"),
+    ("***A**.**__;YWJjZGVmZw!", "abcde.fg"),
+    ("a_;b___;!#__;", "a_;b_"),
+    ("aHR0cHM6Ly9iLmV4YW1wbGUv__;!", "aHR0cHM6Ly9iLmV4YW1wbGUv"),
+    ("__;!", ""),
+  )
+
+  expect clicks(v3 + wrapped)[0] == "Proofpoint v3: {unwrapped}"
+}
+
+test "each mark after two stars stands for a run of just its own size" {
+  for at, mark in "ABCDEFGHIJKLMNOPQRSTUVWXYZabcdefghijklmnopqrstuvwxyz0123456789-_".char_list() {
+    for size in at + 1..=at + 3 {
+      run = "x".repeat(size)
+      hosts = all_hosts_inside("{v3}https://a**{mark}b.example__;{codec.base64_url(run)}!!")
+      expect hosts == if size == at + 2 { ["a{run}b.example"] } else { [] }
+    }
+  }
+}
+
+test "nothing comes off a damaged wrapper, however often it's clicked" {
+  rest = "https://b.example/%2541"
+    + each("", "__", "__;", "#__;!!", "__;Q!", "*__;Q.!", "__;QQ!", "**A__;QQ!", "__;!!?x=__;")
+  expect clicks(v3 + rest) == ["nothing: {rest.cut('#').0}"]
+    and all_hosts_inside(v3 + rest).is_empty()
+  expect clicks("{v3};!!") == ["nothing: ;!!"] and clicks(v3) == ["nothing: "]
+}
+
+test "version 3 makes no host of a user name, and nor does a layer round it" {
+  link = each(
+    "{v3}https://bank.example*@evil.example__;Lw!!",
+    "{v3}https://bank.example%2F@evil.example__;!!",
+    "{v3}https://bank.example*2F*evil.example__;JUA!!",
+    "{v3}https://t.example/*?u=https://bank.example*@evil.example__;eD8!!",
+    "https://t.example/?u={v3}https://bank.example%3F@evil.example__;!!",
+    "https://t.example/?u={v3}https://bank.example%23@evil.example__%3B!!",
+  )
+
+  expect not all_hosts_inside(link).has("bank.example")
+}
+
+test "version 3 names a host exactly if dot segments leave it" {
+  start = "{v3}https://t.example/%41**H/https://b.example"
+  tail = "__;{codec.base64_url("é/é/é/")}!!"
+  expect all_hosts_inside("{start}/x/../y{tail}") == ["t.example", "b.example"]
+  expect all_hosts_inside("{start}/{each("..", "%2e%2E")}/y{tail}") == ["t.example"]
+  expect all_hosts_inside("{start}{tail}/..") == ["t.example"]
+  expect all_hosts_inside("{v3}https://b.example*..*y__;Ly8!!") == ["b.example"]
 }

@@ -48,7 +48,7 @@ pub fn Specimen.new(text: Str, overrun: Risk = :absent, removed: Removals = []) 
   cut = pieces_of(address, is_address: destination != :nowhere(:not_an_address))
   spec before = cut
   removals = removed_from(text, address, removed)
-  pieces = with_overruns(with_wrappers(with_removals(cut, removals), address), overrun)
+  pieces = with_overruns(with_wrappers(with_removals(cut, removals), address, removals), overrun)
   proof marks_change_no_color(pieces, before)
   Specimen { text, pieces, destination, address }
 }

@@ -69,7 +69,12 @@ test "a plus sign in Base64 isn't said to be left as it is" {
 }
 
 test "no host is named from a wrapper that dot segments remove" {
-  tab = open_with("https://t.example/aHR0cHM6Ly9iLmV4YW1wbGUv/../x")
+  link = each(
+    "https://t.example/aHR0cHM6Ly9iLmV4YW1wbGUv/../x",
+    "https://urldefense.com/v3/__https://bank.example/../evil.example__;!!Ab$",
+  )
+
+  tab = open_with(link)
   tab.click(css(tagged))
   expect tab.count(css(".peeled .part-host, .followed, .found")) == 0
   expect tab.has_text(css(".remark"), "Dot segments cancel the segment that holds its host")
@@ -100,4 +105,45 @@ test "a wrapper is listed as it was written" {
   expect tab.texts(css(".kinds")) == ["Proofpoint v2, then percent encoding"]
   tab.click("Put a layer back")
   expect tab.texts(css(".kinds")) == ["Proofpoint v2"]
+}
+
+test "one click on the path opens all of Proofpoint's version 3, though it runs into the query" {
+  set_time_limit(120s)
+  link = "https://urldefense.com/v3/__https://b.example/a*20b?x=1&y=c**Ad*top__;JSsrIw!!Ab!cd$"
+  tab = open_with(link)
+  expect tab.texts(css(".piece.part-path")) == ["/v3", "/__https://b.example/a*20b"]
+  expect tab.texts(css(".piece.part-query")) == ["?x=1", "&y=c**Ad*top__;JSsrIw!!Ab!cd$"]
+  expect tab.is_visible("1 address is still wrapped up, in the path.")
+  tab.click(css(tagged))
+  expect tab.texts(css(".peeled .piece")).join("") == "https://b.example/a%20b?x=1&y=c++d#top"
+  expect tab.texts(css(".kinds")) == ["Proofpoint v3"] and tab.count(css(".remark")) == 0
+  expect tab.texts(css(".pasted .piece")).join("") == link
+  tab.click("Close the path")
+  expect tab.is_visible("1 address is still wrapped up, in the path.")
+}
+
+test "a star that stands for an at sign ends a user name" {
+  set_time_limit(120s)
+  tab = open_with("https://urldefense.com/v3/__https:/bank.example*evil.example/__;QA!!Ab$")
+  tab.click(css(tagged))
+  expect tab.texts(css(".piece.part-user")) == ["bank.example@"]
+  expect tab.texts(css(".found b")) == ["urldefense.com", "evil.example"]
+}
+
+test "a wrapper that's cut short or damaged says so, and names no host" {
+  rest = each(
+    "https://bank.example",
+    "https://bank.example/*__;!!Ab$",
+    "https://evil.example__;!!Ab$@bank.example__;!!Ab$",
+  )
+
+  tab = open_with("https://urldefense.com/v3/__{rest}")
+  tab.click(css(tagged))
+  expect tab.has_text(css(".remark"), "wrapper is cut short or damaged")
+  expect tab.count(css(".peeled .part-host, .followed, .found, .kinds, .again")) == 0
+  expect tab.texts(css(".layers dd")) == [rest] and tab.texts(css(".count")) == ["As written"]
+  tab.click("Copy a report")
+  expect tab.copied() is some(report)
+    and report.ends_with(": 1 wrapper is cut short or damaged, in the path.")
+    and not report.contains("example")
 }

@@ -62,6 +62,12 @@ pub fn loose_ends(dissection: Dissection, findings: [Finding]) -> Text {
     )
   }
 
+  damaged = peelings.filter(it => it.onion.is_damaged()).map(source_of)
+  if not damaged.is_empty() {
+    how_many = damaged.size.with_noun("wrapper is", "wrappers are")
+    sentences.push("{how_many} cut short or damaged, in {series(damaged)}.")
+  }
+
   wrapped = findings.flat_map(finding => wrapped_sources(dissection, finding))
   if not wrapped.is_empty() {
     how_many = wrapped.size.with_noun("address is", "addresses are")

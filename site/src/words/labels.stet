@@ -4,7 +4,7 @@ import ../rules/onion { Onion }
 import ../rules/pieces { Part, Piece, is_peelable }
 import ./prose { quote }
 
-pub type Hint = address_inside | encoded | more_to_peel | peeled(Size)
+pub type Hint = address_inside | encoded | more_to_peel | peeled(Size) | damaged
 
 // Returns none if a click has nothing to peel or to show.
 pub fn Hint.of(piece: Piece, peeled: Size) -> Hint? {
@@ -12,6 +12,7 @@ pub fn Hint.of(piece: Piece, peeled: Size) -> Hint? {
 
   onion = Onion(piece, peeled)
   if peeled > 0 {
+    if onion.is_damaged() { return :damaged }
     return if onion.can_peel() { :more_to_peel } else { :peeled(peeled) }
   }
 
@@ -25,6 +26,7 @@ pub fn Hint.text(self) -> Text {
     :encoded => "Peel a layer"
     :more_to_peel => "Peel another"
     :peeled(peeled) => "{layers_off(peeled)} ↓"
+    :damaged => "Cut short or damaged ↓"
   }
 }
 
@@ -48,6 +50,11 @@ pub fn name_of(part: Part, onion: Onion) -> Text {
 
 // Says why the host of a nested address is in doubt, if it is.
 pub fn doubt_about(onion: Onion) -> Text? {
+  if onion.is_damaged() {
+    return "This Proofpoint wrapper is cut short or damaged, so no host is named. Ask for the whole "
+      + "link, since what’s missing could change the host."
+  }
+
   if onion.loses_host() {
     return "No host is named for this address, or for any inside it. Dot segments cancel the "
       + "segment that holds its host, so the browser removes that text before it sends the request."
@@ -77,6 +84,7 @@ pub fn doubt_about(onion: Onion) -> Text? {
 pub fn remarks_on(peeling: Peeling) -> List<Text> {
   var remarks = List<Text>()
   if doubt_about(peeling.onion) is some(doubt) { remarks.push(doubt) }
+  if peeling.onion.is_damaged() { return remarks }
 
   if peeling.onion.encodings().is_empty() {
     remarks.push("This address wasn’t encoded, so peeling changed nothing.")

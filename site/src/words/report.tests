@@ -76,6 +76,9 @@ test "a line break changes none of the notes" {
     "hxxps://bank%2Eexample@a[.]example",
     "file://C:/a",
     "http://0x7f.1:80",
+    "https://a.example#aHR0cHM6Ly9iLmV4YW1wbGUvYQ==",
+    "https://urldefense.us/v2/url?u=https-3A__b.example",
+    "https://urldefense.us/v3/__//b**Aample/x/../?*__;LmV4eA!!",
   )
 
   expect misread_wrapping(link) is none
