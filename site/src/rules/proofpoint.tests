@@ -139,6 +139,15 @@ test "version 3 makes no host of a user name, and nor does a layer round it" {
   expect not all_hosts_inside(link).has("bank.example")
 }
 
+test "a starred at sign is a risk to the query's own pieces too" {
+  start = "{v3}https://t.example/?u=https://bank.example&"
+  hidden = each("*evil.example__;QA", "x*40evil.example__;JQ", "*evil.example/?a=1__;QA")
+  expect not all_hosts_inside("{start}{hidden}!!").has("bank.example")
+
+  harmless = each("*evil.example__;eA", "to=ann*40a.example__;JQ")
+  expect all_hosts_inside("{start}{harmless}!!") == ["t.example", "bank.example", "bank.example"]
+}
+
 test "version 3 names a host exactly if dot segments leave it" {
   start = "{v3}https://t.example/%41**H/https://b.example"
   tail = "__;{codec.base64_url("é/é/é/")}!!"
