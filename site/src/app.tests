@@ -27,6 +27,7 @@ test "an example's pieces join back into what's in the field" {
   tab.click(
     each(
       "Links inside links",
+      "Proofpoint and Base64",
       "A name before the @",
       "Look-alike letters",
       "Repeats and dots",

@@ -1,5 +1,5 @@
-import test_tabs { css }
-import ../helpers { open_with, piece }
+import test_tabs { css, open_tab }
+import ../helpers { open_with, piece, safelink }
 
 with test_tabs
 
@@ -146,4 +146,32 @@ test "a wrapper that's cut short or damaged says so, and names no host" {
   expect tab.copied() is some(report)
     and report.ends_with(": 1 wrapper is cut short or damaged, in the path.")
     and not report.contains("example")
+}
+
+test "wrappers of different kinds are opened inside one another, and the first host stays" {
+  set_time_limit(120s)
+  tab = open_with(safelink)
+  for _ in 0..3 { tab.click(css(tagged)) }
+  expect [2, 3, 4].flat_map(level => tab.texts(css("[aria-level='{level}'] b")))
+    == ["urldefense.proofpoint.com", "t.example", "b.example"]
+  expect tab.texts(css(".peeled h2"))
+    == ["Inside the parameter url", "Inside the parameter u", "Inside the path"]
+  expect tab.texts(css(".first-host")) == ["nam02.safelinks.protection.outlook.com"]
+  tab.click("Copy a report")
+  expect tab.copied() is some(report)
+    and report.lines().filter(line => line.contains("Peeled off")) == [
+      "  - Peeled off: percent encoding.",
+      "    - Peeled off: Proofpoint v2.",
+      "      - Peeled off: Base64.",
+    ]
+}
+
+test "an example shows both of Proofpoint's versions and Base64" {
+  set_time_limit(120s)
+  tab = open_tab("/")
+  tab.click("Proofpoint and Base64")
+  for _ in 0..3 { tab.click(css(tagged)) }
+  expect tab.texts(css(".kinds")) == ["Proofpoint v3", "Proofpoint v2", "Base64"]
+  expect tab.texts(css(".found b")).last() == "parcel-fees.example"
+  expect tab.is_visible("No more were spotted, but any host can still send you elsewhere.")
 }
