@@ -21,6 +21,7 @@ h1 { font-size: clamp(1.75rem, 5vw, 2.25rem); letter-spacing: -0.015em }
 
 .summary {
   --muted-foreground: #b9c2d9;
+  --caution: #ffb1a8;
   --accent: #2c3960;
   --muted: #2c3960;
   display: grid;

@@ -3,4 +3,4 @@
 .first-host { font-family: var(--font-address); letter-spacing: -0.02em }
 .detail { color: var(--muted-foreground); font-size: 0.9375rem }
 .detail + .caution { margin-top: 0.4rem }
-.caution { display: flex; gap: 0.45rem; align-items: center; color: #ffb1a8; font-weight: 600 }
+.caution { display: flex; gap: 0.45rem; align-items: center; color: var(--caution); font-weight: 600 }

@@ -1,5 +1,7 @@
+import icons { Icon }
 import extra/tree_view
 import ../bench
+import ../notes/all { notes_on }
 import ../words/findings { Finding, loose_ends }
 import ../words/prose { phrases, shorten }
 import ../words/verdict { Verdict }
@@ -30,7 +32,16 @@ view FindingTree(findings: [Finding]) {
     on.select={show(value)}
   >
     view text(row) {
-      <span class="found"><b>{row.label}</b>" "<small>{row.detail}</small></span>
+      <span class="entry">
+        <span class="found"><b>{row.label}</b>" "<small>{row.detail}</small></span>
+        // The pasted address has its warnings under the big host.
+        if findings[1..].first_where(it => row_id(it) == row.id) is some(nested) {
+          for note in notes_on(nested.specimen).filter(it => it.is_warning) key note.title {
+            " "
+            <span class="caution"><Icon name={icons.triangle_alert}/>{note.title}</span>
+          }
+        }
+      </span>
     }
   </tree_view.Tree>
 }

@@ -40,3 +40,15 @@ test "a row of the tree takes the focus to its plate" {
   tab.click(css(".found b", text: "a.example"))
   expect tab.is_focused(css(".pasted"))
 }
+
+test "a nested address's warnings are beside its own host, and its other notes aren't" {
+  set_time_limit(120s)
+  (plain, false_one) = ("?u=//10.0.0.1", "&v=//bank.example@0x7f.1/../x")
+  tab = open_with("https://a.com.b.example{plain}{false_one}")
+  tab.click(piece(plain))
+  tab.click(piece(false_one))
+  expect tab.texts(css(".overview .caution"))
+    == ["The name before the @ is not the host", "This is an IP address in disguise"]
+  expect tab.texts(css("[role='treeitem']:has(.caution) b")) == ["127.0.0.1"]
+  expect tab.texts(css(".outcome .caution")) == ["A host name is read from the right"]
+}

@@ -58,6 +58,7 @@ test "a padded fragment opens in one click, and its user name isn't taken for it
   expect tab.texts(css(".peeled .piece")).join("") == "https://bank.example@evil.example/"
   expect tab.texts(css(".peeled h2")) == ["Inside the fragment"]
   expect tab.texts(css(".found b")) == ["t.example", "evil.example"]
+  expect tab.texts(css("[aria-level='2'] .caution")) == ["The name before the @ is not the host"]
 }
 
 test "a plus sign in Base64 isn't said to be left as it is" {
