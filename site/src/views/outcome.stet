@@ -12,7 +12,15 @@ pub view Outcome(specimen: Specimen) {
     <h2 class="eyebrow">
       if @has_host { "A click would first contact" } else { "No host to name" }
     </h2>
-    <p class="headline" class.first-host={@has_host}>{@verdict.headline}</p>
+    <p class="headline" class.first-host={@has_host}>
+      if @has_host {
+        for at, label in @verdict.headline.split_inclusive('.') key at {
+          <span class="host-label">{label}</span>
+        }
+      } else {
+        {@verdict.headline}
+      }
+    </p>
     <p class="detail"><Sentences prose={@verdict.detail}/></p>
     for note in notes_on(specimen).filter(it => it.is_warning) key note.title {
       <p class="caution"><Icon name={icons.triangle_alert}/>{note.title}</p>

@@ -1,5 +1,5 @@
 import test_tabs { css }
-import ../helpers { open_with, piece }
+import ../helpers { field, open_with, piece, safelink }
 
 with test_tabs
 
@@ -17,6 +17,24 @@ test "an international host is named as it's looked up" {
     "That’s the ASCII spelling of an international name. "
       + "It connects on port 80 without encryption, unless the browser upgrades it.",
   ]
+}
+
+test "the big host breaks at its dots, and inside a label only if that alone is too wide" {
+  set_time_limit(120s)
+  tab = open_with(safelink)
+  tab.resize(each(1280, 390), 800)
+  line = tab.bounding_box(css(".host-label:first-child")).height
+  expect tab.texts(css(".host-label")) == ["nam02.", "safelinks.", "protection.", "outlook.", "com"]
+  expect tab.bounding_box(css(".first-host")).height > 1.5 * line
+  for place in 1..=5 {
+    expect tab.bounding_box(css(".host-label:nth-child({place})")).height == line
+  }
+
+  tab.type(field, "https://one-two-three-four.five-six-seven-eight.{"x".repeat(60)}.example")
+  heights =
+    [1, 2, 3, 4].map(place => tab.bounding_box(css(".host-label:nth-child({place})")).height)
+  expect heights.map(height => height > line) == [false, false, true, false]
+  expect not tab.overflows_horizontally(css(".summary"))
 }
 
 test "a link that contacts no host says what it does instead" {
