@@ -1,10 +1,6 @@
 .outcome { display: grid; gap: 0.35rem; align-content: start; overflow-wrap: anywhere }
 .headline { font: 700 clamp(1.15rem, 5vw, 1.9rem)/1.25 var(--font-heading) }
 .first-host { font-family: var(--font-address); letter-spacing: -0.02em }
-
-/* A box moves to the next line whole, and breaks inside only if it's wider than the line. */
-.host-label { display: inline-block; line-break: anywhere }
-
 .detail { color: var(--muted-foreground); font-size: 0.9375rem }
 .detail + .caution { margin-top: 0.4rem }
 .caution { display: flex; gap: 0.45rem; align-items: center; color: var(--caution); font-weight: 600 }

@@ -2,6 +2,7 @@ import icons { Icon }
 import ../notes/all { notes_on }
 import ../rules/specimen { Specimen }
 import ../words/verdict { Verdict }
+import ./dotted { Dotted }
 import ./sentences { Sentences }
 
 pub view Outcome(specimen: Specimen) {
@@ -13,13 +14,7 @@ pub view Outcome(specimen: Specimen) {
       if @has_host { "A click would first contact" } else { "No host to name" }
     </h2>
     <p class="headline" class.first-host={@has_host}>
-      if @has_host {
-        for at, label in @verdict.headline.split_inclusive('.') key at {
-          <span class="host-label">{label}</span>
-        }
-      } else {
-        {@verdict.headline}
-      }
+      if @has_host { <Dotted host={@verdict.headline}/> } else { {@verdict.headline} }
     </p>
     <p class="detail"><Sentences prose={@verdict.detail}/></p>
     for note in notes_on(specimen).filter(it => it.is_warning) key note.title {

@@ -5,6 +5,7 @@ import ../notes/all { notes_on }
 import ../words/findings { Finding, loose_ends }
 import ../words/prose { phrases, shorten }
 import ../words/verdict { Verdict }
+import ./dotted { Dotted }
 import ./sentences { Sentences }
 
 const max_label_chars = 60
@@ -32,18 +33,32 @@ view FindingTree(findings: [Finding]) {
     on.select={show(value)}
   >
     view text(row) {
-      <span class="entry">
-        <span class="found"><b>{row.label}</b>" "<small>{row.detail}</small></span>
-        // The pasted address has its warnings under the big host.
-        if findings[1..].first_where(it => row_id(it) == row.id) is some(nested) {
-          for note in notes_on(nested.specimen).filter(it => it.is_warning) key note.title {
-            " "
-            <span class="caution"><Icon name={icons.triangle_alert}/>{note.title}</span>
-          }
-        }
-      </span>
+      if findings.first_where(it => row_id(it) == row.id) is some(finding) {
+        <Entry row={row} finding={finding}/>
+      }
     }
   </tree_view.Tree>
+}
+
+view Entry(row: tree_view.Row, finding: Finding) {
+  live has_host = finding.specimen.destination.machine() is not none
+
+  <span class="entry">
+    <span class="found">
+      <b>
+        if @has_host { <Dotted host={row.label}/> } else { {row.label} }
+      </b>
+      " "
+      <small>{row.detail}</small>
+    </span>
+    // The pasted address has its warnings under the big host.
+    if not finding.route.is_empty() {
+      for note in notes_on(finding.specimen).filter(it => it.is_warning) key note.title {
+        " "
+        <span class="caution"><Icon name={icons.triangle_alert}/>{note.title}</span>
+      }
+    }
+  </span>
 }
 
 fn row_id(finding: Finding) -> Text { "row-{bench.id_of(finding.route)}" }

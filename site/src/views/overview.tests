@@ -1,5 +1,5 @@
 import test_tabs { css, open_tab }
-import ../helpers { open_with, piece }
+import ../helpers { open_with, piece, safelink }
 
 with test_tabs
 
@@ -51,4 +51,14 @@ test "a nested address's warnings are beside its own host, and its other notes a
     == ["The name before the @ is not the host", "This is an IP address in disguise"]
   expect tab.texts(css("[role='treeitem']:has(.caution) b")) == ["127.0.0.1"]
   expect tab.texts(css(".outcome .caution")) == ["A host name is read from the right"]
+}
+
+test "a host in the tree breaks at a dot too" {
+  set_time_limit(120s)
+  tab = open_with(safelink)
+  tab.resize(390, 800)
+  tab.click(css(".inviting"))
+  first = tab.bounding_box(css("[aria-level='1'] .host-label:first-child"))
+  last = tab.bounding_box(css("[aria-level='1'] .host-label:last-child"))
+  expect last.y > first.y and last.height == first.height
 }
