@@ -9,6 +9,10 @@ const alphabet = ascii_set_where(c => {
 
 const bing_prefix = "a1"
 
+// Base64 of "h", "H" or "%" begins with one of these, and so does Base64 of any of them. That rules
+// out most tokens before they're decoded.
+const first_digits = ascii_set("aSJYUWV")
+
 pub spec fn is_base64_of(token: [u8], bytes: [u8]) -> Bool {
   digits = if token.starts_with("a1") { token[2..] } else { token }
   codec.base64_decoded_across_lines(digits) is some(decoded) and decoded == bytes
@@ -23,6 +27,8 @@ pub fn read(text: [u8]) -> List<u8>? {
 pub fn peel(token: [u8]) -> List<u8>? {
   claim if result is some(inner) { is_base64_of(token, inner) and is_utf8(inner) }
   claim if token.has('%') or token.has('@') { result is none }
+
+  if not first_digits.has(try token.first()) { return none }
 
   inner = try read_token(token)
   if leads_to_link(inner) { inner } else { none }

@@ -72,6 +72,16 @@ test "Base64 is spotted however many layers are under it" {
   expect Onion(Piece { part: :query, value: link }, 0).hides_address()
 }
 
+test "a link is found under any number of layers, however its first letter is written" {
+  var text: Text = each("h", "H", "%68", "%2548") + "ttp://b.example"
+  bing_depth = each(0..9)
+  for depth in 0..8 {
+    token = (if depth == bing_depth { "a1" } else { "" }) + codec.base64(text)
+    expect peel(token) == text.bytes
+    text = token
+  }
+}
+
 test "an encoded name comes off before its value's Base64, and not with it" {
   onion = Onion(Piece { part: :query, name: "%75=", value: "aHR0cHM6Ly9iLmV4YW1wbGUv" }, 2)
   expect onion.layers.map(layer => (layer.name + layer.value).utf8_lossy())
