@@ -12,11 +12,29 @@ const links = {
   user: `https://${many(10_000, (at) => String.fromCodePoint(0x4e00 + at))}.example@a.example/`,
 };
 
+// Each of these is about a megabyte, and comes with the place of the piece that opens it.
+const base64 = (text) => Buffer.from(text).toString("base64url");
+const wrappers = {
+  base64: [`https://a.example?u=${base64(`https://b.example/${"a".repeat(750_000)}`)}`, 2],
+  version2: [`https://urldefense.com/v2/url?u=https-3A__b.example_${"a-2D".repeat(250_000)}`, 4],
+  version3: [
+    `https://urldefense.com/v3/__https://b.example/${"abcdefgh*".repeat(100_000)}__;${base64("+".repeat(100_000))}!!`,
+    3,
+  ],
+};
+
 await withPage(async (enter) => {
   for (const [name, link] of Object.entries(links)) {
     const [{ pieces, firstHost, milliseconds }] = await enter([link]);
     assert.ok(pieces === link, `${name}: the pieces don't join back`);
     assert.equal(firstHost, "a.example");
+    console.log(`${name}: ${Math.round(milliseconds)} ms`);
+  }
+
+  for (const [name, [link, place]] of Object.entries(wrappers)) {
+    const [{ pieces, plates, milliseconds }] = await enter([link], place);
+    assert.ok(pieces === link, `${name}: the pieces don't join back`);
+    assert.deepEqual(plates.map((plate) => plate.coloredHost), ["b.example"]);
     console.log(`${name}: ${Math.round(milliseconds)} ms`);
   }
 });

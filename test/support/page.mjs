@@ -47,6 +47,7 @@ async function enterEach(texts, place) {
       if (read(".count") === count) return plates;
       plates.push({
         count: read(".count"),
+        kinds: read(".kinds"),
         exposed: read(".peeled .piece, .layers > :last-child dd"),
         coloredHost: read(".peeled .piece.part-host"),
         followed: read(".followed"),
