@@ -156,3 +156,49 @@ test "version 3 names a host exactly if dot segments leave it" {
   expect all_hosts_inside("{start}{tail}/..") == ["t.example"]
   expect all_hosts_inside("{v3}https://b.example*..*y__;Ly8!!") == ["b.example"]
 }
+
+table Rewriter | kind: Str {
+  scanner      | "percent encoding"
+  tracker      | "Base64"
+  bing         | "Base64"
+  version_2    | "Proofpoint v2"
+  version_3    | "Proofpoint v3"
+}
+
+type Rewriters = List<Rewriter> where 1 <= it.size <= 4
+
+fn Rewriter.wrap(self, link: Str) -> Text {
+  match self {
+    :scanner => "https://s.example/?url={link.percent_encode()}&data=ann%40s.example"
+    :tracker => "https://t.example/c/{codec.base64_url(link)}/7"
+    :bing => "https://www.bing.com/ck/a?u=a1{codec.base64_url(link)}&ntb=1"
+    :version_2 => {
+      encoded = link.percent_encode().replace("-", "%2D").replace("_", "%5F")
+      "{v2}?u={encoded.replace("%2F", "_").replace("%", "-")}&d=Dw"
+    }
+    :version_3 => {
+      starred = link.bytes.filter(is_starred)
+      wrapped = link.bytes.map(c => if is_starred(c) { '*' } else { c }).utf8_lossy()
+      "{v3}{wrapped}__;{codec.base64_url(starred)}!!Ab$"
+    }
+  }
+}
+
+fn is_starred(c: u8) -> Bool { c is '%' | '#' | '*' | '+' | ';' }
+
+test "any stack of wrappers opens in one click each, down to the very link" (rewriters: Rewriters) {
+  set_time_limit(120s)
+  link = each(
+    "https://a.example",
+    "https://a.example/@ann/posts?from=%2Fhome",
+    "https://a.example/leave.php?list=a%26b&email=ann@b.example#c+d",
+    "https://bank.example@a.example/x/../y#ann@b.example",
+  )
+
+  var text: Text = link
+  for rewriter in rewriters { text = rewriter.wrap(text) }
+  peelings = fully_peeled(text).peelings()[..rewriters.size]
+  expect peelings.flat_map(it => it.onion.encodings()).map(it => it.label)
+    == rewriters.reversed().map(it => it.kind)
+  expect peelings[rewriters.size - 1].specimen?.text == link
+}
