@@ -85,7 +85,7 @@ pub fn Onion.new(piece: Piece, peeled: Size) -> Onion {
 fn Onion.peel(edit self) {
   outer = @layers[@layers.size - 1]
   under = @escaping()
-  if under is none and base64.peel(outer.value) is some(value) {
+  if under is none and not @is_damaged() and base64.peel(outer.value) is some(value) {
     @layers.push(Layer { name: outer.name, value, under: :base64 })
   } else {
     @layers.push(Layer { name: decode(outer.name), value: decode(outer.value), under })

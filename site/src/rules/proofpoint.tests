@@ -124,6 +124,7 @@ test "nothing comes off a damaged wrapper, however often it's clicked" {
   expect clicks(v3 + rest) == ["nothing: {rest.cut('#').0}"]
     and all_hosts_inside(v3 + rest).is_empty()
   expect clicks("{v3};!!") == ["nothing: ;!!"] and clicks(v3) == ["nothing: "]
+  expect clicks("{v3}aHR0cHM6Ly9iLmV4YW1wbGUv") == ["nothing: aHR0cHM6Ly9iLmV4YW1wbGUv"]
 }
 
 test "version 3 makes no host of a user name, and nor does a layer round it" {
