@@ -1,9 +1,10 @@
-// Links to try. Apart from Proofpoint's, their hosts are reserved for examples, so none of them leads anywhere.
+// Links to try. Apart from Proofpoint's, their hosts are reserved for examples, so none of them
+// leads anywhere.
 import codec
 
 pub table Example | title: Str {
   wrapped         | "Links inside links"
-  rewritten | "Proofpoint and Base64"
+  rewritten       | "Proofpoint and Base64"
   at_sign         | "A name before the @"
   look_alike      | "Look-alike letters"
   repeats         | "Repeats and dots"

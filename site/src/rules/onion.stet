@@ -31,6 +31,7 @@ pub type Onion {
   claim every at, layer in @layers {
     layer.under is none | some(:percent | :base64) or (at == 1 and @wrapper is not none)
   }
+  claim if @wrapper is some(wrapper) and @layers.size > 1 { @layers[1].under == wrapper.encoding }
 
 // This bounds the work of looking ahead. People can peel as deep as they like.
 const look_ahead = 8
@@ -40,6 +41,7 @@ pub spec fn is_next_layer(outer: Layer, inner: Layer) -> Bool {
   if inner.under == :base64 {
     return inner.name == outer.name
       and is_base64_of(outer.value, inner.value)
+      and not outer.value.has('%')
       and not outer.value.has('@')
   }
 
@@ -56,11 +58,13 @@ pub spec fn is_peeled_from(onion: Onion, piece: Piece, count: Int) -> Bool {
     and onion.overrun == piece.overrun
     and onion.wrapper == piece.wrapper
     and onion.layers[0].name == unbroken(piece.name)
-    and if piece.wrapper is some(wrapper) {
-      onion.layers[0].value == wrapper.respelled and onion.removed == wrapper.removed
-    } else {
-      onion.layers[0].value == unbroken(piece.value) and onion.removed == piece.removed
-    }
+    and onion.layers[0].value == first_value(piece)
+    and onion.removed
+      == if piece.wrapper is some(wrapper) { wrapper.removed } else { piece.removed }
+}
+
+spec fn first_value(piece: Piece) -> [u8] {
+  if piece.wrapper is some(wrapper) { wrapper.respelled } else { unbroken(piece.value) }
 }
 
 spec fn stays_in_section(text: [u8]) -> Bool {
@@ -73,10 +77,10 @@ pub fn Onion.new(piece: Piece, peeled: Size) -> Onion {
 
   (value, removed) = match piece.wrapper {
     some(wrapper) => (wrapper.respelled, wrapper.removed)
-    none => (without_breaks(piece.value).into_bytes(), piece.removed)
+    none => (without_breaks(piece.value), piece.removed)
   }
 
-  sent = Layer { name: without_breaks(piece.name).bytes, value }
+  sent = Layer { name: without_breaks(piece.name).bytes, value: value.into_bytes() }
   var onion = Onion { layers: [sent], overrun: piece.overrun, removed, wrapper: piece.wrapper }
   for _ in 0..peeled { onion.peel() }
   onion
@@ -219,19 +223,24 @@ pub proof fn peeling_makes_no_host_of_planted_text(
   rest: [u8],
 ) {
   require start == "https://" or start == "http://"
-  require unbroken(piece.value) == start + planted + "@" + rest and stays_in_section(planted)
-  require planted.size > 0 and planted[0] > ' ' and piece.wrapper is none
-  require is_peeled_from(onion, piece, count) and is_utf8(decoded(unbroken(piece.value), count))
+  require first_value(piece) == start + planted + "@" + rest and stays_in_section(planted)
+  require planted.size > 0 and planted[0] > ' '
+  require is_peeled_from(onion, piece, count) and is_utf8(decoded(first_value(piece), count))
   claim if onion.address() is some(specimen) and onion.reading(0) returns _ {
     host_start(specimen.address) > start.size + decoded(planted, count).size
   }
 
   if onion.address() is some(specimen) and onion.reading(0) returns written {
-    sent = without_breaks(piece.value)
-    prove onion.layers[0].value == decoded(unbroken(piece.value), 0)
+    sent = if piece.wrapper is some(wrapper) {
+      wrapper.respelled
+    } else {
+      without_breaks(piece.value)
+    }
+
     prove onion.layers[0].value == sent
     prove written.text == sent
     prove onion.layers[0].value[start.size + planted.size] == '@'
+    at_sign_rules_out_base64(onion, start + planted, rest, count)
     user_begins_with_planted(written, start, planted, rest)
     user = written.address.user
     prove user == planted + "@" + user[planted.size + 1..]

@@ -101,7 +101,7 @@ fn risk_before(piece: Piece, beyond: Risk, do_stars_count: Bool, is_named: Bool)
 fn has_starred_at_sign(piece: Piece) -> Bool {
   piece.wrapper is some(wrapper)
     and wrapper.encoding == :proofpoint_v3
-    and may_hold_at_sign(wrapper.respelled.replace("@", "").utf8_lossy())
+    and may_hold_at_sign(wrapper.respelled.replace("@", ""))
 }
 
 fn counts_as_at_sign(text: Str, do_stars_count: Bool) -> Bool {

@@ -4,7 +4,7 @@ import ./base64
 import ./destination { Destination }
 import ./dots { Removals, as_read, removed_after }
 import ./pieces { Piece, differ_only_in_marks, either_slash }
-import ./scheme { without_breaks }
+import ./scheme { unbroken, without_breaks }
 import ./wrapper { Wrapper }
 
 const v2_path = "/v2/url"
@@ -60,6 +60,10 @@ pub fn with_wrappers(
 }
 
 fn v2_wrapper(piece: Piece) -> Wrapper? {
+  claim if result is some(wrapper) {
+    wrapper.encoding == :proofpoint_v2 and wrapper.written == unbroken(piece.value)
+  }
+
   if piece.part != :query or without_breaks(piece.name) != "u=" or piece.value.has('%') {
     return none
   }
@@ -77,6 +81,12 @@ fn v3_wrapper(address: Address, removals: Removals) -> Wrapper {
 }
 
 fn read_v3(text: Str, removed: Removals) -> Wrapper? {
+  // The wrapped text runs up to the only closing.
+  claim if result is some(wrapper) {
+    text.bytes.find_bytes("__;") == wrapper.written.size
+      and not text.bytes[wrapper.written.size + 3..].contains("__;")
+  }
+
   (wrapped, some(tail)) = text.cut_text(v3_closing) else return none
   if tail.contains(v3_closing) { return none }
 

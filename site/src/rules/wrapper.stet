@@ -10,7 +10,7 @@ pub type Wrapper {
   pub readonly encoding: Encoding?,
   pub readonly written: Text,
   starred: List<u8> = [],
-  pub readonly respelled: List<u8>,
+  pub readonly respelled: Text,
   pub readonly removed: Removals,
 }
   // One round of percent decoding takes off the wrapper's layer, and decodes nothing else.
@@ -106,6 +106,9 @@ fn v2_units(text: [u8]) -> List<Unit> {
 
   var units = List<Unit>(), at = 0
   while at < text.size {
+    invariant 0 <= at <= text.size
+    invariant v2_decoded(text) == units.map(unit => unit.byte) + v2_decoded(text[at..])
+
     if text[at..] is ['-', high, low, ..] and hex_byte(high, low) is some(byte) {
       units.push(Unit { byte, source: at, is_escaped: true })
       at += 3
@@ -133,6 +136,11 @@ fn v3_units(text: [u8], starred: [u8]) -> List<Unit>? {
 
   var units = List<Unit>(), at = 0, used = 0
   while at < text.size {
+    invariant 0 <= at <= text.size and 0 <= used <= starred.size
+    invariant bytes_needed(text) == used + bytes_needed(text[at..])
+    invariant v3_decoded(text, starred)
+      == units.map(unit => unit.byte) + v3_decoded(text[at..], starred[used..])
+
     if text[at] != '*' {
       units.push(Unit { byte: text[at], source: at, is_escaped: false })
       at += 1
@@ -163,11 +171,13 @@ fn run_size(mark: u8) -> Int? {
 // A percent sign is escaped even if it stands for itself, since it belongs to a later layer.
 fn Unit.needs_escape(self) -> Bool { @is_escaped or @byte == '%' }
 
-fn respell(units: [Unit]) -> List<u8> {
+fn respell(units: [Unit]) -> Text {
   claim url.percent_decode_spec(result) == units.map(unit => unit.byte)
 
   var text = List<u8>()
-  for unit in units {
+  for at, unit in units {
+    invariant text == units[..at].flat_map(spelling)
+
     if unit.needs_escape() {
       text.extend(['%', hex_digits[unit.byte / 16], hex_digits[unit.byte % 16]])
     } else {
@@ -175,7 +185,26 @@ fn respell(units: [Unit]) -> List<u8> {
     }
   }
 
-  text
+  proof spelling_decodes(units)
+  text.utf8() else panic("only whole characters are left unescaped")
+}
+
+spec fn spelling(unit: Unit) -> [u8] {
+  if unit.needs_escape() {
+    ['%', hex_digits[unit.byte / 16], hex_digits[unit.byte % 16]]
+  } else {
+    [unit.byte]
+  }
+}
+
+proof fn spelling_decodes(units: [Unit]) {
+  claim url.percent_decode_spec(units.flat_map(spelling)) == units.map(unit => unit.byte)
+
+  if units.size > 0 {
+    spelling_decodes(units[1..])
+    prove units == [units[0]] + units[1..]
+    prove units.flat_map(spelling) == spelling(units[0]) + units[1..].flat_map(spelling)
+  }
 }
 
 fn respell_removals(units: [Unit], removed: Removals) -> Removals {

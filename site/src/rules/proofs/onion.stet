@@ -19,6 +19,20 @@ proof fn peeling_keeps_at_sign(before: [u8], after: [u8], times: Int) {
   }
 }
 
+// Nor is it a digit of Base64, so all the layers under one are percent encoding.
+proof fn at_sign_rules_out_base64(onion: Onion, before: [u8], after: [u8], depth: Int) {
+  require onion.layers[0].value == before + "@" + after and 0 <= depth < onion.layers.size
+  decreases depth
+  claim onion.layers[depth].value == decoded(before + "@" + after, depth)
+
+  if depth > 0 {
+    at_sign_rules_out_base64(onion, before, after, depth - 1)
+    peeling_keeps_at_sign(before, after, depth - 1)
+    prove onion.layers[depth - 1].value[decoded(before, depth - 1).size] == '@'
+    prove is_next_layer(onion.layers[depth - 1], onion.layers[depth])
+  }
+}
+
 proof fn decoding_keeps_plain_start(start: [u8], rest: [u8]) {
   require not start.has('%')
   decreases start.size
