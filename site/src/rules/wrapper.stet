@@ -106,7 +106,6 @@ fn v2_units(text: [u8]) -> List<Unit> {
 
   var units = List<Unit>(), at = 0
   while at < text.size {
-    invariant 0 <= at <= text.size
     invariant v2_decoded(text) == units.map(unit => unit.byte) + v2_decoded(text[at..])
 
     if text[at..] is ['-', high, low, ..] and hex_byte(high, low) is some(byte) {
@@ -136,7 +135,6 @@ fn v3_units(text: [u8], starred: [u8]) -> List<Unit>? {
 
   var units = List<Unit>(), at = 0, used = 0
   while at < text.size {
-    invariant 0 <= at <= text.size and 0 <= used <= starred.size
     invariant bytes_needed(text) == used + bytes_needed(text[at..])
     invariant v3_decoded(text, starred)
       == units.map(unit => unit.byte) + v3_decoded(text[at..], starred[used..])

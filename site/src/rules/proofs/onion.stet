@@ -28,8 +28,6 @@ proof fn at_sign_rules_out_base64(onion: Onion, before: [u8], after: [u8], depth
   if depth > 0 {
     at_sign_rules_out_base64(onion, before, after, depth - 1)
     peeling_keeps_at_sign(before, after, depth - 1)
-    prove onion.layers[depth - 1].value[decoded(before, depth - 1).size] == '@'
-    prove is_next_layer(onion.layers[depth - 1], onion.layers[depth])
   }
 }
 
