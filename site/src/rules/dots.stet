@@ -79,7 +79,7 @@ pub fn removed_after(address: Address, start: Str, removals: Removals) -> Remova
   share_of(removals, path_start(address) + start.size, removals.size)
 }
 
-fn share_of(removals: Removals, start: Size, size: Size) -> Removals {
+pub fn share_of(removals: Removals, start: Size, size: Size) -> Removals {
   removals[min(start, removals.size)..min(start + size, removals.size)]
 }
 

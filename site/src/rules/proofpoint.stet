@@ -2,7 +2,7 @@
 import ./address { Address }
 import ./base64
 import ./destination { Destination }
-import ./dots { Removals, as_read, removed_after }
+import ./dots { Removals, as_read, removed_after, share_of }
 import ./pieces { Piece, differ_only_in_marks, either_slash }
 import ./scheme { unbroken, without_breaks }
 import ./wrapper { Wrapper }
@@ -91,5 +91,20 @@ fn read_v3(text: Str, removed: Removals) -> Wrapper? {
   if tail.contains(v3_closing) { return none }
 
   (digits, some(_)) = tail.cut('!') else return none
-  Wrapper.v3(wrapped, try base64.read(digits), removed)
+  start = wrapped.size + v3_closing.size
+  loses_bytes = share_of(removed, start, digits.size).has(true)
+  lost = if loses_bytes { with_starred_segments(wrapped, removed) } else { removed }
+  Wrapper.v3(wrapped, try base64.read(digits), lost)
+}
+
+// A segment counts as removed if the bytes for its stars are.
+fn with_starred_segments(wrapped: Str, removed: Removals) -> Removals {
+  var lost: Removals = []
+  for at, segment in wrapped.split('/') {
+    for _ in 0..segment.size + (if at == 0 { 0 } else { "/".size }) {
+      lost.push(segment.has('*') or removed.get(lost.size) == true)
+    }
+  }
+
+  lost
 }

@@ -158,6 +158,13 @@ test "version 3 names a host exactly if dot segments leave it" {
   expect all_hosts_inside("{v3}https://b.example*..*y__;Ly8!!") == ["b.example"]
 }
 
+test "no host is named from bytes that dot segments remove" {
+  starred = "{v3}https://**K/x__;{codec.base64_url("bank.example")}!!"
+  expect all_hosts_inside("{starred}/x/..") == ["bank.example"]
+  expect all_hosts_inside("{starred}/..").is_empty()
+  expect all_hosts_inside("{v3}https://b.example/*/x__;Kw!!/..") == ["b.example"]
+}
+
 table Rewriter | kind: Str {
   scanner      | "percent encoding"
   tracker      | "Base64"
