@@ -33,9 +33,9 @@ The proofs are about the values that the page is given to draw, for calls that r
 **Text before the at sign in the host section is never presented as the host.** It's proved that the host and port hold no at sign, that the host section ends at the first `/`, `?` or `#` (or `\` in a web address), and that the margins, the scheme and the slashes can't swallow an at sign. If the text begins with `https://` or `http://`, whatever is planted before the at sign is proved to come before the host. Recognizing other schemes and spellings, whether a link that isn't a web address has a host section, and which characters outside ASCII a margin takes, are only tested.
 
 For a nested address, these are proved of one piece and its own layers:
-- If a piece's value is `https://` or `http://`, a name and an at sign, then the host comes after that at sign or isn't named, however many layers are off. This leaves out a name that begins with a space or a control character, and a layer that isn't UTF-8.
+- If a piece's value is `https://` or `http://`, a name and an at sign, then the host comes after that at sign or isn't named, however many layers are off. In a Proofpoint wrapper, that value is the wrapped text. This leaves out a name that begins with a space or a control character, and a layer that isn't UTF-8.
 - No host is named if peeling has put a `/`, `\`, `?` or `#` into the user name of an earlier layer. This leaves out a layer whose scheme and slashes were still encoded, as in `https%3A%2F%2Fa.example%2F@ann`, which is only tested.
-- A piece is marked if the text after it comes to an at sign before any `/`, `?` or `#`. If it has no name and its address ends in the host section, no host is named. Encoded at signs, what's done for a named parameter, and handing the mark to an address inside that one, are only tested.
+- A piece is marked if the text after it comes to an at sign before any `/`, `?` or `#`. If it has no name and its address ends in the host section, no host is named. Encoded at signs, including starred ones and those past a slash in Base64, what's done for a named parameter, and handing the mark to an address inside that one, are only tested.
 
 That peeling an outer address makes no host of a user name further in is only tested.
 
@@ -50,15 +50,20 @@ It's proved that a segment counts as removed exactly when it's a dot segment or 
 **Repeated parameters keep their order.** It's proved that the query is cut at every `&` into pieces in the order written, that every position of a name is listed, in rising order, and that the plates are in the order of their pieces. Reading the names, and the wording of the note, are only tested.
 
 **Each click takes off one layer, of one kind.** It's proved that:
-- The page peels through one function, which adds one to that piece's count of layers or else nothing, and changes no other count. It does add one if the piece is in a path, a query or a fragment, and its value is still encoded and isn't yet an address.
-- There's one plate for each peeled piece, whose last layer is that piece, without its tabs and line breaks, decoded as many times as its count says. A nested address is read from that layer, and the list that the tree and the report are made from has the plates' addresses and no others.
+- The page peels through one function, which adds one to that piece's count of layers or else nothing, and changes no other count. It does add one if the piece is in a path, a query or a fragment, isn't yet an address or a damaged wrapper, and its value is still percent encoded or has been found to be a layer of another kind.
+- There's one plate for each peeled piece, whose layers begin with that piece, without its tabs and line breaks, or with its wrapped text. As many follow as its count says, and each is one decoding of the one before: percent, or Base64 of text that has no `%`, or first of all its wrapper's. A nested address is read from the last layer, and the list that the tree and the report are made from has the plates' addresses and no others.
+- A Proofpoint layer decodes its own escapes in one pass, and nothing else, not even a percent escape.
 - Putting a layer back takes one from the count, and closing clears it. Both close the pieces inside that one, and leave all others alone. A peeled piece is never left inside one that's covered up.
 
-Which layers count as addresses is only tested, except that a valid http or https one is proved to count if no earlier layer has an at sign, its piece isn't marked for a later one, and its host isn't marked as removed. The claims would let every piece have either mark, so it's tests that show that honest links open.
+Which tokens hide a link in Base64, the size of each run of stars, and the names of the kinds on the plate and in the report, are only tested. Which layers count as addresses is only tested too, except that a valid http or https one is proved to count if no earlier layer has an at sign, its piece isn't marked for a later one, its host isn't marked as removed, and it isn't in a damaged wrapper. The claims would let every piece have either mark, so it's tests that show that honest links open.
+
+**A layer is read as Proofpoint's only if the address that holds it has one of its three hosts.** This is proved for the pasted address and each nested one, of the machine that's read from its host. It's also proved that a v3 wrapper is opened only if its text has `__;` just once and its stars use up its bytes exactly, and that a damaged one gives no address. Finding a wrapper's piece, text and bytes in the address, and so that any wrapper opens at all, is only tested.
+
+**No peeling changes the first host.** It's proved that peeling, putting back and closing leave the pasted address as it was.
 
 **A link is never sent, loaded, saved or made clickable.** package.stet denies the page's code the network, navigation, links and storage, and the compiler checks that.
 
-The notes and the report are only tested. test/against_chromium.mjs enters 6,000 awkward links in the built page, and compares the host and port that it shows with those from Chromium's own parser. test/peel_against_chromium.mjs does so for the hosts of over a thousand nested links, a click at a time, and checks that what Chromium takes for a user name is never shown as a host, and that a host in a path is named just when Chromium keeps it there.
+The notes, the report and the summary's layout are only tested. test/against_chromium.mjs enters 6,000 awkward links in the built page, and compares the host and port that it shows with those from Chromium's own parser. test/peel_against_chromium.mjs does so for the hosts of over a thousand nested links, a click at a time, and checks that what Chromium takes for a user name is never shown as a host, and that a host in a path is named just when Chromium keeps it there. test/wrappers_against_chromium.mjs compares hosts and dot segments for some hundreds of links in Base64 and in Proofpoint's wrappers.
 
 ## What to know
 
@@ -71,7 +76,12 @@ The notes and the report are only tested. test/against_chromium.mjs enters 6,000
 - Tabs and line breaks stay in the colored pieces, but are dropped before a piece is peeled, as a browser drops them.
 - If a parameter's name is encoded, each listed layer shows the name, the `=` and the value. Other parameters list only the value, and Copy always takes only the value.
 - A parameter's name isn't searched for an address, so none is spotted in `?//b.example/?q=1` or `?https%3A%2F%2Fb.example=`.
-- Only those four kinds are peeled. So an address isn't spotted in JSON, even if that's in Base64, or in any other wrapper, such as one that's compressed or encrypted. Percent decoding leaves a `+` as it is. Bytes that aren't UTF-8 are shown as �. The "Address inside" tag looks eight layers ahead, though you can peel deeper.
+- Only those four kinds are peeled. So an address isn't spotted in JSON, even if that's in Base64, or in any other wrapper, such as one that's compressed or encrypted. Percent decoding leaves a `+` as it is. Bytes that aren't UTF-8 are shown as �. The "Address inside" tag looks eight layers ahead, or any number once it comes to Base64, and you can peel deeper.
+- A click that opens an address that wasn't encoded names no kind. A v2 `u` with none of Proofpoint's escapes is an ordinary parameter.
+- A `/` in Base64 still ends a path segment, so only the start of such a link is shown. If reading on through the later segments would bring its host section to an at sign, or leave it open after eight of them, no host is named. Nor is one if dot segments remove any of a Base64 layer.
+- Proofpoint's hosts count under any scheme or port and however they're spelled, even with a final dot, but their subdomains don't. Its paths count only as they're written, so `/x/../v2/url` doesn't.
+- A v3 link's query pieces can still be peeled as they stand, even if the wrapper is damaged. They keep their stars and the `__;` ending, so an address in one may be garbled, and is counted a second time. Open the path's piece instead.
+- In v3, a missing `!` counts as damage, and so does another v3 link inside with its `__;` unescaped. A `__;` in the fragment is ignored. Two stars before any character that marks no run are two single stars. If dot segments remove the bytes, each segment with a star counts as removed.
 - Text with no scheme is read as an address bar would read it. Spaces, brackets or quotes round a link are shown as ignored.
 - A link can't be pasted in two halves. Typing, or dragging text into the field, edits the link that's there. Editing the field closes what was peeled, and the browser turns its carriage returns into line feeds.
 - Browsers differ on odd hosts. The page names some international ones that Chromium refuses, such as those with a misplaced joiner, or with letters of both directions in one label. It calls a host broken if it has a space, or an international label of over 63 characters, which Chromium may still parse.
