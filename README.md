@@ -33,7 +33,7 @@ The proofs are about the values that the page is given to draw, for calls that r
 **Text before the at sign in the host section is never presented as the host.** It's proved that the host and port hold no at sign, that the host section ends at the first `/`, `?` or `#` (or `\` in a web address), and that the margins, the scheme and the slashes can't swallow an at sign. If the text begins with `https://` or `http://`, whatever is planted before the at sign is proved to come before the host. Recognizing other schemes and spellings, whether a link that isn't a web address has a host section, and which characters outside ASCII a margin takes, are only tested.
 
 For a nested address, these are proved of one piece and its own layers:
-- If a piece's value is `https://` or `http://`, a name and an at sign, then the host comes after that at sign or isn't named, however many layers are off. In a Proofpoint wrapper, that value is the wrapped text. This leaves out a name that begins with a space or a control character, and a layer that isn't UTF-8.
+- If a piece's value is `https://` or `http://`, a name and an at sign, then the host comes after that at sign or isn't named, however many layers are off. In a Proofpoint wrapper, that value is the wrapped text, with Proofpoint's escapes respelled as percent escapes. This leaves out a name that begins with a space or a control character, and a layer that isn't UTF-8.
 - No host is named if peeling has put a `/`, `\`, `?` or `#` into the user name of an earlier layer. This leaves out a layer whose scheme and slashes were still encoded, as in `https%3A%2F%2Fa.example%2F@ann`, which is only tested.
 - A piece is marked if the text after it comes to an at sign before any `/`, `?` or `#`. If it has no name and its address ends in the host section, no host is named. Encoded at signs, including starred ones and those past a slash in Base64, what's done for a named parameter, and handing the mark to an address inside that one, are only tested.
 
