@@ -18,7 +18,7 @@ pub data Address {
 }
 
 const breaks = ascii_set("\t\n\r")
-const slashes_and_breaks = ascii_set("/\\\t\n\r")
+pub const slashes_and_breaks = ascii_set("/\\\t\n\r")
 const wrappers: List<(Text, Text)> = [("<", ">"), ("(", ")"), ("\"", "\""), ("'", "'"), ("“", "”")]
 
 pub fn Address.kind(self) -> Scheme { Scheme.read(@scheme) }

@@ -1,5 +1,5 @@
 // Finds the pieces in which Proofpoint's mail filter has wrapped a link.
-import ./address { Address }
+import ./address { Address, slashes_and_breaks }
 import ./base64
 import ./destination { Destination }
 import ./dots { Removals, as_read, removed_after, share_of }
@@ -26,10 +26,14 @@ fn has_proofpoint_host(address: Address) -> Bool {
   host is "urldefense.com" | "urldefense.us" | "urldefense.proofpoint.com"
 }
 
+// Every address is asked, however long its path is, so most are ruled out by one letter.
+fn may_name_version(path: [u8]) -> Bool { path.get(path.skip(0, slashes_and_breaks)) == 'v' }
+
 // Returns where in the path the piece that opens a version 3 wrapper begins.
 pub fn v3_start(address: Address) -> Int? {
   claim result is none or is_proofpoint(Destination.of(address))
 
+  if not may_name_version(address.path) { return none }
   if not as_read(address, address.path).starts_with(v3_opening) { return none }
   if not has_proofpoint_host(address) { return none }
   1 + address.path.bytes[1..].find_in_or_end(either_slash)
@@ -46,7 +50,9 @@ pub fn with_wrappers(
     piece.wrapper is none or is_proofpoint(Destination.of(address))
   }
 
-  is_v2 = as_read(address, address.path) == v2_path and has_proofpoint_host(address)
+  is_v2 = may_name_version(address.path)
+    and as_read(address, address.path) == v2_path
+    and has_proofpoint_host(address)
   for at in 0..pieces.size {
     pieces[at].wrapper = if is_v2 { v2_wrapper(pieces[at]) } else { none }
   }
