@@ -11,6 +11,17 @@ It's written in Stet, whose pages are experimental, and has been tried only in C
     stet test --thorough --scripts   # runs the tests
     stet release                     # writes the site to site/dist
 
+## A link in a sentence
+
+If what's pasted isn't a web address as it stands, the page looks for a link in it.
+
+- The link begins at the first `http://` or `https://`, in any case, that comes straight after white space, `<`, `(`, `"` or `“`. White space is Unicode's, so it includes line breaks and no-break spaces.
+- It ends before the next white space, `<`, `>`, `"` or `”`, or with the text. Any run of `.,;:!?)` at its end is left out.
+- It's laid out and peeled as if it had been pasted by itself, and the text round it is shown as ignored. The summary and the report say that it was picked out.
+- If another link begins in the same way after its end, even the same link again, no host is named. All of the text is shown as ignored, and the page asks for one link at a time.
+
+Text that gets any other verdict isn't searched, and nor is a peeled layer.
+
 ## The kinds of layer
 
 Each takes one click, at any depth. The plate and the report name the kinds that came off, in order.
@@ -18,7 +29,7 @@ Each takes one click, at any depth. The plate and the report name the kinds that
 - **Percent encoding.** Each `%` with two hex digits becomes that byte.
 - **Base64,** in a parameter's value, a path segment or a piece of the fragment, once its percent encoding is off. All of it has to be Base64, with `+/` or `-_` and with or without padding, after any leading `a1`, which Bing adds. It has to decode to UTF-8 text that begins with `http://` or `https://`, in any case, or would after more percent or Base64 layers. Padding doesn't make such a piece a parameter's name.
 - **Proofpoint v2,** in a parameter `u` that holds no `%`, where the path is `/v2/url`. Each `_` becomes `/`, and each `-` with two hex digits becomes that byte.
-- **Proofpoint v3,** where the path begins `/v3/__`. The path from `/__` is one piece, which opens all the text up to `__;`, even if that's in the query. Each `*` stands for the next of the bytes that are in Base64 between `__;` and `!`, and `**` with a letter, a digit, `-` or `_` for a run of 2 to 65. If `__;` is missing or repeated, or the bytes can't be read or aren't used up exactly, the plate says that the wrapper is cut short or damaged, and names no host.
+- **Proofpoint v3,** where the path begins `/v3/__`. The path from `/__` is one piece, which opens all the text up to `__;`, even if that's in the query. Each `*` stands for the next of the bytes that are in Base64 between `__;` and `!`, and `**` with a letter, a digit, `-` or `_` for a run of 2 to 65. If `__;` is missing or repeated, or the bytes can't be read or aren't used up exactly, the plate says that the wrapper is cut short or damaged, and names no host. Damaged or not, the link's own query pieces keep their color, but can't be peeled, get no tag and aren't counted as wrapped up.
 
 Proofpoint's two are read only in an address whose host is urldefense.com, urldefense.us or urldefense.proofpoint.com.
 
@@ -80,9 +91,10 @@ The notes, the report and the summary's layout are only tested. test/against_chr
 - A click that opens an address that wasn't encoded names no kind. A v2 `u` with none of Proofpoint's escapes is an ordinary parameter.
 - A `/` in Base64 still ends a path segment, so only the start of such a link is shown. If reading on through the later segments would bring its host section to an at sign, or leave it open after eight of them, no host is named. Nor is one if dot segments remove any of a Base64 layer.
 - Proofpoint's hosts count under any scheme or port and however they're spelled, even with a final dot, but their subdomains don't. Its paths count only as they're written, so `/x/../v2/url` doesn't.
-- A v3 link's query pieces can still be peeled as they stand, even if the wrapper is damaged. They keep their stars and the `__;` ending, so an address in one may be garbled, and is counted a second time. Open the path's piece instead.
 - In v3, a missing `!` counts as damage, and so does another v3 link inside with its `__;` unescaped. A `__;` in the fragment is ignored. Two stars before any character that marks no run are two single stars. If dot segments remove the bytes, each segment with a star counts as removed.
 - Text with no scheme is read as an address bar would read it. Spaces, brackets or quotes round a link are shown as ignored.
+- A link that's wrapped over lines has to be pasted by itself. In a sentence it ends at the first line break, which may be before its real host. The same goes for one with a space in it.
+- A leading `Link:` is still a scheme, so `Link: https://a.example` is taken for a link to an app. So is one word on the line above a link, unless it ends in something like a comma.
 - A link can't be pasted in two halves. Typing, or dragging text into the field, edits the link that's there. Editing the field closes what was peeled, and the browser turns its carriage returns into line feeds.
 - Browsers differ on odd hosts. The page names some international ones that Chromium refuses, such as those with a misplaced joiner, or with letters of both directions in one label. It calls a host broken if it has a space, or an international label of over 63 characters, which Chromium may still parse.
 - The list of look-alike letters is short. A link with no warning isn't thereby safe.
