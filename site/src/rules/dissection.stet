@@ -43,6 +43,7 @@ pub fn Dissection.peel(edit self, route: Route) -> Bool {
   claim result
     == (found_at(@pasted, old @counts, route) is some(found)
       and found.part is :path | :query | :fragment
+      and not found.is_sealed
       and Onion(found, (old self).peeled(route)).can_peel())
 
   piece = @piece_at(route) else return false

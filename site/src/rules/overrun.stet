@@ -42,12 +42,14 @@ spec fn is_marked(piece: Piece) -> Bool {
 // one takes over from the piece that it was in.
 pub fn with_overruns(take pieces: List<Piece>, at_end: Risk) -> List<Piece> {
   claim differ_only_in_marks(result, pieces)
-  claim every at, piece in result { piece.wrapper == pieces[at].wrapper }
+  claim every at, piece in result {
+    piece.wrapper == pieces[at].wrapper and piece.is_sealed == pieces[at].is_sealed
+  }
+
   claim are_risks_marked(result)
   claim if result.last() is some(last) { last.overrun == at_end }
 
   spec given = pieces
-  do_stars_count = pieces.any(has_starred_at_sign)
   var if_named = at_end, if_nameless = at_end
   for at in reverse 0..pieces.size {
     invariant if at == pieces.size {
@@ -67,8 +69,8 @@ pub fn with_overruns(take pieces: List<Piece>, at_end: Risk) -> List<Piece> {
     prove given[at..] == [given[at]] + given[at + 1..]
     pieces[at].overrun = if pieces[at].name.is_empty() { if_nameless } else { if_named }
     if spells_at_sign(pieces[at], pieces[at + 1..]) { pieces[at].overrun = :serious }
-    if_named = risk_before(pieces[at], if_named, do_stars_count, is_named: true)
-    if_nameless = risk_before(pieces[at], if_nameless, do_stars_count, is_named: false)
+    if_named = risk_before(pieces[at], if_named, is_named: true)
+    if_nameless = risk_before(pieces[at], if_nameless, is_named: false)
   }
 
   prove every at in 0..pieces.size { rejoined(pieces[at + 1..]) == rejoined(given[at + 1..]) } by {
@@ -80,7 +82,7 @@ pub fn with_overruns(take pieces: List<Piece>, at_end: Risk) -> List<Piece> {
 
 // Returns the risk for an address that runs on into `piece`, given the risk beyond it. `is_named`
 // says whether that address is the value of a named parameter.
-fn risk_before(piece: Piece, beyond: Risk, do_stars_count: Bool, is_named: Bool) -> Risk {
+fn risk_before(piece: Piece, beyond: Risk, is_named: Bool) -> Risk {
   claim if comes_to_at_sign(written(piece)) {
     result == :serious
       or (result == :slight and is_named and not piece.name.is_empty() and not piece.name.has('@'))
@@ -91,21 +93,10 @@ fn risk_before(piece: Piece, beyond: Risk, do_stars_count: Bool, is_named: Bool)
   text = piece.text()
   end = text.bytes.find_in_or_end(section_ends)
   farther: Risk = if end == text.size { beyond } else { :absent }
-  if farther == :serious or not counts_as_at_sign(text[..end], do_stars_count) { return farther }
+  if farther == :serious or not may_hold_at_sign(text[..end]) { return farther }
 
-  is_in_value = not piece.name.is_empty() and not counts_as_at_sign(piece.name, do_stars_count)
+  is_in_value = not piece.name.is_empty() and not may_hold_at_sign(piece.name)
   if is_named and is_in_value { :slight } else { :serious }
-}
-
-// The query of a version 3 wrapper keeps its own pieces, where any star could be that at sign.
-fn has_starred_at_sign(piece: Piece) -> Bool {
-  piece.wrapper is some(wrapper)
-    and wrapper.encoding == :proofpoint_v3
-    and may_hold_at_sign(wrapper.respelled.replace("@", ""))
-}
-
-fn counts_as_at_sign(text: Str, do_stars_count: Bool) -> Bool {
-  may_hold_at_sign(text) or (do_stars_count and text.has('*'))
 }
 
 // A slash is a digit of Base64, so a site may read a link in one segment on into the later ones.

@@ -31,6 +31,7 @@ pub data Piece {
   overrun: Risk = :absent,
   removed: Removals = [],    // What dot segments remove from the value
   wrapper: Wrapper? = none,  // The layer of Proofpoint's that a click on it takes off
+  is_sealed: Bool = false,  // It's in the query of a version 3 wrapper, which its path opens
 }
 
 const slash = ascii_set("/")
@@ -49,7 +50,9 @@ pub fn Piece.is_parameter(self) -> Bool {
 }
 
 // A user name is never opened, since an address encoded in it would be shown with a host.
-pub fn is_peelable(piece: Piece) -> Bool { piece.part is :path | :query | :fragment }
+pub fn is_peelable(piece: Piece) -> Bool {
+  piece.part is :path | :query | :fragment and not piece.is_sealed
+}
 
 pub spec fn written(piece: Piece) -> [u8] {
   piece.opening + piece.name + piece.value + piece.closing
@@ -107,6 +110,7 @@ pub spec fn differ_only_in_marks(first: [Piece], second: [Piece]) -> Bool {
       overrun: piece.overrun,
       removed: piece.removed,
       wrapper: piece.wrapper,
+      is_sealed: piece.is_sealed,
     }
   }
 }

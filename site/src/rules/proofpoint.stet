@@ -39,7 +39,15 @@ pub fn v3_start(address: Address) -> Int? {
   1 + address.path.bytes[1..].find_in_or_end(either_slash)
 }
 
-// Sets the `wrapper` of each of an address's pieces. `removals` is about the whole address.
+// The query of a version 3 link is sealed, whether or not its wrapper is damaged. Nothing else is.
+pub spec fn are_seals_of(pieces: [Piece], address: Address) -> Bool {
+  every piece in pieces {
+    piece.is_sealed == (piece.part == :query and v3_start(address) is not none)
+  }
+}
+
+// Sets `wrapper` and `is_sealed` in each of an address's pieces. `removals` is about the whole
+// address.
 pub fn with_wrappers(
   take pieces: List<Piece>,
   address: Address,
@@ -50,14 +58,18 @@ pub fn with_wrappers(
     piece.wrapper is none or is_proofpoint(Destination.of(address))
   }
 
+  claim are_seals_of(result, address)
+
+  is_v3 = v3_start(address) is not none
   is_v2 = may_name_version(address.path)
     and as_read(address, address.path) == v2_path
     and has_proofpoint_host(address)
   for at in 0..pieces.size {
     pieces[at].wrapper = if is_v2 { v2_wrapper(pieces[at]) } else { none }
+    pieces[at].is_sealed = is_v3 and pieces[at].part == :query
   }
 
-  if v3_start(address) is not none {
+  if is_v3 {
     last = pieces.find_last_where(piece => piece.part == :path) else panic("the path has no piece")
     pieces[last].wrapper = v3_wrapper(address, removals)
   }

@@ -140,13 +140,28 @@ test "version 3 makes no host of a user name, and nor does a layer round it" {
   expect not all_hosts_inside(link).has("bank.example")
 }
 
-test "a starred at sign is a risk to the query's own pieces too" {
+test "a starred at sign is a risk to the pieces of the wrapped query" {
   start = "{v3}https://t.example/?u=https://bank.example&"
   hidden = each("*evil.example__;QA", "x*40evil.example__;JQ", "*evil.example/?a=1__;QA")
   expect not all_hosts_inside("{start}{hidden}!!").has("bank.example")
 
   harmless = each("*evil.example__;eA", "to=ann*40a.example__;JQ")
-  expect all_hosts_inside("{start}{harmless}!!") == ["t.example", "bank.example", "bank.example"]
+  expect all_hosts_inside("{start}{harmless}!!") == ["t.example", "bank.example"]
+}
+
+test "version 3's own query isn't peeled at any depth, though its fragment is" {
+  query = "?u=https://b.example&v=%2541&aHR0cHM6Ly9jLmV4YW1wbGUv"
+  link = "{v3}https://t.example/{query}"
+  expect all_hosts_inside("{link}&__;!!Ab$") == ["t.example", "b.example", "c.example"]
+  expect fully_peeled("{link}#//d.example").peelings().map(it => it.piece.part)
+    == [:path, :fragment]
+  expect all_hosts_inside("https://s.example/?url={link.percent_encode()}") == ["urldefense.com"]
+  expect all_hosts_inside("{v3}https://t.example__;!!Ab${query}") == ["t.example"]
+}
+
+test "a query that isn't version 3's is peeled" {
+  start = each("https://urldefense.com/v3/_", v2, "https://t.example/v3/__x__;!!")
+  expect all_hosts_inside("{start}?q=https://b.example") == ["b.example"]
 }
 
 test "version 3 names a host exactly if dot segments leave it" {

@@ -4,7 +4,7 @@ import ./destination { Destination }
 import ./dots { Removals, removed_from, with_removals }
 import ./overrun { Risk, are_risks_marked, with_overruns }
 import ./pieces { Piece, are_colors_of, marks_change_no_color, pieces_of, rejoined, written }
-import ./proofpoint { is_proofpoint, with_wrappers }
+import ./proofpoint { are_seals_of, is_proofpoint, with_wrappers }
 
 pub type Specimen {
   pub readonly text: Text,
@@ -33,6 +33,7 @@ pub type Specimen {
   claim are_risks_marked(@pieces)
   // No piece is read as Proofpoint's unless the address has one of its hosts.
   claim every piece in @pieces { piece.wrapper is none or is_proofpoint(@destination) }
+  claim are_seals_of(@pieces, @address)
   // This makes the claims of `split` and `Destination.of` true of every address that's drawn.
   claim @address == split(@text)
   claim @destination == Destination.of(@address)

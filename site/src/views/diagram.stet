@@ -1,7 +1,7 @@
 import ../bench
 import ../notes/note { Note }
 import ../rules/dissection { Route }
-import ../rules/pieces { Piece }
+import ../rules/pieces { Piece, is_peelable }
 import ../rules/specimen { Specimen }
 import ../words/labels { Hint }
 import ./marked { Marked }
@@ -34,7 +34,7 @@ view ColoredPiece(piece: Piece, route: Route, has_label: Bool, pins: [Pin]) {
   live peeled = bench.current.peeled(route)
   live hint = Hint.of(piece, @peeled)
 
-  if @hint is not none or piece.is_parameter() {
+  if @hint is not none or (piece.is_parameter() and is_peelable(piece)) {
     <button
       id="piece-{bench.id_of(route)}"
       class="plain piece part-{piece.part.name}"

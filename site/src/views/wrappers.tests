@@ -123,6 +123,29 @@ test "one click on the path opens all of Proofpoint's version 3, though it runs 
   expect tab.is_visible("1 address is still wrapped up, in the path.")
 }
 
+const v3_tracker = "https://urldefense.com/v3/__https://t.example/?u=https://b.example"
+
+test "the path's piece is the only way into version 3" {
+  set_time_limit(120s)
+  tab = open_with("{v3_tracker}__;!!Ab$")
+  expect tab.is_visible("1 address is still wrapped up, in the path.")
+  expect tab.texts(css(".piece.part-query")) == ["?u=https://b.example__;!!Ab$"]
+  expect tab.count(css("button.part-query, .part-query .hint")) == 0
+  tab.click(piece("/__https://t.example/"))
+  tab.click(css(".peeled .piece.part-query"))
+  expect tab.texts(css(".found b")) == ["urldefense.com", "t.example", "b.example"]
+  expect tab.is_visible("No more were spotted, but any host can still send you elsewhere.")
+}
+
+test "no click names a host from the query of a damaged wrapper" {
+  tab = open_with(v3_tracker)
+  expect tab.texts(css("button.piece")) == ["/__https://t.example/"]
+  tab.click(piece("?u=https://b.example"))
+  tab.click(piece("/__https://t.example/"))
+  expect tab.count(css(".peeled")) == 1 and tab.count(css(".found, .followed")) == 0
+  expect tab.is_visible("1 wrapper is cut short or damaged, in the path.")
+}
+
 test "a star that stands for an at sign ends a user name" {
   set_time_limit(120s)
   tab = open_with("https://urldefense.com/v3/__https:/bank.example*evil.example/__;QA!!Ab$")
