@@ -36,10 +36,10 @@ view Page() {
       <p class="waiting">"Paste a link, however long or strange, or try one of the examples."</p>
     } else {
       <section class="summary dark">
-        <Outcome specimen={bench.current.pasted}/>
+        <Outcome paste={bench.current.pasted}/>
         <Overview findings={bench.uncovered}/>
       </section>
-      <PastedPlate specimen={bench.current.pasted}/>
+      <PastedPlate paste={bench.current.pasted}/>
       for peeling in bench.peelings { <PeeledPlate peeling={peeling}/> }
     }
     <Legend/>

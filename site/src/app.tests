@@ -83,7 +83,8 @@ test "a paste over a selection leaves nothing of the old link" {
   for _ in 0.."login".size { tab.press_in(field, "shift+left") }
   tab.paste(field, "<https://evil.example>.")
   expect tab.texts(css(".piece")).join("") == "<https://evil.example>."
-  expect tab.is_visible("This isn’t a web address") and not tab.screen().contains("bank.example")
+  expect tab.texts(css(".first-host")) == ["evil.example"]
+    and not tab.screen().contains("bank.example")
 }
 
 test "any paste replaces the link and closes its plates, unless it's blank" {

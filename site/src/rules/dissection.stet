@@ -1,5 +1,6 @@
 // A dissection is a pasted address, and how far each of its pieces has been peeled.
 import ./onion { Onion, is_peeled_from }
+import ./paste { Paste }
 import ./pieces { Piece, is_peelable }
 import ./specimen { Specimen }
 
@@ -9,10 +10,10 @@ pub type Route = List<Int>
 // A piece that has at least one layer off, and the address that this has revealed, if any.
 pub data Peeling { key route: Route, piece: Piece, onion: Onion, specimen: Specimen? }
 
-pub type Dissection { pub readonly pasted: Specimen, counts: Map<Route, Size> = Map() }
+pub type Dissection { pub readonly pasted: Paste, counts: Map<Route, Size> = Map() }
   // Only a piece that's in view has layers off.
   claim every route, count in @counts {
-    count > 0 and found_at(@pasted, @counts, route) is not none
+    count > 0 and found_at(@pasted.specimen, @counts, route) is not none
   }
 
 // Returns the piece that a route leads to, when each piece on the way has its count of layers off.
@@ -26,10 +27,10 @@ spec fn found_at(pasted: Specimen, counts: Map<Route, Size>, route: Route) -> Pi
 }
 
 pub fn Dissection.new(text: Str) -> Dissection {
-  claim result.pasted.text == text
+  claim result.pasted.text == text and result.pasted == Paste(text)
   claim every route: Route { result.peeled(route) == 0 }
 
-  Dissection { pasted: Specimen(text) }
+  Dissection { pasted: Paste(text) }
 }
 
 // Returns how many layers are off the piece.
@@ -41,7 +42,7 @@ pub fn Dissection.peel(edit self, route: Route) -> Bool {
   claim every other: Route { other == route or @peeled(other) == (old self).peeled(other) }
   claim @pasted == old @pasted
   claim result
-    == (found_at(@pasted, old @counts, route) is some(found)
+    == (found_at(@pasted.specimen, old @counts, route) is some(found)
       and found.part is :path | :query | :fragment
       and not found.is_sealed
       and Onion(found, (old self).peeled(route)).can_peel())
@@ -49,13 +50,13 @@ pub fn Dissection.peel(edit self, route: Route) -> Bool {
   piece = @piece_at(route) else return false
   if not is_peelable(piece) or not Onion(piece, @peeled(route)).can_peel() { return false }
   @counts[route] = @peeled(route) + 1
-  prove every other, _ in @counts { found_at(@pasted, @counts, other) is not none } by {
+  prove every other, _ in @counts { found_at(@pasted.specimen, @counts, other) is not none } by {
     if route.size < other.size {
-      outer_pieces_are_found(@pasted, old @counts, other, route.size + 1)
+      outer_pieces_are_found(@pasted.specimen, old @counts, other, route.size + 1)
     }
 
     prove other.size <= route.size or other[..route.size] != route
-    only_outer_counts_matter(@pasted, old @counts, @counts, other)
+    only_outer_counts_matter(@pasted.specimen, old @counts, @counts, other)
   }
 
   true
@@ -74,8 +75,8 @@ pub fn Dissection.put_back(edit self, route: Route) {
   left = @peeled(route) - 1
   @close(route)
   if left > 0 { @counts[route] = left }
-  prove every other, _ in @counts { found_at(@pasted, @counts, other) is not none } by {
-    only_outer_counts_matter(@pasted, old @counts, @counts, other)
+  prove every other, _ in @counts { found_at(@pasted.specimen, @counts, other) is not none } by {
+    only_outer_counts_matter(@pasted.specimen, old @counts, @counts, other)
   }
 }
 
@@ -88,8 +89,8 @@ pub fn Dissection.close(edit self, route: Route) {
   claim @pasted == old @pasted
 
   @counts.retain((other, _) => other.size < route.size or other[..route.size] != route)
-  prove every other, _ in @counts { found_at(@pasted, @counts, other) is not none } by {
-    only_outer_counts_matter(@pasted, old @counts, @counts, other)
+  prove every other, _ in @counts { found_at(@pasted.specimen, @counts, other) is not none } by {
+    only_outer_counts_matter(@pasted.specimen, old @counts, @counts, other)
   }
 }
 
@@ -100,7 +101,7 @@ pub fn Dissection.peelings(self) -> List<Peeling> {
   claim every at in 1..result.size { not (result[at].route < result[at - 1].route) }
 
   // It has as many layers off as its count says, and its address is read from the last of them.
-  claim every it in result { found_at(@pasted, @counts, it.route) == it.piece }
+  claim every it in result { found_at(@pasted.specimen, @counts, it.route) == it.piece }
   claim every it in result { is_peeled_from(it.onion, it.piece, @peeled(it.route)) }
   claim every it in result { it.specimen == it.onion.address() }
 
@@ -119,12 +120,12 @@ fn in_order(routes: [Route]) -> List<Route> {
 }
 
 fn Dissection.piece_at(self, route: Route) -> Piece? {
-  claim result == found_at(@pasted, @counts, route)
+  claim result == found_at(@pasted.specimen, @counts, route)
 
-  var piece: Piece? = copy @pasted.pieces.get(try route.first())
+  var piece: Piece? = copy @pasted.specimen.pieces.get(try route.first())
   for depth in 1..route.size {
     // The route has been followed this far.
-    invariant piece == found_at(@pasted, @counts, route[..depth])
+    invariant piece == found_at(@pasted.specimen, @counts, route[..depth])
 
     if piece is some(outer) {
       piece = piece_inside(outer, @peeled(copy route[..depth]), route[depth])

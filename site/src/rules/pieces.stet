@@ -31,7 +31,7 @@ pub data Piece {
   overrun: Risk = :absent,
   removed: Removals = [],    // What dot segments remove from the value
   wrapper: Wrapper? = none,  // The layer of Proofpoint's that a click on it takes off
-  is_sealed: Bool = false,  // It's in the query of a version 3 wrapper, which its path opens
+  is_sealed: Bool = false,   // Only a version 3 wrapper's path opens its query
 }
 
 const slash = ascii_set("/")

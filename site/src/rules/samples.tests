@@ -34,7 +34,7 @@ pub fn text_of(scraps: [Scrap]) -> Text { scraps.map(scrap => scrap.text).join("
 // Clicks every piece at every depth, until nothing more comes off.
 pub fn fully_peeled(text: Str) -> Dissection {
   var dissection = Dissection(text)
-  piece_count = dissection.pasted.pieces.size
+  piece_count = dissection.pasted.specimen.pieces.size
   peel_everything(edit dissection, [], piece_count)
   dissection
 }

@@ -6,11 +6,18 @@ import ./diagram { Diagram }
 import ./sentences { Sentences }
 
 // Draws an address and its notes. Pointing at a note lights up the pieces that it's pinned to.
-pub view Annotated(specimen: Specimen, route: Route) {
+pub view Annotated(specimen: Specimen, route: Route, before: Str = "", after: Str = "") {
   var pointed_at: Int? = none
   live notes = notes_on(specimen)
 
-  <Diagram specimen={specimen} route={route} notes={@notes} lit_note={@pointed_at}/>
+  <Diagram
+    specimen={specimen}
+    route={route}
+    notes={@notes}
+    lit_note={@pointed_at}
+    before={before}
+    after={after}
+  />
   if not @notes.is_empty() {
     <ol aria-label="Notes" on.pointerleave={@pointed_at = none}>
       for at, note in @notes key at {

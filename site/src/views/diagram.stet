@@ -18,16 +18,39 @@ fn pins_by_piece(piece_count: Size, notes: [Note], lit_note: Int?) -> List<List<
   pins
 }
 
-// Draws an address as colored pieces, with a label under the first piece of each part.
-pub view Diagram(specimen: Specimen, route: Route, notes: [Note], lit_note: Int?) {
+// Draws an address as colored pieces, with a label under the first piece of each part. `before` and
+// `after` are the text that it was picked out of.
+pub view Diagram(
+  specimen: Specimen,
+  route: Route,
+  notes: [Note],
+  lit_note: Int?,
+  before: Str,
+  after: Str,
+) {
   live pins = pins_by_piece(specimen.pieces.size, notes, lit_note)
 
   <div class="diagram" translate="no">
+    <Ignored text={before}/>
     for at, piece in specimen.pieces key at {
       starts_part = at == 0 or specimen.pieces[at - 1].part != piece.part
       <ColoredPiece piece={piece} route={route + [at]} has_label={starts_part} pins={@pins[at]}/>
     }
+    <Ignored text={after}/>
   </div>
+}
+
+view Ignored(text: Str) {
+  if not text.is_empty() {
+    <span class="piece part-margin">
+      <PieceBody
+        piece={Piece { part: :margin, value: text }}
+        has_label={true}
+        hint={none}
+        pins={[]}
+      />
+    </span>
+  }
 }
 
 view ColoredPiece(piece: Piece, route: Route, has_label: Bool, pins: [Pin]) {

@@ -1,13 +1,13 @@
 import icons { Icon }
 import ../notes/all { notes_on }
-import ../rules/specimen { Specimen }
+import ../rules/paste { Paste }
 import ../words/verdict { Verdict }
 import ./dotted { Dotted }
 import ./sentences { Sentences }
 
-pub view Outcome(specimen: Specimen) {
-  live verdict = Verdict.of(specimen)
-  live has_host = specimen.destination.machine() is not none
+pub view Outcome(paste: Paste) {
+  live verdict = Verdict.of_paste(paste)
+  live has_host = paste.specimen.destination.machine() is not none
 
   <div class="outcome" role="status">
     <h2 class="eyebrow">
@@ -17,7 +17,7 @@ pub view Outcome(specimen: Specimen) {
       if @has_host { <Dotted host={@verdict.headline}/> } else { {@verdict.headline} }
     </p>
     <p class="detail"><Sentences prose={@verdict.detail}/></p>
-    for note in notes_on(specimen).filter(it => it.is_warning) key note.title {
+    for note in notes_on(paste.specimen).filter(it => it.is_warning) key note.title {
       <p class="caution"><Icon name={icons.triangle_alert}/>{note.title}</p>
     }
   </div>

@@ -63,8 +63,7 @@ test "warnings are repeated beside the host, and a look-alike spelling isn't" {
 const host_section = ".piece.part-user, .piece.part-password, .piece.part-host, .piece.part-port"
 
 test "text that isn't an address has no user name, host or port" {
-  text =
-    each("see https://a.example/x please", "<https://evil.example>.", "ask ann:x@a.example now")
+  text = each("see www.a.example/x please", "[https://evil.example].", "ask ann:x@a.example now")
   tab = open_with(text)
   expect tab.is_visible("This isn’t a web address")
   expect tab.count(css(host_section)) == 0 and tab.count(css(".note")) == 0
@@ -73,7 +72,7 @@ test "text that isn't an address has no user name, host or port" {
 }
 
 test "a parameter can be peeled in text that isn't an address" {
-  tab = open_with("see https://a.example/x?q=%2541")
+  tab = open_with("see www.a.example/x?q=%2541")
   tab.click(piece("?q=%2541"))
   expect tab.texts(css(".layers dd")) == ["%2541", "%41"]
   expect tab.count(css(host_section)) == 0

@@ -3,7 +3,7 @@ import icons { Icon }
 import ../bench
 import ../rules/dissection { Peeling }
 import ../rules/onion { Onion }
-import ../rules/specimen { Specimen }
+import ../rules/paste { Paste }
 import ../words/labels { kinds_off, layers_off, remarks_on, source_of }
 import ../words/prose { plain }
 import ../words/report { report_on }
@@ -14,7 +14,7 @@ import ./sentences { Sentences }
 
 const max_indents = 4
 
-pub view PastedPlate(specimen: Specimen) {
+pub view PastedPlate(paste: Paste) {
   <section id="plate-" class="pasted" tabindex="-1">
     <div class="plate">
       <header>
@@ -25,7 +25,7 @@ pub view PastedPlate(specimen: Specimen) {
           </button>
         </div>
       </header>
-      <Annotated specimen={specimen} route={[]}/>
+      <Annotated specimen={paste.specimen} route={[]} before={paste.before} after={paste.after}/>
     </div>
   </section>
 }

@@ -17,7 +17,7 @@ pub data Finding {
 
 // The pasted address comes first, and each is followed by those inside it.
 pub fn findings_in(dissection: Dissection) -> List<Finding> {
-  claim result.size >= 1 and result[0].specimen == dissection.pasted
+  claim result.size >= 1 and result[0].specimen == dissection.pasted.specimen
   claim every finding in result[1..] {
     any it in dissection.peelings() {
       it.route == finding.route and it.specimen == finding.specimen
@@ -31,7 +31,7 @@ pub fn findings_in(dissection: Dissection) -> List<Finding> {
     }
   }
 
-  pasted = Finding { route: [], source: "as pasted", specimen: dissection.pasted }
+  pasted = Finding { route: [], source: "as pasted", specimen: dissection.pasted.specimen }
   [pasted] + dissection.peelings().filter_map(peeling => {
     Finding {
       route: peeling.route,
@@ -45,6 +45,8 @@ pub fn findings_in(dissection: Dissection) -> List<Finding> {
 
 // Says which pieces are known to hold an address that isn't among the findings.
 pub fn loose_ends(dissection: Dissection, findings: [Finding]) -> Text {
+  if dissection.pasted.reading == :several_links { return "None were looked for." }
+
   var sentences = List<Text>()
   peelings = dissection.peelings()
   removed = peelings.filter(it => it.onion.loses_host()).map(source_of)

@@ -1,3 +1,4 @@
+import ../rules/paste { Paste }
 import ../rules/samples { Scrap, fully_peeled, text_of }
 
 test "any text can be peeled and written up, with no invisible character left" (
@@ -5,7 +6,7 @@ test "any text can be peeled and written up, with no invisible character left" (
   tail: Text,
 ) {
   var dissection = Dissection(each("", "https://", "https://a.example?u=") + text_of(scraps) + tail)
-  for place in 0..dissection.pasted.pieces.size { _ = dissection.peel([place]) }
+  for place in 0..dissection.pasted.specimen.pieces.size { _ = dissection.peel([place]) }
   expect report_on(dissection).char_list().all(c => c == '\n' or not c.is_unsafe_to_print())
 }
 
@@ -47,12 +48,17 @@ fn full_report(text: Str) -> List<Text> {
   report_on(fully_peeled(text)).lines().map(line => "{line}")
 }
 
-// Returns a copy of the link with a line break in it, if that does more than add a note.
+// Returns a copy of the link with a line break in it, if that does more than add a note. A link
+// in other text is left out, since there a line break begins or ends one.
 fn misread_wrapping(link: Str) -> Text? {
+  if Paste(link).reading != :whole { return none }
+
+  is_searched = Paste(link).specimen.destination == :nowhere(:not_an_address)
   expected = full_report(link)
   for count in 0..=link.char_count() {
     first_line = link.first_chars(count)
     wrapped = "{first_line}\r\n{link[first_line.size..]}"
+    if is_searched and Paste(wrapped).reading != :whole { continue }
     lines = full_report(wrapped).filter(line => not line.contains("There are line breaks"))
     if lines != expected { return wrapped }
   }

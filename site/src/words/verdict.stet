@@ -2,6 +2,7 @@
 import ../rules/address { Address }
 import ../rules/destination { Destination, Fault }
 import ../rules/host { Machine }
+import ../rules/paste { Paste }
 import ../rules/scheme { Scheme, without_breaks }
 import ../rules/specimen { Specimen }
 import ./prose { quote, shorten }
@@ -18,6 +19,21 @@ pub fn Verdict.of(specimen: Specimen) -> Verdict {
   }
 
   Verdict { headline: headline(specimen.destination), detail: detail(specimen) }
+}
+
+pub fn Verdict.of_paste(paste: Paste) -> Verdict {
+  verdict = Verdict.of(paste.specimen)
+  match paste.reading {
+    :whole => verdict
+    :picked_out => Verdict {
+      ..verdict,
+      detail: "{verdict.detail} The link was picked out of other text.",
+    }
+    :several_links => Verdict {
+      headline: "There’s more than one link",
+      detail: "Paste one at a time.",
+    }
+  }
 }
 
 // Only the outer host can decide whether anyone gets to an address that's nested in its link.

@@ -1,0 +1,80 @@
+import test_tabs { css }
+import ../helpers { open_with, piece }
+
+with test_tabs
+
+const picked_out = "The link was picked out of other text."
+
+test "a link is picked out of a question, and the summary and the report say so" {
+  text = "Is this safe? https://a.example/x?id=1, she asks"
+  tab = open_with(text)
+  expect tab.texts(css(".first-host")) == ["a.example"]
+  expect tab.texts(css(".piece.part-path")) == ["/x"]
+  expect tab.texts(css(".piece.part-query")) == ["?id=1"]
+  expect tab.texts(css(".piece.part-margin")) == ["Is this safe?", ", she asks"]
+  expect tab.count(css(".part-margin .label[data-text='ignored']")) == 2
+  expect tab.has_text(css(".outcome"), picked_out)
+  tab.click("Copy a report")
+  expect tab.copied() is some(report)
+    and report.starts_with("A click would first contact `a.example`.")
+    and report.contains(picked_out)
+    and not report.contains("she asks")
+}
+
+test "brackets and a full stop are no part of the link" {
+  (text, port, path) = each(
+    ("Reset password<HTTPS://A.example:8443/r>.", 8443, "/r"),
+    ("[Reset](https://a.example/r).", 443, "/r"),
+    ("Try https://a.example.", 443, ""),
+  )
+
+  tab = open_with(text)
+  expect tab.texts(css(".first-host")) == ["a.example"]
+  expect tab.has_text(css(".outcome"), "on port {port},")
+  expect tab.texts(css(".piece.part-path")).join("") == path
+}
+
+test "a link on a line of its own is peeled like any other" {
+  set_time_limit(120s)
+  tab = open_with("Hi,\nhttps://t.example/?u=https%3A%2F%2Fb.example\nThanks")
+  expect tab.texts(css(".first-host")) == ["t.example"] and tab.count(css(".note")) == 0
+  tab.click(piece("?u=https%3A%2F%2Fb.example"))
+  expect tab.texts(css(".peeled .piece")).join("") == "https://b.example"
+  expect tab.texts(css(".found b")) == ["t.example", "b.example"]
+}
+
+test "no host is named if there's more than one link" {
+  text = "see https://a.example/x or https://b.example/y"
+  tab = open_with(text)
+  expect tab.texts(css(".outcome p")) == ["There’s more than one link", "Paste one at a time."]
+  expect tab.is_visible("No host to name") and tab.count(css(".first-host, .part-host .label")) == 0
+  expect tab.texts(css(".piece")) == [text]
+  tab.click("Copy a report")
+  expect tab.copied()
+    == "There’s more than one link. Paste one at a time.\n\nNested addresses: None were looked for."
+}
+
+test "a link inside the link isn't a second one" {
+  tab = open_with("see https://t.example/?u=https://b.example")
+  expect tab.texts(css(".first-host")) == ["t.example"]
+}
+
+test "a broken link is said to be picked out too" {
+  tab = open_with("see https://a.example:99999 please")
+  expect tab.is_visible("This address is broken") and tab.has_text(css(".outcome"), picked_out)
+}
+
+test "nothing is picked out of an address, or of text with no link" {
+  tab = open_with("https://a.example/my file.pdf")
+  expect tab.texts(css(".piece.part-path")) == ["/my file.pdf"]
+  expect not tab.screen().contains("picked out")
+  expect open_with("see www.t.example/?u=https://b.example").is_visible("This isn’t a web address")
+}
+
+test "nothing is picked out of a peeled layer" {
+  query = "?m=see%20https%3A%2F%2Fb.example"
+  tab = open_with("https://t.example/{query}")
+  tab.click(piece(query))
+  expect tab.texts(css(".layers dd")).last() == "see https://b.example"
+  expect tab.count(css(".peeled .part-host, .followed, .found")) == 0
+}
