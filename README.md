@@ -19,6 +19,7 @@ If what's pasted isn't a web address as it stands, the page looks for a link in 
 - It ends before the next white space, `<`, `>`, `"` or `”`, or with the text. Any run of `.,;:!?)` at its end is left out.
 - It's laid out and peeled as if it had been pasted by itself, and the text round it is shown as ignored. The summary and the report say that it was picked out.
 - If another link begins in the same way after its end, even the same link again, no host is named. All of the text is shown as ignored, and the page asks for one link at a time.
+- A link isn't picked out if a quote or an angle bracket cuts its host section off from an at sign in the same word. A click on `https://bank.example"@evil.example` contacts evil.example, so in a sentence it still gets "This isn't a web address". So does `<a href="https://a.example">ann@b.example</a>`.
 
 Text that gets any other verdict isn't searched, and nor is a peeled layer.
 

@@ -1,5 +1,5 @@
 // What's pasted is read as an address. If it isn't one, a link may be picked out of it.
-import ./sentence { link_end, link_start }
+import ./sentence { link_end, link_start, runs_on_to_at_sign }
 import ./specimen { Specimen }
 
 pub type Reading = whole | picked_out | several_links
@@ -30,6 +30,9 @@ fn pick_out(text: Str) -> Paste? {
     return Paste { text, reading: :several_links, before: text, specimen: Specimen("") }
   }
 
+  // In `https://bank.example"@a.example`, what comes before the quote is only a user name.
   specimen = Specimen(text[start..end])
+  if specimen.address.ends_in_host_section() and runs_on_to_at_sign(text, end) { return none }
+
   Paste { text, reading: :picked_out, before: text[..start], specimen, after: text[end..] }
 }

@@ -51,3 +51,23 @@ test "the words round a link don't change what's found inside it" {
   expect all_hosts_inside("see <https://urldefense.com/v3/__https://b.example__;!!Ab$> __;")
     == ["b.example"]
 }
+
+test "a link isn't picked out if a quote or a bracket cuts it off from its at sign" {
+  link = "https://{each("", "ann@")}bank.example{each("\"", "”", "<", ">", ":1.\"x")}@evil.example/"
+  expect Paste(link).specimen.address.host == "evil.example"
+  expect cuts("see {link}") == "whole: |see {link}|"
+}
+
+test "an at sign beyond the link's host section or its word hides no host" {
+  after = each(
+    "/>@ann",
+    "?>@ann",
+    "#>@ann",
+    ">/@ann",
+    `>\@ann`,
+    "> @ann",
+    "\nann@b.example",
+    "\u{a0}@ann",
+  )
+  expect Paste("see <https://a.example{after}").specimen.address.host == "a.example"
+}

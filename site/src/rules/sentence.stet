@@ -37,3 +37,17 @@ pub fn link_end(text: Str, start: Size) -> Size {
   while stop < text.size and not stops_link(text, stop) { stop += 1 }
   start + text[start..stop].trim_end_chars(closing_marks).size
 }
+
+// Says whether a host section that's open at `from` would come to an at sign within the same word.
+pub fn runs_on_to_at_sign(text: Str, from: Size) -> Bool {
+  for at in from..text.size {
+    if text[at] == '@' { return true }
+    if text[at] is '/' | '\\' | '?' | '#' or is_space_at(text, at) { break }
+  }
+
+  false
+}
+
+fn is_space_at(text: Str, at: Int) -> Bool {
+  text.bytes.decode_char(at) is some((c, _)) and c.is_space()
+}
