@@ -32,7 +32,8 @@ fn pick_out(text: Str) -> Paste? {
 
   // In `https://bank.example"@a.example`, what comes before the quote is only a user name.
   specimen = Specimen(text[start..end])
-  if specimen.address.ends_in_host_section() and runs_on_to_at_sign(text, end) { return none }
+  is_open = specimen.address.path + specimen.address.query + specimen.address.fragment == ""
+  if is_open and runs_on_to_at_sign(text, end) { return none }
 
   Paste { text, reading: :picked_out, before: text[..start], specimen, after: text[end..] }
 }

@@ -1,4 +1,4 @@
-import ./samples { all_hosts_inside }
+import ./samples { Scrap, all_hosts_inside, fully_peeled, text_of }
 
 fn cuts(text: Str) -> Text {
   paste = Paste(text)
@@ -56,6 +56,7 @@ test "a link isn't picked out if a quote or a bracket cuts it off from its at si
   link = "https://{each("", "ann@")}bank.example{each("\"", "”", "<", ">", ":1.\"x")}@evil.example/"
   expect Paste(link).specimen.address.host == "evil.example"
   expect cuts("see {link}") == "whole: |see {link}|"
+  expect Paste("see https://d.example@>@").reading == :whole
 }
 
 test "an at sign beyond the link's host section or its word hides no host" {
@@ -70,4 +71,84 @@ test "an at sign beyond the link's host section or its word hides no host" {
     "\u{a0}@ann",
   )
   expect Paste("see <https://a.example{after}").specimen.address.host == "a.example"
+}
+
+table Bit       | text: Str {
+  link          | "https://a.example"
+  loud_link     | "HTTP://b.example/"
+  inner_link    | "?u=https://c.example"
+  word          | "é"
+  at_sign       | "@"
+  slash         | "/"
+  dots          | "/.."
+  space         | " "
+  line_break    | "\n"
+  wide_space    | "\u{3000}"
+  less_than     | "<"
+  greater_than  | ">"
+  opening       | "("
+  closing       | ")"
+  quote         | "\""
+  opening_quote | "“"
+  closing_quote | "”"
+  full_stop     | "."
+  question_mark | "?"
+}
+
+type Bits = List<Bit> where it.size <= 8
+
+// This is the model, which goes through the text once, a character at a time.
+fn modeled_cuts(text: Str) -> Text {
+  var before = "", link = "", after = "", link_count = 0, previous: Char = 'x'
+  chars = text.char_list()
+  for at, c in chars {
+    ahead = Text.from_chars(chars[at..]).lower_ascii()
+    is_start = " \n\u{3000}<(\"“".chars.has(previous)
+      and (ahead.starts_with("http://") or ahead.starts_with("https://"))
+    if is_start and (link_count == 0 or not after.is_empty()) { link_count += 1 }
+    if link_count == 0 {
+      before.push_char(c)
+    } else if after.is_empty() and not " \n\u{3000}<>\"”".chars.has(c) {
+      link.push_char(c)
+    } else {
+      after.push_char(c)
+    }
+
+    previous = c
+  }
+
+  if link_count == 0 { return "whole: |{text}|" }
+  if link_count > 1 { return "several_links: {text}||" }
+
+  while ".,;:!?)".has(link[link.size - 1]) {
+    after = link.last_bytes(1) + after
+    link.truncate(link.size - 1)
+  }
+
+  // No link is picked out if its whole word has a longer user name.
+  word = (link + after).replace("\u{3000}", " ").replace("\n", " ").cut(' ').0
+  if Specimen(word).address.user != Specimen(link).address.user { return "whole: |{text}|" }
+  "picked_out: {before}|{link}|{after}"
+}
+
+test "any sentence is cut as the model cuts it" (first: Bits, rest: Bits) {
+  set_time_limit(120s)
+  text = "a b,"
+    + first.map(bit => bit.text).join("")
+    + each("", " https://d.example")
+    + rest.map(bit => bit.text).join("")
+  is_searched = Specimen(text).destination == :nowhere(:not_an_address)
+  expect cuts(text) == if is_searched { modeled_cuts(text) } else { "whole: |{text}|" }
+}
+
+type Scraps = List<Scrap> where it.size <= 8
+
+test "a link that's picked out has the parts and layers that it has by itself" (scraps: Scraps) {
+  set_time_limit(120s)
+  start = each("https://", "HTTP://a.example/", "https://a.example?u=https://b.example")
+  peeled = fully_peeled("see {start}{text_of(scraps)} ann@c.example/..")
+  if peeled.pasted.reading == :picked_out {
+    alone = fully_peeled(peeled.pasted.specimen.text)
+    expect peeled.pasted.specimen == alone.pasted.specimen and peeled.peelings() == alone.peelings()
+  }
 }
