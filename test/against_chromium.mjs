@@ -2,7 +2,7 @@
 // Enters thousands of awkward links in the built page. The pieces on the screen have to join back
 // exactly, even in a selection, and the host and port have to be those that Chromium's parser finds.
 import assert from "node:assert/strict";
-import { makeAppLink, makeLink, makeNumberedLink } from "./support/links.mjs";
+import { makeAppLink, makeLink, makeNumberedLink, pick } from "./support/links.mjs";
 import { withPage } from "./support/page.mjs";
 
 function isRight({ text, pieces, selected, firstHost, detail, parsed }) {
@@ -27,6 +27,19 @@ function isRightForApp({ text, pieces, selected, firstHost, detail, parsed }) {
   return given ? asEncoded(given) === parsed?.host : !["ftp:", "wss:"].includes(parsed?.protocol);
 }
 
+// In a sentence, the host has to be the one that Chromium finds in the link alone.
+async function compareSentences(enter, count) {
+  const links = Array.from({ length: count }, makeLink).filter((link) => /^https?:\/\/\S*[^\s.,;:!?)]$/.test(link));
+  const frames = links.map(() => pick([["Is this safe? ", ", ann@c.example asks"], ["Hi,\n<", ">.\nThanks"], ["see “", "”"]]));
+  const alone = await enter(links);
+  const drawings = await enter(links.map((link, at) => frames[at].join(link)));
+  for (const [at, drawing] of drawings.entries()) {
+    assert.ok(isRight({ ...drawing, parsed: alone[at].parsed }), drawing.text);
+    assert.equal(drawing.detail, `${alone[at].detail} The link was picked out of other text.`);
+  }
+  assert.ok(alone.filter((drawing) => drawing.parsed).length > count / 10);
+}
+
 async function compare(enter, count, make, check) {
   const drawings = await enter(Array.from({ length: count }, make));
   const wrong = drawings.filter((drawing) => !check(drawing));
@@ -44,4 +57,5 @@ await withPage(async (enter) => {
   await compare(enter, 4000, makeLink, isRight);
   await compare(enter, 1000, makeAppLink, isRightForApp);
   await compare(enter, 1000, makeNumberedLink, isRight);
+  await compareSentences(enter, 1000);
 });
