@@ -1,5 +1,10 @@
 // What's pasted is read as an address. If it isn't one, a link may be picked out of it.
-import ./sentence { link_end, link_start, runs_on_to_at_sign }
+import ./address { split }
+import ./destination { Destination }
+import ./pieces { rejoined }
+import ./sentence {
+  has_at_sign_ahead, has_no_start, is_end, is_start, link_end, link_start, runs_on_to_at_sign,
+}
 import ./specimen { Specimen }
 
 pub type Reading = whole | picked_out | several_links
@@ -13,8 +18,42 @@ pub type Paste {
   pub readonly specimen: Specimen,
   pub readonly after: Text = "",
 }
+  // The ignored text and the colored pieces join back into exactly what was pasted.
+  claim @before + rejoined(@specimen.pieces) + @after == @text
+  // The link is laid out from its own text alone.
+  claim @specimen == Specimen(@specimen.text)
+  claim if @reading == :whole { @specimen.text == @text }
+  claim if @reading == :picked_out {
+    is_first_link(@text, @before.size, @text.size - @after.size)
+      and has_no_start(@text, @text.size - @after.size, @text.size)
+  }
+  // No host is named from a link whose host section runs on to an at sign.
+  claim if @reading == :picked_out and has_at_sign_ahead(@text, @text.size - @after.size) {
+    (@specimen.address.path + @specimen.address.query + @specimen.address.fragment).size > 0
+  }
+  claim if @reading == :several_links {
+    @specimen.text.is_empty() and @specimen.destination.named_machine() is none
+  }
+
+spec fn is_first_link(text: [u8], start: Int, end: Int) -> Bool {
+  is_start(text, start) and has_no_start(text, 0, start) and is_end(text, start, end)
+}
 
 pub fn Paste.new(text: Str) -> Paste {
+  claim result.text == text
+
+  // Text with any other verdict, or with no link, is read whole.
+  spec is_address = Destination.of(split(text)) != :nowhere(:not_an_address)
+  claim if is_address or has_no_start(text, 0, text.size) { result.reading == :whole }
+
+  // Otherwise a second link is reported, and a lone one is picked out unless an at sign follows it.
+  claim every start: Size, end: Size {
+    if not is_address and is_first_link(text, start, end) {
+      (result.reading == :several_links) == not has_no_start(text, end, text.size)
+        and (result.reading != :whole or has_at_sign_ahead(text, end))
+    }
+  }
+
   specimen = Specimen(text)
   if specimen.destination == :nowhere(:not_an_address) and pick_out(text) is some(paste) {
     return paste

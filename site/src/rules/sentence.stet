@@ -2,9 +2,64 @@
 
 const closing_marks = ascii_set(".,;:!?)")
 
-// Says whether a link begins at this byte.
-pub fn begins_link(text: Str, at: Int) -> Bool {
+// Unicode's White_Space
+spec fn is_white_space(code: Int) -> Bool {
+  code is 9..=13 | 0x20 | 0x85 | 0xa0 | 0x1680 | 0x2000..=0x200a | 0x2028 | 0x2029 | 0x202f | 0x205f
+    | 0x3000
+}
+
+// Returns the character that begins at this byte, if one does.
+spec fn code_at(text: [u8], at: Int) -> Int? {
+  if 0 <= at < text.size and utf8_whole(text, at) { utf8_point(text, at) } else { none }
+}
+
+pub spec fn is_start(text: [u8], at: Int) -> Bool {
+  0 <= at < text.size
+    and (text[at..].starts_with_no_case_ascii("http://")
+      or text[at..].starts_with_no_case_ascii("https://"))
+    and any last in 0..at {
+      last + utf8_width(text[last]) == at and is_opening(text, last)
+    }
+}
+
+spec fn is_opening(text: [u8], at: Int) -> Bool {
+  code_at(text, at) is some(code) and (is_white_space(code) or code is '<' | '(' | '"' | '“')
+}
+
+spec fn is_stop(text: [u8], at: Int) -> Bool {
+  code_at(text, at) is some(code) and (is_white_space(code) or code is '<' | '>' | '"' | '”')
+}
+
+spec fn is_closing_mark(c: u8) -> Bool { c is '.' | ',' | ';' | ':' | '!' | '?' | ')' }
+
+pub spec fn has_no_start(text: [u8], from: Int, to: Int) -> Bool {
+  every at in from..to { not is_start(text, at) }
+}
+
+// The link runs up to the first stop, less all the closing marks before that.
+pub spec fn is_end(text: [u8], start: Int, end: Int) -> Bool {
+  0 <= start <= end <= text.size
+    and (end == start or not is_closing_mark(text[end - 1]))
+    and any stop in end..=text.size {
+      (stop == text.size or is_stop(text, stop))
+        and (every at in start..stop { not is_stop(text, at) })
+        and every at in end..stop { is_closing_mark(text[at]) }
+    }
+}
+
+pub spec fn has_at_sign_ahead(text: [u8], from: Size) -> Bool {
+  any at_sign in from..text.size {
+    text[at_sign] == '@' and every at in from..at_sign { not ends_section_or_word(text, at) }
+  }
+}
+
+spec fn ends_section_or_word(text: [u8], at: Int) -> Bool {
+  code_at(text, at) is some(code) and (is_white_space(code) or code is '/' | '\\' | '?' | '#')
+}
+
+fn begins_link(text: Str, at: Int) -> Bool {
   require 0 <= at < text.size
+  claim result == is_start(text, at)
 
   rest = text.bytes[at..]
   if not rest.starts_with_no_case_ascii("http://")
@@ -17,12 +72,17 @@ pub fn begins_link(text: Str, at: Int) -> Bool {
 }
 
 // Says whether the character that begins at this byte is one that no link runs past.
-pub fn stops_link(text: Str, at: Int) -> Bool {
+fn stops_link(text: Str, at: Int) -> Bool {
+  claim result == is_stop(text, at)
+
   text.bytes.decode_char(at) is some((c, _)) and (c.is_space() or c is '<' | '>' | '"' | '”')
 }
 
 // Returns where the first link at or after `from` begins.
 pub fn link_start(text: Str, from: Size) -> Size? {
+  claim if result is some(start) { from <= start and is_start(text, start) }
+  claim has_no_start(text, from, result else text.size)
+
   for at in from..text.size {
     if begins_link(text, at) { return at }
   }
@@ -32,6 +92,7 @@ pub fn link_start(text: Str, from: Size) -> Size? {
 
 pub fn link_end(text: Str, start: Size) -> Size {
   require start <= text.size
+  claim is_end(text, start, result)
 
   var stop = start
   while stop < text.size and not stops_link(text, stop) { stop += 1 }
@@ -40,6 +101,8 @@ pub fn link_end(text: Str, start: Size) -> Size {
 
 // Says whether a host section that's open at `from` would come to an at sign within the same word.
 pub fn runs_on_to_at_sign(text: Str, from: Size) -> Bool {
+  claim result == has_at_sign_ahead(text, from)
+
   for at in from..text.size {
     if text[at] == '@' { return true }
     if text[at] is '/' | '\\' | '?' | '#' or is_space_at(text, at) { break }

@@ -22,6 +22,13 @@ pub fn Verdict.of(specimen: Specimen) -> Verdict {
 }
 
 pub fn Verdict.of_paste(paste: Paste) -> Verdict {
+  claim if paste.specimen.destination.machine() is some(machine) {
+    result.headline == machine.text()
+  }
+
+  claim paste.reading == :several_links
+    or result.detail.starts_with(Verdict.of(paste.specimen).detail)
+
   verdict = Verdict.of(paste.specimen)
   match paste.reading {
     :whole => verdict
