@@ -2,7 +2,7 @@
 
 A page that takes a link apart without opening it, and says which host a click would contact first.
 
-Paste a link anywhere on the page, or pick an example. Its scheme, user name, host, port, path, query and fragment are colored and labeled. Click a parameter, or an encoded piece of the path or fragment, to peel off one layer of percent encoding, Base64 or Proofpoint's wrapping. If that uncovers another address, it's laid out below and can be peeled in its turn. Numbered notes explain names planted before an at sign, international and look-alike hosts, disguised IP addresses, dot segments, repeated parameters and invisible characters. The summary at the top has the first host, which breaks only at its dots unless one label is too wide, and a tree of the nested ones, with the titles of their warnings. "Copy a report" writes up what you've uncovered, for a ticket.
+Paste a link, or a message with one in it, anywhere on the page, or pick an example. Its scheme, user name, host, port, path, query and fragment are colored and labeled. Click a parameter, or an encoded piece of the path or fragment, to peel off one layer of percent encoding, Base64 or Proofpoint's wrapping. If that uncovers another address, it's laid out below and can be peeled in its turn. Numbered notes explain names planted before an at sign, international and look-alike hosts, disguised IP addresses, dot segments, repeated parameters and invisible characters. The summary at the top has the first host, which breaks only at its dots unless one label is too wide, and a tree of the nested ones, with the titles of their warnings. "Copy a report" writes up what you've uncovered, for a ticket.
 
 It's written in Stet, whose pages are experimental, and has been tried only in Chromium. There's no server. The tests need Node 22.15 or later, and Chromium.
 
@@ -38,11 +38,15 @@ Proofpoint's two are read only in an address whose host is urldefense.com, urlde
 
 The proofs are about the values that the page is given to draw, for calls that return. That those calls don't panic, that each button calls the right one, and that the page draws their answers, is only tested.
 
-**The colored pieces join back into exactly what was pasted.** This is proved for any text, and for each nested address and the layer that it was read from. It's also proved that the pieces of each color join into that part of the address, so an address's host always gets its piece. Where the user name gives way to the password, and where a path or a fragment is cut into pieces, is only tested. So is that selecting the pieces gives the link.
+**The colored pieces join back into exactly what was pasted.** This is proved for any text, counting what's ignored round a link that's picked out, and for each nested address and the layer that it was read from. It's also proved that the pieces of each color join into that part of the address, so an address's host always gets its piece. Where the user name gives way to the password, and where a path or a fragment is cut into pieces, is only tested. So is that selecting the pieces gives the link.
 
 **A paste replaces the whole link and closes what was peeled,** in the field or outside it, wherever the caret is and whatever is selected. A paste of white space alone changes nothing. It's proved that the paste handler passes on exactly the pasted text, unless that's blank. That the browser doesn't also put it into the field is only tested.
 
-**Text before the at sign in the host section is never presented as the host.** It's proved that the host and port hold no at sign, that the host section ends at the first `/`, `?` or `#` (or `\` in a web address), and that the margins, the scheme and the slashes can't swallow an at sign. If the text begins with `https://` or `http://`, whatever is planted before the at sign is proved to come before the host. Recognizing other schemes and spellings, whether a link that isn't a web address has a host section, and which characters outside ASCII a margin takes, are only tested.
+**A link that's picked out gets the same host, parts and layers as when it's pasted by itself.** It's proved that it's laid out from its own text alone, that it's the first link in the text and the only one, and that it begins and ends just where the rules above say. It's also proved that a second link is reported exactly when there is one, and then no host is named, and that a lone link is picked out unless an at sign follows it in the same word, before any `/`, `\`, `?` or `#`. That such an at sign does no harm once the link has a path, a query or a fragment is only tested. So is that the link isn't searched again when it's pasted by itself.
+
+**Text that names a first host as it stands still names that host.** It's proved that text with any verdict but "This isn't a web address", or with no link in it, is read whole. That a peeled layer is read whole is proved too.
+
+**Text before the at sign in the host section is never presented as the host.** It's proved that the host and port hold no at sign, that the host section ends at the first `/`, `?` or `#` (or `\` in a web address), and that an address's margins, scheme and slashes can't swallow an at sign. The text round a link that's picked out may hold one, but it's proved that the link's host section doesn't run on to it without white space between. If the text begins with `https://` or `http://`, whatever is planted before the at sign is proved to come before the host. Recognizing other schemes and spellings, whether a link that isn't a web address has a host section, and which characters outside ASCII a margin takes, are only tested.
 
 For a nested address, these are proved of one piece and its own layers:
 - If a piece's value is `https://` or `http://`, a name and an at sign, then the host comes after that at sign or isn't named, however many layers are off. In a Proofpoint wrapper, that value is the wrapped text, with Proofpoint's escapes respelled as percent escapes. This leaves out a name that begins with a space or a control character, and a layer that isn't UTF-8.
@@ -53,7 +57,7 @@ That peeling an outer address makes no host of a user name further in is only te
 
 **The page names the host that a click contacts first.** It's proved that an http or https address leads to a machine exactly when its host can be read and its port is valid, that the machine is read from the host alone, that the port is the one written or else 80 or 443, and that the verdict gives both. A nested address's sentence is proved to quote its own machine. Reading a host's spelling as a name or an IP address is only tested, and so are the host that an app is given, and whether a `file:` link, or a bare word or number, names a machine.
 
-**Text that isn't an address has no user name, host or port.** What stands in their place is one piece, labeled "text", and gets no note about a user name. It's proved that no piece of such text is colored as a user name, password, host or port. Which texts get that verdict, and that their parameters can still be peeled, are only tested. An address that's merely broken keeps its labels.
+**Text that isn't an address has no user name, host or port,** unless a link is picked out of it. What stands in their place is one piece, labeled "text", and gets no note about a user name. It's proved that no piece of such text is colored as a user name, password, host or port. Which texts get that verdict, and that their parameters can still be peeled, are only tested. An address that's merely broken keeps its labels.
 
 **No nested host is named from text that dot segments remove.** In `/https://bank.example/../evil.example`, the `..` removes the segment that holds bank.example. So that address isn't opened, no host is named for it or for any inside it, and its plate says why. This holds however the address and the dots are spelled, and in the paths of nested addresses too. The pieces stay as written, and only the note gives the path that results. Dot segments that leave the host's segment in place change nothing.
 
@@ -62,20 +66,20 @@ It's proved that a segment counts as removed exactly when it's a dot segment or 
 **Repeated parameters keep their order.** It's proved that the query is cut at every `&` into pieces in the order written, that every position of a name is listed, in rising order, and that the plates are in the order of their pieces. Reading the names, and the wording of the note, are only tested.
 
 **Each click takes off one layer, of one kind.** It's proved that:
-- The page peels through one function, which adds one to that piece's count of layers or else nothing, and changes no other count. It does add one if the piece is in a path, a query or a fragment, isn't yet an address or a damaged wrapper, and its value is still percent encoded or has been found to be a layer of another kind.
+- The page peels through one function, which adds one to that piece's count of layers or else nothing, and changes no other count. It does add one if the piece is in a path, a fragment or any query but a v3 link's, isn't yet an address or a damaged wrapper, and its value is still percent encoded or has been found to be a layer of another kind.
 - There's one plate for each peeled piece, whose layers begin with that piece, without its tabs and line breaks, or with its wrapped text. As many follow as its count says, and each is one decoding of the one before: percent, or Base64 of text that has no `%`, or first of all its wrapper's. A nested address is read from the last layer, and the list that the tree and the report are made from has the plates' addresses and no others.
 - A Proofpoint layer decodes its own escapes in one pass, and nothing else, not even a percent escape.
 - Putting a layer back takes one from the count, and closing clears it. Both close the pieces inside that one, and leave all others alone. A peeled piece is never left inside one that's covered up.
 
 Which tokens hide a link in Base64, the size of each run of stars, and the names of the kinds on the plate and in the report, are only tested. Which layers count as addresses is only tested too, except that a valid http or https one is proved to count if no earlier layer has an at sign, its piece isn't marked for a later one, its host isn't marked as removed, and it isn't in a damaged wrapper. The claims would let every piece have either mark, so it's tests that show that honest links open.
 
-**A layer is read as Proofpoint's only if the address that holds it has one of its three hosts.** This is proved for the pasted address and each nested one, of the machine that's read from its host. It's also proved that a v3 wrapper is opened only if its text has `__;` just once and its stars use up its bytes exactly, and that a damaged one gives no address. Finding a wrapper's piece, text and bytes in the address, and so that any wrapper opens at all, is only tested.
+**A layer is read as Proofpoint's only if the address that holds it has one of its three hosts.** This is proved for the pasted address and each nested one, of the machine that's read from its host. It's also proved that a v3 wrapper is opened only if its text has `__;` just once and its stars use up its bytes exactly, that a damaged one gives no address, and that once a v3 wrapper is found, damaged or not, no piece of that address's query can be peeled. Finding a wrapper's piece, text and bytes in the address, and so that any wrapper opens at all, is only tested. So is that those query pieces get no tag and aren't counted.
 
 **No peeling changes the first host.** It's proved that peeling, putting back and closing leave the pasted address as it was.
 
 **A link is never sent, loaded, saved or made clickable.** package.stet denies the page's code the network, navigation, links and storage, and the compiler checks that.
 
-The notes, the report and the summary's layout are only tested. test/against_chromium.mjs enters 6,000 awkward links in the built page, and compares the host and port that it shows with those from Chromium's own parser. test/peel_against_chromium.mjs does so for the hosts of over a thousand nested links, a click at a time, and checks that what Chromium takes for a user name is never shown as a host, and that a host in a path is named just when Chromium keeps it there. test/wrappers_against_chromium.mjs compares hosts and dot segments for some hundreds of links in Base64 and in Proofpoint's wrappers.
+The notes, the report and the summary's layout are only tested. test/against_chromium.mjs enters 6,000 awkward links in the built page, and compares the host and port that it shows with those from Chromium's own parser, and does the same for some hundreds in sentences. test/peel_against_chromium.mjs does so for the hosts of over a thousand nested links, a click at a time, and checks that what Chromium takes for a user name is never shown as a host, and that a host in a path is named just when Chromium keeps it there. test/wrappers_against_chromium.mjs compares hosts and dot segments for some hundreds of links in Base64 and in Proofpoint's wrappers.
 
 ## What to know
 
@@ -94,8 +98,10 @@ The notes, the report and the summary's layout are only tested. test/against_chr
 - Proofpoint's hosts count under any scheme or port and however they're spelled, even with a final dot, but their subdomains don't. Its paths count only as they're written, so `/x/../v2/url` doesn't.
 - In v3, a missing `!` counts as damage, and so does another v3 link inside with its `__;` unescaped. A `__;` in the fragment is ignored. Two stars before any character that marks no run are two single stars. If dot segments remove the bytes, each segment with a star counts as removed.
 - Text with no scheme is read as an address bar would read it. Spaces, brackets or quotes round a link are shown as ignored.
-- A link that's wrapped over lines has to be pasted by itself. In a sentence it ends at the first line break, which may be before its real host. The same goes for one with a space in it.
+- A link that's wrapped over lines has to be pasted by itself. In a sentence it ends at the first line break, which may be before its real host. The same goes for one with a space in it, so `see https://bank.example @evil.example` names bank.example.
 - A leading `Link:` is still a scheme, so `Link: https://a.example` is taken for a link to an app. So is one word on the line above a link, unless it ends in something like a comma.
+- A message that reads as an address keeps that reading. `Ask ann@b.example? https://a.example` names b.example, and one that begins with a link is all taken for that link.
+- The notes are about the link that's picked out. An invisible character in the text round it gets its sign, but no warning.
 - A link can't be pasted in two halves. Typing, or dragging text into the field, edits the link that's there. Editing the field closes what was peeled, and the browser turns its carriage returns into line feeds.
 - Browsers differ on odd hosts. The page names some international ones that Chromium refuses, such as those with a misplaced joiner, or with letters of both directions in one label. It calls a host broken if it has a space, or an international label of over 63 characters, which Chromium may still parse.
 - The list of look-alike letters is short. A link with no warning isn't thereby safe.
