@@ -36,50 +36,71 @@ Proofpoint's two are read only in an address whose host is urldefense.com, urlde
 
 ## The rules that it keeps
 
-The proofs are about the values that the page is given to draw, for calls that return. That those calls don't panic, that each button calls the right one, and that the page draws their answers, is only tested.
+The proofs are about the values that the page is given to draw. For every rule, it's only tested that the page draws those values, that each button calls the right function, and that nothing panics or hangs. The notes, the report and the summary's layout are only tested too. REVIEWS.md has the known bugs, and the inputs that could mislead.
 
-**The colored pieces join back into exactly what was pasted.** This is proved for any text, counting what's ignored round a link that's picked out, and for each nested address and the layer that it was read from. It's also proved that the pieces of each color join into that part of the address, so an address's host always gets its piece. Where the user name gives way to the password, and where a path or a fragment is cut into pieces, is only tested. So is that selecting the pieces gives the link.
+**The colored pieces join back into exactly what was pasted.**
+- Proved: this holds for any text, counting what's shown as ignored. A nested address's pieces join into the layer that it was read from. The pieces of each color join into that part of the address, so a host always gets its piece.
+- Only tested: where the user name gives way to the password, where a path or a fragment is cut into pieces, and that selecting the pieces gives the link.
 
-**A paste replaces the whole link and closes what was peeled,** in the field or outside it, wherever the caret is and whatever is selected. A paste of white space alone changes nothing. It's proved that the paste handler passes on exactly the pasted text, unless that's blank. That the browser doesn't also put it into the field is only tested.
+**A paste replaces the whole link and closes what was peeled,** in the field or outside it, wherever the caret is and whatever is selected. A paste of white space alone changes nothing.
+- Proved: the paste handler passes on exactly the pasted text, unless that's blank.
+- Only tested: that this text then replaces the old link and its layers, and that the browser doesn't also put it into the field.
 
-**A link that's picked out gets the same host, parts and layers as when it's pasted by itself.** It's proved that it's laid out from its own text alone, that it's the first link in the text and the only one, and that it begins and ends just where the rules above say. It's also proved that a second link is reported exactly when there is one, and then no host is named, and that a lone link is picked out unless an at sign follows it in the same word, before any `/`, `\`, `?` or `#`. That such an at sign does no harm once the link has a path, a query or a fragment is only tested. So is that the link isn't searched again when it's pasted by itself.
+**A link that's picked out gets the same host, parts and layers as when it's pasted by itself.** Here a link is just what "A link in a sentence" says it is. So one that comes straight after `[` or `'` isn't counted, and what's picked out may be only the start of what the sender wrote.
+- Proved: it's the only link in the text, it begins and ends where those rules say, and it's laid out from its own text alone. A second link is reported exactly when there is one, and then no host is named. A lone link is picked out unless an at sign follows it in the same word, before any `/`, `\`, `?` or `#`.
+- Only tested: that it's still picked out if it has a path, a query or a fragment before such an at sign, and that it isn't searched again when it's pasted by itself.
 
-**Text that names a first host as it stands still names that host.** It's proved that text with any verdict but "This isn't a web address", or with no link in it, is read whole. That a peeled layer is read whole is proved too.
+**Text that names a first host as it stands still names that host.**
+- Proved: text is read whole unless it gets "This isn't a web address" and has a link in it. A peeled layer is always read whole.
 
-**Text before the at sign in the host section is never presented as the host.** It's proved that the host and port hold no at sign, that the host section ends at the first `/`, `?` or `#` (or `\` in a web address), and that an address's margins, scheme and slashes can't swallow an at sign. The text round a link that's picked out may hold one, but it's proved that the link's host section doesn't run on to it without white space between. If the text begins with `https://` or `http://`, whatever is planted before the at sign is proved to come before the host. Recognizing other schemes and spellings, whether a link that isn't a web address has a host section, and which characters outside ASCII a margin takes, are only tested.
+**Text before the at sign in the host section is never presented as the host.**
+- Proved, of every address: the host and port hold no at sign. The host section ends at the first `/`, `?` or `#` (or `\` in a web address), and nothing before it can swallow an at sign. So whatever is planted between a leading `https://` or `http://` and an at sign comes before the host.
+- Proved, of a link that's picked out: its own host section doesn't run on to an at sign later in the same word. That doesn't cover the addresses inside it, and there the rule is known to fail. `see https://t.example/?u=https://bank.example"@evil.example` names bank.example for `u`.
+- Only tested: recognizing other schemes and spellings, whether a link that isn't a web address has a host section, and which characters outside ASCII are ignored round an address.
 
-For a nested address, these are proved of one piece and its own layers:
-- If a piece's value is `https://` or `http://`, a name and an at sign, then the host comes after that at sign or isn't named, however many layers are off. In a Proofpoint wrapper, that value is the wrapped text, with Proofpoint's escapes respelled as percent escapes. This leaves out a name that begins with a space or a control character, and a layer that isn't UTF-8.
-- No host is named if peeling has put a `/`, `\`, `?` or `#` into the user name of an earlier layer. This leaves out a layer whose scheme and slashes were still encoded, as in `https%3A%2F%2Fa.example%2F@ann`, which is only tested.
-- A piece is marked if the text after it comes to an at sign before any `/`, `?` or `#`. If it has no name and its address ends in the host section, no host is named. Encoded at signs, including starred ones and those past a slash in Base64, what's done for a named parameter, and handing the mark to an address inside that one, are only tested.
+**Peeling doesn't turn a user name into a host.** The proofs cover one piece and its own layers.
+- Proved: if a piece's value is `https://` or `http://`, a name and an at sign, then the host comes after that at sign or isn't named, however many layers are off. This leaves out a name that begins with a space or a control character, and a layer that isn't UTF-8. In a Proofpoint wrapper, the value is the wrapped text.
+- Proved: no host is named if peeling has put a `/`, `\`, `?` or `#` into the user name of an earlier layer. This leaves out a layer whose scheme and slashes were still encoded, as in `https%3A%2F%2Fa.example%2F@ann`.
+- Proved: no host is named for a piece like the first in `?https://bank.example&x@a.example`. That's a piece with no name, which ends in its host section, and after which an at sign comes before any `/`, `?` or `#`.
+- Only tested: what's done if that piece is a named parameter, or if the later at sign is encoded, even as a star or in Base64. So is everything about an address further in, which peeling the outer one also decodes. That has known gaps, as in `?u=https://t.example/%68ttps://bank.example%3F@evil.example`, which names bank.example.
 
-That peeling an outer address makes no host of a user name further in is only tested.
+**The page names the host that a click contacts first.**
+- Proved: an http or https address gets a host exactly when its host can be read and its port is valid. The name comes from the host alone, and the port is the one written, or else 80 or 443. The verdict gives both, and a nested address's sentence quotes that address's own host.
+- Only tested: reading a host's spelling as a name or an IP address, which decides the name that you see. So are the shortening of a long host in a sentence or in the tree, the host that an app is given, and whether a `file:` link, or a bare word or number, names a host.
 
-**The page names the host that a click contacts first.** It's proved that an http or https address leads to a machine exactly when its host can be read and its port is valid, that the machine is read from the host alone, that the port is the one written or else 80 or 443, and that the verdict gives both. A nested address's sentence is proved to quote its own machine. Reading a host's spelling as a name or an IP address is only tested, and so are the host that an app is given, and whether a `file:` link, or a bare word or number, names a machine.
+**Text that isn't an address has no user name, host or port,** unless a link is picked out of it. What stands in their place is one piece, labeled "text", and gets no note about a user name. An address that's merely broken keeps its labels.
+- Proved: no piece of such text is colored as a user name, password, host or port.
+- Only tested: which texts get that verdict, and that their parameters can still be peeled.
 
-**Text that isn't an address has no user name, host or port,** unless a link is picked out of it. What stands in their place is one piece, labeled "text", and gets no note about a user name. It's proved that no piece of such text is colored as a user name, password, host or port. Which texts get that verdict, and that their parameters can still be peeled, are only tested. An address that's merely broken keeps its labels.
+**No nested host is named from text that dot segments remove.** In `/https://bank.example/../evil.example`, the `..` removes the segment that holds bank.example. So that address isn't opened, no host is named for it or for any inside it, and its plate says why. This holds however the address and the dots are spelled, and in the paths of nested addresses too. In a sentence, though, a final `..` isn't part of the link, and removes nothing. The pieces stay as written, and only the note gives the path that results. Dot segments that leave the host's segment in place change nothing.
+- Proved: a segment counts as removed exactly when it's a dot segment or the later ones climb out of it. No address is opened if any of its host counts as removed.
+- Only tested: recognizing dot segments, and following the removed text into the pieces, their layers and the addresses inside them.
 
-**No nested host is named from text that dot segments remove.** In `/https://bank.example/../evil.example`, the `..` removes the segment that holds bank.example. So that address isn't opened, no host is named for it or for any inside it, and its plate says why. This holds however the address and the dots are spelled, and in the paths of nested addresses too. The pieces stay as written, and only the note gives the path that results. Dot segments that leave the host's segment in place change nothing.
+**Repeated parameters keep their order.**
+- Proved: the query is cut at every `&`, into pieces in the order written. Every position of a name is found, in rising order, and the plates are in the order of their pieces.
+- Only tested: reading the names, and the values that the note lists.
 
-It's proved that a segment counts as removed exactly when it's a dot segment or the later ones climb out of it, and that no address is opened if a byte of its host is marked as removed. Recognizing dot segments, and carrying the marks from the segments to the pieces, their layers and the addresses inside them, are only tested.
+**Each click takes off one layer, of one kind.**
+- Proved: a click takes at most one layer off its piece, and none off any other. It does take one if the piece is in a path, a fragment or a query, and is still percent encoded or has been found to be a layer of another kind. This leaves out a piece that already shows an address, a damaged wrapper and a v3 link's query.
+- Proved: each peeled piece has one plate. Its first layer is the piece without its tabs and line breaks, or else the wrapped text, and each later layer is one decoding of the one before. Base64 comes off only text that has no `%`. A Proofpoint layer comes off first, and decodes its own escapes and no percent escape.
+- Proved: a nested address is read from its plate's last layer. The tree and the report are made from the pasted address and the plates' addresses, and no others.
+- Proved: putting back restores one layer, and closing restores them all. Both close the pieces inside that one, and leave all others alone.
+- Only tested: which tokens hide a link in Base64, which byte a v2 escape stands for, the size of each run of stars, and the names given to the kinds.
+- Only tested: which layers count as addresses, and so that honest links open. It's proved that a valid http or https address opens unless an at sign, a dot segment or a damaged wrapper puts it in doubt, but the claims would let every piece be doubted.
 
-**Repeated parameters keep their order.** It's proved that the query is cut at every `&` into pieces in the order written, that every position of a name is listed, in rising order, and that the plates are in the order of their pieces. Reading the names, and the wording of the note, are only tested.
+**A layer is read as Proofpoint's only if the address that holds it has one of its three hosts.**
+- Proved: this holds for the pasted address and each nested one. A v3 layer is decoded only if its stars use up its bytes exactly. A wrapper that's found to be damaged gives no address. Once a v3 wrapper is found, damaged or not, no piece of that address's query can be peeled. Its fragment still can.
+- Only tested: finding a wrapper's piece, text and bytes, and so that any wrapper opens at all. The function that reads v3 is proved to refuse text unless it has `__;` just once, but it's only tested that such a wrapper is then called damaged. It's also only tested that a v3 link's query pieces get no tag and aren't counted.
 
-**Each click takes off one layer, of one kind.** It's proved that:
-- The page peels through one function, which adds one to that piece's count of layers or else nothing, and changes no other count. It does add one if the piece is in a path, a fragment or any query but a v3 link's, isn't yet an address or a damaged wrapper, and its value is still percent encoded or has been found to be a layer of another kind.
-- There's one plate for each peeled piece, whose layers begin with that piece, without its tabs and line breaks, or with its wrapped text. As many follow as its count says, and each is one decoding of the one before: percent, or Base64 of text that has no `%`, or first of all its wrapper's. A nested address is read from the last layer, and the list that the tree and the report are made from has the plates' addresses and no others.
-- A Proofpoint layer decodes its own escapes in one pass, and nothing else, not even a percent escape.
-- Putting a layer back takes one from the count, and closing clears it. Both close the pieces inside that one, and leave all others alone. A peeled piece is never left inside one that's covered up.
-
-Which tokens hide a link in Base64, the size of each run of stars, and the names of the kinds on the plate and in the report, are only tested. Which layers count as addresses is only tested too, except that a valid http or https one is proved to count if no earlier layer has an at sign, its piece isn't marked for a later one, its host isn't marked as removed, and it isn't in a damaged wrapper. The claims would let every piece have either mark, so it's tests that show that honest links open.
-
-**A layer is read as Proofpoint's only if the address that holds it has one of its three hosts.** This is proved for the pasted address and each nested one, of the machine that's read from its host. It's also proved that a v3 wrapper is opened only if its text has `__;` just once and its stars use up its bytes exactly, that a damaged one gives no address, and that once a v3 wrapper is found, damaged or not, no piece of that address's query can be peeled. Finding a wrapper's piece, text and bytes in the address, and so that any wrapper opens at all, is only tested. So is that those query pieces get no tag and aren't counted.
-
-**No peeling changes the first host.** It's proved that peeling, putting back and closing leave the pasted address as it was.
+**No peeling changes the first host.**
+- Proved: peeling, putting back and closing leave the pasted address as it was.
 
 **A link is never sent, loaded, saved or made clickable.** package.stet denies the page's code the network, navigation, links and storage, and the compiler checks that.
 
-The notes, the report and the summary's layout are only tested. test/against_chromium.mjs enters 6,000 awkward links in the built page, and compares the host and port that it shows with those from Chromium's own parser, and does the same for some hundreds in sentences. test/peel_against_chromium.mjs does so for the hosts of over a thousand nested links, a click at a time, and checks that what Chromium takes for a user name is never shown as a host, and that a host in a path is named just when Chromium keeps it there. test/wrappers_against_chromium.mjs compares hosts and dot segments for some hundreds of links in Base64 and in Proofpoint's wrappers.
+Three scripts compare the built page with Chromium's own parser:
+- test/against_chromium.mjs compares the host and port of 6,000 awkward links, and of some hundreds in sentences.
+- test/peel_against_chromium.mjs peels over a thousand nested links, a click at a time. It checks that what Chromium takes for a user name is never shown as a host, and that a host in a path is named just when Chromium keeps it there.
+- test/wrappers_against_chromium.mjs compares hosts and dot segments for some hundreds of links in Base64 and in Proofpoint's wrappers.
 
 ## What to know
 
