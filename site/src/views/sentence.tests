@@ -78,3 +78,34 @@ test "nothing is picked out of a peeled layer" {
   expect tab.texts(css(".layers dd")).last() == "see https://b.example"
   expect tab.count(css(".peeled .part-host, .followed, .found")) == 0
 }
+
+test "no host is named from a link that an at sign may belong to" {
+  text = each(
+    "Go to https://bank.example @evil.example/",
+    "Go to https://bank.example\n@evil.example/",
+    "Go to https://bank.example\u{a0}@evil.example/",
+    "Go to https://bank.example\u{200a}@evil.example/",
+    "see https://a.example or write to ann@b.example",
+    "Is this safe? https://t.example/?u=https://bank.example\"@evil.example",
+    "Is this safe? https://t.example/?u=https://bank.example\"%40evil.example",
+  )
+
+  tab = open_with(text)
+  expect tab.is_visible("No host to name") and tab.count(css(".first-host, button.piece")) == 0
+  expect tab.has_text(css(".outcome"), "Paste the link by itself")
+  expect tab.texts(css(".piece.part-margin")) == [text.replace("\n", " ")]
+  tab.click("Copy a report")
+  expect tab.copied()
+    == "It’s unclear where the link ends. An @ comes after it, and could change a host. Paste the "
+      + "link by itself, without the words round it.\n\nNested addresses: None were looked for."
+}
+
+test "an at sign in another word leaves a link with a path alone" {
+  tab = open_with(
+    each(
+      "see https://a.example/x or write to ann@b.example",
+      `<a href="https://a.example/x">Reset</a>`,
+    )
+  )
+  expect tab.texts(css(".first-host")) == ["a.example"]
+}
