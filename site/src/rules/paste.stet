@@ -3,7 +3,8 @@ import ./address { split }
 import ./destination { Destination }
 import ./pieces { rejoined }
 import ./sentence {
-  has_at_sign_ahead, has_no_start, is_end, is_start, link_end, link_start, runs_on_to_at_sign,
+  has_at_sign_ahead, has_at_sign_in_section, has_at_sign_in_word, has_no_start, is_end, is_start,
+  link_end, link_start, runs_on_to_at_sign,
 }
 import ./specimen { Specimen }
 
@@ -28,9 +29,11 @@ pub type Paste {
       and has_no_start(@text, @text.size - @after.size, @text.size)
   }
   // No host is named from a link whose host section runs on to an at sign.
-  claim if @reading == :picked_out and has_at_sign_ahead(@text, @text.size - @after.size) {
+  claim if @reading == :picked_out and has_at_sign_in_section(@text, @text.size - @after.size) {
     (@specimen.address.path + @specimen.address.query + @specimen.address.fragment).size > 0
   }
+  // Nor from one whose word does, since an address inside the link could run on to that.
+  claim if @reading == :picked_out { not has_at_sign_in_word(@text, @text.size - @after.size) }
   claim if @reading == :several_links {
     @specimen.text.is_empty() and @specimen.destination.named_machine() is none
   }

@@ -152,3 +152,26 @@ test "a link that's picked out has the parts and layers that it has by itself" (
     expect peeled.pasted.specimen == alone.pasted.specimen and peeled.peelings() == alone.peelings()
   }
 }
+
+// None of these ends a host section, though most of them end a link in a message.
+const fillers: List<Text> = ["\"", "”", "<", ">", "]", ".", ")", ":1", "x", " ", "\n", "\u{200a}"]
+
+type Picks = List<u8> where it.size <= 4
+
+test "a message never makes a host of what's a user name in its link" (picks: Picks) {
+  set_time_limit(120s)
+  filler = picks.map(pick => fillers[Int(pick) % fillers.size]).join("")
+  (outer, at_sign) = each(
+    ("", "@"),
+    ("https://t.example/?u=", "@"),
+    ("https://t.example/", "%40"),
+    ("https://t.example#", "@"),
+  )
+
+  // White space does end a link that has a path, as README.md warns.
+  if not outer.is_empty() and filler.char_list().any(c => c.is_space()) { return }
+
+  text = "see {each("", "<", "[")}{outer}https://bank.example{filler}{at_sign}evil.example/"
+  hosts = all_hosts_inside(text) + [Paste(text).specimen.address.host]
+  expect hosts.all(host => not host.contains("bank"))
+}

@@ -57,6 +57,24 @@ spec fn ends_section_or_word(text: [u8], at: Int) -> Bool {
   code_at(text, at) is some(code) and (is_white_space(code) or code is '/' | '\\' | '?' | '#')
 }
 
+pub spec fn has_at_sign_in_word(text: [u8], from: Size) -> Bool {
+  any at_sign in from..text.size {
+    (text[at_sign] == '@' or text[at_sign..].starts_with("%40"))
+      and every at in from..at_sign { not is_white_space_at(text, at) }
+  }
+}
+
+// A browser reads a host section on through white space.
+pub spec fn has_at_sign_in_section(text: [u8], from: Size) -> Bool {
+  any at_sign in from..text.size {
+    text[at_sign] == '@' and every at in from..at_sign { text[at] is not ('/' | '\\' | '?' | '#') }
+  }
+}
+
+spec fn is_white_space_at(text: [u8], at: Int) -> Bool {
+  code_at(text, at) is some(code) and is_white_space(code)
+}
+
 fn begins_link(text: Str, at: Int) -> Bool {
   require 0 <= at < text.size
   claim result == is_start(text, at)
