@@ -19,7 +19,7 @@ If what's pasted isn't a web address as it stands, the page looks for a link in 
 - It ends before the next white space, `<`, `>`, `"` or `”`, or with the text. Any run of `.,;:!?)` at its end is left out.
 - It's laid out and peeled as if it had been pasted by itself, and the text round it is shown as ignored. The summary and the report say that it was picked out.
 - If another link begins in the same way after its end, even the same link again, no host is named. All of the text is shown as ignored, and the page asks for one link at a time.
-- A link isn't picked out if a quote or an angle bracket cuts its host section off from an at sign in the same word. A click on `https://bank.example"@evil.example` contacts evil.example, so in a sentence it still gets "This isn't a web address". So does `<a href="https://a.example">ann@b.example</a>`.
+- A link isn't picked out if an at sign or `%40` follows it in the same word. Nor is it if it has no path, query or fragment, and an at sign follows it, however far on, before any `/`, `\`, `?` or `#`. A click on `https://bank.example @evil.example/` contacts evil.example, and nothing tells that from an honest `https://a.example or ann@b.example`. So no host is named, all of the text is shown as ignored, and the page asks for the link by itself.
 
 Text that gets any other verdict isn't searched, and nor is a peeled layer.
 
@@ -47,15 +47,15 @@ The proofs are about the values that the page is given to draw. For every rule, 
 - Only tested: that this text then replaces the old link and its layers, and that the browser doesn't also put it into the field.
 
 **A link that's picked out gets the same host, parts and layers as when it's pasted by itself.** Here a link is just what "A link in a sentence" says it is. So one that comes straight after `[` or `'` isn't counted, and what's picked out may be only the start of what the sender wrote.
-- Proved: it's the only link in the text, it begins and ends where those rules say, and it's laid out from its own text alone. A second link is reported exactly when there is one, and then no host is named. A lone link is picked out unless an at sign follows it in the same word, before any `/`, `\`, `?` or `#`.
-- Only tested: that it's still picked out if it has a path, a query or a fragment before such an at sign, and that it isn't searched again when it's pasted by itself.
+- Proved: it's the only link in the text, it begins and ends where those rules say, and it's laid out from its own text alone. A second link is reported exactly when there is one, and then no host is named. A lone link is picked out unless an at sign follows it as those rules say, and then no host is named.
+- Only tested: that it isn't searched again when it's pasted by itself.
 
 **Text that names a first host as it stands still names that host.**
 - Proved: text is read whole unless it gets "This isn't a web address" and has a link in it. A peeled layer is always read whole.
 
 **Text before the at sign in the host section is never presented as the host.**
 - Proved, of every address: the host and port hold no at sign. The host section ends at the first `/`, `?` or `#` (or `\` in a web address), and nothing before it can swallow an at sign. So whatever is planted between a leading `https://` or `http://` and an at sign comes before the host.
-- Proved, of a link that's picked out: its own host section doesn't run on to an at sign later in the same word. That doesn't cover the addresses inside it, and there the rule is known to fail. `see https://t.example/?u=https://bank.example"@evil.example` names bank.example for `u`.
+- Proved, of a link that's picked out: its own host section doesn't run on to an at sign anywhere later in the message, and no at sign or `%40` follows it in the same word. An address inside it can still be cut short, as "What to know" says.
 - Only tested: recognizing other schemes and spellings, whether a link that isn't a web address has a host section, and which characters outside ASCII are ignored round an address.
 
 **Peeling doesn't turn a user name into a host.** The proofs cover one piece and its own layers.
@@ -119,7 +119,8 @@ Three scripts compare the built page with Chromium's own parser:
 - Proofpoint's hosts count under any scheme or port and however they're spelled, even with a final dot, but their subdomains don't. Its paths count only as they're written, so `/x/../v2/url` doesn't.
 - In v3, a missing `!` counts as damage, and so does another v3 link inside with its `__;` unescaped. A `__;` in the fragment is ignored. Two stars before any character that marks no run are two single stars. If dot segments remove the bytes, each segment with a star counts as removed.
 - Text with no scheme is read as an address bar would read it. Spaces, brackets or quotes round a link are shown as ignored.
-- A link that's wrapped over lines has to be pasted by itself. In a sentence it ends at the first line break, which may be before its real host. The same goes for one with a space in it, so `see https://bank.example @evil.example` names bank.example.
+- A link that's wrapped over lines has to be pasted by itself. In a sentence it ends at the first line break, which may be before its real host.
+- White space still ends a link that has a path, so an address inside it may be cut short. `see https://t.example/?u=https://bank.example @evil.example` names bank.example for `u`. So does a quote in place of that space, if the at sign is spelled some other way than `@` or `%40`, such as `%2540`.
 - A leading `Link:` is still a scheme, so `Link: https://a.example` is taken for a link to an app. So is one word on the line above a link, unless it ends in something like a comma.
 - A message that reads as an address keeps that reading. `Ask ann@b.example? https://a.example` names b.example, and one that begins with a link is all taken for that link.
 - The notes are about the link that's picked out. An invisible character in the text round it gets its sign, but no warning.

@@ -27,13 +27,20 @@ function isRightForApp({ text, pieces, selected, firstHost, detail, parsed }) {
   return given ? asEncoded(given) === parsed?.host : !["ftp:", "wss:"].includes(parsed?.protocol);
 }
 
-// In a sentence, the host has to be the one that Chromium finds in the link alone.
+// In a sentence, the host has to be the one that Chromium finds in the link alone. But if the link
+// ends in its host section, and an at sign follows, the page has to ask for it by itself.
 async function compareSentences(enter, count) {
   const links = Array.from({ length: count }, makeLink).filter((link) => /^https?:\/\/\S*[^\s.,;:!?)]$/.test(link));
   const frames = links.map(() => pick([["Is this safe? ", ", ann@c.example asks"], ["Hi,\n<", ">.\nThanks"], ["see “", "”"]]));
   const alone = await enter(links);
   const drawings = await enter(links.map((link, at) => frames[at].join(link)));
   for (const [at, drawing] of drawings.entries()) {
+    if (frames[at][1].includes("@") && /^https?:[/\\]*[^/\\?#]*$/.test(links[at])) {
+      assert.ok(isRight({ ...drawing, parsed: null }), drawing.text);
+      assert.match(drawing.detail, /Paste the link by itself/, drawing.text);
+      continue;
+    }
+
     assert.ok(isRight({ ...drawing, parsed: alone[at].parsed }), drawing.text);
     assert.equal(drawing.detail, `${alone[at].detail} The link was picked out of other text.`);
   }

@@ -3,15 +3,17 @@ import ./address { split }
 import ./destination { Destination }
 import ./pieces { rejoined }
 import ./sentence {
-  has_at_sign_ahead, has_at_sign_in_section, has_at_sign_in_word, has_no_start, is_end, is_start,
-  link_end, link_start, runs_on_to_at_sign,
+  has_at_sign_in_section, has_at_sign_in_word, has_no_start, is_end, is_start, link_end, link_start,
+  section_runs_on_to_at_sign, word_runs_on_to_at_sign,
 }
 import ./specimen { Specimen }
 
-pub type Reading = whole | picked_out | several_links
+// A link has an `unclear_end` if an at sign that follows it may be part of it.
+pub type Reading = whole | picked_out | several_links | unclear_end
 
 // The text `before` and `after` the specimen is ignored. It's kept out of the specimen, so that
-// nothing in it can change how the link is read. With several links, all of the text is ignored.
+// nothing in it can change how the link is read. If no link is picked out of a message, all of its
+// text is ignored.
 pub type Paste {
   pub readonly text: Text,
   pub readonly reading: Reading,
@@ -34,12 +36,19 @@ pub type Paste {
   }
   // Nor from one whose word does, since an address inside the link could run on to that.
   claim if @reading == :picked_out { not has_at_sign_in_word(@text, @text.size - @after.size) }
-  claim if @reading == :several_links {
+  claim if @reading is :several_links | :unclear_end {
     @specimen.text.is_empty() and @specimen.destination.named_machine() is none
   }
 
 spec fn is_first_link(text: [u8], start: Int, end: Int) -> Bool {
   is_start(text, start) and has_no_start(text, 0, start) and is_end(text, start, end)
+}
+
+spec fn is_cut_off(text: Str, start: Size, end: Size) -> Bool {
+  address = split(text[start..end])
+  has_at_sign_in_word(text, end)
+    or (has_at_sign_in_section(text, end)
+      and (address.path + address.query + address.fragment).size == 0)
 }
 
 pub fn Paste.new(text: Str) -> Paste {
@@ -53,7 +62,8 @@ pub fn Paste.new(text: Str) -> Paste {
   claim every start: Size, end: Size {
     if not is_address and is_first_link(text, start, end) {
       (result.reading == :several_links) == not has_no_start(text, end, text.size)
-        and (result.reading != :whole or has_at_sign_ahead(text, end))
+        and result.reading != :whole
+        and (result.reading != :unclear_end or is_cut_off(text, start, end))
     }
   }
 
@@ -68,14 +78,20 @@ pub fn Paste.new(text: Str) -> Paste {
 fn pick_out(text: Str) -> Paste? {
   start = try link_start(text, 0)
   end = link_end(text, start)
-  if link_start(text, end) is not none {
-    return Paste { text, reading: :several_links, before: text, specimen: Specimen("") }
-  }
+  if link_start(text, end) is not none { return all_ignored(text, :several_links) }
 
   // In `https://bank.example"@a.example`, what comes before the quote is only a user name.
   specimen = Specimen(text[start..end])
   is_open = specimen.address.path + specimen.address.query + specimen.address.fragment == ""
-  if is_open and runs_on_to_at_sign(text, end) { return none }
+  if word_runs_on_to_at_sign(text, end) or (is_open and section_runs_on_to_at_sign(text, end)) {
+    return all_ignored(text, :unclear_end)
+  }
 
   Paste { text, reading: :picked_out, before: text[..start], specimen, after: text[end..] }
+}
+
+fn all_ignored(text: Str, reading: Reading) -> Paste {
+  proved require reading is :several_links | :unclear_end
+
+  Paste { text, reading, before: text, specimen: Specimen("") }
 }

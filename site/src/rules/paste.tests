@@ -12,7 +12,7 @@ test "a link is picked out of text that isn't an address" {
     ("Try ", "https://a.example", "."),
     ("see ", "https://t.example/?u=https://b.example", ""),
     ("see ", "https://a.example/(https://b.example", ") or www.c.example"),
-    ("ann@b.example wrote “", "https://a.example", "” to bob@c.example"),
+    ("ann@b.example wrote “", "https://a.example/", "” to bob@c.example"),
     ("Hi,\r\n", "https://a.example/wrapped", "\r\nover/lines"),
     ("see ", "https://", "..."),
   )
@@ -55,20 +55,36 @@ test "the words round a link don't change what's found inside it" {
 test "a link isn't picked out if a quote or a bracket cuts it off from its at sign" {
   link = "https://{each("", "ann@")}bank.example{each("\"", "”", "<", ">", ":1.\"x")}@evil.example/"
   expect Paste(link).specimen.address.host == "evil.example"
-  expect cuts("see {link}") == "whole: |see {link}|"
-  expect Paste("see https://d.example@>@").reading == :whole
+  expect cuts("see {link}") == "unclear_end: see {link}||"
+  expect Paste("see https://d.example@>@").reading == :unclear_end
 }
 
-test "an at sign beyond the link's host section or its word hides no host" {
-  after = each(
+test "nor if an at sign follows in its word, or anywhere in its open host section" {
+  text = "see <https://a.example" + each(
     "/>@ann",
     "?>@ann",
     "#>@ann",
     ">/@ann",
     `>\@ann`,
+    "/x>ann%40b.example",
     "> @ann",
     "\nann@b.example",
     "\u{a0}@ann",
+    ":81” and, much later,\nto bob@c.example",
+  )
+  expect cuts(text) == "unclear_end: {text}||"
+}
+
+test "an at sign beyond both the link's host section and its word hides no host" {
+  after = each(
+    "/> @ann",
+    "?q> @ann",
+    "#\u{a0}@ann",
+    "? ann@b.example",
+    "> /@ann",
+    `> \@ann`,
+    " #1 @ann",
+    " ann%40b.example",
   )
   expect Paste("see <https://a.example{after}").specimen.address.host == "a.example"
 }
@@ -79,6 +95,7 @@ table Bit       | text: Str {
   inner_link    | "?u=https://c.example"
   word          | "é"
   at_sign       | "@"
+  encoded_at    | "%40"
   slash         | "/"
   dots          | "/.."
   space         | " "
@@ -125,9 +142,12 @@ fn modeled_cuts(text: Str) -> Text {
     link.truncate(link.size - 1)
   }
 
-  // No link is picked out if its whole word has a longer user name.
-  word = (link + after).replace("\u{3000}", " ").replace("\n", " ").cut(' ').0
-  if Specimen(word).address.user != Specimen(link).address.user { return "whole: |{text}|" }
+  word = after.replace("\u{3000}", " ").replace("\n", " ").cut(' ').0
+  has_longer_user_name = Specimen(link + after).address.user != Specimen(link).address.user
+  if word.has('@') or word.contains("%40") or has_longer_user_name {
+    return "unclear_end: {text}||"
+  }
+
   "picked_out: {before}|{link}|{after}"
 }
 

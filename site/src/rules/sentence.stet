@@ -47,16 +47,6 @@ pub spec fn is_end(text: [u8], start: Int, end: Int) -> Bool {
     }
 }
 
-pub spec fn has_at_sign_ahead(text: [u8], from: Size) -> Bool {
-  any at_sign in from..text.size {
-    text[at_sign] == '@' and every at in from..at_sign { not ends_section_or_word(text, at) }
-  }
-}
-
-spec fn ends_section_or_word(text: [u8], at: Int) -> Bool {
-  code_at(text, at) is some(code) and (is_white_space(code) or code is '/' | '\\' | '?' | '#')
-}
-
 pub spec fn has_at_sign_in_word(text: [u8], from: Size) -> Bool {
   any at_sign in from..text.size {
     (text[at_sign] == '@' or text[at_sign..].starts_with("%40"))
@@ -117,13 +107,24 @@ pub fn link_end(text: Str, start: Size) -> Size {
   start + text[start..stop].trim_end_chars(closing_marks).size
 }
 
-// Says whether a host section that's open at `from` would come to an at sign within the same word.
-pub fn runs_on_to_at_sign(text: Str, from: Size) -> Bool {
-  claim result == has_at_sign_ahead(text, from)
+pub fn word_runs_on_to_at_sign(text: Str, from: Size) -> Bool {
+  claim result == has_at_sign_in_word(text, from)
+
+  for at in from..text.size {
+    if text[at] == '@' or text.bytes[at..].starts_with("%40") { return true }
+    if is_space_at(text, at) { break }
+  }
+
+  false
+}
+
+// Says whether a host section that's open at `from` would come to an at sign, however far on.
+pub fn section_runs_on_to_at_sign(text: Str, from: Size) -> Bool {
+  claim result == has_at_sign_in_section(text, from)
 
   for at in from..text.size {
     if text[at] == '@' { return true }
-    if text[at] is '/' | '\\' | '?' | '#' or is_space_at(text, at) { break }
+    if text[at] is '/' | '\\' | '?' | '#' { break }
   }
 
   false

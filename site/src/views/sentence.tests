@@ -93,7 +93,8 @@ test "no host is named from a link that an at sign may belong to" {
   tab = open_with(text)
   expect tab.is_visible("No host to name") and tab.count(css(".first-host, button.piece")) == 0
   expect tab.has_text(css(".outcome"), "Paste the link by itself")
-  expect tab.texts(css(".piece.part-margin")) == [text.replace("\n", " ")]
+  spaced = Text.from_chars(text.char_list().map(c => if c.is_space() { ' ' } else { c }))
+  expect tab.texts(css(".piece.part-margin")) == [spaced]
   tab.click("Copy a report")
   expect tab.copied()
     == "It’s unclear where the link ends. An @ comes after it, and could change a host. Paste the "

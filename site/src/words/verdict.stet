@@ -26,7 +26,7 @@ pub fn Verdict.of_paste(paste: Paste) -> Verdict {
     result.headline == machine.text()
   }
 
-  claim paste.reading == :several_links
+  claim paste.reading is :several_links | :unclear_end
     or result.detail.starts_with(Verdict.of(paste.specimen).detail)
 
   verdict = Verdict.of(paste.specimen)
@@ -39,6 +39,10 @@ pub fn Verdict.of_paste(paste: Paste) -> Verdict {
     :several_links => Verdict {
       headline: "There’s more than one link",
       detail: "Paste one at a time.",
+    }
+    :unclear_end => Verdict {
+      headline: "It’s unclear where the link ends",
+      detail: "An @ comes after it, and could change a host. {explain(:not_an_address)}",
     }
   }
 }
