@@ -54,6 +54,46 @@ test "no host is named if there's more than one link" {
     == "There’s more than one link. Paste one at a time.\n\nNested addresses: None were looked for."
 }
 
+test "a link is picked out of a message whose first words read as an address" {
+  before = each("Is this really from support@bank.example? ", "1/8/2027 Ann wrote ", "Hello\n")
+  tab = open_with("{before}https://evil.example/x")
+  expect tab.texts(css(".first-host")) == ["evil.example"]
+  expect tab.has_text(css(".outcome"), picked_out)
+}
+
+test "a link is picked out of square brackets" {
+  tab = open_with("see [https://a.example/x] now")
+  expect tab.texts(css(".first-host")) == ["a.example"]
+  expect tab.texts(css(".piece.part-path")) == ["/x"]
+}
+
+test "a label that's a link doesn't hide its target" {
+  tab = open_with(
+    each(
+      "https://bank.example/login <https://evil.example/>",
+      "https://bank.example/login<https://evil.example/>",
+      "Sign in at https://bank.example/login [https://evil.example/]",
+      "[Go to https://bank.example/](https://evil.example/)",
+      "https://a.example/x\nhttps://b.example/y",
+    )
+  )
+  expect tab.is_visible("There’s more than one link") and tab.count(css(".first-host")) == 0
+}
+
+test "a link by itself is read whole, and so is text that begins with another scheme" {
+  (text, headline) = each(
+    ("https://a.example/my file.pdf", "a.example"),
+    ("<https://a.example/x>", "a.example"),
+    ("https://a.exam\nple/x", "a.example"),
+    (`https://t.example/?d={"u":"https://b.example"}`, "t.example"),
+    (`javascript:open( "https://evil.example")`, "Runs a script"),
+    ("Link: https://a.example", "Starts the app for link: links"),
+  )
+
+  tab = open_with(text)
+  expect tab.texts(css(".headline")) == [headline] and not tab.screen().contains("picked out")
+}
+
 test "a link inside the link isn't a second one" {
   tab = open_with("see https://t.example/?u=https://b.example")
   expect tab.texts(css(".first-host")) == ["t.example"]
@@ -86,6 +126,7 @@ test "no host is named from a link that an at sign may belong to" {
     "Go to https://bank.example\u{a0}@evil.example/",
     "Go to https://bank.example\u{200a}@evil.example/",
     "see https://a.example or write to ann@b.example",
+    "Ask ann@bank.example? https://a.example or bob@b.example",
     "Is this safe? https://t.example/?u=https://bank.example\"@evil.example",
     "Is this safe? https://t.example/?u=https://bank.example\"%40evil.example",
   )
