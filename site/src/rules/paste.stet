@@ -2,9 +2,10 @@
 import ./address { split }
 import ./destination { Destination }
 import ./pieces { rejoined }
+import ./scheme { Scheme, scheme_size }
 import ./sentence {
-  has_at_sign_in_section, has_at_sign_in_word, has_no_start, is_end, is_start, link_end, link_start,
-  section_runs_on_to_at_sign, word_runs_on_to_at_sign,
+  has_at_sign_in_section, has_at_sign_in_word, has_no_start, is_end, is_start, has_start_after_gap,
+  next_gap, link_end, link_start, section_runs_on_to_at_sign, word_runs_on_to_at_sign,
 }
 import ./specimen { Specimen }
 
@@ -28,7 +29,7 @@ pub type Paste {
   claim if @reading == :whole { @specimen.text == @text }
   claim if @reading == :picked_out {
     is_first_link(@text, @before.size, @text.size - @after.size)
-      and has_no_start(@text, @text.size - @after.size, @text.size)
+      and has_no_start(@text, @before.size + 1, @text.size)
   }
   // No host is named from a link whose host section runs on to an at sign.
   claim if @reading == :picked_out and has_at_sign_in_section(@text, @text.size - @after.size) {
@@ -58,6 +59,12 @@ pub fn Paste.new(text: Str) -> Paste {
   spec is_address = Destination.of(split(text)) != :nowhere(:not_an_address)
   claim if is_address or has_no_start(text, 0, text.size) { result.reading == :whole }
 
+  // Words aren't read as an address if a link follows them, unless the first has another scheme.
+  spec first_word = split(text).before.size
+  claim if result.reading == :whole and has_start_after_gap(text, first_word) {
+    has_other_scheme(text, first_word)
+  }
+
   // Otherwise a second link is reported, and a lone one is picked out unless an at sign follows it.
   claim every start: Size, end: Size {
     if not is_address and is_first_link(text, start, end) {
@@ -73,6 +80,12 @@ pub fn Paste.new(text: Str) -> Paste {
   }
 
   Paste { text, reading: :whole, specimen }
+}
+
+// The word is read by itself, since a scheme would run on over a line break into the next one.
+fn has_other_scheme(text: Str, start: Size) -> Bool {
+  word = text[start..next_gap(text, start)]
+  Scheme.read(word[..scheme_size(word)]) is not (:missing | :http | :https)
 }
 
 fn pick_out(text: Str) -> Paste? {

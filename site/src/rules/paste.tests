@@ -195,3 +195,21 @@ test "a message never makes a host of what's a user name in its link" (picks: Pi
   hosts = all_hosts_inside(text) + [Paste(text).specimen.address.host]
   expect hosts.all(host => not host.contains("bank"))
 }
+
+test "whatever comes before a link in a message, no host but the link's is named" (scraps: Scraps) {
+  set_time_limit(120s)
+  start =
+    each("bank.example/", "ann@bank.example", "<//bank.example", "1/", "see https://bank.example/")
+  gap = each(" ", "\n", "<", "\u{a0}(", " x[")
+  paste = Paste("{start}{text_of(scraps)}{gap}https://evil.example/x>")
+  expect paste.specimen.destination.named_machine()?.text() is none | some("evil.example")
+}
+
+test "a link by itself is read whole, whatever links it holds" (bits: Bits) {
+  rest = bits.filter(bit => bit is not (:space | :line_break | :wide_space | :less_than))
+  link =
+    each("https://t.example/", "t.example/", "//t.example?") + rest.map(bit => bit.text).join("")
+  (before, after) = each(("", ""), (" \n<", ">\u{3000}"), ("( ", " )"))
+  expect Paste(before + link + after).specimen.address.host == "t.example"
+    and Paste(before + link + after).reading == :whole
+}

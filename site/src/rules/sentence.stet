@@ -30,10 +30,18 @@ spec fn is_stop(text: [u8], at: Int) -> Bool {
   code_at(text, at) is some(code) and (is_white_space(code) or code is '<' | '>' | '"' | '”')
 }
 
+pub spec fn is_gap(text: [u8], at: Int) -> Bool {
+  code_at(text, at) is some(code) and (is_white_space(code) or code == '<')
+}
+
 spec fn is_closing_mark(c: u8) -> Bool { c is '.' | ',' | ';' | ':' | '!' | '?' | ')' }
 
 pub spec fn has_no_start(text: [u8], from: Int, to: Int) -> Bool {
   every at in from..to { not is_start(text, at) }
+}
+
+pub spec fn has_start_after_gap(text: [u8], from: Size) -> Bool {
+  any gap in from..text.size { is_gap(text, gap) and not has_no_start(text, gap, text.size) }
 }
 
 // The link runs up to the first stop, less all the closing marks before that.
@@ -105,6 +113,17 @@ pub fn link_end(text: Str, start: Size) -> Size {
   var stop = start
   while stop < text.size and not stops_link(text, stop) { stop += 1 }
   start + text[start..stop].trim_end_chars(closing_marks).size
+}
+
+// Returns where the first white space or `<` at or after `from` is, or else the end of the text.
+pub fn next_gap(text: Str, from: Size) -> Size {
+  require from <= text.size
+  claim from <= result <= text.size and (result == text.size or is_gap(text, result))
+  claim every at in from..result { not is_gap(text, at) }
+
+  var gap = from
+  while gap < text.size and text[gap] != '<' and not is_space_at(text, gap) { gap += 1 }
+  gap
 }
 
 pub fn word_runs_on_to_at_sign(text: Str, from: Size) -> Bool {
