@@ -11,17 +11,17 @@ It's written in Stet, whose pages are experimental, and has been tried only in C
     stet test --thorough --scripts   # runs the tests
     stet release                     # writes the site to site/dist
 
-## A link in a sentence
+## A link in a message
 
-If what's pasted isn't a web address as it stands, the page looks for a link in it.
+What's pasted is searched as a message if it isn't a web address as it stands. It's also searched if it has white space or `<` inside it and a link begins anywhere after that, unless its first word has a scheme other than http or https. The first word ends at that white space or `<`. Spaces, brackets or quotes that are ignored round an address aren't inside it.
 
-- The link begins at the first `http://` or `https://`, in any case, that comes straight after white space, `<`, `(`, `"` or `“`. White space is Unicode's, so it includes line breaks and no-break spaces.
-- It ends before the next white space, `<`, `>`, `"` or `”`, or with the text. Any run of `.,;:!?)` at its end is left out.
+- The link begins at the first `http://` or `https://`, in any case, that comes straight after white space, `<`, `(`, `[`, `"` or `“`. White space is Unicode's, so it includes line breaks and no-break spaces.
+- It ends before the next white space, `<`, `>`, `"` or `”`, or with the text. One that begins after `[` ends before `]` at the latest. Any run of `.,;:!?)` at its end is left out.
 - It's laid out and peeled as if it had been pasted by itself, and the text round it is shown as ignored. The summary and the report say that it was picked out.
-- If another link begins in the same way after its end, even the same link again, no host is named. All of the text is shown as ignored, and the page asks for one link at a time.
+- If another link begins in the same way, even inside the first or the same link again, no host is named. An http or https address at the start of the message counts as a link, however its slashes are spelled. All of the text is shown as ignored, and the page asks for one link at a time.
 - A link isn't picked out if an at sign or `%40` follows it in the same word. Nor is it if it has no path, query or fragment, and an at sign follows it, however far on, before any `/`, `\`, `?` or `#`. A click on `https://bank.example @evil.example/` contacts evil.example, and nothing tells that from an honest `https://a.example or ann@b.example`. So no host is named, all of the text is shown as ignored, and the page asks for the link by itself.
 
-Text that gets any other verdict isn't searched, and nor is a peeled layer.
+A peeled layer is never searched.
 
 ## The kinds of layer
 
@@ -46,12 +46,13 @@ The proofs are about the values that the page is given to draw. For every rule, 
 - Proved: the paste handler passes on exactly the pasted text, unless that's blank.
 - Only tested: that this text then replaces the old link and its layers, and that the browser doesn't also put it into the field.
 
-**A link that's picked out gets the same host, parts and layers as when it's pasted by itself.** Here a link is just what "A link in a sentence" says it is. So one that comes straight after `[` or `'` isn't counted, and what's picked out may be only the start of what the sender wrote.
+**A link that's picked out gets the same host, parts and layers as when it's pasted by itself.** Here a link is just what "A link in a message" says it is. So one that comes straight after `=` or `'` isn't counted, and what's picked out may be only the start of what the sender wrote.
 - Proved: it's the only link in the text, it begins and ends where those rules say, and it's laid out from its own text alone. A second link is reported exactly when there is one, and then no host is named. A lone link is picked out unless an at sign follows it as those rules say, and then no host is named.
 - Only tested: that it isn't searched again when it's pasted by itself.
 
-**Text that names a first host as it stands still names that host.**
-- Proved: text is read whole unless it gets "This isn't a web address" and has a link in it. A peeled layer is always read whole.
+**A link pasted by itself, with no white space or `<` inside it, is read whole. Words that a link follows aren't.**
+- Proved: text is read whole exactly when it has no link or isn't a message, as "A link in a message" says. So an address with no white space or `<` inside it is never searched. A peeled layer is always read whole.
+- Only tested: which first words have another scheme, and so are left unsearched.
 
 **Text before the at sign in the host section is never presented as the host.**
 - Proved, of every address: the host and port hold no at sign. The host section ends at the first `/`, `?` or `#` (or `\` in a web address), and nothing before it can swallow an at sign. So whatever is planted between a leading `https://` or `http://` and an at sign comes before the host.
@@ -72,7 +73,7 @@ The proofs are about the values that the page is given to draw. For every rule, 
 - Proved: no piece of such text is colored as a user name, password, host or port.
 - Only tested: which texts get that verdict, and that their parameters can still be peeled.
 
-**No nested host is named from text that dot segments remove.** In `/https://bank.example/../evil.example`, the `..` removes the segment that holds bank.example. So that address isn't opened, no host is named for it or for any inside it, and its plate says why. This holds however the address and the dots are spelled, and in the paths of nested addresses too. In a sentence, though, a final `..` isn't part of the link, and removes nothing. The pieces stay as written, and only the note gives the path that results. Dot segments that leave the host's segment in place change nothing.
+**No nested host is named from text that dot segments remove.** In `/https://bank.example/../evil.example`, the `..` removes the segment that holds bank.example. So that address isn't opened, no host is named for it or for any inside it, and its plate says why. This holds however the address and the dots are spelled, and in the paths of nested addresses too. In a message, though, a final `..` isn't part of the link, and removes nothing. The pieces stay as written, and only the note gives the path that results. Dot segments that leave the host's segment in place change nothing.
 - Proved: a segment counts as removed exactly when it's a dot segment or the later ones climb out of it. No address is opened if any of its host counts as removed.
 - Only tested: recognizing dot segments, and following the removed text into the pieces, their layers and the addresses inside them.
 
@@ -119,10 +120,11 @@ Three scripts compare the built page with Chromium's own parser:
 - Proofpoint's hosts count under any scheme or port and however they're spelled, even with a final dot, but their subdomains don't. Its paths count only as they're written, so `/x/../v2/url` doesn't.
 - In v3, a missing `!` counts as damage, and so does another v3 link inside with its `__;` unescaped. A `__;` in the fragment is ignored. Two stars before any character that marks no run are two single stars. If dot segments remove the bytes, each segment with a star counts as removed.
 - Text with no scheme is read as an address bar would read it. Spaces, brackets or quotes round a link are shown as ignored.
-- A link that's wrapped over lines has to be pasted by itself. In a sentence it ends at the first line break, which may be before its real host.
+- A link that's wrapped over lines has to be pasted by itself. In a message it ends at the first line break, which may be before its real host.
 - White space still ends a link that has a path, so an address inside it may be cut short. `see https://t.example/?u=https://bank.example @evil.example` names bank.example for `u`. So does a quote in place of that space, if the at sign is spelled some other way than `@` or `%40`, such as `%2540`.
-- A leading `Link:` is still a scheme, so `Link: https://a.example` is taken for a link to an app. So is one word on the line above a link, unless it ends in something like a comma.
-- A message that reads as an address keeps that reading. `Ask ann@b.example? https://a.example` names b.example, and one that begins with a link is all taken for that link.
+- A leading `Link:` is still a scheme, so `Link: https://a.example` is taken for a link to an app.
+- A link with no scheme, or one that's wrapped just before a nested link, may be taken for a message. `t.example/?q=see https://b.example` names b.example, and `https://t.example/?u=` with `https://b.example` on the next line counts as two links.
+- A message that begins with its only link is all taken for that link.
 - The notes are about the link that's picked out. An invisible character in the text round it gets its sign, but no warning.
 - A link can't be pasted in two halves. Typing, or dragging text into the field, edits the link that's there. Editing the field closes what was peeled, and the browser turns its carriage returns into line feeds.
 - Browsers differ on odd hosts. The page names some international ones that Chromium refuses, such as those with a misplaced joiner, or with letters of both directions in one label. It calls a host broken if it has a space, or an international label of over 63 characters, which Chromium may still parse.

@@ -11,7 +11,8 @@ const links = {
   megabyte: `https://a.example/#${"QUJD".repeat(250_000)}`,
   user: `https://${many(10_000, (at) => String.fromCodePoint(0x4e00 + at))}.example@a.example/`,
   message: `${"Is this safe, or not? ".repeat(25_000)}https://a.example ${"Thanks (http). ".repeat(30_000)}`,
-  pickedOut: `see https://a.example/${"(https://b".repeat(200)}#${"QUJD".repeat(200_000)}${".".repeat(200_000)}`,
+  readsAsAddress: `ann@b.example/${"é".repeat(250_000)} [https://a.example] ${"Thanks. ".repeat(60_000)}`,
+  pickedOut: `see https://a.example/${"=https://b".repeat(200)}#${"QUJD".repeat(200_000)}${".".repeat(200_000)}`,
 };
 
 // Each of these is about a megabyte, and comes with the place of the piece that opens it.

@@ -1,11 +1,11 @@
-// What's pasted is read as an address. If it isn't one, a link may be picked out of it.
+// What's pasted is read as an address. If it's a message, a link may be picked out of it.
 import ./address { split }
 import ./destination { Destination }
 import ./pieces { rejoined }
 import ./scheme { Scheme, scheme_size }
 import ./sentence {
   has_at_sign_in_section, has_at_sign_in_word, has_no_start, is_end, is_start, has_start_after_gap,
-  next_gap, link_end, link_start, section_runs_on_to_at_sign, word_runs_on_to_at_sign,
+  is_gap, next_gap, link_end, link_start, section_runs_on_to_at_sign, word_runs_on_to_at_sign,
 }
 import ./specimen { Specimen }
 
@@ -31,6 +31,8 @@ pub type Paste {
     is_first_link(@text, @before.size, @text.size - @after.size)
       and has_no_start(@text, @before.size + 1, @text.size)
   }
+  // An address that the message begins with isn't passed over for a later link.
+  claim if @reading == :picked_out { split(@text).kind() is not (:http | :https) }
   // No host is named from a link whose host section runs on to an at sign.
   claim if @reading == :picked_out and has_at_sign_in_section(@text, @text.size - @after.size) {
     (@specimen.address.path + @specimen.address.query + @specimen.address.fragment).size > 0
@@ -54,32 +56,33 @@ spec fn is_cut_off(text: Str, start: Size, end: Size) -> Bool {
 
 pub fn Paste.new(text: Str) -> Paste {
   claim result.text == text
-
-  // Text with any other verdict, or with no link, is read whole.
-  spec is_address = Destination.of(split(text)) != :nowhere(:not_an_address)
-  claim if is_address or has_no_start(text, 0, text.size) { result.reading == :whole }
-
-  // Words aren't read as an address if a link follows them, unless the first has another scheme.
-  spec first_word = split(text).before.size
-  claim if result.reading == :whole and has_start_after_gap(text, first_word) {
-    has_other_scheme(text, first_word)
-  }
-
-  // Otherwise a second link is reported, and a lone one is picked out unless an at sign follows it.
-  claim every start: Size, end: Size {
-    if not is_address and is_first_link(text, start, end) {
-      (result.reading == :several_links) == not has_no_start(text, end, text.size)
-        and result.reading != :whole
-        and (result.reading != :unclear_end or is_cut_off(text, start, end))
-    }
-  }
+  claim (result.reading == :whole)
+    == (not is_message(Specimen(text)) or has_no_start(text, 0, text.size))
+  claim result.reading == :whole or pick_out(Specimen(text)) == result
 
   specimen = Specimen(text)
-  if specimen.destination == :nowhere(:not_an_address) and pick_out(text) is some(paste) {
-    return paste
+  if is_message(specimen) and pick_out(specimen) is some(paste) { return paste }
+  Paste { text, reading: :whole, specimen }
+}
+
+fn is_message(whole: Specimen) -> Bool {
+  // Words aren't read as an address if a link follows them, unless the first has another scheme.
+  spec is_address = whole.destination != :nowhere(:not_an_address)
+  spec first = whole.address.before.size
+  claim result
+    == (not is_address
+      or (has_start_after_gap(whole.text, first) and not has_other_scheme(whole.text, first)))
+
+  // An address with no white space or `<` inside it is never searched.
+  claim if result and is_address {
+    any at in first..whole.text.size - whole.address.after.size { is_gap(whole.text, at) }
   }
 
-  Paste { text, reading: :whole, specimen }
+  if whole.destination == :nowhere(:not_an_address) { return true }
+
+  start = whole.address.before.size
+  link_start(whole.text, next_gap(whole.text, start)) is not none
+    and not has_other_scheme(whole.text, start)
 }
 
 // The word is read by itself, since a scheme would run on over a line break into the next one.
@@ -88,12 +91,30 @@ fn has_other_scheme(text: Str, start: Size) -> Bool {
   Scheme.read(word[..scheme_size(word)]) is not (:missing | :http | :https)
 }
 
-fn pick_out(text: Str) -> Paste? {
+fn pick_out(whole: Specimen) -> Paste? {
+  claim (result is none) == has_no_start(whole.text, 0, whole.text.size)
+  claim if result is some(paste) { paste.text == whole.text and paste.reading != :whole }
+
+  // A second link is reported, and a lone one is picked out unless an at sign follows it.
+  claim every start: Size, end: Size {
+    if result is some(paste) and is_first_link(whole.text, start, end) {
+      (paste.reading == :several_links)
+          == (whole.address.kind() is :http | :https
+            or not has_no_start(whole.text, start + 1, whole.text.size))
+        and (paste.reading != :unclear_end or is_cut_off(whole.text, start, end))
+    }
+  }
+
+  text = whole.text
   start = try link_start(text, 0)
-  end = link_end(text, start)
-  if link_start(text, end) is not none { return all_ignored(text, :several_links) }
+
+  // A web address at the start is a link too, however its slashes are spelled.
+  if whole.address.kind() is :http | :https or link_start(text, start + 1) is not none {
+    return all_ignored(text, :several_links)
+  }
 
   // In `https://bank.example"@a.example`, what comes before the quote is only a user name.
+  end = link_end(text, start)
   specimen = Specimen(text[start..end])
   is_open = specimen.address.path + specimen.address.query + specimen.address.fragment == ""
   if word_runs_on_to_at_sign(text, end) or (is_open and section_runs_on_to_at_sign(text, end)) {

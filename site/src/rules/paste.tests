@@ -5,13 +5,21 @@ fn cuts(text: Str) -> Text {
   "{paste.reading.name}: {paste.before}|{paste.specimen.text}|{paste.after}"
 }
 
-test "a link is picked out of text that isn't an address" {
+test "a link is picked out of a message" {
   (before, link, after) = each(
     ("Reset password<", "HTTPS://A.example:8443/r", ">."),
     ("[Reset](", "https://a.example/r", ")."),
     ("Try ", "https://a.example", "."),
     ("see ", "https://t.example/?u=https://b.example", ""),
-    ("see ", "https://a.example/(https://b.example", ") or www.c.example"),
+    ("see ", "https://a.example/(b.example", ") or www.c.example"),
+    ("[", "https://a.example/x", "]"),
+    ("b.example/ see ", "https://a.example", ""),
+    ("Ask ann@b.example? ", "https://a.example", ""),
+    ("ann@b.example<", "https://a.example", ">"),
+    ("Hello\n", "https://a.example", ""),
+    ("Hello\nLink: ", "https://a.example", ""),
+    ("localhost:3000 sends me to ", "https://a.example", ""),
+    ("/see ", "https://a.example", ""),
     ("ann@b.example wrote “", "https://a.example/", "” to bob@c.example"),
     ("Hi,\r\n", "https://a.example/wrapped", "\r\nover/lines"),
     ("see ", "https://", "..."),
@@ -21,24 +29,37 @@ test "a link is picked out of text that isn't an address" {
 }
 
 test "a second link leaves nothing to name, even if it's the same" {
-  text = "see https://a.example/?u=//c.example/{each(" or ", ".\n", "<", "\"", " (")}"
-    + each("HTTP://b.example", "https://a.example/?u=//c.example/")
+  text =
+    "see https://a.example/?u=//c.example/{each(" or ", ".\n", "<", "\"", " (", "(", "[", "“")}"
+      + each("HTTP://b.example", "https://a.example/?u=//c.example/")
   expect cuts(text) == "several_links: {text}||" and all_hosts_inside(text).is_empty()
 }
 
-test "text with no link, or with any other verdict, is read whole" {
+test "a web address at the start of a message is one of its links" {
+  first = each(
+    "https://a.example/x",
+    "HTTP://a.example",
+    `https:\\a.example`,
+    "ht\ntps:a.example",
+    "https:",
+  )
+  (before, after) = each(("", ""), ("\u{200b}", ""), ("'", "'"), ("<", ">"))
+  text = "{before}{first} or https://b.example/y{after}"
+  expect cuts(text) == "several_links: {text}||"
+}
+
+test "text with no link after its first word, or with another scheme, is read whole" {
   text = each(
     "",
     "see www.t.example/?u=https://b.example",
     "https://a.example/my file.pdf",
-    "https://a.example/x or https://b.example/y",
-    "https://a.example or https://b.example",
+    "https://a.example/(https://b.example) c.pdf",
+    "https://a.example/ ?u=https://b.example",
     "<https://a.example>",
-    "b.example/ see https://a.example",
-    "Ask ann@b.example? https://a.example",
+    "\u{200b} ( https://a.example/[https://b.example] )\n",
     "Link: https://a.example",
-    "Hello\nhttps://a.example",
-    "/see https://a.example",
+    "<Link:\nhttps://a.example>",
+    "ftp://a.example https://b.example",
   )
 
   expect cuts(text) == "whole: |{text}|"
@@ -105,6 +126,8 @@ table Bit       | text: Str {
   greater_than  | ">"
   opening       | "("
   closing       | ")"
+  left_bracket  | "["
+  right_bracket | "]"
   quote         | "\""
   opening_quote | "“"
   closing_quote | "”"
@@ -116,16 +139,17 @@ type Bits = List<Bit> where it.size <= 8
 
 // This is the model, which goes through the text once, a character at a time.
 fn modeled_cuts(text: Str) -> Text {
-  var before = "", link = "", after = "", link_count = 0, previous: Char = 'x'
+  var before = "", link = "", after = "", link_count = 0, previous: Char = ' '
   chars = text.char_list()
   for at, c in chars {
     ahead = Text.from_chars(chars[at..]).lower_ascii()
-    is_start = " \n\u{3000}<(\"“".chars.has(previous)
+    is_start = " \n\u{3000}<([\"“".chars.has(previous)
       and (ahead.starts_with("http://") or ahead.starts_with("https://"))
-    if is_start and (link_count == 0 or not after.is_empty()) { link_count += 1 }
+    if is_start { link_count += 1 }
+    is_stop = " \n\u{3000}<>\"”".chars.has(c) or (c == ']' and before.ends_with("["))
     if link_count == 0 {
       before.push_char(c)
-    } else if after.is_empty() and not " \n\u{3000}<>\"”".chars.has(c) {
+    } else if after.is_empty() and not is_stop {
       link.push_char(c)
     } else {
       after.push_char(c)
@@ -151,14 +175,24 @@ fn modeled_cuts(text: Str) -> Text {
   "picked_out: {before}|{link}|{after}"
 }
 
+// No text that's drawn has a margin at its start, or any scheme but http or https in its first
+// word.
+fn is_modeled_as_message(text: Str) -> Bool {
+  if Specimen(text).destination == :nowhere(:not_an_address) { return true }
+
+  spaced = text.lower_ascii().replace("\n", " ").replace("\u{3000}", " ").replace("<", " ")
+  later = spaced.cut(' ').1 else return false
+  " ([\"“".char_list().any(c => " {later}".contains("{c}http"))
+}
+
 test "any sentence is cut as the model cuts it" (first: Bits, rest: Bits) {
   set_time_limit(120s)
-  text = "a b,"
+  text = each("a b,", "ann@e.example/", "https://e.example")
     + first.map(bit => bit.text).join("")
     + each("", " https://d.example")
     + rest.map(bit => bit.text).join("")
-  is_searched = Specimen(text).destination == :nowhere(:not_an_address)
-  expect cuts(text) == if is_searched { modeled_cuts(text) } else { "whole: |{text}|" }
+  expect cuts(text)
+    == if is_modeled_as_message(text) { modeled_cuts(text) } else { "whole: |{text}|" }
 }
 
 type Scraps = List<Scrap> where it.size <= 8

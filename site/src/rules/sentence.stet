@@ -23,11 +23,14 @@ pub spec fn is_start(text: [u8], at: Int) -> Bool {
 }
 
 spec fn is_opening(text: [u8], at: Int) -> Bool {
-  code_at(text, at) is some(code) and (is_white_space(code) or code is '<' | '(' | '"' | '“')
+  code_at(text, at) is some(code) and (is_white_space(code) or code is '<' | '(' | '[' | '"' | '“')
 }
 
-spec fn is_stop(text: [u8], at: Int) -> Bool {
-  code_at(text, at) is some(code) and (is_white_space(code) or code is '<' | '>' | '"' | '”')
+spec fn is_stop(text: [u8], start: Int, at: Int) -> Bool {
+  code_at(text, at) is some(code)
+    and (is_white_space(code)
+      or code is '<' | '>' | '"' | '”'
+      or (code == ']' and text.get(start - 1) == '['))
 }
 
 pub spec fn is_gap(text: [u8], at: Int) -> Bool {
@@ -49,8 +52,8 @@ pub spec fn is_end(text: [u8], start: Int, end: Int) -> Bool {
   0 <= start <= end <= text.size
     and (end == start or not is_closing_mark(text[end - 1]))
     and any stop in end..=text.size {
-      (stop == text.size or is_stop(text, stop))
-        and (every at in start..stop { not is_stop(text, at) })
+      (stop == text.size or is_stop(text, start, stop))
+        and (every at in start..stop { not is_stop(text, start, at) })
         and every at in end..stop { is_closing_mark(text[at]) }
     }
 }
@@ -84,14 +87,15 @@ fn begins_link(text: Str, at: Int) -> Bool {
   }
 
   var before = text[..at]
-  before.next_back() is some(c) and (c.is_space() or c is '<' | '(' | '"' | '“')
+  before.next_back() is some(c) and (c.is_space() or c is '<' | '(' | '[' | '"' | '“')
 }
 
-// Says whether the character that begins at this byte is one that no link runs past.
-fn stops_link(text: Str, at: Int) -> Bool {
-  claim result == is_stop(text, at)
+// Says whether the character that begins at this byte ends the link that begins at `start`.
+fn stops_link(text: Str, start: Size, at: Int) -> Bool {
+  claim result == is_stop(text, start, at)
 
-  text.bytes.decode_char(at) is some((c, _)) and (c.is_space() or c is '<' | '>' | '"' | '”')
+  (c, _) = text.bytes.decode_char(at) else return false
+  c.is_space() or c is '<' | '>' | '"' | '”' or (c == ']' and text.get(start - 1) == '[')
 }
 
 // Returns where the first link at or after `from` begins.
@@ -111,7 +115,7 @@ pub fn link_end(text: Str, start: Size) -> Size {
   claim is_end(text, start, result)
 
   var stop = start
-  while stop < text.size and not stops_link(text, stop) { stop += 1 }
+  while stop < text.size and not stops_link(text, start, stop) { stop += 1 }
   start + text[start..stop].trim_end_chars(closing_marks).size
 }
 

@@ -63,7 +63,7 @@ test "warnings are repeated beside the host, and a look-alike spelling isn't" {
 const host_section = ".piece.part-user, .piece.part-password, .piece.part-host, .piece.part-port"
 
 test "text that isn't an address has no user name, host or port" {
-  text = each("see www.a.example/x please", "[https://evil.example].", "ask ann:x@a.example now")
+  text = each("see www.a.example/x please", "\{https://evil.example}.", "ask ann:x@a.example now")
   tab = open_with(text)
   expect tab.is_visible("This isn’t a web address")
   expect tab.count(css(host_section)) == 0 and tab.count(css(".note")) == 0

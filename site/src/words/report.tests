@@ -1,5 +1,6 @@
 import ../rules/paste { Paste }
 import ../rules/samples { Scrap, fully_peeled, text_of }
+import ../rules/sentence { link_start }
 
 test "any text can be peeled and written up, with no invisible character left" (
   scraps: List<Scrap>,
@@ -49,7 +50,8 @@ fn full_report(text: Str) -> List<Text> {
 }
 
 // Returns a copy of the link with a line break in it, if that does more than add a note. A link
-// in other text is left out, since there a line break begins or ends one.
+// in other text is left out, since there a line break begins or ends one. So is a break that a link
+// begins after, which makes a message.
 fn misread_wrapping(link: Str) -> Text? {
   if Paste(link).reading != :whole { return none }
 
@@ -58,7 +60,8 @@ fn misread_wrapping(link: Str) -> Text? {
   for count in 0..=link.char_count() {
     first_line = link.first_chars(count)
     wrapped = "{first_line}\r\n{link[first_line.size..]}"
-    if is_searched and Paste(wrapped).reading != :whole { continue }
+    may_be_message = is_searched or link_start(wrapped, first_line.size) is not none
+    if may_be_message and Paste(wrapped).reading != :whole { continue }
     lines = full_report(wrapped).filter(line => not line.contains("There are line breaks"))
     if lines != expected { return wrapped }
   }
