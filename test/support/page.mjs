@@ -10,17 +10,19 @@ const mediaTypes = { ".html": "text/html", ".js": "text/javascript", ".css": "te
 
 // Calls `use` with a function that enters texts in the page, and returns what it drew for each. Given
 // a piece's place too, it clicks that piece until nothing more comes off. A second function asks
-// Chromium's parser about a text.
+// Chromium's parser about a text. Last comes the tab, for a script that drives it by itself.
 export async function withPage(use) {
   const server = await serve(process.env.SITE);
   const profile = await mkdtemp(join(tmpdir(), "anatomy-"));
   const chromium = launch(profile);
   const send = connect(chromium);
   try {
-    const run = await openTab(send, `http://127.0.0.1:${server.address().port}/`);
+    const tab = await openTab(send, `http://127.0.0.1:${server.address().port}/`);
+    const { run } = tab;
     await use(
       (texts, place) => run(`(${enterEach})(${JSON.stringify(texts)}, ${place})`),
       (text) => run(`(${parse})(${JSON.stringify(text)})`),
+      tab,
     );
   } finally {
     send("Browser.close");
@@ -119,7 +121,7 @@ function connect(chromium) {
     });
 }
 
-// Returns a function that runs JavaScript in the tab.
+// Returns functions that run JavaScript in the tab, and send it a DevTools command.
 async function openTab(send, url) {
   const { targetId } = await send("Target.createTarget", { url });
   const { sessionId } = await send("Target.attachToTarget", { targetId, flatten: true });
@@ -128,8 +130,9 @@ async function openTab(send, url) {
     if (reply?.exceptionDetails) throw new Error(reply.exceptionDetails.exception.description);
     return reply?.result.value;
   };
+  const command = (method, params) => send(method, params, sessionId);
   for (let tries = 0; tries < 600; tries++) {
-    if (await run(`document.querySelector(".piece") !== null`)) return run;
+    if (await run(`document.querySelector(".piece") !== null`)) return { run, command };
     await new Promise((resolve) => setTimeout(resolve, 100));
   }
   throw new Error("The page didn't load.");
