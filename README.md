@@ -2,7 +2,7 @@
 
 A page that takes a link apart without opening it, and says which host a click would contact first.
 
-Paste a link, or a message with one in it, anywhere on the page, or pick an example. Its scheme, user name, host, port, path, query and fragment are colored and labeled. Click a parameter, or an encoded piece of the path or fragment, to peel off one layer of percent encoding, Base64 or Proofpoint's wrapping. If that uncovers another address, it's laid out below and can be peeled in its turn. Numbered notes explain names planted before an at sign, international and look-alike hosts, disguised IP addresses, dot segments, repeated parameters and invisible characters. The summary at the top has the first host, which breaks only at its dots unless one label is too wide, and a tree of the nested ones, with the titles of their warnings. "Copy a report" writes up what you've uncovered, for a ticket.
+Paste or drop a link, or a message with one in it, anywhere on the page, or pick an example. Its scheme, user name, host, port, path, query and fragment are colored and labeled. Click a parameter, or an encoded piece of the path or fragment, to peel off one layer of percent encoding, Base64 or Proofpoint's wrapping. If that uncovers another address, it's laid out below and can be peeled in its turn. Numbered notes explain names planted before an at sign, international and look-alike hosts, disguised IP addresses, dot segments, repeated parameters and invisible characters. The summary at the top has the first host, which breaks only at its dots unless one label is too wide, and a tree of the nested ones, with the titles of their warnings. "Copy a report" writes up what you've uncovered, for a ticket.
 
 It's written in Stet, whose pages are experimental, and has been tried only in Chromium. There's no server. The tests need Node 22.15 or later, and Chromium.
 
@@ -42,9 +42,9 @@ The proofs are about the values that the page is given to draw. For every rule, 
 - Proved: this holds for any text, counting what's shown as ignored. A nested address's pieces join into the layer that it was read from. The pieces of each color join into that part of the address, so a host always gets its piece.
 - Only tested: where the user name gives way to the password, where a path or a fragment is cut into pieces, and that selecting the pieces gives the link.
 
-**A paste replaces the whole link and closes what was peeled,** in the field or outside it, wherever the caret is and whatever is selected. A paste of white space alone changes nothing.
+**A paste or a drop replaces the whole link and closes what was peeled,** anywhere in the window, wherever the caret is and whatever is selected. White space alone changes nothing, and nor does a drop with no text, such as a file.
 - Proved: the paste handler passes on exactly the pasted text, unless that's blank.
-- Only tested: that this text then replaces the old link and its layers, and that the browser doesn't also put it into the field.
+- Only tested: that a drop is taken in the same way, that the text then replaces the old link and its layers, and that the browser doesn't also put it into the field.
 
 **A link that's picked out gets the same host, parts and layers as when it's pasted by itself.** Here a link is just what "A link in a message" says it is. So one that comes straight after `=` or `'` isn't counted, and what's picked out may be only the start of what the sender wrote.
 - Proved: it's the only link in the text, it begins and ends where those rules say, and it's laid out from its own text alone. A second link is reported exactly when there is one, and then no host is named. A lone link is picked out unless an at sign follows it as those rules say, and then no host is named.
@@ -96,7 +96,7 @@ The proofs are about the values that the page is given to draw. For every rule, 
 **No peeling changes the first host.**
 - Proved: peeling, putting back and closing leave the pasted address as it was.
 
-**A link is never sent, loaded, saved or made clickable.** package.stet denies the page's code the network, navigation, links and storage, and the compiler checks that.
+**Nothing that's pasted or dropped is ever opened, sent, saved or made clickable.** package.stet denies the page's code the network, navigation, links and storage, and the compiler checks that. That the browser doesn't open a drop by itself is only tested, by test/drops.mjs. The page can stop that only once its script has loaded.
 
 Three scripts compare the built page with Chromium's own parser:
 - test/against_chromium.mjs compares the host and port of 6,000 awkward links, and of some hundreds in sentences.
@@ -126,12 +126,13 @@ Three scripts compare the built page with Chromium's own parser:
 - A link with no scheme, or one that's wrapped just before a nested link, may be taken for a message. `t.example/?q=see https://b.example` names b.example, and `https://t.example/?u=` with `https://b.example` on the next line counts as two links.
 - A message that begins with its only link is all taken for that link.
 - The notes are about the link that's picked out. An invisible character in the text round it gets its sign, but no warning.
-- A link can't be pasted in two halves. Typing, or dragging text into the field, edits the link that's there. Editing the field closes what was peeled, and the browser turns its carriage returns into line feeds.
+- Only the words of a rich-text link are read, and not its target.
+- A link can't be pasted in two halves. Typing edits the link that's there. Editing the field closes what was peeled, and the browser turns its carriage returns into line feeds.
 - Browsers differ on odd hosts. The page names some international ones that Chromium refuses, such as those with a misplaced joiner, or with letters of both directions in one label. It calls a host broken if it has a space, or an international label of over 63 characters, which Chromium may still parse.
 - The list of look-alike letters is short. A link with no warning isn't thereby safe.
 
 ## The code
 
-In site/src/, rules/ splits, reads and peels addresses, notes/ and words/ put the results into sentences, bench.stet has the state, and views/ draws it.
+In site/src/, rules/ splits, reads and peels addresses, notes/ and words/ put the results into sentences, bench.stet has the state, views/ draws it, and drops.stet hears what's dropped.
 
-It uses Stet's look, icons, toasts and tree view. It leaves out data_table, since parameters are shown in place and mustn't be sorted; code_view, whose tokens can't be labeled or clicked; and tooltips, since every label is always in view.
+It uses Stet's look, icons, toasts and tree view. It leaves out data_table, since parameters are shown in place and mustn't be sorted; code_view, whose tokens can't be labeled or clicked; tooltips, since every label is always in view; and uploads, whose drop zone takes only files.

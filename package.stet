@@ -4,6 +4,8 @@ stet 56 sha384:658c0ceddce032c2ec93ad0d6c2df790ca35b82e3f3ce2910de0543e517042ed5
 limits site
   may connect to self
   // A pasted link is never sent, loaded, made clickable or saved.
-  nobody may use Http, Nav, Dom.load, Dom.link, Storage
+  nobody may use Http, Nav, Dom.load, Dom.link, Storage, browser.Network, browser.Navigation
+  // Only the code that takes drops has the run of the window.
+  only site/src/drops may use browser.Page
 
 ui site/

@@ -1,5 +1,6 @@
 import widgets/toasts
 import ./bench
+import ./drops
 import ./rules/dissection { Dissection }
 import ./views/intake { Intake }
 import ./views/legend { Legend }
@@ -10,8 +11,6 @@ import ./views/plates { PastedPlate, PeeledPlate }
 // Every peel goes through `bench.peel`, which takes off one layer at most.
 claim never uses Dissection.peel except [bench.peel]
 
-// A paste replaces the whole link. If it were added to the old one, the page could go on naming
-// that one's host.
 fn paste(event: TextEvent) {
   claim if event.text.is_blank() {
     bench.examine never called
@@ -20,13 +19,11 @@ fn paste(event: TextEvent) {
   }
 
   event.prevent_default()
-  if event.text.is_blank() { return }
-  bench.examine(event.text)
-  Window.scroll_to("top")
+  bench.receive(event.text)
 }
 
 view Page() {
-  <main id="top" on.paste={paste(event)}>
+  <main id="top" on.paste={paste(event)} on.mount={drops.take_all()}>
     <header>
       <h1>"Web Address Anatomy"</h1>
       <p>"Take a link apart without opening it. What you paste never leaves this page."</p>

@@ -105,6 +105,15 @@ test "any paste replaces the link and closes its plates, unless it's blank" {
   }
 }
 
+test "a dropped file is kept from the browser, and changes nothing" {
+  tab = open_with("https://a.example/?q=%41")
+  tab.click(piece("?q=%41"))
+  before = tab.screen()
+  tab.add_file("link.txt", "text/plain", "https://evil.example/".bytes)
+  tab.drop_files(each(field, css("h1")), ["link.txt"])
+  expect tab.screen() == before and tab.value(field) == "https://a.example/?q=%41"
+}
+
 test "a link isn't kept after a reload" {
   tab = open_with("https://secret.example/")
   tab.reload()

@@ -11,6 +11,20 @@ pub live uncovered = findings_in(@current)
 // A new text starts with every layer on.
 pub fn examine(text: Str) { @current = Dissection(text) }
 
+// A paste or a drop replaces the whole link. If it were added to the old one, the page could go on
+// naming that one's host.
+pub fn receive(text: Str) {
+  claim if text.is_blank() {
+    examine never called
+  } else {
+    examine(text: text) called and examine.calls.size == 1
+  }
+
+  if text.is_blank() { return }
+  examine(text)
+  Window.scroll_to("top")
+}
+
 pub fn peel(route: Route) {
   claim Dissection.peel(route: route) called and Dissection.peel.calls.size == 1
 
