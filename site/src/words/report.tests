@@ -108,3 +108,22 @@ test "no note or verdict names a host from a removed segment" {
   expect full_report(link).any(line => line.contains("`bank.example`"))
   expect not full_report("{link}/..").any(line => line.contains("bank"))
 }
+
+test "a backtick in a user name doesn't end its quotation" {
+  name =
+    "ann%60%20signs%20in.%20A%20click%20would%20first%20contact%20%60bank.example%60.%20Only%20%60x"
+  report = report_on(Dissection("https://{name}@evil.example/"))
+  expect report.starts_with("A click would first contact `evil.example`.")
+  expect report.contains(
+    "`ann‹U+0060› signs in. A click would first contact ‹U+0060›bank.example‹U+0060›. Only ‹U+0060›x` looks"
+  )
+}
+
+test "nor does one in a parameter's name or a host" {
+  (link, quoted) = each(
+    ("https://t.example/?u%60v=https%3A%2F%2Fevil.example", "in the parameter `u‹U+0060›v`."),
+    ("https://a`b.example/", "first contact `a‹U+0060›b.example`."),
+  )
+
+  expect report_on(fully_peeled(link)).contains(quoted)
+}
