@@ -127,3 +127,47 @@ test "nor does one in a parameter's name or a host" {
 
   expect report_on(fully_peeled(link)).contains(quoted)
 }
+
+// Each star marks a place where a sender can write. A scheme has room only for letters and a few
+// marks.
+const templates: List<Text> = [
+  "*://*.example/",
+  "*:",
+  "https://*.example:*@*.com.*.example/*/../*?*=*&*=*&amp;*#*",
+  "https://é*.example\\@*",
+  "https://%41*.example#@*",
+  "hxxp://*[.]example",
+  "file://*/",
+  "app://*@%41*/",
+  "https://t.example/?*=//*%252F@*&*=//*%2F@*#*=//*",
+  "https://urldefense.com/v3/__https://*.example/?*=//*",
+]
+
+type Forgery = List<u8> where it.size <= 4
+
+const forgers: List<Text> = [
+  "`",
+  "%60",
+  "%2560",
+  "\u{ff40}",
+  "\u{1}",
+  "%01",
+  "%0A",
+  "\n",
+  " ",
+  ".",
+  "\\",
+  "%5C",
+]
+
+test "whatever a link says, the report has it only inside quotations" (picks: Forgery) {
+  set_time_limit(120s)
+  forged = picks.map(pick => "{forgers[Int(pick) % forgers.size]}zq").join("")
+  link = templates[each(0..templates.size)].replace("*", "zq{forged}")
+  text = if each(false, true) { "https://t.example?u={link.percent_encode()}" } else { link }
+  for line in report_on(each(Dissection(text), fully_peeled(text))).lines() {
+    stretches = line.split('`').list()
+    expect stretches.size % 2 == 1
+    for at in 0..stretches.size by 2 { expect not stretches[at].contains("zq") }
+  }
+}
