@@ -96,6 +96,9 @@ The proofs are about the values that the page is given to draw. For every rule, 
 **No peeling changes the first host.**
 - Proved: peeling, putting back and closing leave the pasted address as it was.
 
+**A link can't write its own sentences into the report.** Whatever the report takes from a link, even an app's scheme, is between backticks, and a backtick in it is written `‹U+0060›`. A port is given as a plain number.
+- Only tested: all of this. A character that merely looks like a backtick is left as it is.
+
 **Nothing that's pasted or dropped is ever opened, sent, saved or made clickable.** package.stet denies the page's code the network, navigation, links and storage, and the compiler checks that. That the browser doesn't open a drop by itself is only tested, by test/drops.mjs. The page can stop that only once its script has loaded.
 
 Three scripts compare the built page with Chromium's own parser:

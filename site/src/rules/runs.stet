@@ -51,6 +51,8 @@ pub fn is_invisible(c: Char) -> Bool {
 
 pub fn code_of(c: Char) -> Text { "U+{Int(c).hex(4).upper_ascii()}" }
 
+pub fn code_sign(c: Char) -> Text { "‹{code_of(c)}›" }
+
 // Replaces each invisible character with a sign for it, so that none can reorder a sentence.
 pub fn made_visible(text: Str) -> Text { text.char_list().map(sign_for).join("") }
 
@@ -58,7 +60,7 @@ fn sign_for(c: Char) -> Text {
   match c {
     '\n' => "↵"
     '\t' => "⇥"
-    _ if is_invisible(c) => "‹{code_of(c)}›"
+    _ if is_invisible(c) => code_sign(c)
     else => "{c}"
   }
 }

@@ -1,6 +1,7 @@
 import icons { Icon }
 import ../notes/all { notes_on }
 import ../rules/paste { Paste }
+import ../words/prose { unmarked }
 import ../words/verdict { Verdict }
 import ./dotted { Dotted }
 import ./sentences { Sentences }
@@ -14,7 +15,7 @@ pub view Outcome(paste: Paste) {
       if @has_host { "A click would first contact" } else { "No host to name" }
     </h2>
     <p class="headline" class.first-host={@has_host}>
-      if @has_host { <Dotted host={@verdict.headline}/> } else { {@verdict.headline} }
+      if @has_host { <Dotted host={@verdict.headline}/> } else { {unmarked(@verdict.headline)} }
     </p>
     <p class="detail"><Sentences prose={@verdict.detail}/></p>
     for note in notes_on(paste.specimen).filter(it => it.is_warning) key note.title {

@@ -3,7 +3,7 @@ import extra/tree_view
 import ../bench
 import ../notes/all { notes_on }
 import ../words/findings { Finding, loose_ends }
-import ../words/prose { phrases, shorten }
+import ../words/prose { shorten, unmarked }
 import ../words/verdict { Verdict }
 import ./dotted { Dotted }
 import ./sentences { Sentences }
@@ -68,8 +68,8 @@ fn row_for(finding: Finding, findings: [Finding]) -> tree_view.Item {
   inside = findings.filter(it => it.route.size == depth + 1 and it.route[..depth] == finding.route)
   tree_view.Item {
     id: row_id(finding),
-    label: shorten(Verdict.of(finding.specimen).headline, max_chars: max_label_chars),
-    detail: phrases(finding.source).map(phrase => phrase.text).join(""),
+    label: shorten(unmarked(Verdict.of(finding.specimen).headline), max_chars: max_label_chars),
+    detail: unmarked(finding.source),
     children: inside.map(it => row_for(it, findings)),
     starts_open: true,
   }

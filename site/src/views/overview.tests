@@ -62,3 +62,12 @@ test "a host in the tree breaks at a dot too" {
   last = tab.bounding_box(css("[aria-level='1'] .host-label:last-child"))
   expect last.y > first.y and last.height == first.height
 }
+
+test "an app's scheme and a backtick are drawn as they are, whatever the report does" {
+  tab = open_with("app://a?u`v=ssh://b")
+  tab.click(piece("?u`v=ssh://b"))
+  expect tab.texts(css(".found")) == [
+    "Starts the app for app: links as pasted",
+    "Starts the app for ssh: links in the parameter u`v",
+  ]
+}

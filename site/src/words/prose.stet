@@ -1,6 +1,6 @@
 // Sentences quote bits of an address. Those are set between two control characters, which an
 // address can't forge, since its own are replaced with signs first.
-import ../rules/runs { made_visible }
+import ../rules/runs { code_sign, made_visible }
 
 pub data Phrase { text: Text, is_quoted: Bool }
 
@@ -32,7 +32,11 @@ pub fn phrases(prose: Str) -> List<Phrase> {
   found
 }
 
-pub fn plain(prose: Str) -> Text { prose.replace(fence, "`") }
+// This is for a heading or a label, which doesn't set its quotations apart.
+pub fn unmarked(prose: Str) -> Text { prose.replace(fence, "") }
+
+// In plain text a quotation is set between backticks, so an address's own are replaced with signs.
+pub fn plain(prose: Str) -> Text { prose.replace("`", code_sign('`')).replace(fence, "`") }
 
 expect plain("See {quote("a\u{1}b")}.") == "See `a‹U+0001›b`."
 expect series(["a"]) == "a" and series(["a", "b", "c"]) == "a, b and c"

@@ -128,6 +128,11 @@ test "nor does one in a parameter's name or a host" {
   expect report_on(fully_peeled(link)).contains(quoted)
 }
 
+test "the report quotes an app's scheme, which a sender can fill with words" {
+  expect report_on(Dissection("bank.example.is-safe://a"))
+    .starts_with("Starts the app for `bank.example.is-safe:` links.")
+}
+
 // Each star marks a place where a sender can write. A scheme has room only for letters and a few
 // marks.
 const templates: List<Text> = [

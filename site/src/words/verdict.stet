@@ -5,9 +5,9 @@ import ../rules/host { Machine }
 import ../rules/paste { Paste }
 import ../rules/scheme { Scheme, without_breaks }
 import ../rules/specimen { Specimen }
-import ./prose { quote, shorten }
+import ./prose { quote }
 
-// The headline is the host if a click contacts one, and otherwise says what happens instead.
+// The headline is the host if a click contacts one, and otherwise prose that says what happens.
 pub data Verdict { headline: Text, detail: Text }
 
 pub fn Verdict.of(specimen: Specimen) -> Verdict {
@@ -62,7 +62,7 @@ fn headline(destination: Destination) -> Text {
   match destination {
     :web(machine, _) | :shared_file(machine) => machine.text()
     :local_file => "Opens a file"
-    :app(scheme, _) => "Starts the app for {shorten(scheme)}: links"
+    :app(scheme, _) => "Starts the app for {quote("{scheme}:")} links"
     :script => "Runs a script"
     :content => "Opens content packed in the link"
     :mail => "Starts an email"
