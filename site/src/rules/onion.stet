@@ -173,6 +173,13 @@ pub fn Onion.address(self) -> Specimen? {
     specimen.address.host.is_empty() or @exposes_bare_address()
   }
 
+  // With no scheme or slashes to mark it, a host is only a name, and no link's scheme ends it.
+  claim if result is some(specimen) and specimen.address.is_bare() {
+    (every c in specimen.address.host {
+      c <= ' ' or c >= 0x7f or c is 'a'..='z' | 'A'..='Z' | '0'..='9' | '.' | '-' | '_'
+    }) and not unbroken(specimen.address.port + specimen.address.path).starts_with("://")
+  }
+
   // If a site may well read on to an at sign in a later piece, the host section has ended by then.
   claim if result is some(specimen) and @overrun == :serious {
     address = specimen.address

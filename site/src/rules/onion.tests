@@ -65,3 +65,19 @@ test "an at sign that an encoder left in a path or a query hides no host" {
   expect host_inside("%2Flogin%3Fto%3Dann@b.example", 1) == ""
   expect not onion("sales%2Fsupport@b.example", 1).has_two_readings()
 }
+
+// These are all of ASCII's punctuation that doesn't end a host section, and some that's read as it.
+const joiners = "!\"$%&'()*+,-.:;<=>@[]^_`\{|}~\u{ff1b}\u{ff1d}a".char_list()
+
+type Picks = List<u8> where it.size <= 3
+
+test "whatever text is in front of a nested link, no host but the link's is named" (picks: Picks) {
+  set_time_limit(120s)
+  front = each("1.2", "www.a") + picks.map(pick => "{joiners[Int(pick) % joiners.size]}x").join("")
+  once = "{front}{each("https:", "http:\n")}//evil.example/".percent_encode()
+  for peeled in 1..=3 {
+    machine =
+      onion(each(once, once.percent_encode()), peeled).address()?.destination.named_machine()
+    expect machine?.text() is none | some("evil.example")
+  }
+}
