@@ -32,6 +32,8 @@ Each takes one click, at any depth. The plate and the report name the kinds that
 - **Proofpoint v2,** in a parameter `u` that holds no `%`, where the path is `/v2/url`. Each `_` becomes `/`, and each `-` with two hex digits becomes that byte.
 - **Proofpoint v3,** where the path begins `/v3/__`. The path from `/__` is one piece, which opens all the text up to `__;`, even if that's in the query. Each `*` stands for the next of the bytes that are in Base64 between `__;` and `!`, and `**` with a letter, a digit, `-` or `_` for a run of 2 to 65. If `__;` is missing or repeated, or the bytes can't be read or aren't used up exactly, the plate says that the wrapper is cut short or damaged, and names no host. Damaged or not, the link's own query pieces keep their color, but can't be peeled, get no tag and aren't counted as wrapped up.
 
+A layer with no scheme and no leading slashes is an address only if its host has no ASCII punctuation but `.`, `-` and `_`, and isn't followed by `://`. Otherwise it's just decoded text. That goes for the host both as it's written and as a browser reads it, so one that still holds a `%` takes another click.
+
 Proofpoint's two are read only in an address whose host is urldefense.com, urldefense.us or urldefense.proofpoint.com.
 
 ## The rules that it keeps
@@ -86,6 +88,7 @@ The proofs are about the values that the page is given to draw. For every rule, 
 - Proved: each peeled piece has one plate. Its first layer is the piece without its tabs and line breaks, or else the wrapped text, and each later layer is one decoding of the one before. Base64 comes off only text that has no `%`. A Proofpoint layer comes off first, and decodes its own escapes and no percent escape.
 - Proved: a nested address is read from its plate's last layer. The tree and the report are made from the pasted address and the plates' addresses, and no others.
 - Proved: putting back restores one layer, and closing restores them all. Both close the pieces inside that one, and leave all others alone.
+- Proved: a nested address with no scheme or slashes has no ASCII punctuation but `.`, `-` and `_` in its host as it's written, and no `://` after it.
 - Only tested: which tokens hide a link in Base64, which byte a v2 escape stands for, the size of each run of stars, and the names given to the kinds.
 - Only tested: which layers count as addresses, and so that honest links open. It's proved that a valid http or https address opens unless an at sign, a dot segment or a damaged wrapper puts it in doubt, but the claims would let every piece be doubted.
 
@@ -116,6 +119,7 @@ Three scripts compare the built page with Chromium's own parser:
 - In a link to an app, a backslash after a dot segment ends it, as in Chromium. The URL Standard says otherwise.
 - Tabs and line breaks stay in the colored pieces, but are dropped before a piece is peeled, as a browser drops them.
 - If a parameter's name is encoded, each listed layer shows the name, the `=` and the value. Other parameters list only the value, and Copy always takes only the value.
+- An address that follows other text in a layer isn't spotted, as in `?v=1.2;next=https%3A%2F%2Fb.example`, or the fallback link of an Android app link.
 - A parameter's name isn't searched for an address, so none is spotted in `?//b.example/?q=1` or `?https%3A%2F%2Fb.example=`.
 - Only those four kinds are peeled. So an address isn't spotted in JSON, even if that's in Base64, or in any other wrapper, such as one that's compressed or encrypted. Percent decoding leaves a `+` as it is. Bytes that aren't UTF-8 are shown as �. The "Address inside" tag looks eight layers ahead, or any number once it comes to Base64, and you can peel deeper.
 - A click that opens an address that wasn't encoded names no kind. A v2 `u` with none of Proofpoint's escapes is an ordinary parameter.

@@ -434,7 +434,12 @@ fn Onion.reading(self, depth: Size) -> Specimen {
 // Says whether an earlier layer could be taken for an address as readily as the exposed one. That
 // isn't so of "https%3A%2F%2Fa.example%2F@ann", whose scheme shows only once it's decoded.
 fn Onion.is_rival(self, earlier: Specimen) -> Bool {
-  not earlier.address.is_bare() or earlier.is_convincing() or @exposes_bare_address()
+  if not earlier.address.is_bare() or earlier.is_convincing() or @exposes_bare_address() {
+    return true
+  }
+
+  // However odd its own host, a layer still puts that of an exposed address in doubt.
+  earlier.has_shape_of_address() and @reading(@peeled()).is_convincing()
 }
 
 fn Onion.exposes_bare_address(self) -> Bool {

@@ -51,6 +51,8 @@ test "no host is named where decoding would end the host section inside a user n
     ("bank.example:80%2F@evil.example", 1),
     ("ftp:bank.example%23@evil.example", 1),
     ("https%3A%2F%2Fbank.example%5C@evil.example/", 1),
+    ("https%3A%2F%2Fbank.example%5C@%65vil.example/", 1),
+    ("https%3A%2F%2Fbank.example%5C@a;b.evil.example/", 1),
     // These show their user names only once a layer is off.
     ("www.bank.example%252F%40evil.example", 2),
     ("%2F%2Fbank.example%252F%40evil.example%252Fa", 2),
@@ -64,6 +66,23 @@ test "an at sign that an encoder left in a path or a query hides no host" {
   expect host_inside(value, 1) == "a.example"
   expect host_inside("%2Flogin%3Fto%3Dann@b.example", 1) == ""
   expect not onion("sales%2Fsupport@b.example", 1).has_two_readings()
+}
+
+test "with no scheme or slashes, a host has no punctuation but dots, hyphens and underscores" {
+  mark = each("!\"$&'()*+,;=`\{}~\u{ff1b}".char_list())
+  value = "a{mark}b.example/x".percent_encode()
+  expect host_inside(value, 1) is none and not onion(value, 0).hides_address()
+  expect host_inside("{each("//", "https://")}{value}", 1) == "a{mark}b.example"
+  expect host_inside("a{mark}x%40b-c_d.example%2Fx", 1) == "b-c_d.example"
+}
+
+test "a host with no scheme that's still encoded takes another click" {
+  value = "b%25C3%25BCcher.example%2Fx"
+  expect host_inside(value, 1) is none and host_inside(value, 2) == "bücher.example"
+}
+
+test "text that's no address in any layer isn't said to have two readings" {
+  expect not onion("a%2Fb;from=ann@b.example;next=https://c.example/", 0).hides_address()
 }
 
 // These are all of ASCII's punctuation that doesn't end a host section, and some that's read as it.

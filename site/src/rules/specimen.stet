@@ -5,6 +5,9 @@ import ./dots { Removals, removed_from, with_removals }
 import ./overrun { Risk, are_risks_marked, with_overruns }
 import ./pieces { Piece, are_colors_of, marks_change_no_color, pieces_of, rejoined, written }
 import ./proofpoint { are_seals_of, is_proofpoint, with_wrappers }
+import ./scheme { without_breaks }
+
+const punctuation_in_no_name = ascii_set("!\"#$%&'()*+,/:;<=>?@[\\]^`\{|}~")
 
 pub type Specimen {
   pub readonly text: Text,
@@ -57,8 +60,19 @@ pub fn Specimen.new(text: Str, overrun: Risk = :absent, removed: Removals = []) 
 // What's pasted is taken for an address, but a parameter's value has to look like one. Otherwise
 // "report.pdf" would be a host, and "ratio:3" a link to an app.
 pub fn Specimen.is_convincing(self) -> Bool {
+  @has_shape_of_address() and not (@address.is_bare() and @has_text_for_host())
+}
+
+// A browser would take "1.2;next=https://a.example" for a path on the host "1.2;next=https".
+fn Specimen.has_text_for_host(self) -> Bool {
+  name = @destination.machine()?.text() else ""
+  (@address.host + name).bytes.any(c => punctuation_in_no_name.has(c))
+    or without_breaks(@address.port + @address.path).starts_with("://")
+}
+
+pub fn Specimen.has_shape_of_address(self) -> Bool {
   match @address.kind() {
-    :missing => @is_convincing_without_scheme()
+    :missing => @has_shape_without_scheme()
     :other => not @address.slashes.is_empty()
     :file => not @address.slashes.is_empty() or @address.path.starts_with("/")
     :content => @address.path.has(',')
@@ -66,7 +80,7 @@ pub fn Specimen.is_convincing(self) -> Bool {
   }
 }
 
-fn Specimen.is_convincing_without_scheme(self) -> Bool {
+fn Specimen.has_shape_without_scheme(self) -> Bool {
   match @destination {
     :same_site => @address.path.starts_with("/") and @address.query.has('=')
     :web(_, _) if not @address.slashes.is_empty() => true
