@@ -119,6 +119,11 @@ test "peeling an address makes no host of a user name in one inside it" {
   expect not hosts_inside(text, [[2], [2, 2]]).has("bank.example")
 }
 
+test "a layer that's only text still puts the address round it in doubt" {
+  text = "https://t.example/?u=https://t.example/?u=www.bank.example%26v%3D%23&@evil.example/"
+  expect all_hosts_inside(text) == ["evil.example"]  // That's from the last piece alone.
+}
+
 table Carrier | start: Str {
   parameter   | "https://t.example/?u="
   query       | "https://t.example?"

@@ -216,7 +216,7 @@ fn is_ready_to_lay_out(specimen: Specimen) -> Bool {
   is_half_decoded = specimen.destination is :nowhere(_)
     and specimen.address.user.is_empty()
     and has_escape(specimen.address.host + specimen.address.port)
-  specimen.is_convincing() and not is_half_decoded
+  specimen.is_convincing() and not is_half_decoded and not specimen.has_text_for_host()
 }
 
 // Whatever is planted between a piece's "https://" and an at sign, and however many layers come
@@ -283,7 +283,9 @@ fn Onion.exposes_removed_host(self) -> Bool {
   if not @removed.has(true) { return false }
 
   exposed = split(@exposed().value.utf8_lossy())
-  removes_host(exposed, @removed_at(@peeled())) and @reading(@peeled()).is_convincing()
+  removes_host(exposed, @removed_at(@peeled()))
+    and @reading(@peeled()).is_convincing()
+    and not @exposes_text()
 }
 
 // Follows the removed text into a layer. It begins and ends at slashes, so no escape or character
@@ -311,8 +313,12 @@ fn Onion.removed_at(self, depth: Size) -> Removals {
 // given as an address.
 pub fn Onion.has_two_readings(self) -> Bool {
   if @peeled() == 0 or @is_damaged() { return false }
-  @loses_user_name() or (@overrun == :serious and @is_open_ended()) or @disturbs_inner_host()
+  (@loses_user_name() or (@overrun == :serious and @is_open_ended()) or @disturbs_inner_host())
+    and not @exposes_text()
 }
+
+// Such a layer is no address, so there's nothing to doubt about its host.
+pub fn Onion.exposes_text(self) -> Bool { @reading(@peeled()).has_text_for_host() }
 
 // If "//bank.example%2F@a.example" is written just so, its host depends on whether it's decoded
 // before it's followed.
@@ -337,7 +343,10 @@ fn Onion.loses_user_name_of(self, depth: Size) -> Bool {
 
   if not @layers[depth].value.has('@') { return false }
 
+  // Text can put an exposed address in doubt, but is no address to doubt by itself.
   earlier = @reading(depth)
+  if earlier.has_text_for_host() and not @reading(@peeled()).is_convincing() { return false }
+
   user = decode_repeatedly(earlier.address.user, @peeled() - depth)
   user.any(c => c is '/' | '\\' | '?' | '#') and @is_rival(earlier)
 }
@@ -434,12 +443,7 @@ fn Onion.reading(self, depth: Size) -> Specimen {
 // Says whether an earlier layer could be taken for an address as readily as the exposed one. That
 // isn't so of "https%3A%2F%2Fa.example%2F@ann", whose scheme shows only once it's decoded.
 fn Onion.is_rival(self, earlier: Specimen) -> Bool {
-  if not earlier.address.is_bare() or earlier.is_convincing() or @exposes_bare_address() {
-    return true
-  }
-
-  // However odd its own host, a layer still puts that of an exposed address in doubt.
-  earlier.has_shape_of_address() and @reading(@peeled()).is_convincing()
+  not earlier.address.is_bare() or earlier.is_convincing() or @exposes_bare_address()
 }
 
 fn Onion.exposes_bare_address(self) -> Bool {

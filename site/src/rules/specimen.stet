@@ -60,19 +60,8 @@ pub fn Specimen.new(text: Str, overrun: Risk = :absent, removed: Removals = []) 
 // What's pasted is taken for an address, but a parameter's value has to look like one. Otherwise
 // "report.pdf" would be a host, and "ratio:3" a link to an app.
 pub fn Specimen.is_convincing(self) -> Bool {
-  @has_shape_of_address() and not (@address.is_bare() and @has_text_for_host())
-}
-
-// A browser would take "1.2;next=https://a.example" for a path on the host "1.2;next=https".
-fn Specimen.has_text_for_host(self) -> Bool {
-  name = @destination.machine()?.text() else ""
-  (@address.host + name).bytes.any(c => punctuation_in_no_name.has(c))
-    or without_breaks(@address.port + @address.path).starts_with("://")
-}
-
-pub fn Specimen.has_shape_of_address(self) -> Bool {
   match @address.kind() {
-    :missing => @has_shape_without_scheme()
+    :missing => @is_convincing_without_scheme()
     :other => not @address.slashes.is_empty()
     :file => not @address.slashes.is_empty() or @address.path.starts_with("/")
     :content => @address.path.has(',')
@@ -80,11 +69,21 @@ pub fn Specimen.has_shape_of_address(self) -> Bool {
   }
 }
 
-fn Specimen.has_shape_without_scheme(self) -> Bool {
+fn Specimen.is_convincing_without_scheme(self) -> Bool {
   match @destination {
     :same_site => @address.path.starts_with("/") and @address.query.has('=')
     :web(_, _) if not @address.slashes.is_empty() => true
     :web(:named(name), _) => name.ascii.starts_with("www.") or @address.path.starts_with("/")
     else => false
   }
+}
+
+// A browser would take "1.2;next=https://a.example" for a path on the host "1.2;next=https". Such a
+// layer is shown as text. It may still be convincing enough to put another address in doubt.
+pub fn Specimen.has_text_for_host(self) -> Bool {
+  if not @address.is_bare() { return false }
+
+  as_read = if @destination is :web(:named(name), _) { name.ascii[..] } else { "" }
+  (@address.host + as_read).bytes.any(c => punctuation_in_no_name.has(c))
+    or without_breaks(@address.port + @address.path).starts_with("://")
 }

@@ -307,6 +307,20 @@ test "text in front of a nested link isn't named as a host" {
   expect tab.count(css(".peeled .part-host, .followed, .found, .remark")) == 0
 }
 
+test "nor is such text taken for an address that's in doubt" {
+  (before, holder, after) = each(
+    ("https://t.example/", "?v=1.2;a=b%2Fc@d", ""),
+    ("https://t.example/", "?www.a;b%2Ec", "&@d.example"),
+    ("https://t.example", "/1.2;a=b%2Fc", "/.."),
+  )
+
+  tab = open_with(before + holder + after)
+  expect tab.count(css(".inviting")) == 0
+  tab.click(piece(holder))
+  expect tab.count(css(".peeled")) == 1 and tab.count(css(".remark")) == 0
+  expect tab.has_text(css(".overview"), "None were spotted")
+}
+
 test "a nested address with no scheme still opens if its host is only a name" {
   (value, host) = each(
     ("b.example%3A8080%2Fx", "b.example"),

@@ -60,6 +60,8 @@ pub fn doubt_about(onion: Onion) -> Text? {
       + "segment that holds its host, so the browser removes that text before it sends the request."
   }
 
+  if onion.exposes_text() { return none }
+
   opening = "This address can be read in two ways, so no host is named."
   if onion.loses_user_name() {
     return "{opening} Decoding it ends its host section before the @, and there’s no telling "
