@@ -32,13 +32,13 @@ Each takes one click, at any depth. The plate and the report name the kinds that
 - **Proofpoint v2,** in a parameter `u` that holds no `%`, where the path is `/v2/url`. Each `_` becomes `/`, and each `-` with two hex digits becomes that byte.
 - **Proofpoint v3,** where the path begins `/v3/__`. The path from `/__` is one piece, which opens all the text up to `__;`, even if that's in the query. Each `*` stands for the next of the bytes that are in Base64 between `__;` and `!`, and `**` with a letter, a digit, `-` or `_` for a run of 2 to 65. If `__;` is missing or repeated, or the bytes can't be read or aren't used up exactly, the plate says that the wrapper is cut short or damaged, and names no host. Damaged or not, the link's own query pieces keep their color, but can't be peeled, get no tag and aren't counted as wrapped up.
 
-A layer with no scheme and no leading slashes is an address only if its host has no ASCII punctuation but `.`, `-` and `_`, and isn't followed by `://`. Otherwise it's just decoded text. That goes for the host both as it's written and as a browser reads it, so one that still holds a `%` takes another click.
+A layer with no scheme and no leading slashes is an address only if its host has no ASCII punctuation but `.`, `-` and `_`, and isn't followed by `://`. Otherwise it's just decoded text. That goes for the host both as it's written and as a browser reads it, so one that still holds a `%` takes another click. Such text can still keep an address round it from opening, as an address with two readings does.
 
 Proofpoint's two are read only in an address whose host is urldefense.com, urldefense.us or urldefense.proofpoint.com.
 
 ## The rules that it keeps
 
-The proofs are about the values that the page is given to draw. For every rule, it's only tested that the page draws those values, that each button calls the right function, and that nothing panics or hangs. The notes, the report and the summary's layout are only tested too. REVIEWS.md has the known bugs, and the inputs that could mislead.
+The proofs are about the values that the page is given to draw. For every rule, it's only tested that the page draws those values, that each button calls the right function, and that nothing panics or hangs. The notes, the report and the summary's layout are only tested too. REVIEWS.md has more inputs that could mislead.
 
 **The colored pieces join back into exactly what was pasted.**
 - Proved: this holds for any text, counting what's shown as ignored. A nested address's pieces join into the layer that it was read from. The pieces of each color join into that part of the address, so a host always gets its piece.
@@ -52,7 +52,7 @@ The proofs are about the values that the page is given to draw. For every rule, 
 - Proved: it's the only link in the text, it begins and ends where those rules say, and it's laid out from its own text alone. A second link is reported exactly when there is one, and then no host is named. A lone link is picked out unless an at sign follows it as those rules say, and then no host is named.
 - Only tested: that it isn't searched again when it's pasted by itself.
 
-**A link pasted by itself, with no white space or `<` inside it, is read whole. Words that a link follows aren't.**
+**A link pasted by itself, with no white space or `<` inside it, is read whole.** Words that a link follows aren't, unless the first has another scheme.
 - Proved: text is read whole exactly when it has no link or isn't a message, as "A link in a message" says. So an address with no white space or `<` inside it is never searched. A peeled layer is always read whole.
 - Only tested: which first words have another scheme, and so are left unsearched.
 

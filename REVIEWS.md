@@ -1,5 +1,7 @@
 # Reviews
 
+Each review describes the code at its own commit. All three bugs below have since been fixed. So have the first review's questions 1 and 2, the first input of its question 3, and the second review's question 1. The owner has left the rest as built.
+
 ## 2027-01-08, at a8ef158
 
 Tried in the built page, in Chromium:

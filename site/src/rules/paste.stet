@@ -4,8 +4,8 @@ import ./destination { Destination }
 import ./pieces { rejoined }
 import ./scheme { Scheme, scheme_size }
 import ./sentence {
-  has_at_sign_in_section, has_at_sign_in_word, has_no_start, is_end, is_start, has_start_after_gap,
-  is_gap, next_gap, link_end, link_start, section_runs_on_to_at_sign, word_runs_on_to_at_sign,
+  has_at_sign_in_section, has_at_sign_in_word, has_no_start, has_start_after_gap, is_end, is_gap,
+  is_start, link_end, link_start, next_gap, section_runs_on_to_at_sign, word_runs_on_to_at_sign,
 }
 import ./specimen { Specimen }
 
