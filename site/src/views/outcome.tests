@@ -82,3 +82,10 @@ test "an address that's only broken keeps its labels" {
   tab = open_with("https://ann@a b:x")
   expect tab.texts(css(host_section)) == ["ann@", "a b", ":x"]
 }
+
+test "a shared file's machine is the first host" {
+  tab = open_with("file://files.example/share")
+  expect tab.texts(css(".first-host")) == ["files.example"]
+  expect tab.texts(css(".detail"))
+    == ["It asks for a shared file. Windows may send that machine your sign-in details."]
+}

@@ -71,3 +71,46 @@ test "an app's scheme and a backtick are drawn as they are, whatever the report 
     "Starts the app for ssh: links in the parameter u`v",
   ]
 }
+
+test "the summary gives each reason for a missing host, and then what's still wrapped up" {
+  (path, query) =
+    ("/https%3A%2F%2Fbank.example", "?a=https://urldefense.com/v3/__https://c.example")
+  fragment = "#https://bank.example%2F@b.example"
+  tab = open_with("https://r.example{path}/..{query}&w=//d.example/{fragment}")
+  for text in [path, query, "/__https://c.example", fragment] { tab.click(piece(text)) }
+  expect tab.texts(css(".found b")) == ["r.example", "urldefense.com"]
+  expect tab.texts(css(".overview > p")) == [
+    "1 address loses its host to dot segments, in the path. "
+      + "1 address can be read in two ways and can’t be trusted, in the fragment. "
+      + "1 wrapper is cut short or damaged, in the path. "
+      + "1 address is still wrapped up, in the parameter w.",
+  ]
+}
+
+test "an address that names no host has a row and a line that say what it does" {
+  parameters: List<Text> = [
+    "?u=file%3A%2F%2Ffiles.example%2Fshare", "&v=%2Flogin%3Fx%3D1", "&w=mailto%3Aann%40b.example",
+  ]
+  tab = open_with("https://t.example/{parameters.join("")}")
+  for parameter in parameters { tab.click(piece(parameter)) }
+  expect tab.texts(css(".found b"))
+    == ["t.example", "files.example", "Stays on the same site", "Starts an email"]
+  tab.click("Copy a report")
+  line = "  There’s an address in the parameter `v`. Stays on the same site. "
+    + "It names no host, so it leads to the site of whichever page it’s on."
+  expect tab.copied() is some(report) and report.lines().has(line)
+}
+
+test "a long host is whole in the headline, and loses its middle in the tree and the report" {
+  host = "{"a".repeat(50)}.{"b".repeat(50)}.example"
+  tab = open_with("https://{host}/?u=https://{host}/")
+  tab.click(piece("?u=https://{host}/"))
+  expect tab.texts(css(".first-host")) == [host]
+  in_tree = "{"a".repeat(30)}…{"b".repeat(22)}.example"
+  expect tab.texts(css(".found b")) == [in_tree, in_tree]
+  tab.click("Copy a report")
+  in_report = "`{"a".repeat(45)}…{"b".repeat(37)}.example`."
+  expect tab.copied() is some(report)
+    and report.starts_with("A click would first contact {in_report}")
+    and report.contains("it would contact {in_report}")
+}

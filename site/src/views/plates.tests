@@ -332,3 +332,29 @@ test "a nested address with no scheme still opens if its host is only a name" {
   tab.click(css(".inviting"))
   expect tab.texts(css(".followed code")) == [host]
 }
+
+test "a host that dot segments remove isn't also said to have two readings" {
+  path = "/https://bank.example%2F@evil.example/.."
+  tab = open_with("https://r.example{path}")
+  tab.click(piece(path))
+  expect tab.count(css(".remark")) == 1 and tab.has_text(css(".remark"), removal)
+  expect tab.texts(css(".overview > p"))
+    == ["1 address loses its host to dot segments, in the path."]
+  expect not tab.screen().contains("two ways")
+}
+
+test "Copy takes only the value, though an encoded name is listed with it" {
+  tab = open_with("https://t.example/?ids%5B%5D=a%2541")
+  tab.click(piece("?ids%5B%5D=a%2541"))
+  expect tab.texts(css(".layers dd")) == ["ids%5B%5D=a%2541", "ids[]=a%41"]
+  tab.click("Copy")
+  expect tab.copied() == "a%41"
+}
+
+test "opening an address that wasn't encoded counts as a layer, and is remarked on" {
+  tab = open_with("https://t.example/?u=https://b.example/")
+  tab.click(piece("?u=https://b.example/"))
+  expect tab.attribute(css(".pasted .hint"), "data-text") == "1 layer off ↓"
+  expect tab.texts(css(".followed code")) == ["b.example"]
+  expect tab.texts(css(".remark")) == ["This address wasn’t encoded, so peeling changed nothing."]
+}

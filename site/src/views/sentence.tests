@@ -151,3 +151,11 @@ test "an at sign in another word leaves a link with a path alone" {
   )
   expect tab.texts(css(".first-host")) == ["a.example"]
 }
+
+test "an invisible character gets a warning next to a link, and only its sign elsewhere" {
+  (before, warnings) = each(("\u{200b}", "Some characters are invisible"), ("see\u{200b} ", ""))
+  tab = open_with("{before}https://a.example/")
+  expect tab.texts(css(".first-host")) == ["a.example"]
+  expect tab.attribute(css(".piece .run-invisible"), "data-sign") == "‹U+200B›"
+  expect tab.texts(css(".caution")).join("") == warnings
+}

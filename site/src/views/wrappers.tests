@@ -199,3 +199,16 @@ test "an example shows both of Proofpoint's versions and Base64" {
   expect tab.texts(css(".found b")).last() == "parcel-fees.example"
   expect tab.is_visible("No more were spotted, but any host can still send you elsewhere.")
 }
+
+test "a damaged wrapper stays as it was written, however often it's clicked" {
+  wrapped = "https://b.example/%2541*"
+  tab = open_with("https://urldefense.com/v3/__{wrapped}")
+  tab.click(piece("/__{wrapped}"))
+  expect tab.attribute(css(".hint"), "data-text") == "Cut short or damaged ↓"
+  plate = tab.texts(css(".peeled"))
+  tab.click(piece("/__{wrapped}"))
+  expect tab.texts(css(".peeled")) == plate and tab.texts(css(".count")) == ["As written"]
+  expect not tab.is_visible("Peel another layer") and not tab.is_visible("Put a layer back")
+  tab.click("Copy")
+  expect tab.copied() == wrapped
+}
