@@ -1,7 +1,7 @@
 // Finds the links that are hidden in Base64. Most tokens that look like Base64 are ids or
 // signatures, which are left alone.
 import codec
-import ./onion { is_escape_at }
+import ./percent { without_escapes }
 
 const alphabet = ascii_set_where(c => {
   c is 'A'..='Z' | 'a'..='z' | '0'..='9' | '+' | '/' | '-' | '_' | '='
@@ -62,21 +62,4 @@ fn leads_to_link(text: [u8]) -> Bool {
   }
 
   false
-}
-
-// Takes off every layer of percent encoding, in one pass however many there are.
-pub fn without_escapes(text: [u8]) -> List<u8> {
-  if not text.has('%') { return text }
-
-  var plain = List<u8>()
-  for c in text {
-    plain.push(c)
-    while plain.size >= 3 and is_escape_at(plain, plain.size - 3) {
-      byte = plain[plain.size - 3..].percent_decode_lenient()
-      plain.truncate(plain.size - 3)
-      plain.append(byte)
-    }
-  }
-
-  plain
 }

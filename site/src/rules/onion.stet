@@ -5,6 +5,7 @@ import ./base64 { is_base64_of }
 import ./dots { Removals, keeps_host, removes_host }
 import ./encoding { Encoding }
 import ./overrun { Risk, with_overruns }
+import ./percent { decode, decode_repeatedly, decoded, has_escape }
 import ./pieces { Piece, is_peelable, pieces_of }
 import ./proofpoint { v3_start }
 import ./scheme { unbroken, without_breaks }
@@ -47,10 +48,6 @@ pub spec fn is_next_layer(outer: Layer, inner: Layer) -> Bool {
 
   inner.name == url.percent_decode_spec(outer.name)
     and inner.value == url.percent_decode_spec(outer.value)
-}
-
-pub spec fn decoded(text: [u8], times: Int) -> [u8] {
-  if times <= 0 { text } else { url.percent_decode_spec(decoded(text, times - 1)) }
 }
 
 pub spec fn is_peeled_from(onion: Onion, piece: Piece, count: Int) -> Bool {
@@ -100,26 +97,6 @@ fn Onion.peel(edit self) {
 fn Onion.escaping(self) -> Encoding? {
   if @peeled() == 0 and @wrapper is some(wrapper) { return wrapper.encoding }
   if has_escape(@exposed().name) or has_escape(@exposed().value) { :percent } else { none }
-}
-
-fn decode(bytes: [u8]) -> List<u8> {
-  claim result == url.percent_decode_spec(bytes)
-
-  proof url.percent_decoded_matches_spec(bytes)
-  bytes.percent_decode_lenient()
-}
-
-fn decode_repeatedly(bytes: [u8], times: Size) -> List<u8> {
-  claim result == decoded(bytes, times)
-
-  var layer: List<u8> = bytes
-  for done in 0..times {
-    invariant layer == decoded(bytes, done)
-
-    layer = decode(layer)
-  }
-
-  layer
 }
 
 pub fn Onion.peeled(self) -> Size { @layers.size - 1 }
@@ -487,22 +464,4 @@ pub fn Onion.hides_address(self) -> Bool {
   }
 
   false
-}
-
-pub fn has_escape(bytes: [u8]) -> Bool {
-  claim result or url.percent_decode_spec(bytes) == bytes
-
-  for at in 0..bytes.size {
-    invariant url.percent_decode_spec(bytes) == bytes[..at] + url.percent_decode_spec(bytes[at..])
-
-    if is_escape_at(bytes, at) { return true }
-  }
-
-  false
-}
-
-pub fn is_escape_at(bytes: [u8], at: Int) -> Bool {
-  bytes[at..] is ['%', high, low, ..]
-    and high.to_digit(16) is not none
-    and low.to_digit(16) is not none
 }

@@ -1,6 +1,7 @@
 // A nested address is cut off where its piece ends, but a site may read on. In
 // "?https://bank.example&x@a.example" it would come to an at sign, and find another host.
-import ./base64 { without_escapes }
+import ./base64
+import ./percent { without_escapes }
 import ./pieces { Piece, differ_only_in_marks, marks_change_no_color, rejoined, written }
 import ./scheme { without_breaks }
 

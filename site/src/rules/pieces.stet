@@ -1,8 +1,9 @@
 // Cuts an address's parts into the pieces that the page colors, such as one for each parameter.
 import ./address { Address, cut_at, host_section, joined }
-import ./base64 { without_escapes }
+import ./base64
 import ./dots { Removals }
 import ./overrun { Risk }
+import ./percent { without_escapes }
 import ./proofpoint { v3_start }
 import ./scheme { without_breaks }
 import ./wrapper { Wrapper }

@@ -1,6 +1,6 @@
 // Picks out the characters that could mislead a reader, so that the page can mark them.
 import unicode
-import ./onion { is_escape_at }
+import ./percent { is_escape_at }
 
 // A `foreign` run is outside ASCII. An `invisible` one is a single character, which the page
 // labels.
