@@ -26,8 +26,14 @@ pub fn Address.kind(self) -> Scheme { Scheme.read(@scheme) }
 // A bare address, such as "a.example/b", has nothing to mark where its host section begins.
 pub fn Address.is_bare(self) -> Bool { @scheme.is_empty() and @slashes.is_empty() }
 
-pub fn Address.ends_in_host_section(self) -> Bool {
-  not @host.is_empty() and @path.is_empty() and @query.is_empty() and @fragment.is_empty()
+// Nothing has ended its host section, so any text that followed would be part of that.
+pub fn Address.has_open_section(self) -> Bool {
+  @path.is_empty() and @query.is_empty() and @fragment.is_empty()
+}
+
+// The open section has a host in it, which a later at sign would turn into a user name.
+pub fn Address.has_host_in_open_section(self) -> Bool {
+  not @host.is_empty() and @has_open_section()
 }
 
 // What follows "mailto:" or "data:" is called a path too, but its slashes mean nothing.

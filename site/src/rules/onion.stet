@@ -9,6 +9,7 @@ import ./percent { decode, decode_repeatedly, decoded, has_escape }
 import ./pieces { Piece, is_peelable, pieces_of }
 import ./proofpoint { v3_start }
 import ./scheme { unbroken, without_breaks }
+import ./section { web_section_ends }
 import ./specimen { Specimen }
 import ./wrapper { Wrapper }
 
@@ -325,7 +326,7 @@ fn Onion.loses_user_name_of(self, depth: Size) -> Bool {
   if earlier.has_text_for_host() and not @reading(@peeled()).is_convincing() { return false }
 
   user = decode_repeatedly(earlier.address.user, @peeled() - depth)
-  user.any(c => c is '/' | '\\' | '?' | '#') and @is_rival(earlier)
+  user.any(c => web_section_ends.has(c)) and @is_rival(earlier)
 }
 
 // A layer comes off all the addresses inside this one too. If that could move the host of one, its
@@ -377,14 +378,14 @@ fn pieces_near_at_signs(text: Str, overrun: Risk) -> List<Piece> {
     .filter(piece => piece.value.has('@') or piece.overrun == :serious)
 }
 
-// An ampersand counts here, since it will be decoded before the pieces are cut.
+// An ampersand ends the host section here too, since it will be decoded before the pieces are cut.
 fn is_host_at_stake(piece: Piece, peeled: Size) -> Bool {
   ahead = Onion(piece, peeled + look_ahead)
   if ahead.risk_to_host() == :serious { return true }
 
   written = ahead.reading(0)
   user = decode_repeatedly(written.address.user, peeled)
-  if not user.any(c => c is '/' | '\\' | '?' | '#' | '&') { return false }
+  if not user.any(c => web_section_ends.has(c) or c == '&') { return false }
 
   // What's left before an ampersand may look like an address, though the whole piece doesn't.
   stump = Piece { part: piece.part, value: ahead.exposed().value.cut('&').0.utf8_lossy() }
@@ -400,12 +401,12 @@ pub fn Onion.risk_to_host(self) -> Risk {
 // Says whether some layer is an address whose host section lasts to the end of the piece.
 fn Onion.is_open_ended(self) -> Bool {
   claim if @reading(@peeled()) returns exposed {
-    if exposed.address.ends_in_host_section() and exposed.is_convincing() { result }
+    if exposed.address.has_host_in_open_section() and exposed.is_convincing() { result }
   }
 
   addresses = @layers.map(layer => split(layer.value.utf8_lossy()))
-  if addresses.any(it => it.ends_in_host_section() and not it.is_bare()) { return true }
-  addresses.any(it => it.ends_in_host_section()) and @exposes_bare_address()
+  if addresses.any(it => it.has_host_in_open_section() and not it.is_bare()) { return true }
+  addresses.any(it => it.has_host_in_open_section()) and @exposes_bare_address()
 }
 
 // Reads a layer as if it had been pasted, whether or not it looks like an address.

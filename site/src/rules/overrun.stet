@@ -1,17 +1,16 @@
 // A nested address is cut off where its piece ends, but a site may read on. In
 // "?https://bank.example&x@a.example" it would come to an at sign, and find another host.
+// The address could have any scheme, so a backslash isn't trusted to end its host section.
 import ./base64
 import ./percent { without_escapes }
 import ./pieces { Piece, differ_only_in_marks, marks_change_no_color, rejoined, written }
 import ./scheme { without_breaks }
+import ./section { section_ends }
 
 // The risk that a host section which is open at the end of a piece goes on to an at sign. It's
 // `slight` if the piece is a named parameter and the at sign is in the value of another, as in
 // "?next=https://a.example&email=ann@b.example", since nearly every site cuts those apart.
 pub type Risk = absent | slight | serious
-
-// A backslash is left out, since it ends a host section only under some schemes.
-const section_ends = ascii_set("/?#")
 
 // Text that's still encoded under this many layers is taken to hold an at sign.
 const max_layers = 8

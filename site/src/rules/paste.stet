@@ -113,10 +113,11 @@ fn pick_out(whole: Specimen) -> Paste? {
     return all_ignored(text, :several_links)
   }
 
-  // In `https://bank.example"@a.example`, what comes before the quote is only a user name.
+  // In `https://bank.example"@a.example`, what comes before the quote is only a user name. The
+  // link needn't have a host yet, since `https://ann@ @a.example` gets one after the gap.
   end = link_end(text, start)
   specimen = Specimen(text[start..end])
-  is_open = specimen.address.path + specimen.address.query + specimen.address.fragment == ""
+  is_open = specimen.address.has_open_section()
   if word_runs_on_to_at_sign(text, end) or (is_open and section_runs_on_to_at_sign(text, end)) {
     return all_ignored(text, :unclear_end)
   }

@@ -96,6 +96,11 @@ test "nor if an at sign follows in its word, or anywhere in its open host sectio
   expect cuts(text) == "unclear_end: {text}||"
 }
 
+test "a link with no host yet isn't picked out if its host section runs on to an at sign" {
+  text = "see https://{each("", "ann@")} @evil.example"
+  expect cuts(text) == "unclear_end: {text}||"
+}
+
 test "an at sign beyond both the link's host section and its word hides no host" {
   after = each(
     "/> @ann",

@@ -1,4 +1,5 @@
 // The scheme is the word before the first colon. It decides how the rest of an address is read.
+import ./section { section_ends }
 
 // A `network` scheme is one that browsers always read a host from, however few slashes it has.
 pub type Scheme = missing | http | https | network | file | script | content | mail | phone | other
@@ -95,6 +96,6 @@ pub fn scheme_size(text: Str) -> Int {
 fn is_bare_host(name: Str, after_colon: Str) -> Bool {
   if Scheme.read(name) != :other or after_colon.starts_with("/") { return false }
 
-  (port, _) = after_colon.cut_in(ascii_set("/?#"))
+  (port, _) = after_colon.cut_in(section_ends)
   name.has('.') or (1 <= port.size <= 5 and port.bytes.all(c => c.is_digit()))
 }

@@ -1,4 +1,5 @@
 // Finds where a link begins and ends among other words.
+import ./section { web_section_ends }
 
 const closing_marks = ascii_set(".,;:!?)")
 
@@ -147,7 +148,7 @@ pub fn section_runs_on_to_at_sign(text: Str, from: Size) -> Bool {
 
   for at in from..text.size {
     if text[at] == '@' { return true }
-    if text[at] is '/' | '\\' | '?' | '#' { break }
+    if web_section_ends.has(text[at]) { break }
   }
 
   false
