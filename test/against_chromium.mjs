@@ -27,9 +27,9 @@ function isRightForApp({ text, pieces, selected, firstHost, detail, parsed }) {
   return given ? asEncoded(given) === parsed?.host : !["ftp:", "wss:"].includes(parsed?.protocol);
 }
 
-// In a sentence, the host has to be the one that Chromium finds in the link alone. But if the link
+// In a message, the host has to be the one that Chromium finds in the link alone. But if the link
 // ends in its host section, and an at sign follows, the page has to ask for it by itself.
-async function compareSentences(enter, count) {
+async function compareMessages(enter, count) {
   const links = Array.from({ length: count }, makeLink).filter((link) => /^https?:\/\/\S*[^\s.,;:!?)]$/.test(link));
   const frames = links.map(() => pick([["Is this safe? ", ", ann@c.example asks"], ["Hi,\n<", ">.\nThanks"], ["see “", "”"]]));
   const alone = await enter(links);
@@ -64,5 +64,5 @@ await withPage(async (enter) => {
   await compare(enter, 4000, makeLink, isRight);
   await compare(enter, 1000, makeAppLink, isRightForApp);
   await compare(enter, 1000, makeNumberedLink, isRight);
-  await compareSentences(enter, 1000);
+  await compareMessages(enter, 1000);
 });

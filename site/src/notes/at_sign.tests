@@ -1,4 +1,4 @@
-import ./reading { first_body, titles }
+import ./helpers { first_body, titles }
 
 test "a site's name before the at sign is called out, however it's disguised" {
   user =

@@ -1,4 +1,4 @@
-import ./reading { first_body, titles }
+import ./helpers { first_body, titles }
 
 test "an international name is given in both spellings, whichever was pasted" {
   link = "https://{each("München", "xn--mnchen-3ya")}.example"

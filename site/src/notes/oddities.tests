@@ -1,4 +1,4 @@
-import ./reading { first_body, titles }
+import ./helpers { first_body, titles }
 
 test "a line break is explained, unless it's only at the end" {
   expect titles("https://a.exa\r\nmple/") == ["There are line breaks or tabs in it"]

@@ -1,4 +1,4 @@
-import ./reading { first_body, titles }
+import ./helpers { first_body, titles }
 
 test "a repeated parameter's values are listed in the order written" {
   link = "https://a.example?id=9&x=0&%69d=1&id&id=9"

@@ -1,4 +1,4 @@
-import ./reading { first_body, titles }
+import ./helpers { first_body, titles }
 
 test "dot segments are worked out as a browser would" {
   (written, asked_for) = each(

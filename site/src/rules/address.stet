@@ -19,7 +19,10 @@ pub data Address {
 
 const breaks = ascii_set("\t\n\r")
 pub const slashes_and_breaks = ascii_set("/\\\t\n\r")
-const wrappers: List<(Text, Text)> = [("<", ">"), ("(", ")"), ("\"", "\""), ("'", "'"), ("“", "”")]
+
+const enclosures: List<(Text, Text)> = [
+  ("<", ">"), ("(", ")"), ("\"", "\""), ("'", "'"), ("“", "”"),
+]
 
 pub fn Address.kind(self) -> Scheme { Scheme.read(@scheme) }
 
@@ -186,9 +189,9 @@ fn cut_margins(text: Str) -> (Str, Str, Str) {
   claim is_margin(result.0) and is_margin(result.2)
 
   (outer_before, trimmed, _) = cut_blanks(text)
-  wrapper = wrapper_size(trimmed)
-  (inner_before, link, _) = cut_blanks(trimmed[wrapper..trimmed.size - wrapper])
-  (before, rest) = cut_at(text, outer_before.size + wrapper + inner_before.size)
+  enclosure = enclosure_size(trimmed)
+  (inner_before, link, _) = cut_blanks(trimmed[enclosure..trimmed.size - enclosure])
+  (before, rest) = cut_at(text, outer_before.size + enclosure + inner_before.size)
   (before, link, rest[link.size..])
 }
 
@@ -216,11 +219,11 @@ fn without_last_blanks(text: Str) -> Str {
 fn is_blank(c: Char) -> Bool { c <= ' ' or c.is_space() }
 
 // Returns the size of each of the brackets or quotes round `text`, or 0 if it has none.
-fn wrapper_size(text: Str) -> Int {
+fn enclosure_size(text: Str) -> Int {
   claim 0 <= 2 * result <= text.size
   claim is_margin(text.bytes[..result]) and is_margin(text.bytes[text.size - result..])
 
-  for (opening, closing) in wrappers {
+  for (opening, closing) in enclosures {
     if text.strip_prefix(opening) is some(rest) and rest.ends_with(closing) { return opening.size }
   }
 

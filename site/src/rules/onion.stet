@@ -175,7 +175,7 @@ pub fn Onion.address(self) -> Specimen? {
   claim if result is none
       and not @is_damaged()
       and @peeled() > 0
-      and @reading(@peeled()) returns exposed {
+      and @specimen_at(@peeled()) returns exposed {
     if exposed.address.kind() is :http | :https and exposed.destination is :web(_, _) {
       @overrun == :serious
         or not keeps_host(exposed.address, @removed_at(@peeled()))
@@ -186,15 +186,8 @@ pub fn Onion.address(self) -> Specimen? {
   if @peeled() == 0 or @is_damaged() { return none }
   if @has_two_readings() or @exposes_removed_host() { return none }
 
-  specimen = @reading(@peeled())
-  if is_ready_to_lay_out(specimen) { specimen } else { none }
-}
-
-fn is_ready_to_lay_out(specimen: Specimen) -> Bool {
-  is_half_decoded = specimen.destination is :nowhere(_)
-    and specimen.address.user.is_empty()
-    and has_escape(specimen.address.host + specimen.address.port)
-  specimen.is_convincing() and not is_half_decoded and not specimen.has_text_for_host()
+  specimen = @specimen_at(@peeled())
+  if specimen.is_clearly_address() { specimen } else { none }
 }
 
 // Whatever is planted between a piece's "https://" and an at sign, and however many layers come
@@ -211,11 +204,11 @@ pub proof fn peeling_makes_no_host_of_planted_text(
   require first_value(piece) == start + planted + "@" + rest and stays_in_section(planted)
   require planted.size > 0 and planted[0] > ' '
   require is_peeled_from(onion, piece, count) and is_utf8(decoded(first_value(piece), count))
-  claim if onion.address() is some(specimen) and onion.reading(0) returns _ {
+  claim if onion.address() is some(specimen) and onion.specimen_at(0) returns _ {
     host_start(specimen.address) > start.size + decoded(planted, count).size
   }
 
-  if onion.address() is some(specimen) and onion.reading(0) returns written {
+  if onion.address() is some(specimen) and onion.specimen_at(0) returns written {
     sent = if piece.wrapper is some(wrapper) {
       wrapper.respelled
     } else {
@@ -262,7 +255,7 @@ fn Onion.exposes_removed_host(self) -> Bool {
 
   exposed = split(@exposed().value.utf8_lossy())
   removes_host(exposed, @removed_at(@peeled()))
-    and @reading(@peeled()).is_convincing()
+    and @specimen_at(@peeled()).resembles_address()
     and not @exposes_text()
 }
 
@@ -296,7 +289,7 @@ pub fn Onion.has_two_readings(self) -> Bool {
 }
 
 // Such a layer is no address, so there's nothing to doubt about its host.
-pub fn Onion.exposes_text(self) -> Bool { @reading(@peeled()).has_text_for_host() }
+pub fn Onion.exposes_text(self) -> Bool { @specimen_at(@peeled()).has_punctuation_in_bare_host() }
 
 // If "//bank.example%2F@a.example" is written just so, its host depends on whether it's decoded
 // before it's followed.
@@ -322,8 +315,10 @@ fn Onion.loses_user_name_of(self, depth: Size) -> Bool {
   if not @layers[depth].value.has('@') { return false }
 
   // Text can put an exposed address in doubt, but is no address to doubt by itself.
-  earlier = @reading(depth)
-  if earlier.has_text_for_host() and not @reading(@peeled()).is_convincing() { return false }
+  earlier = @specimen_at(depth)
+  if earlier.has_punctuation_in_bare_host() and not @specimen_at(@peeled()).resembles_address() {
+    return false
+  }
 
   user = decode_repeatedly(earlier.address.user, @peeled() - depth)
   user.any(c => web_section_ends.has(c)) and @is_rival(earlier)
@@ -340,7 +335,7 @@ pub fn Onion.disturbs_inner_host(self) -> Bool {
     return false
   }
 
-  if not is_ready_to_lay_out(@reading(@peeled())) { return false }
+  if not @specimen_at(@peeled()).is_clearly_address() { return false }
 
   for depth in 0..@peeled() {
     value = @layers[depth].value
@@ -383,7 +378,7 @@ fn is_host_at_stake(piece: Piece, peeled: Size) -> Bool {
   ahead = Onion(piece, peeled + look_ahead)
   if ahead.risk_to_host() == :serious { return true }
 
-  written = ahead.reading(0)
+  written = ahead.specimen_at(0)
   user = decode_repeatedly(written.address.user, peeled)
   if not user.any(c => web_section_ends.has(c) or c == '&') { return false }
 
@@ -400,8 +395,8 @@ pub fn Onion.risk_to_host(self) -> Risk {
 
 // Says whether some layer is an address whose host section lasts to the end of the piece.
 fn Onion.is_open_ended(self) -> Bool {
-  claim if @reading(@peeled()) returns exposed {
-    if exposed.address.has_host_in_open_section() and exposed.is_convincing() { result }
+  claim if @specimen_at(@peeled()) returns exposed {
+    if exposed.address.has_host_in_open_section() and exposed.resembles_address() { result }
   }
 
   addresses = @layers.map(layer => split(layer.value.utf8_lossy()))
@@ -410,7 +405,7 @@ fn Onion.is_open_ended(self) -> Bool {
 }
 
 // Reads a layer as if it had been pasted, whether or not it looks like an address.
-fn Onion.reading(self, depth: Size) -> Specimen {
+fn Onion.specimen_at(self, depth: Size) -> Specimen {
   require depth < @layers.size
   claim result.text == @layers[depth].value.utf8_lossy()
   claim result.address == split(@layers[depth].value.utf8_lossy())
@@ -421,12 +416,12 @@ fn Onion.reading(self, depth: Size) -> Specimen {
 // Says whether an earlier layer could be taken for an address as readily as the exposed one. That
 // isn't so of "https%3A%2F%2Fa.example%2F@ann", whose scheme shows only once it's decoded.
 fn Onion.is_rival(self, earlier: Specimen) -> Bool {
-  not earlier.address.is_bare() or earlier.is_convincing() or @exposes_bare_address()
+  not earlier.address.is_bare() or earlier.resembles_address() or @exposes_bare_address()
 }
 
 fn Onion.exposes_bare_address(self) -> Bool {
-  exposed = @reading(@peeled())
-  exposed.address.is_bare() and not exposed.address.host.is_empty() and exposed.is_convincing()
+  exposed = @specimen_at(@peeled())
+  exposed.address.is_bare() and not exposed.address.host.is_empty() and exposed.resembles_address()
 }
 
 // Peeling stops at an address, whose own pieces are then peeled. Decoding all of it again would

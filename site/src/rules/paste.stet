@@ -3,21 +3,21 @@ import ./address { split }
 import ./destination { Destination }
 import ./pieces { rejoined }
 import ./scheme { Scheme, scheme_size }
-import ./sentence {
+import ./message {
   has_at_sign_in_section, has_at_sign_in_word, has_no_start, has_start_after_gap, is_end, is_gap,
   is_start, link_end, link_start, next_gap, section_runs_on_to_at_sign, word_runs_on_to_at_sign,
 }
 import ./specimen { Specimen }
 
-// A link has an `unclear_end` if an at sign that follows it may be part of it.
-pub type Reading = whole | picked_out | several_links | unclear_end
+// How a paste was taken. A link has an `unclear_end` if an at sign after it may be part of it.
+pub type Treatment = whole | picked_out | several_links | unclear_end
 
 // The text `before` and `after` the specimen is ignored. It's kept out of the specimen, so that
 // nothing in it can change how the link is read. If no link is picked out of a message, all of its
 // text is ignored.
 pub type Paste {
   pub readonly text: Text,
-  pub readonly reading: Reading,
+  pub readonly treatment: Treatment,
   pub readonly before: Text = "",
   pub readonly specimen: Specimen,
   pub readonly after: Text = "",
@@ -26,20 +26,20 @@ pub type Paste {
   claim @before + rejoined(@specimen.pieces) + @after == @text
   // The link is laid out from its own text alone.
   claim @specimen == Specimen(@specimen.text)
-  claim if @reading == :whole { @specimen.text == @text }
-  claim if @reading == :picked_out {
+  claim if @treatment == :whole { @specimen.text == @text }
+  claim if @treatment == :picked_out {
     is_first_link(@text, @before.size, @text.size - @after.size)
       and has_no_start(@text, @before.size + 1, @text.size)
   }
   // An address that the message begins with isn't passed over for a later link.
-  claim if @reading == :picked_out { split(@text).kind() is not (:http | :https) }
+  claim if @treatment == :picked_out { split(@text).kind() is not (:http | :https) }
   // No host is named from a link whose host section runs on to an at sign.
-  claim if @reading == :picked_out and has_at_sign_in_section(@text, @text.size - @after.size) {
+  claim if @treatment == :picked_out and has_at_sign_in_section(@text, @text.size - @after.size) {
     (@specimen.address.path + @specimen.address.query + @specimen.address.fragment).size > 0
   }
   // Nor from one whose word does, since an address inside the link could run on to that.
-  claim if @reading == :picked_out { not has_at_sign_in_word(@text, @text.size - @after.size) }
-  claim if @reading is :several_links | :unclear_end {
+  claim if @treatment == :picked_out { not has_at_sign_in_word(@text, @text.size - @after.size) }
+  claim if @treatment is :several_links | :unclear_end {
     @specimen.text.is_empty() and @specimen.destination.named_machine() is none
   }
 
@@ -56,13 +56,13 @@ spec fn is_cut_off(text: Str, start: Size, end: Size) -> Bool {
 
 pub fn Paste.new(text: Str) -> Paste {
   claim result.text == text
-  claim (result.reading == :whole)
+  claim (result.treatment == :whole)
     == (not is_message(Specimen(text)) or has_no_start(text, 0, text.size))
-  claim result.reading == :whole or pick_out(Specimen(text)) == result
+  claim result.treatment == :whole or pick_out(Specimen(text)) == result
 
   specimen = Specimen(text)
   if is_message(specimen) and pick_out(specimen) is some(paste) { return paste }
-  Paste { text, reading: :whole, specimen }
+  Paste { text, treatment: :whole, specimen }
 }
 
 fn is_message(whole: Specimen) -> Bool {
@@ -93,15 +93,15 @@ fn has_other_scheme(text: Str, start: Size) -> Bool {
 
 fn pick_out(whole: Specimen) -> Paste? {
   claim (result is none) == has_no_start(whole.text, 0, whole.text.size)
-  claim if result is some(paste) { paste.text == whole.text and paste.reading != :whole }
+  claim if result is some(paste) { paste.text == whole.text and paste.treatment != :whole }
 
   // A second link is reported, and a lone one is picked out unless an at sign follows it.
   claim every start: Size, end: Size {
     if result is some(paste) and is_first_link(whole.text, start, end) {
-      (paste.reading == :several_links)
+      (paste.treatment == :several_links)
           == (whole.address.kind() is :http | :https
             or not has_no_start(whole.text, start + 1, whole.text.size))
-        and (paste.reading != :unclear_end or is_cut_off(whole.text, start, end))
+        and (paste.treatment != :unclear_end or is_cut_off(whole.text, start, end))
     }
   }
 
@@ -122,11 +122,11 @@ fn pick_out(whole: Specimen) -> Paste? {
     return all_ignored(text, :unclear_end)
   }
 
-  Paste { text, reading: :picked_out, before: text[..start], specimen, after: text[end..] }
+  Paste { text, treatment: :picked_out, before: text[..start], specimen, after: text[end..] }
 }
 
-fn all_ignored(text: Str, reading: Reading) -> Paste {
-  proved require reading is :several_links | :unclear_end
+fn all_ignored(text: Str, treatment: Treatment) -> Paste {
+  proved require treatment is :several_links | :unclear_end
 
-  Paste { text, reading, before: text, specimen: Specimen("") }
+  Paste { text, treatment, before: text, specimen: Specimen("") }
 }

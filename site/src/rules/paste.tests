@@ -2,7 +2,7 @@ import ./samples { Scrap, all_hosts_inside, fully_peeled, text_of }
 
 fn cuts(text: Str) -> Text {
   paste = Paste(text)
-  "{paste.reading.name}: {paste.before}|{paste.specimen.text}|{paste.after}"
+  "{paste.treatment.name}: {paste.before}|{paste.specimen.text}|{paste.after}"
 }
 
 test "a link is picked out of a message" {
@@ -77,7 +77,7 @@ test "a link isn't picked out if a quote or a bracket cuts it off from its at si
   link = "https://{each("", "ann@")}bank.example{each("\"", "”", "<", ">", ":1.\"x")}@evil.example/"
   expect Paste(link).specimen.address.host == "evil.example"
   expect cuts("see {link}") == "unclear_end: see {link}||"
-  expect Paste("see https://d.example@>@").reading == :unclear_end
+  expect Paste("see https://d.example@>@").treatment == :unclear_end
 }
 
 test "nor if an at sign follows in its word, or anywhere in its open host section" {
@@ -190,7 +190,7 @@ fn is_modeled_as_message(text: Str) -> Bool {
   " ([\"“".char_list().any(c => " {later}".contains("{c}http"))
 }
 
-test "any sentence is cut as the model cuts it" (first: Bits, rest: Bits) {
+test "any message is cut as the model cuts it" (first: Bits, rest: Bits) {
   set_time_limit(120s)
   text = each("a b,", "ann@e.example/", "https://e.example")
     + first.map(bit => bit.text).join("")
@@ -206,7 +206,7 @@ test "a link that's picked out has the parts and layers that it has by itself" (
   set_time_limit(120s)
   start = each("https://", "HTTP://a.example/", "https://a.example?u=https://b.example")
   peeled = fully_peeled("see {start}{text_of(scraps)} ann@c.example/..")
-  if peeled.pasted.reading == :picked_out {
+  if peeled.pasted.treatment == :picked_out {
     alone = fully_peeled(peeled.pasted.specimen.text)
     expect peeled.pasted.specimen == alone.pasted.specimen and peeled.peelings() == alone.peelings()
   }
@@ -250,5 +250,5 @@ test "a link by itself is read whole, whatever links it holds" (bits: Bits) {
     each("https://t.example/", "t.example/", "//t.example?") + rest.map(bit => bit.text).join("")
   (before, after) = each(("", ""), (" \n<", ">\u{3000}"), ("( ", " )"))
   expect Paste(before + link + after).specimen.address.host == "t.example"
-    and Paste(before + link + after).reading == :whole
+    and Paste(before + link + after).treatment == :whole
 }

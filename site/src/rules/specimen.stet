@@ -3,6 +3,7 @@ import ./address { Address, joined, split }
 import ./destination { Destination }
 import ./dots { Removals, removed_from, with_removals }
 import ./overrun { Risk, are_risks_marked, with_overruns }
+import ./percent { has_escape }
 import ./pieces { Piece, are_colors_of, marks_change_no_color, pieces_of, rejoined, written }
 import ./proofpoint { are_seals_of, is_proofpoint, with_wrappers }
 import ./scheme { without_breaks }
@@ -57,11 +58,20 @@ pub fn Specimen.new(text: Str, overrun: Risk = :absent, removed: Removals = []) 
   Specimen { text, pieces, destination, address }
 }
 
-// What's pasted is taken for an address, but a parameter's value has to look like one. Otherwise
-// "report.pdf" would be a host, and "ratio:3" a link to an app.
-pub fn Specimen.is_convincing(self) -> Bool {
+// What's pasted is taken for an address, but a peeled layer has to pass this stricter test before
+// it's laid out as one. A layer whose host is still half decoded waits for another click.
+pub fn Specimen.is_clearly_address(self) -> Bool {
+  is_half_decoded = @destination is :nowhere(_)
+    and @address.user.is_empty()
+    and has_escape(@address.host + @address.port)
+  @resembles_address() and not is_half_decoded and not @has_punctuation_in_bare_host()
+}
+
+// This looser test asks only for the shape of an address, which is enough to put another address in
+// doubt. Without it "report.pdf" would be a host, and "ratio:3" a link to an app.
+pub fn Specimen.resembles_address(self) -> Bool {
   match @address.kind() {
-    :missing => @is_convincing_without_scheme()
+    :missing => @resembles_address_without_scheme()
     :other => not @address.slashes.is_empty()
     :file => not @address.slashes.is_empty() or @address.path.starts_with("/")
     :content => @address.path.has(',')
@@ -69,7 +79,7 @@ pub fn Specimen.is_convincing(self) -> Bool {
   }
 }
 
-fn Specimen.is_convincing_without_scheme(self) -> Bool {
+fn Specimen.resembles_address_without_scheme(self) -> Bool {
   match @destination {
     :same_site => @address.path.starts_with("/") and @address.query.has('=')
     :web(_, _) if not @address.slashes.is_empty() => true
@@ -79,8 +89,8 @@ fn Specimen.is_convincing_without_scheme(self) -> Bool {
 }
 
 // A browser would take "1.2;next=https://a.example" for a path on the host "1.2;next=https". Such a
-// layer is shown as text. It may still be convincing enough to put another address in doubt.
-pub fn Specimen.has_text_for_host(self) -> Bool {
+// layer is only text, however much it resembles an address.
+pub fn Specimen.has_punctuation_in_bare_host(self) -> Bool {
   if not @address.is_bare() { return false }
 
   as_read = if @destination is :web(:named(name), _) { name.ascii[..] } else { "" }

@@ -45,7 +45,7 @@ pub fn findings_in(dissection: Dissection) -> List<Finding> {
 
 // Says which pieces are known to hold an address that isn't among the findings.
 pub fn loose_ends(dissection: Dissection, findings: [Finding]) -> Text {
-  if dissection.pasted.reading is :several_links | :unclear_end { return "None were looked for." }
+  if dissection.pasted.treatment is :several_links | :unclear_end { return "None were looked for." }
 
   var sentences = List<Text>()
   peelings = dissection.peelings()

@@ -1,6 +1,6 @@
 import ../rules/paste { Paste }
 import ../rules/samples { Scrap, fully_peeled, text_of }
-import ../rules/sentence { link_start }
+import ../rules/message { link_start }
 
 test "any text can be peeled and written up, with no invisible character left" (
   scraps: List<Scrap>,
@@ -53,7 +53,7 @@ fn full_report(text: Str) -> List<Text> {
 // in other text is left out, since there a line break begins or ends one. So is a break that a link
 // begins after, which makes a message.
 fn misread_wrapping(link: Str) -> Text? {
-  if Paste(link).reading != :whole { return none }
+  if Paste(link).treatment != :whole { return none }
 
   is_searched = Paste(link).specimen.destination == :nowhere(:not_an_address)
   expected = full_report(link)
@@ -61,7 +61,7 @@ fn misread_wrapping(link: Str) -> Text? {
     first_line = link.first_chars(count)
     wrapped = "{first_line}\r\n{link[first_line.size..]}"
     may_be_message = is_searched or link_start(wrapped, first_line.size) is not none
-    if may_be_message and Paste(wrapped).reading != :whole { continue }
+    if may_be_message and Paste(wrapped).treatment != :whole { continue }
     lines = full_report(wrapped).filter(line => not line.contains("There are line breaks"))
     if lines != expected { return wrapped }
   }

@@ -26,11 +26,11 @@ pub fn Verdict.of_paste(paste: Paste) -> Verdict {
     result.headline == machine.text()
   }
 
-  claim paste.reading is :several_links | :unclear_end
+  claim paste.treatment is :several_links | :unclear_end
     or result.detail.starts_with(Verdict.of(paste.specimen).detail)
 
   verdict = Verdict.of(paste.specimen)
-  match paste.reading {
+  match paste.treatment {
     :whole => verdict
     :picked_out => Verdict {
       ..verdict,

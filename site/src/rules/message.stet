@@ -1,4 +1,4 @@
-// Finds where a link begins and ends among other words.
+// Finds where a link begins and ends in a message, which is text with other words round the link.
 import ./section { web_section_ends }
 
 const closing_marks = ascii_set(".,;:!?)")
