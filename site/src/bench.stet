@@ -29,14 +29,14 @@ pub fn peel(route: Route) {
   claim Dissection.peel(route: route) called and Dissection.peel.calls.size == 1
 
   did_peel = @current.peel(route)
-  if @current.peeled(route) == 0 { return toasts.show("Nothing in that parameter is encoded.") }
+  if @current.clicks(route) == 0 { return toasts.show("Nothing in that parameter is encoded.") }
   if not did_peel { toasts.show("That one is already open.") }
   show_plate(route)
 }
 
 pub fn put_back(route: Route) {
   @current.put_back(route)
-  if @current.peeled(route) == 0 { focus_piece(route) }
+  if @current.clicks(route) == 0 { focus_piece(route) }
 }
 
 pub fn close(route: Route) {

@@ -7,16 +7,16 @@ import ./specimen { Specimen }
 // The route [3, 5] leads to piece 5 of the address that's inside piece 3 of the pasted one.
 pub type Route = List<Int>
 
-// A piece that has at least one layer off, and the address that this has revealed, if any.
+// A piece that's open, and the address that this has revealed, if any.
 pub data Peeling { key route: Route, piece: Piece, onion: Onion, specimen: Specimen? }
 
 pub type Dissection { pub readonly pasted: Paste, counts: Map<Route, Size> = Map() }
-  // Only a piece that's in view has layers off.
+  // Only a piece that's in view is open.
   claim every route, count in @counts {
     count > 0 and found_at(@pasted.specimen, @counts, route) is not none
   }
 
-// Returns the piece that a route leads to, when each piece on the way has its count of layers off.
+// Returns the piece that a route leads to, when each piece on the way has had its count of clicks.
 spec fn found_at(pasted: Specimen, counts: Map<Route, Size>, route: Route) -> Piece? {
   decreases route.size
 
@@ -28,28 +28,28 @@ spec fn found_at(pasted: Specimen, counts: Map<Route, Size>, route: Route) -> Pi
 
 pub fn Dissection.new(text: Str) -> Dissection {
   claim result.pasted.text == text and result.pasted == Paste(text)
-  claim every route: Route { result.peeled(route) == 0 }
+  claim every route: Route { result.clicks(route) == 0 }
 
   Dissection { pasted: Paste(text) }
 }
 
-// Returns how many layers are off the piece.
-pub fn Dissection.peeled(self, route: Route) -> Size { @counts.get(route) else 0 }
+// Returns how many clicks have worked on the piece, and haven't been undone.
+pub fn Dissection.clicks(self, route: Route) -> Size { @counts.get(route) else 0 }
 
 // Returns false if there's nothing to peel.
 pub fn Dissection.peel(edit self, route: Route) -> Bool {
-  claim @peeled(route) == (old self).peeled(route) + (if result { 1 } else { 0 })
-  claim every other: Route { other == route or @peeled(other) == (old self).peeled(other) }
+  claim @clicks(route) == (old self).clicks(route) + (if result { 1 } else { 0 })
+  claim every other: Route { other == route or @clicks(other) == (old self).clicks(other) }
   claim @pasted == old @pasted
   claim result
     == (found_at(@pasted.specimen, old @counts, route) is some(found)
       and found.part is :path | :query | :fragment
       and not found.is_sealed
-      and Onion(found, (old self).peeled(route)).can_peel())
+      and Onion(found, (old self).clicks(route)).can_peel())
 
   piece = @piece_at(route) else return false
-  if not is_peelable(piece) or not Onion(piece, @peeled(route)).can_peel() { return false }
-  @counts[route] = @peeled(route) + 1
+  if not is_peelable(piece) or not Onion(piece, @clicks(route)).can_peel() { return false }
+  @counts[route] = @clicks(route) + 1
   prove every other, _ in @counts { found_at(@pasted.specimen, @counts, other) is not none } by {
     if route.size < other.size {
       outer_pieces_are_found(@pasted.specimen, old @counts, other, route.size + 1)
@@ -64,15 +64,15 @@ pub fn Dissection.peel(edit self, route: Route) -> Bool {
 
 // Puts one layer back, which covers up all that was found under it.
 pub fn Dissection.put_back(edit self, route: Route) {
-  claim @peeled(route) == max(0, (old self).peeled(route) - 1)
+  claim @clicks(route) == max(0, (old self).clicks(route) - 1)
   claim every other: Route {
     other == route
-      or @peeled(other) == if route.is_prefix_of(other) { 0 } else { (old self).peeled(other) }
+      or @clicks(other) == if route.is_prefix_of(other) { 0 } else { (old self).clicks(other) }
   }
 
   claim @pasted == old @pasted
 
-  left = @peeled(route) - 1
+  left = @clicks(route) - 1
   @close(route)
   if left > 0 { @counts[route] = left }
   prove every other, _ in @counts { found_at(@pasted.specimen, @counts, other) is not none } by {
@@ -83,7 +83,7 @@ pub fn Dissection.put_back(edit self, route: Route) {
 // Puts every layer back.
 pub fn Dissection.close(edit self, route: Route) {
   claim every other: Route {
-    @peeled(other) == if route.is_prefix_of(other) { 0 } else { (old self).peeled(other) }
+    @clicks(other) == if route.is_prefix_of(other) { 0 } else { (old self).clicks(other) }
   }
 
   claim @pasted == old @pasted
@@ -100,14 +100,14 @@ pub fn Dissection.peelings(self) -> List<Peeling> {
   claim is_permutation(result.map(it => it.route), @counts.keys())
   claim every at in 1..result.size { not (result[at].route < result[at - 1].route) }
 
-  // It has as many layers off as its count says, and its address is read from the last of them.
+  // It's peeled as often as its count says, and its address is read from its last layer.
   claim every it in result { found_at(@pasted.specimen, @counts, it.route) == it.piece }
-  claim every it in result { is_peeled_from(it.onion, it.piece, @peeled(it.route)) }
+  claim every it in result { is_peeled_from(it.onion, it.piece, @clicks(it.route)) }
   claim every it in result { it.specimen == it.onion.address() }
 
   in_order(@counts.keys()).map(route => {
     piece = @piece_at(route) else panic("a peeled piece has been covered up")
-    onion = Onion(piece, @peeled(route))
+    onion = Onion(piece, @clicks(route))
     Peeling { route, piece, specimen: onion.address(), onion }
   })
 }
@@ -128,22 +128,22 @@ fn Dissection.piece_at(self, route: Route) -> Piece? {
     invariant piece == found_at(@pasted.specimen, @counts, route[..depth])
 
     if piece is some(outer) {
-      piece = piece_inside(outer, @peeled(copy route[..depth]), route[depth])
+      piece = piece_inside(outer, @clicks(copy route[..depth]), route[depth])
     }
   }
 
   piece
 }
 
-// Returns a piece of the address that shows when `peeled` layers are off `outer`.
-fn piece_inside(outer: Piece, peeled: Size, place: Int) -> Piece? {
-  claim if Onion(outer, peeled).address() is some(inner) {
+// Returns a piece of the address that shows after so many clicks on `outer`.
+fn piece_inside(outer: Piece, clicks: Size, place: Int) -> Piece? {
+  claim if Onion(outer, clicks).address() is some(inner) {
     result == inner.pieces.get(place)
   } else {
     result is none
   }
 
-  specimen = try Onion(outer, peeled).address()
+  specimen = try Onion(outer, clicks).address()
   specimen.pieces.get(place)
 }
 

@@ -20,14 +20,18 @@ part proofs/onion
 pub data Layer { name: List<u8>, value: List<u8>, under: Encoding? = none }
 
 // The first layer is the piece as a browser sends it, without any line breaks, or else its
-// wrapper's respelled text. `removed` is about that layer's value.
+// wrapper's respelled text. `removed` is about that layer's value. An onion `is_open` once it's
+// been clicked, and then has a plate.
 pub type Onion {
   pub readonly layers: List<Layer>,
+  pub readonly is_open: Bool = false,
   pub readonly overrun: Risk,
   removed: Removals,
   wrapper: Wrapper?,
 }
   claim @layers.size >= 1
+  // Nothing comes off a damaged wrapper, even when it's open.
+  claim (@layers.size > 1) == (@is_open and not is_damage(@wrapper))
   claim every at in 1..@layers.size { is_next_layer(@layers[at - 1], @layers[at]) }
   // Only a wrapper is peeled as Proofpoint's, and only once.
   claim every at, layer in @layers {
@@ -51,8 +55,12 @@ pub spec fn is_next_layer(outer: Layer, inner: Layer) -> Bool {
     and inner.value == url.percent_decode_spec(outer.value)
 }
 
-pub spec fn is_peeled_from(onion: Onion, piece: Piece, count: Int) -> Bool {
-  onion.layers.size == count + 1
+spec fn is_damage(wrapper: Wrapper?) -> Bool { wrapper is some(found) and found.encoding is none }
+
+// Each click takes off one layer, unless the piece is a damaged wrapper.
+pub spec fn is_peeled_from(onion: Onion, piece: Piece, clicks: Int) -> Bool {
+  onion.layers.size == (if is_damage(piece.wrapper) { 1 } else { clicks + 1 })
+    and onion.is_open == (clicks > 0)
     and onion.overrun == piece.overrun
     and onion.wrapper == piece.wrapper
     and onion.layers[0].name == unbroken(piece.name)
@@ -69,9 +77,9 @@ spec fn stays_in_section(text: [u8]) -> Bool {
   every c in text { c is not ('/' | '\\' | '?' | '#') }
 }
 
-pub fn Onion.new(piece: Piece, peeled: Size) -> Onion {
-  claim result.layers.size == peeled + 1
-  claim is_peeled_from(result, piece, peeled)
+pub fn Onion.new(piece: Piece, clicks: Size) -> Onion {
+  claim result.layers.size == if result.is_damaged() { 1 } else { clicks + 1 }
+  claim is_peeled_from(result, piece, clicks)
 
   (value, removed) = match piece.wrapper {
     some(wrapper) => (wrapper.respelled, wrapper.removed)
@@ -80,18 +88,24 @@ pub fn Onion.new(piece: Piece, peeled: Size) -> Onion {
 
   sent = Layer { name: without_breaks(piece.name).bytes, value: value.into_bytes() }
   var onion = Onion { layers: [sent], overrun: piece.overrun, removed, wrapper: piece.wrapper }
-  for _ in 0..peeled { onion.peel() }
+  for _ in 0..clicks { onion.peel() }
   onion
 }
 
+// A damaged wrapper only opens, so that its plate can say what's wrong.
 fn Onion.peel(edit self) {
-  outer = @layers[@layers.size - 1]
+  if not @is_damaged() { @layers.push(@next_layer()) }
+  @is_open = true
+}
+
+fn Onion.next_layer(self) -> Layer {
+  outer = @exposed()
   under = @escaping()
-  if under is none and not @is_damaged() and base64.peel(outer.value) is some(value) {
-    @layers.push(Layer { name: outer.name, value, under: :base64 })
-  } else {
-    @layers.push(Layer { name: decode(outer.name), value: decode(outer.value), under })
+  if under is none and base64.peel(outer.value) is some(value) {
+    return Layer { name: outer.name, value, under: :base64 }
   }
+
+  Layer { name: decode(outer.name), value: decode(outer.value), under }
 }
 
 // Returns the kind of the exposed layer's escapes, which come off before any Base64.
@@ -104,7 +118,6 @@ pub fn Onion.peeled(self) -> Size { @layers.size - 1 }
 
 pub fn Onion.exposed(self) -> read Layer { @layers[@peeled()] }
 
-// A click on a damaged wrapper opens a plate that says so, and decodes nothing.
 pub fn Onion.is_damaged(self) -> Bool { @wrapper is some(wrapper) and wrapper.encoding is none }
 
 // Returns the kinds of layer that have come off, in order.
@@ -183,7 +196,7 @@ pub fn Onion.address(self) -> Specimen? {
     }
   }
 
-  if @peeled() == 0 or @is_damaged() { return none }
+  if @peeled() == 0 { return none }
   if @has_two_readings() or @exposes_removed_host() { return none }
 
   specimen = @specimen_at(@peeled())
@@ -283,7 +296,7 @@ fn Onion.removed_at(self, depth: Size) -> Removals {
 // Some sites would find one host here, and some another. Naming either could mislead, so it isn't
 // given as an address.
 pub fn Onion.has_two_readings(self) -> Bool {
-  if @peeled() == 0 or @is_damaged() { return false }
+  if @peeled() == 0 { return false }
   (@loses_user_name() or (@overrun == :serious and @is_open_ended()) or @disturbs_inner_host())
     and not @exposes_text()
 }
@@ -429,19 +442,19 @@ fn Onion.exposes_bare_address(self) -> Bool {
 pub fn Onion.can_peel(self) -> Bool {
   spec value = @layers[@layers.size - 1].value
   claim if @address() is not none { not result }
-  claim if @peeled() == 0 and @wrapper is not none { result }
+  claim if not @is_open and @wrapper is not none { result }
   claim if @address() is none and not @is_damaged() {
     if url.percent_decode_spec(value) != value or base64.peel(@exposed().value) is not none {
       result
     }
   }
 
-  if @is_damaged() { return @peeled() == 0 }
+  if @is_damaged() { return not @is_open }
   if @escaping() is not none or base64.peel(@exposed().value) is not none {
     return @address() is none
   }
 
-  @peeled() == 0 and @hides_address()
+  not @is_open and @hides_address()
 }
 
 pub fn Onion.hides_address(self) -> Bool {

@@ -121,10 +121,13 @@ test "each mark after two stars stands for a run of just its own size" {
 test "nothing comes off a damaged wrapper, however often it's clicked" {
   rest = "https://b.example/%2541"
     + each("", "__", "__;", "#__;!!", "__;Q!", "*__;Q.!", "__;QQ!", "**A__;QQ!", "__;!!?x=__;")
-  expect clicks(v3 + rest) == ["nothing: {rest.cut('#').0}"]
-    and all_hosts_inside(v3 + rest).is_empty()
-  expect clicks("{v3};!!") == ["nothing: ;!!"] and clicks(v3) == ["nothing: "]
-  expect clicks("{v3}aHR0cHM6Ly9iLmV4YW1wbGUv") == ["nothing: aHR0cHM6Ly9iLmV4YW1wbGUv"]
+  expect all_hosts_inside(v3 + rest).is_empty()
+  for wrapped in [rest, ";!!", "", "aHR0cHM6Ly9iLmV4YW1wbGUv"] {
+    peeled = fully_peeled(v3 + wrapped)
+    first = peeled.peelings()[0]
+    expect peeled.clicks(first.route) == 1
+    expect first.onion.layers.map(layer => layer.value.utf8_lossy()) == [wrapped.cut('#').0]
+  }
 }
 
 test "version 3 makes no host of a user name, and nor does a layer round it" {

@@ -4,8 +4,8 @@ import url
 import ./dots { Removals }
 import ./encoding { Encoding }
 
-// A wrapper that's cut short or damaged has no `encoding`. `starred` has the bytes that version 3's
-// stars stand for, and `removed` is about the respelled text.
+// A wrapper that's cut short or damaged has no `encoding`, and so nothing to respell. `starred` has
+// the bytes that version 3's stars stand for, and `removed` is about the respelled text.
 pub type Wrapper {
   pub readonly encoding: Encoding?,
   pub readonly written: Text,
@@ -19,7 +19,7 @@ pub type Wrapper {
     some(:proofpoint_v3) => url.percent_decode_spec(@respelled) == v3_decoded(@written, @starred)
       and bytes_needed(@written) == @starred.size
     some(_) => false
-    none => url.percent_decode_spec(@respelled) == @written
+    none => @respelled == @written
   }
 
 // A byte of the unwrapped text. `source` is where the written text has it, or its escape.
@@ -96,9 +96,7 @@ pub fn Wrapper.v3(written: Str, starred: [u8], removed: Removals) -> Wrapper? {
 }
 
 pub fn Wrapper.damaged(written: Str) -> Wrapper {
-  units =
-    List.filled_by(written.size, at => Unit { byte: written[at], source: at, is_escaped: false })
-  Wrapper { encoding: none, written, respelled: respell(units), removed: [] }
+  Wrapper { encoding: none, written, respelled: written, removed: [] }
 }
 
 fn v2_units(text: [u8]) -> List<Unit> {

@@ -54,8 +54,8 @@ view Ignored(text: Str) {
 }
 
 view ColoredPiece(piece: Piece, route: Route, has_label: Bool, pins: [Pin]) {
-  live peeled = bench.current.peeled(route)
-  live hint = Hint.of(piece, @peeled)
+  live clicks = bench.current.clicks(route)
+  live hint = Hint.of(piece, @clicks)
 
   if @hint is not none or (piece.is_parameter() and is_peelable(piece)) {
     <button

@@ -60,7 +60,7 @@ view PeeledHeader(peeling: Peeling) {
       " Inside "
       <Sentences prose={source_of(peeling)}/>
     </h2>
-    <span class="count">{layers_off(count_off(peeling.onion))}</span>
+    <span class="count">{layers_off(peeling.onion.peeled())}</span>
     if kinds_off(peeling.onion) is some(kinds) { <span class="kinds">{kinds}</span> }
     <div class="tools">
       if peeling.onion.peeled() > 1 {
@@ -85,14 +85,9 @@ view PeeledHeader(peeling: Peeling) {
   </header>
 }
 
-// The click that opens a damaged wrapper takes nothing off.
-fn count_off(onion: Onion) -> Size {
-  if onion.is_damaged() { 0 } else { onion.peeled() }
-}
-
 view Layers(onion: Onion) {
   <dl class="layers" translate="no">
-    for count in 0..=count_off(onion) {
+    for count in 0..=onion.peeled() {
       <div>
         <dt>{layers_off(count)}</dt>
         <dd class="verbatim"><Marked text={onion.listing(count).utf8_lossy()}/></dd>

@@ -86,7 +86,7 @@ fn wrapped_sources(dissection: Dissection, finding: Finding) -> List<Text> {
   var sources = List<Text>()
   for at, piece in finding.specimen.pieces {
     if not is_peelable(piece) { continue }
-    onion = Onion(piece, dissection.peeled(copy finding.route + [at]))
+    onion = Onion(piece, dissection.clicks(copy finding.route + [at]))
     if onion.peeled() > 0 and (onion.loses_host() or onion.has_two_readings()) { continue }
     if onion.can_peel() and onion.hides_address() { sources.push(name_of(piece.part, onion)) }
   }

@@ -7,13 +7,13 @@ import ./prose { quote }
 pub type Hint = address_inside | encoded | more_to_peel | peeled(Size) | damaged
 
 // Returns none if a click has nothing to peel or to show.
-pub fn Hint.of(piece: Piece, peeled: Size) -> Hint? {
+pub fn Hint.of(piece: Piece, clicks: Size) -> Hint? {
   if not is_peelable(piece) { return none }
 
-  onion = Onion(piece, peeled)
-  if peeled > 0 {
+  onion = Onion(piece, clicks)
+  if onion.is_open {
     if onion.is_damaged() { return :damaged }
-    return if onion.can_peel() { :more_to_peel } else { :peeled(peeled) }
+    return if onion.can_peel() { :more_to_peel } else { :peeled(onion.peeled()) }
   }
 
   if not onion.can_peel() { return none }
