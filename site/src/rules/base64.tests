@@ -1,4 +1,4 @@
-import ./onion { Onion }
+import ./onion { Exposure, Onion }
 import ./pieces { Piece }
 
 test "either alphabet is read, with or without padding or Bing's prefix" {
@@ -78,5 +78,5 @@ test "a user name that shows under Base64 never becomes a host" {
   expect not Onion(piece, 1).can_peel()
 
   cut_off = Piece { part: :query, value: codec.base64("https://bank.example"), overrun: :serious }
-  expect Onion(cut_off, 1).address() is none and Onion(cut_off, 1).has_two_readings()
+  expect Exposure.of(Onion(cut_off, 1)) == :doubted(:two_readings(:later_at_sign))
 }

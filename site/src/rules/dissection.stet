@@ -1,5 +1,5 @@
 // A dissection is a pasted address, and how far each of its pieces has been peeled.
-import ./onion { Onion, is_peeled_from }
+import ./onion { Exposure, Onion, is_peeled_from }
 import ./paste { Paste }
 import ./pieces { Piece, is_peelable }
 import ./specimen { Specimen }
@@ -7,8 +7,10 @@ import ./specimen { Specimen }
 // The route [3, 5] leads to piece 5 of the address that's inside piece 3 of the pasted one.
 pub type Route = List<Int>
 
-// A piece that's open, and the address that this has revealed, if any.
-pub data Peeling { key route: Route, piece: Piece, onion: Onion, specimen: Specimen? }
+// A piece that's open, and what its last layer is taken for.
+pub data Peeling { key route: Route, piece: Piece, onion: Onion, exposure: Exposure }
+
+pub fn Peeling.specimen(self) -> read Specimen? { @exposure.specimen() }
 
 pub type Dissection { pub readonly pasted: Paste, counts: Map<Route, Size> = Map() }
   // Only a piece that's in view is open.
@@ -103,12 +105,12 @@ pub fn Dissection.peelings(self) -> List<Peeling> {
   // It's peeled as often as its count says, and its address is read from its last layer.
   claim every it in result { found_at(@pasted.specimen, @counts, it.route) == it.piece }
   claim every it in result { is_peeled_from(it.onion, it.piece, @clicks(it.route)) }
-  claim every it in result { it.specimen == it.onion.address() }
+  claim every it in result { it.specimen() == it.onion.address() }
 
   in_order(@counts.keys()).map(route => {
     piece = @piece_at(route) else panic("a peeled piece has been covered up")
     onion = Onion(piece, @clicks(route))
-    Peeling { route, piece, specimen: onion.address(), onion }
+    Peeling { route, piece, exposure: Exposure.foreseen(onion), onion }
   })
 }
 

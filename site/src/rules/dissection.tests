@@ -51,7 +51,7 @@ test "an inner address always joins back into its layer" (scraps: List<Scrap>, s
     }
 
     for peeling in dissection.peelings() {
-      specimen = peeling.specimen else continue
+      specimen = peeling.specimen() else continue
       expect specimen.pieces.map(piece => piece.text()).join("")
         == peeling.onion.exposed().value.utf8_lossy()
     }
@@ -65,7 +65,7 @@ fn hosts_inside(text: Str, routes: [Route]) -> List<Text> {
     while dissection.peel(route) {}
   }
 
-  dissection.peelings().filter_map(peeling => peeling.specimen?.address.host)
+  dissection.peelings().filter_map(peeling => peeling.specimen()?.address.host)
 }
 
 test "no host is named where an ampersand has cut an address off before its at sign" {
@@ -286,7 +286,7 @@ test "dot segments that leave a host's segment in place change nothing" {
 
   var dissection = Dissection("https://r.example{rest}")
   expect dissection.peel([place])
-  expect dissection.peelings()[0].specimen?.address.host == "b.example"
+  expect dissection.peelings()[0].specimen()?.address.host == "b.example"
 }
 
 test "no host is named inside an address that has lost its own" {

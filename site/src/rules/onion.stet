@@ -147,60 +147,138 @@ spec fn keeps_user_name(onion: Onion, depth: Size) -> Bool {
     or (earlier.is_bare() and not onion.exposes_bare_address())
 }
 
-// Returns the address that peeling has revealed. A server decodes a value once before it uses it,
-// so even one that looks like an address as it's written is read only after a layer is off.
-pub fn Onion.address(self) -> Specimen? {
+// Why no host is named for a layer. If several apply, the first of these wins.
+pub type Doubt = damaged_wrapper | removed_host | two_readings(Cause)
+
+// Why some sites would find one host in a layer, and some another. Here too the first wins.
+pub type Cause = lost_user_name | disturbed_inner_host | later_at_sign
+
+// What an onion's exposed layer is taken for. Only an `address` is laid out and has its host named.
+pub type Exposure = text | doubted(Doubt) | address(Specimen)
+
+// A server decodes a value once before it uses it, so even one that looks like an address as it's
+// written is only text until its piece is opened.
+pub fn Exposure.of(onion: Onion) -> Exposure {
   // It's read from the exposed layer, and isn't decoded any further.
-  claim if result is some(specimen) {
-    @layers.size > 1 and specimen.text == @layers[@layers.size - 1].value.utf8_lossy()
+  claim if result is :address(specimen) {
+    onion.layers.size > 1
+      and specimen.text == onion.layers[onion.layers.size - 1].value.utf8_lossy()
   }
 
   // No earlier layer's user name has been lost on the way to it.
-  claim if result is not none {
-    every depth in 0..@peeled() { keeps_user_name(self, depth) }
+  claim if result is :address(_) {
+    every depth in 0..onion.peeled() { keeps_user_name(onion, depth) }
   }
 
-  claim if result is some(specimen) and specimen.address.is_bare() {
-    specimen.address.host.is_empty() or @exposes_bare_address()
+  claim if result is :address(specimen) and specimen.address.is_bare() {
+    specimen.address.host.is_empty() or onion.exposes_bare_address()
   }
 
   // With no scheme or slashes to mark it, a host is only a name, and no link's scheme ends it.
-  claim if result is some(specimen) and specimen.address.is_bare() {
+  claim if result is :address(specimen) and specimen.address.is_bare() {
     (every c in specimen.address.host {
       c <= ' ' or c >= 0x7f or c is 'a'..='z' | 'A'..='Z' | '0'..='9' | '.' | '-' | '_'
     }) and not unbroken(specimen.address.port + specimen.address.path).starts_with("://")
   }
 
   // If a site may well read on to an at sign in a later piece, the host section has ended by then.
-  claim if result is some(specimen) and @overrun == :serious {
+  claim if result is :address(specimen) and onion.overrun == :serious {
     address = specimen.address
     address.host.is_empty() or (address.path + address.query + address.fragment).size > 0
   }
 
   // Dot segments remove none of its host.
-  claim if result is some(specimen) { keeps_host(specimen.address, @removed_at(@peeled())) }
+  claim if result is :address(specimen) {
+    keeps_host(specimen.address, onion.removed_at(onion.peeled()))
+  }
 
   // A wrapper that's cut short or damaged names no host.
-  claim if @is_damaged() { result is none }
+  claim if onion.is_damaged() { result is not :address(_) }
 
   // Any other valid web address is given, unless an at sign or a dot segment puts its host in
   // doubt.
-  claim if result is none
-      and not @is_damaged()
-      and @peeled() > 0
-      and @specimen_at(@peeled()) returns exposed {
+  claim if result is not :address(_)
+      and not onion.is_damaged()
+      and onion.peeled() > 0
+      and onion.specimen_at(onion.peeled()) returns exposed {
     if exposed.address.kind() is :http | :https and exposed.destination is :web(_, _) {
-      @overrun == :serious
-        or not keeps_host(exposed.address, @removed_at(@peeled()))
-        or any depth in 0..@peeled() { @layers[depth].value.has('@') }
+      onion.overrun == :serious
+        or not keeps_host(exposed.address, onion.removed_at(onion.peeled()))
+        or any depth in 0..onion.peeled() { onion.layers[depth].value.has('@') }
     }
   }
 
-  if @peeled() == 0 { return none }
-  if @has_two_readings() or @exposes_removed_host() { return none }
+  if not onion.is_open { return :text }
+  if onion.is_damaged() { return :doubted(:damaged_wrapper) }
 
-  specimen = @specimen_at(@peeled())
-  if specimen.is_clearly_address() { specimen } else { none }
+  exposed = onion.possible_address() else return :text
+  if onion.loses_host(exposed) { return :doubted(:removed_host) }
+  if onion.two_readings(exposed) is some(cause) { return :doubted(:two_readings(cause)) }
+  if exposed.is_clearly_address() { :address(exposed) } else { :text }
+}
+
+// This is what a plate says. It differs from `Exposure.of` in one way: if dot segments remove the
+// host of an address that's still under more layers, it says so from the first click.
+pub fn Exposure.foreseen(onion: Onion) -> Exposure {
+  claim result.specimen() == onion.address()
+
+  exposure = Exposure.of(onion)
+  if exposure is :text | :doubted(:two_readings(_)) and onion.will_lose_host() {
+    return :doubted(:removed_host)
+  }
+
+  exposure
+}
+
+pub fn Exposure.specimen(self) -> read Specimen? {
+  if self is :address(specimen) { specimen } else { none }
+}
+
+pub fn Onion.address(self) -> Specimen? {
+  if take Exposure.of(self) is :address(specimen) { specimen } else { none }
+}
+
+// A `slight` risk is no doubt, since it keeps no host from being named. It only earns a remark.
+pub fn Onion.has_slight_risk(self) -> Bool {
+  @risk_to_host() == :slight and @possible_address() is not none
+}
+
+// Returns the exposed layer, unless it's only text, which has no host to name or to doubt.
+fn Onion.possible_address(self) -> Specimen? {
+  exposed = @specimen_at(@peeled())
+  if exposed.has_punctuation_in_bare_host() { none } else { exposed }
+}
+
+// No site is ever given a host that dot segments remove.
+fn Onion.loses_host(self, exposed: Specimen) -> Bool {
+  @removed.has(true)
+    and removes_host(exposed.address, @removed_at(@peeled()))
+    and exposed.resembles_address()
+}
+
+// Says whether more clicks would come to a removed host. They would stop at an address.
+fn Onion.will_lose_host(self) -> Bool {
+  if not @removed.has(true) { return false }
+
+  var ahead = copy self
+  for _ in 1..look_ahead {
+    if not ahead.has_layer_left() { break }
+    ahead.peel()
+    match Exposure.of(ahead) {
+      :doubted(:removed_host) => return true
+      :address(_) => break
+      else => {}
+    }
+  }
+
+  false
+}
+
+// Naming either of two rival hosts could mislead.
+fn Onion.two_readings(self, exposed: Specimen) -> Cause? {
+  if @loses_user_name() { return :lost_user_name }
+  if @disturbs_inner_host(exposed) { return :disturbed_inner_host }
+  if @overrun == :serious and @is_open_ended() { :later_at_sign } else { none }
 }
 
 // Whatever is planted between a piece's "https://" and an at sign, and however many layers come
@@ -248,30 +326,6 @@ pub proof fn peeling_makes_no_host_of_planted_text(
   }
 }
 
-// Says whether dot segments remove the host of an address that's exposed, or that more peeling
-// would expose. No site is ever given that host, so it isn't given as an address.
-pub fn Onion.loses_host(self) -> Bool {
-  if not @removed.has(true) { return false }
-
-  var ahead = copy self
-  for _ in 0..look_ahead {
-    if ahead.exposes_removed_host() { return true }
-    if not ahead.can_peel() { break }
-    ahead.peel()
-  }
-
-  false
-}
-
-fn Onion.exposes_removed_host(self) -> Bool {
-  if not @removed.has(true) { return false }
-
-  exposed = split(@exposed().value.utf8_lossy())
-  removes_host(exposed, @removed_at(@peeled()))
-    and @specimen_at(@peeled()).resembles_address()
-    and not @exposes_text()
-}
-
 // Follows the removed text into a layer. It begins and ends at slashes, so no escape or character
 // is partly removed, and each stretch can be decoded by itself.
 fn Onion.removed_at(self, depth: Size) -> Removals {
@@ -293,20 +347,9 @@ fn Onion.removed_at(self, depth: Size) -> Removals {
   removals
 }
 
-// Some sites would find one host here, and some another. Naming either could mislead, so it isn't
-// given as an address.
-pub fn Onion.has_two_readings(self) -> Bool {
-  if @peeled() == 0 { return false }
-  (@loses_user_name() or (@overrun == :serious and @is_open_ended()) or @disturbs_inner_host())
-    and not @exposes_text()
-}
-
-// Such a layer is no address, so there's nothing to doubt about its host.
-pub fn Onion.exposes_text(self) -> Bool { @specimen_at(@peeled()).has_punctuation_in_bare_host() }
-
 // If "//bank.example%2F@a.example" is written just so, its host depends on whether it's decoded
 // before it's followed.
-pub fn Onion.loses_user_name(self) -> Bool {
+fn Onion.loses_user_name(self) -> Bool {
   claim result or every depth in 0..@peeled() { keeps_user_name(self, depth) }
   claim if result {
     any depth in 0..@peeled() { @layers[depth].value.has('@') }
@@ -339,7 +382,7 @@ fn Onion.loses_user_name_of(self, depth: Size) -> Bool {
 
 // A layer comes off all the addresses inside this one too. If that could move the host of one, its
 // own layers would no longer show it, so the doubt has to be raised here.
-pub fn Onion.disturbs_inner_host(self) -> Bool {
+fn Onion.disturbs_inner_host(self, exposed: Specimen) -> Bool {
   claim if result {
     @overrun == :serious or any depth in 0..@peeled() { @layers[depth].value.has('@') }
   }
@@ -348,7 +391,7 @@ pub fn Onion.disturbs_inner_host(self) -> Bool {
     return false
   }
 
-  if not @specimen_at(@peeled()).is_clearly_address() { return false }
+  if not exposed.is_clearly_address() { return false }
 
   for depth in 0..@peeled() {
     value = @layers[depth].value
@@ -402,7 +445,7 @@ fn is_host_at_stake(piece: Piece, peeled: Size) -> Bool {
 
 // Returns the risk that what looks like the host is only the start of a user name, whose at sign is
 // in a later piece.
-pub fn Onion.risk_to_host(self) -> Risk {
+fn Onion.risk_to_host(self) -> Risk {
   if @overrun != :absent and @is_open_ended() { @overrun } else { :absent }
 }
 
@@ -449,24 +492,20 @@ pub fn Onion.can_peel(self) -> Bool {
     }
   }
 
-  if @is_damaged() { return not @is_open }
-  if @escaping() is not none or base64.peel(@exposed().value) is not none {
-    return @address() is none
-  }
-
-  not @is_open and @hides_address()
+  if @has_layer_left() { @address() is none } else { not @is_open and @hides_address() }
 }
 
-pub fn Onion.hides_address(self) -> Bool {
-  if @is_damaged() { return true }
+fn Onion.has_layer_left(self) -> Bool {
+  not @is_damaged() and (@escaping() is not none or base64.peel(@exposed().value) is not none)
+}
 
+// Says whether more clicks would come to an address, even one that's in doubt.
+pub fn Onion.hides_address(self) -> Bool {
   var ahead = copy self
   for _ in 0..look_ahead {
     ahead.peel()
     if ahead.exposed().under == :base64 { return true }  // It's a layer only if it hides one.
-    if ahead.address() is not none or ahead.has_two_readings() or ahead.exposes_removed_host() {
-      return true
-    }
+    if Exposure.of(ahead) is not :text { return true }
 
     value = ahead.exposed().value
     if not has_escape(value) and base64.peel(value) is none { break }

@@ -58,14 +58,14 @@ test "no host is named where decoding would end the host section inside a user n
     ("%2F%2Fbank.example%252F%40evil.example%252Fa", 2),
   )
 
-  expect host_inside(value, peeled) is none and onion(value, peeled).has_two_readings()
+  expect Exposure.of(onion(value, peeled)) == :doubted(:two_readings(:lost_user_name))
 }
 
 test "an at sign that an encoder left in a path or a query hides no host" {
   value = "https%3A%2F%2Fa.example%2F{each("@ann.lee", "@ann%2Fposts", "%3Fto%3Dann@b.example")}"
   expect host_inside(value, 1) == "a.example"
   expect host_inside("%2Flogin%3Fto%3Dann@b.example", 1) == ""
-  expect not onion("sales%2Fsupport@b.example", 1).has_two_readings()
+  expect Exposure.of(onion("sales%2Fsupport@b.example", 1)) == :text
 }
 
 test "with no scheme or slashes, a host has no punctuation but dots, hyphens and underscores" {

@@ -226,5 +226,5 @@ test "any stack of wrappers opens in one click each, down to the very link" (rew
   peelings = fully_peeled(text).peelings()[..rewriters.size]
   expect peelings.flat_map(it => it.onion.encodings()).map(it => it.label)
     == rewriters.reversed().map(it => it.kind)
-  expect peelings[rewriters.size - 1].specimen?.text == link
+  expect peelings[rewriters.size - 1].specimen()?.text == link
 }

@@ -40,14 +40,14 @@ pub fn fully_peeled(text: Str) -> Dissection {
 }
 
 pub fn all_hosts_inside(text: Str) -> List<Text> {
-  fully_peeled(text).peelings().filter_map(peeling => peeling.specimen?.address.host)
+  fully_peeled(text).peelings().filter_map(peeling => peeling.specimen()?.address.host)
 }
 
 fn peel_everything(edit dissection: Dissection, route: Route, piece_count: Size) {
   for place in 0..piece_count {
     inner: Route = route + [place]
     while dissection.peel(inner) {}
-    specimen = dissection.peelings().first_where(it => it.route == inner)?.specimen else continue
+    specimen = dissection.peelings().first_where(it => it.route == inner)?.specimen() else continue
     peel_everything(edit dissection, inner, specimen.pieces.size)
   }
 }

@@ -37,7 +37,7 @@ pub view PeeledPlate(peeling: Peeling) {
   <section id="plate-{@id}" class="peeled part-{peeling.piece.part.name}" tabindex="-1">
     <div class="plate" style.--depth={min(peeling.route.size, max_indents)}>
       <PeeledHeader peeling={peeling}/>
-      if peeling.specimen is some(specimen) {
+      if peeling.exposure is :address(specimen) {
         <Annotated specimen={specimen} route={peeling.route}/>
         <p class="followed"><Sentences prose={if_followed(specimen)}/></p>
       } else {

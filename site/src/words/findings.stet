@@ -1,9 +1,9 @@
 // Sums up the addresses that have been uncovered so far.
-import ../rules/dissection { Dissection, Route }
-import ../rules/onion { Onion }
+import ../rules/dissection { Dissection, Peeling, Route }
+import ../rules/onion { Doubt, Onion }
 import ../rules/pieces { is_peelable }
 import ../rules/specimen { Specimen }
-import ./labels { doubt_about, kinds_off, name_of, source_of }
+import ./labels { caveat_on, kinds_off, name_of, source_of }
 import ./prose { series }
 
 // `source` is prose that says where the address was found, and `kinds` names the layers over it.
@@ -12,7 +12,7 @@ pub data Finding {
   source: Text,
   specimen: Specimen,
   kinds: Text? = none,
-  doubt: Text? = none,
+  caveat: Text? = none,
 }
 
 // The pasted address comes first, and each is followed by those inside it.
@@ -20,14 +20,14 @@ pub fn findings_in(dissection: Dissection) -> List<Finding> {
   claim result.size >= 1 and result[0].specimen == dissection.pasted.specimen
   claim every finding in result[1..] {
     any it in dissection.peelings() {
-      it.route == finding.route and it.specimen == finding.specimen
+      it.route == finding.route and it.specimen() == finding.specimen
     }
   }
 
   // No address that's been uncovered is left out.
   claim every it in dissection.peelings() {
-    it.specimen is none or any finding in result {
-      it.route == finding.route and it.specimen == finding.specimen
+    it.specimen() is none or any finding in result {
+      it.route == finding.route and it.specimen() == finding.specimen
     }
   }
 
@@ -36,9 +36,9 @@ pub fn findings_in(dissection: Dissection) -> List<Finding> {
     Finding {
       route: peeling.route,
       source: "in {source_of(peeling)}",
-      specimen: try peeling.specimen,
+      specimen: try peeling.specimen(),
       kinds: kinds_off(peeling.onion),
-      doubt: doubt_about(peeling.onion),
+      caveat: caveat_on(peeling.onion),
     }
   })
 }
@@ -49,28 +49,28 @@ pub fn loose_ends(dissection: Dissection, findings: [Finding]) -> Text {
 
   var sentences = List<Text>()
   peelings = dissection.peelings()
-  removed = peelings.filter(it => it.onion.loses_host()).map(source_of)
+  removed = doubted_sources(peelings, doubt => doubt == :removed_host)
   if not removed.is_empty() {
     how_many = removed.size.with_noun("address loses its host", "addresses lose their hosts")
     sentences.push("{how_many} to dot segments, in {series(removed)}.")
   }
 
-  doubtful =
-    peelings.filter(it => it.onion.has_two_readings() and not it.onion.loses_host()).map(source_of)
-  if not doubtful.is_empty() {
-    how_many = doubtful.size.with_noun("address", "addresses")
+  ambiguous = doubted_sources(peelings, doubt => doubt is :two_readings(_))
+  if not ambiguous.is_empty() {
+    how_many = ambiguous.size.with_noun("address", "addresses")
     sentences.push(
-      "{how_many} can be read in two ways and can’t be trusted, in {series(doubtful)}."
+      "{how_many} can be read in two ways and can’t be trusted, in {series(ambiguous)}."
     )
   }
 
-  damaged = peelings.filter(it => it.onion.is_damaged()).map(source_of)
+  damaged = doubted_sources(peelings, doubt => doubt == :damaged_wrapper)
   if not damaged.is_empty() {
     how_many = damaged.size.with_noun("wrapper is", "wrappers are")
     sentences.push("{how_many} cut short or damaged, in {series(damaged)}.")
   }
 
-  wrapped = findings.flat_map(finding => wrapped_sources(dissection, finding))
+  doubted = Set.of(peelings.filter(it => it.exposure is :doubted(_)).map(it => it.route))
+  wrapped = findings.flat_map(finding => wrapped_sources(dissection, finding, doubted))
   if not wrapped.is_empty() {
     how_many = wrapped.size.with_noun("address is", "addresses are")
     sentences.push("{how_many} still wrapped up, in {series(wrapped)}.")
@@ -82,12 +82,17 @@ pub fn loose_ends(dissection: Dissection, findings: [Finding]) -> Text {
   "{how_many} were spotted, but any host can still send you elsewhere."
 }
 
-fn wrapped_sources(dissection: Dissection, finding: Finding) -> List<Text> {
+fn doubted_sources(peelings: [Peeling], is_wanted: fn(Doubt) -> Bool) -> List<Text> {
+  peelings.filter(it => it.exposure is :doubted(doubt) and is_wanted(doubt)).map(source_of)
+}
+
+// A piece that's `doubted` has been counted already, even if it has more layers.
+fn wrapped_sources(dissection: Dissection, finding: Finding, doubted: Set<Route>) -> List<Text> {
   var sources = List<Text>()
   for at, piece in finding.specimen.pieces {
-    if not is_peelable(piece) { continue }
-    onion = Onion(piece, dissection.clicks(copy finding.route + [at]))
-    if onion.peeled() > 0 and (onion.loses_host() or onion.has_two_readings()) { continue }
+    route: Route = copy finding.route + [at]
+    if not is_peelable(piece) or doubted.has(route) { continue }
+    onion = Onion(piece, dissection.clicks(route))
     if onion.can_peel() and onion.hides_address() { sources.push(name_of(piece.part, onion)) }
   }
 

@@ -1,6 +1,6 @@
 // Short labels for pieces and their layers.
 import ../rules/dissection { Peeling }
-import ../rules/onion { Onion }
+import ../rules/onion { Doubt, Onion }
 import ../rules/pieces { Part, Piece, is_peelable }
 import ./prose { quote }
 
@@ -48,45 +48,41 @@ pub fn name_of(part: Part, onion: Onion) -> Text {
   if name.size > 1 { "the parameter {quote(name.trim_suffix("="))}" } else { "the {part.label}" }
 }
 
-// Says why the host of a nested address is in doubt, if it is.
-pub fn doubt_about(onion: Onion) -> Text? {
-  if onion.is_damaged() {
-    return "This Proofpoint wrapper is cut short or damaged, so no host is named. Ask for the whole "
-      + "link, since what’s missing could change the host."
+fn explain(doubt: Doubt) -> Text {
+  two_ways = "This address can be read in two ways, so no host is named."
+  match doubt {
+    :damaged_wrapper => "This Proofpoint wrapper is cut short or damaged, so no host is named. Ask "
+      + "for the whole link, since what’s missing could change the host."
+    :removed_host => "No host is named for this address, or for any inside it. Dot segments cancel "
+      + "the segment that holds its host, so the browser removes that text before it sends the "
+      + "request."
+    :two_readings(:lost_user_name) => "{two_ways} Decoding it ends its host section before the @, "
+      + "and there’s no telling whether the site decodes it. Don’t trust it."
+    :two_readings(:disturbed_inner_host) => "{two_ways} There’s another address inside it, where "
+      + "decoding may make a host of what comes before an @. Don’t trust it."
+    :two_readings(:later_at_sign) =>
+      "{two_ways} An @ comes after this piece, and if the site reads "
+        + "on to it, what looks like the host is only a user name. Don’t trust it."
   }
+}
 
-  if onion.loses_host() {
-    return "No host is named for this address, or for any inside it. Dot segments cancel the "
-      + "segment that holds its host, so the browser removes that text before it sends the request."
-  }
+// Says what the page has taken for granted about a layer that isn't in doubt.
+pub fn caveat_on(onion: Onion) -> Text? {
+  if not onion.has_slight_risk() { return none }
 
-  if onion.exposes_text() { return none }
-
-  opening = "This address can be read in two ways, so no host is named."
-  if onion.loses_user_name() {
-    return "{opening} Decoding it ends its host section before the @, and there’s no telling "
-      + "whether the site decodes it. Don’t trust it."
-  }
-
-  if onion.disturbs_inner_host() {
-    return "{opening} There’s another address inside it, where decoding may make a host of what "
-      + "comes before an @. Don’t trust it."
-  }
-
-  match onion.risk_to_host() {
-    :serious => "{opening} An @ comes after this piece, and if the site reads on to it, what looks "
-      + "like the host is only a user name. Don’t trust it."
-    :slight => "This takes the address to end at the next &, as nearly every site does. One that "
-      + "read on to the @ in a later parameter could find another host."
-    :absent => none
-  }
+  "This takes the address to end at the next &, as nearly every site does. One that read on to the "
+    + "@ in a later parameter could find another host."
 }
 
 // Says what the exposed layer doesn't show by itself.
 pub fn remarks_on(peeling: Peeling) -> List<Text> {
   var remarks = List<Text>()
-  if doubt_about(peeling.onion) is some(doubt) { remarks.push(doubt) }
-  if peeling.onion.is_damaged() { return remarks }
+  if peeling.exposure is :doubted(doubt) {
+    remarks.push(explain(doubt))
+    if doubt == :damaged_wrapper { return remarks }  // The rest are about what came off.
+  } else if caveat_on(peeling.onion) is some(caveat) {
+    remarks.push(caveat)
+  }
 
   if peeling.onion.encodings().is_empty() {
     remarks.push("This address wasn’t encoded, so peeling changed nothing.")

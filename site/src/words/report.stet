@@ -17,7 +17,7 @@ pub fn report_on(dissection: Dissection) -> Text {
 fn paragraph_on(finding: Finding, paste: Paste) -> Text {
   var lines: List<Text> = [opening_line(finding, paste)]
   if finding.kinds is some(kinds) { lines.push("- Peeled off: {kinds}.") }
-  if finding.doubt is some(doubt) { lines.push("- Note: {doubt}") }
+  if finding.caveat is some(caveat) { lines.push("- Note: {caveat}") }
   for note in notes_on(finding.specimen) {
     kind = if note.is_warning { "Warning" } else { "Note" }
     lines.push("- {kind}: {note.title}. {note.body}")
