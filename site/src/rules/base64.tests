@@ -1,4 +1,5 @@
-import ./onion { Exposure, Onion }
+import ./exposure { Exposure, address_in, can_peel, hides_address }
+import ./onion { Onion }
 import ./pieces { Piece }
 
 test "either alphabet is read, with or without padding or Bing's prefix" {
@@ -42,18 +43,18 @@ test "each click undoes just the last wrapping that's left" (wrappings: Wrapping
   }
 
   piece = Piece { part: :query, name: "u=", value: texts[kinds.size] }
-  for count in 0..kinds.size { expect Onion(piece, count).can_peel() }
+  for count in 0..kinds.size { expect can_peel(Onion(piece, count)) }
   onion = Onion(piece, kinds.size)
   expect onion.layers.map(layer => layer.value.utf8_lossy()) == texts.reversed()
   expect onion.encodings().map(it => "{it.name}") == kinds.reversed()
-  expect onion.address()?.address.host == "b.example" and not onion.can_peel()
+  expect address_in(onion)?.address.host == "b.example" and not can_peel(onion)
 }
 
 test "Base64 is spotted however many layers are under it" {
   var link = "https://b.example"
   for _ in 0..10 { link = link.percent_encode() }
   for _ in 0..10 { link = codec.base64(link) }
-  expect Onion(Piece { part: :query, value: link }, 0).hides_address()
+  expect hides_address(Onion(Piece { part: :query, value: link }, 0))
 }
 
 test "a link is found under any number of layers, however its first letter is written" {
@@ -74,8 +75,8 @@ test "an encoded name comes off before its value's Base64, and not with it" {
 
 test "a user name that shows under Base64 never becomes a host" {
   piece = Piece { part: :query, value: codec.base64("https://bank.example%2F@evil.example") }
-  expect Onion(piece, 1).address()?.address.host == "evil.example"
-  expect not Onion(piece, 1).can_peel()
+  expect address_in(Onion(piece, 1))?.address.host == "evil.example"
+  expect not can_peel(Onion(piece, 1))
 
   cut_off = Piece { part: :query, value: codec.base64("https://bank.example"), overrun: :serious }
   expect Exposure.of(Onion(cut_off, 1)) == :doubted(:two_readings(:later_at_sign))

@@ -1,5 +1,6 @@
 // A dissection is a pasted address, and how far each of its pieces has been peeled.
-import ./onion { Exposure, Onion, is_peeled_from }
+import ./exposure { Exposure, address_in, can_peel }
+import ./onion { Onion, is_peeled_from }
 import ./paste { Paste }
 import ./pieces { Piece, is_peelable }
 import ./specimen { Specimen }
@@ -47,10 +48,10 @@ pub fn Dissection.peel(edit self, route: Route) -> Bool {
     == (found_at(@pasted.specimen, old @counts, route) is some(found)
       and found.part is :path | :query | :fragment
       and not found.is_sealed
-      and Onion(found, (old self).clicks(route)).can_peel())
+      and can_peel(Onion(found, (old self).clicks(route))))
 
   piece = @piece_at(route) else return false
-  if not is_peelable(piece) or not Onion(piece, @clicks(route)).can_peel() { return false }
+  if not is_peelable(piece) or not can_peel(Onion(piece, @clicks(route))) { return false }
   @counts[route] = @clicks(route) + 1
   prove every other, _ in @counts { found_at(@pasted.specimen, @counts, other) is not none } by {
     if route.size < other.size {
@@ -105,7 +106,7 @@ pub fn Dissection.peelings(self) -> List<Peeling> {
   // It's peeled as often as its count says, and its address is read from its last layer.
   claim every it in result { found_at(@pasted.specimen, @counts, it.route) == it.piece }
   claim every it in result { is_peeled_from(it.onion, it.piece, @clicks(it.route)) }
-  claim every it in result { it.specimen() == it.onion.address() }
+  claim every it in result { it.specimen() == address_in(it.onion) }
 
   in_order(@counts.keys()).map(route => {
     piece = @piece_at(route) else panic("a peeled piece has been covered up")
@@ -139,13 +140,13 @@ fn Dissection.piece_at(self, route: Route) -> Piece? {
 
 // Returns a piece of the address that shows after so many clicks on `outer`.
 fn piece_inside(outer: Piece, clicks: Size, place: Int) -> Piece? {
-  claim if Onion(outer, clicks).address() is some(inner) {
+  claim if address_in(Onion(outer, clicks)) is some(inner) {
     result == inner.pieces.get(place)
   } else {
     result is none
   }
 
-  specimen = try Onion(outer, clicks).address()
+  specimen = try address_in(Onion(outer, clicks))
   specimen.pieces.get(place)
 }
 

@@ -1,4 +1,6 @@
 import ./dissection { Dissection, Route }
+import ./onion { Onion }
+import ./pieces { Piece }
 
 // Random text rarely looks like an address, so generated tests build theirs from these scraps.
 pub table Scrap   | text: Str {
@@ -30,6 +32,8 @@ pub table Scrap   | text: Str {
 }
 
 pub fn text_of(scraps: [Scrap]) -> Text { scraps.map(scrap => scrap.text).join("") }
+
+pub fn clicked(value: Str, clicks: Size) -> Onion { Onion(Piece { part: :query, value }, clicks) }
 
 // Clicks every piece at every depth, until nothing more comes off.
 pub fn fully_peeled(text: Str) -> Dissection {

@@ -2,6 +2,7 @@
 import icons { Icon }
 import ../bench
 import ../rules/dissection { Peeling }
+import ../rules/exposure { can_peel }
 import ../rules/onion { Onion }
 import ../rules/paste { Paste }
 import ../words/labels { kinds_off, layers_off, remarks_on, source_of }
@@ -44,7 +45,7 @@ pub view PeeledPlate(peeling: Peeling) {
         <Layers onion={peeling.onion}/>
       }
       for remark in remarks_on(peeling) { <p class="remark">{remark}</p> }
-      if peeling.onion.can_peel() {
+      if can_peel(peeling.onion) {
         <button class="again small primary" on.click={bench.peel(peeling.route)}>
           <Icon name={icons.layers}/>"Peel another layer"
         </button>

@@ -1,6 +1,7 @@
 // Sums up the addresses that have been uncovered so far.
 import ../rules/dissection { Dissection, Peeling, Route }
-import ../rules/onion { Doubt, Onion }
+import ../rules/exposure { Doubt, can_peel, hides_address }
+import ../rules/onion { Onion }
 import ../rules/pieces { is_peelable }
 import ../rules/specimen { Specimen }
 import ./labels { caveat_on, kinds_off, name_of, source_of }
@@ -93,7 +94,7 @@ fn wrapped_sources(dissection: Dissection, finding: Finding, doubted: Set<Route>
     route: Route = copy finding.route + [at]
     if not is_peelable(piece) or doubted.has(route) { continue }
     onion = Onion(piece, dissection.clicks(route))
-    if onion.can_peel() and onion.hides_address() { sources.push(name_of(piece.part, onion)) }
+    if can_peel(onion) and hides_address(onion) { sources.push(name_of(piece.part, onion)) }
   }
 
   sources

@@ -1,6 +1,7 @@
 // Short labels for pieces and their layers.
 import ../rules/dissection { Peeling }
-import ../rules/onion { Doubt, Onion }
+import ../rules/exposure { Doubt, can_peel, has_slight_risk, hides_address }
+import ../rules/onion { Onion }
 import ../rules/pieces { Part, Piece, is_peelable }
 import ./prose { quote }
 
@@ -13,11 +14,11 @@ pub fn Hint.of(piece: Piece, clicks: Size) -> Hint? {
   onion = Onion(piece, clicks)
   if onion.is_open {
     if onion.is_damaged() { return :damaged }
-    return if onion.can_peel() { :more_to_peel } else { :peeled(onion.peeled()) }
+    return if can_peel(onion) { :more_to_peel } else { :peeled(onion.peeled()) }
   }
 
-  if not onion.can_peel() { return none }
-  if onion.hides_address() { :address_inside } else { :encoded }
+  if not can_peel(onion) { return none }
+  if hides_address(onion) { :address_inside } else { :encoded }
 }
 
 pub fn Hint.text(self) -> Text {
@@ -68,7 +69,7 @@ fn explain(doubt: Doubt) -> Text {
 
 // Says what the page has taken for granted about a layer that isn't in doubt.
 pub fn caveat_on(onion: Onion) -> Text? {
-  if not onion.has_slight_risk() { return none }
+  if not has_slight_risk(onion) { return none }
 
   "This takes the address to end at the next &, as nearly every site does. One that read on to the "
     + "@ in a later parameter could find another host."

@@ -1,4 +1,49 @@
-part of onion
+part of exposure
+
+// Whatever is planted between a piece's "https://" and an at sign, and however many layers come
+// off, the host of the address that's given begins after that at sign.
+pub proof fn peeling_makes_no_host_of_planted_text(
+  onion: Onion,
+  piece: Piece,
+  count: Size,
+  start: [u8],
+  planted: [u8],
+  rest: [u8],
+) {
+  require start == "https://" or start == "http://"
+  require first_value(piece) == start + planted + "@" + rest and stays_in_section(planted)
+  require planted.size > 0 and planted[0] > ' '
+  require is_peeled_from(onion, piece, count) and is_utf8(decoded(first_value(piece), count))
+  claim if address_in(onion) is some(specimen) and onion.specimen_at(0) returns _ {
+    host_start(specimen.address) > start.size + decoded(planted, count).size
+  }
+
+  if address_in(onion) is some(specimen) and onion.specimen_at(0) returns written {
+    sent = if piece.wrapper is some(wrapper) {
+      wrapper.respelled
+    } else {
+      without_breaks(piece.value)
+    }
+
+    prove onion.layers[0].value == sent
+    prove written.text == sent
+    prove onion.layers[0].value[start.size + planted.size] == '@'
+    at_sign_rules_out_base64(onion, start + planted, rest, count)
+    user_begins_with_planted(written, start, planted, rest)
+    user = written.address.user
+    prove user == planted + "@" + user[planted.size + 1..]
+    prove not written.address.is_bare()
+    prove keeps_user_name(onion, 0)
+    prove stays_in_section(decoded(user, count))
+    peeling_keeps_at_sign(planted, user[planted.size + 1..], count)
+
+    // So the planted text is still inside the host section once it's decoded.
+    prove stays_in_section(decoded(planted, count))
+    peeling_keeps_at_sign(start + planted, rest, count)
+    peeling_keeps_plain_start(start, planted, count)
+    host_follows_planted(specimen, start, decoded(planted, count), decoded(rest, count))
+  }
+}
 
 // An at sign is no hex digit, so no escape spans one.
 proof fn decoding_keeps_at_sign(before: [u8], after: [u8]) {
