@@ -2,5 +2,5 @@
 .headline { font: 700 clamp(1.15rem, 5vw, 1.9rem)/1.25 var(--font-heading) }
 .first-host { font-family: var(--font-address); letter-spacing: -0.02em }
 .detail { color: var(--muted-foreground); font-size: 0.9375rem }
-.detail + .caution { margin-top: 0.4rem }
-.caution { display: flex; gap: 0.45rem; align-items: center; color: var(--caution); font-weight: 600 }
+.detail + :global(.caution) { margin-top: 0.4rem }
+.outcome :global(.caution) { gap: 0.45rem }

@@ -6,5 +6,5 @@
 .entry { min-width: 0; padding-block: 0.2rem; white-space: normal; overflow-wrap: anywhere }
 b { font: 600 0.875rem var(--font-address) }
 small { margin-left: 0.3rem; color: var(--muted-foreground); font-size: 0.8125rem }
-.caution { display: flex; gap: 0.35rem; align-items: center; color: var(--caution); font-size: 0.8125rem; font-weight: 600 }
+.entry :global(.caution) { gap: 0.35rem; font-size: 0.8125rem }
 p { color: var(--muted-foreground); font-size: 0.9375rem }

@@ -1,12 +1,11 @@
-import icons { Icon }
 import extra/tree_view
 import ../bench
-import ../notes/all { notes_on }
 import ../words/findings { Finding, loose_ends }
 import ../words/prose { shorten, unmarked }
-import ../words/verdict { Verdict }
+import ../words/verdict { Headline }
 import ./dotted { Dotted }
 import ./sentences { Sentences }
+import ./warnings { Warnings }
 
 const max_label_chars = 60
 
@@ -41,7 +40,7 @@ view FindingTree(findings: [Finding]) {
 }
 
 view Entry(row: tree_view.Row, finding: Finding) {
-  live has_host = finding.specimen.destination.machine() is not none
+  live has_host = Headline.of(finding.specimen) is :host(_)
 
   <span class="entry">
     <span class="found">
@@ -52,12 +51,7 @@ view Entry(row: tree_view.Row, finding: Finding) {
       <small>{row.detail}</small>
     </span>
     // The pasted address has its warnings under the big host.
-    if not finding.route.is_empty() {
-      for note in notes_on(finding.specimen).filter(it => it.is_warning) key note.title {
-        " "
-        <span class="caution"><Icon name={icons.triangle_alert}/>{note.title}</span>
-      }
-    }
+    if not finding.route.is_empty() { <Warnings specimen={finding.specimen}/> }
   </span>
 }
 
@@ -68,7 +62,7 @@ fn row_for(finding: Finding, findings: [Finding]) -> tree_view.Item {
   inside = findings.filter(it => it.route.size == depth + 1 and it.route[..depth] == finding.route)
   tree_view.Item {
     id: row_id(finding),
-    label: shorten(unmarked(Verdict.of(finding.specimen).headline), max_chars: max_label_chars),
+    label: shorten(Headline.of(finding.specimen).label(), max_chars: max_label_chars),
     detail: unmarked(finding.source),
     children: inside.map(it => row_for(it, findings)),
     starts_open: true,

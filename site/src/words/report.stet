@@ -32,9 +32,8 @@ fn opening_line(finding: Finding, paste: Paste) -> Text {
   }
 
   verdict = Verdict.of_paste(paste)
-  if finding.specimen.destination.machine() is none {
-    return "{verdict.headline}. {verdict.detail}"
+  match verdict.headline {
+    :host(host) => "A click would first contact {quote(host)}. {verdict.detail}"
+    :prose(prose) => "{prose}. {verdict.detail}"
   }
-
-  "A click would first contact {quote(verdict.headline)}. {verdict.detail}"
 }

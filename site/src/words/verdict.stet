@@ -1,29 +1,40 @@
 // Says in words where a click goes.
 import ../rules/address { Address }
-import ../rules/destination { Destination, Fault }
+import ../rules/destination { Fault }
 import ../rules/host { Machine }
 import ../rules/paste { Paste }
 import ../rules/scheme { Scheme, without_breaks }
 import ../rules/specimen { Specimen }
-import ./prose { quote }
+import ./prose { quote, unmarked }
 
-// The headline is the host if a click contacts one, and otherwise prose that says what happens.
-pub data Verdict { headline: Text, detail: Text }
+// This is the host if a click contacts one, and otherwise prose that says what happens.
+pub type Headline = host(Text) | prose(Text)
+
+pub data Verdict { headline: Headline, detail: Text }
+
+const ask_for_link_alone = "Paste the link by itself, without the words round it."
 
 pub fn Verdict.of(specimen: Specimen) -> Verdict {
-  claim if specimen.destination.machine() is some(machine) { result.headline == machine.text() }
+  claim if specimen.destination.machine() is some(machine) {
+    result.headline == :host(machine.text())
+  } else {
+    result.headline is :prose(_)
+  }
+
   claim if specimen.destination is :web(_, some(port)) {
     result.detail.contains(" on port {port},")
       or result.detail.contains(" on port {port} ")
       or result.detail.contains(" on port {port}.")
   }
 
-  Verdict { headline: headline(specimen.destination), detail: detail(specimen) }
+  Verdict { headline: Headline.of(specimen), detail: detail(specimen) }
 }
 
 pub fn Verdict.of_paste(paste: Paste) -> Verdict {
   claim if paste.specimen.destination.machine() is some(machine) {
-    result.headline == machine.text()
+    result.headline == :host(machine.text())
+  } else {
+    result.headline is :prose(_)
   }
 
   claim paste.treatment is :several_links | :unclear_end
@@ -37,12 +48,12 @@ pub fn Verdict.of_paste(paste: Paste) -> Verdict {
       detail: "{verdict.detail} The link was picked out of other text.",
     }
     :several_links => Verdict {
-      headline: "There’s more than one link",
+      headline: :prose("There’s more than one link"),
       detail: "Paste one at a time.",
     }
     :unclear_end => Verdict {
-      headline: "It’s unclear where the link ends",
-      detail: "An @ comes after it, and could change a host. {explain(:not_an_address)}",
+      headline: :prose("It’s unclear where the link ends"),
+      detail: "An @ comes after it, and could change a host. {ask_for_link_alone}",
     }
   }
 }
@@ -54,22 +65,32 @@ pub fn if_followed(specimen: Specimen) -> Text {
   }
 
   verdict = Verdict.of(specimen)
-  if specimen.destination.machine() is none { return "{verdict.headline}. {verdict.detail}" }
-  "If you were sent on to this address, it would contact {quote(verdict.headline)}."
+  match verdict.headline {
+    :host(host) => "If you were sent on to this address, it would contact {quote(host)}."
+    :prose(prose) => "{prose}. {verdict.detail}"
+  }
 }
 
-fn headline(destination: Destination) -> Text {
-  match destination {
-    :web(machine, _) | :shared_file(machine) => machine.text()
-    :local_file => "Opens a file"
-    :app(scheme, _) => "Starts the app for {quote("{scheme}:")} links"
-    :script => "Runs a script"
-    :content => "Opens content packed in the link"
-    :mail => "Starts an email"
-    :phone => "Starts a call or a text message"
-    :same_site => "Stays on the same site"
-    :nowhere(:not_an_address) => "This isn’t a web address"
-    :nowhere(_) => "This address is broken"
+pub fn Headline.of(specimen: Specimen) -> Headline {
+  match specimen.destination {
+    :web(machine, _) | :shared_file(machine) => :host(machine.text())
+    :local_file => :prose("Opens a file")
+    :app(scheme, _) => :prose("Starts the app for {quote("{scheme}:")} links")
+    :script => :prose("Runs a script")
+    :content => :prose("Opens content packed in the link")
+    :mail => :prose("Starts an email")
+    :phone => :prose("Starts a call or a text message")
+    :same_site => :prose("Stays on the same site")
+    :nowhere(:not_an_address) => :prose("This isn’t a web address")
+    :nowhere(_) => :prose("This address is broken")
+  }
+}
+
+// Returns the headline for a place that doesn't set quotations apart.
+pub fn Headline.label(self) -> Text {
+  match self {
+    :host(host) => host
+    :prose(prose) => unmarked(prose)
   }
 }
 
@@ -127,5 +148,5 @@ table explain(fault: Fault) -> Str {
   :no_host        => "Its host is missing."
   :bad_host       => "Its host isn’t a valid name or IP address, though a lenient browser may try it."
   :bad_port       => "Its port isn’t a number from 0 to 65535."
-  :not_an_address => "Paste the link by itself, without the words round it."
+  :not_an_address => ask_for_link_alone
 }

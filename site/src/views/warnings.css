@@ -1,0 +1,1 @@
+.caution { display: flex; align-items: center; color: var(--caution); font-weight: 600 }
