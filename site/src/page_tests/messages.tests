@@ -1,3 +1,4 @@
+// What the page makes of a link among other words.
 import test_tabs { css }
 import ../helpers { open_with, piece }
 

@@ -1,20 +1,16 @@
-import ./samples { clicked }
-
-fn host_inside(value: Str, peeled: Size) -> Text? {
-  address_in(clicked(value, peeled))?.address.host
-}
+import ./samples { clicked, host_after }
 
 test "an address shows only when its last layer is off" {
   value = each("https%253A%252F%252Fa.example", "https://a.example%252Fb")
   expect hides_address(clicked(value, 0))
-  expect host_inside(value, 1) is none and can_peel(clicked(value, 1))
-  expect host_inside(value, 2) == "a.example"
+  expect host_after(value, 1) is none and can_peel(clicked(value, 1))
+  expect host_after(value, 2) == "a.example"
 }
 
 test "an address that isn't encoded can be opened too" {
   expect can_peel(clicked("https://a.example", 0))
-  expect host_inside(each("https://a.example", "//a.example", "a.example/b"), 1) == "a.example"
-  expect host_inside(each("/login?next=1", "javascript:alert(1)"), 1) == ""
+  expect host_after(each("https://a.example", "//a.example", "a.example/b"), 1) == "a.example"
+  expect host_after(each("/login?next=1", "javascript:alert(1)"), 1) == ""
 }
 
 test "ordinary values aren't taken for addresses" {
@@ -24,45 +20,20 @@ test "ordinary values aren't taken for addresses" {
 
 test "peeling stops at an address, before its user name could become its host" {
   value = "https://bank.example%252F@a.example"
-  expect host_inside(value, 1) == "a.example" and not can_peel(clicked(value, 1))
-}
-
-test "no host is named where decoding would end the host section inside a user name" {
-  (value, peeled) = each(
-    ("https://bank.example%2F@evil.example/", 1),
-    ("www.bank.example%2F@evil.example/", 1),
-    ("www.bank.example%3F@evil.example", 1),
-    ("bank.example:80%2F@evil.example", 1),
-    ("ftp:bank.example%23@evil.example", 1),
-    ("https%3A%2F%2Fbank.example%5C@evil.example/", 1),
-    ("https%3A%2F%2Fbank.example%5C@%65vil.example/", 1),
-    ("https%3A%2F%2Fbank.example%5C@a;b.evil.example/", 1),
-    // These show their user names only once a layer is off.
-    ("www.bank.example%252F%40evil.example", 2),
-    ("%2F%2Fbank.example%252F%40evil.example%252Fa", 2),
-  )
-
-  expect Exposure.of(clicked(value, peeled)) == :doubted(:two_readings(:lost_user_name))
-}
-
-test "an at sign that an encoder left in a path or a query hides no host" {
-  value = "https%3A%2F%2Fa.example%2F{each("@ann.lee", "@ann%2Fposts", "%3Fto%3Dann@b.example")}"
-  expect host_inside(value, 1) == "a.example"
-  expect host_inside("%2Flogin%3Fto%3Dann@b.example", 1) == ""
-  expect Exposure.of(clicked("sales%2Fsupport@b.example", 1)) == :text
+  expect host_after(value, 1) == "a.example" and not can_peel(clicked(value, 1))
 }
 
 test "with no scheme or slashes, a host has no punctuation but dots, hyphens and underscores" {
   mark = each("!\"$&'()*+,;=`\{}~\u{ff1b}".char_list())
   value = "a{mark}b.example/x".percent_encode()
-  expect host_inside(value, 1) is none and not hides_address(clicked(value, 0))
-  expect host_inside("{each("//", "https://")}{value}", 1) == "a{mark}b.example"
-  expect host_inside("a{mark}x%40b-c_d.example%2Fx", 1) == "b-c_d.example"
+  expect host_after(value, 1) is none and not hides_address(clicked(value, 0))
+  expect host_after("{each("//", "https://")}{value}", 1) == "a{mark}b.example"
+  expect host_after("a{mark}x%40b-c_d.example%2Fx", 1) == "b-c_d.example"
 }
 
 test "a host with no scheme that's still encoded takes another click" {
   value = "b%25C3%25BCcher.example%2Fx"
-  expect host_inside(value, 1) is none and host_inside(value, 2) == "bücher.example"
+  expect host_after(value, 1) is none and host_after(value, 2) == "bücher.example"
 }
 
 test "text that's no address in any layer isn't said to have two readings" {

@@ -1,5 +1,5 @@
 import ./exposure { can_peel }
-import ./samples { clicked }
+import ./samples { clicked, hosts_inside }
 
 test "each layer is decoded once" {
   expect clicked("a%252541+%zz%", 3).layers.map(layer => layer.value.utf8_lossy())
@@ -17,4 +17,11 @@ test "a name is peeled with its value" {
   piece = Piece { part: :query, name: "ids%5B%5D=", value: "7" }
   expect can_peel(Onion(piece, 0))
   expect Onion(piece, 1).exposed().name == "ids[]=".bytes
+}
+
+test "an escape is peeled though a line break falls inside it" {
+  text = "https://t.example?u=https%3A%2F%2Fevil.example%2\nF%40bank.example"
+  expect hosts_inside(text, along: [2]) == ["evil.example"]
+  expect hosts_inside("https://t.example?u=https%\r\n3A%2F%2Fa.example", along: [2])
+    == ["a.example"]
 }

@@ -1,4 +1,4 @@
-import ./samples { Scrap, all_hosts_inside, fully_peeled, text_of }
+import ./samples { Scrap, fully_peeled, hosts_inside, text_of }
 
 fn cuts(text: Str) -> Text {
   paste = Paste(text)
@@ -32,7 +32,7 @@ test "a second link leaves nothing to name, even if it's the same" {
   text =
     "see https://a.example/?u=//c.example/{each(" or ", ".\n", "<", "\"", " (", "(", "[", "“")}"
       + each("HTTP://b.example", "https://a.example/?u=//c.example/")
-  expect cuts(text) == "several_links: {text}||" and all_hosts_inside(text).is_empty()
+  expect cuts(text) == "several_links: {text}||" and hosts_inside(text).is_empty()
 }
 
 test "a web address at the start of a message is one of its links" {
@@ -66,10 +66,9 @@ test "text with no link after its first word, or with another scheme, is read wh
 }
 
 test "the words round a link don't change what's found inside it" {
-  expect all_hosts_inside("see https://t.example/?u=https://b.example ann@c.example")
-    == ["b.example"]
-  expect all_hosts_inside("see https://t.example/https://b.example and /..") == ["b.example"]
-  expect all_hosts_inside("see <https://urldefense.com/v3/__https://b.example__;!!Ab$> __;")
+  expect hosts_inside("see https://t.example/?u=https://b.example ann@c.example") == ["b.example"]
+  expect hosts_inside("see https://t.example/https://b.example and /..") == ["b.example"]
+  expect hosts_inside("see <https://urldefense.com/v3/__https://b.example__;!!Ab$> __;")
     == ["b.example"]
 }
 
@@ -231,7 +230,7 @@ test "a message never makes a host of what's a user name in its link" (picks: Pi
   if not outer.is_empty() and filler.char_list().any(c => c.is_space()) { return }
 
   text = "see {each("", "<", "[")}{outer}https://bank.example{filler}{at_sign}evil.example/"
-  hosts = all_hosts_inside(text) + [Paste(text).specimen.address.host]
+  hosts = hosts_inside(text) + [Paste(text).specimen.address.host]
   expect hosts.all(host => not host.contains("bank"))
 }
 

@@ -1,5 +1,5 @@
 import codec
-import ./samples { all_hosts_inside, fully_peeled }
+import ./samples { fully_peeled, hosts_inside }
 import ./specimen { Specimen }
 
 const v2 = "https://urldefense.proofpoint.com/v2/url"
@@ -22,8 +22,8 @@ test "a wrapper is read at each of Proofpoint's hosts, however that's spelled" {
     "hxxps://urldefense.com",
   )
 
-  expect all_hosts_inside("{start}/v2/url?u=https-3A__b.example") == ["b.example"]
-  expect all_hosts_inside("{start}/v3/__https://b.example__;!!Ab$") == ["b.example"]
+  expect hosts_inside("{start}/v2/url?u=https-3A__b.example") == ["b.example"]
+  expect hosts_inside("{start}/v3/__https://b.example__;!!Ab$") == ["b.example"]
 }
 
 test "no wrapper is read at any other host" {
@@ -40,7 +40,7 @@ test "no wrapper is read at any other host" {
     "proofpoint.com",
   )
 
-  expect not all_hosts_inside("https://{section}/v2/url?u=https-3A__b.example").has("b.example")
+  expect not hosts_inside("https://{section}/v2/url?u=https-3A__b.example").has("b.example")
   pasted = Specimen("https://{section}/v3/__https://b.example__;!!Ab$")
   expect pasted.pieces.all(
     piece => piece.wrapper is none and not piece.value.starts_with("__https://")
@@ -58,14 +58,14 @@ test "version 2 is read only in the parameter u of its own path" {
     "/v2/url#u",
   )
   expect clicks("https://urldefense.com{rest}=https-3A__b.example").is_empty()
-  expect all_hosts_inside("{v2}?u=https-3A__b.example&d=1&u=https-3A__a.example")
+  expect hosts_inside("{v2}?u=https-3A__b.example&d=1&u=https-3A__a.example")
     == ["b.example", "a.example"]
 }
 
 test "version 2 is decoded in one pass, and only once" {
   expect clicks("{v2}?u=a_-5f-2D41-4-zz--2541-")
     == ["Proofpoint v2: a/_-41-4-zz-%41-", "percent encoding: a/_-41-4-zz-A-"]
-  expect all_hosts_inside("{v2}?u=https-3A__t.example_v2_url-3Fu-3Dhttps-2D3A-5F-5Fb.example")
+  expect hosts_inside("{v2}?u=https-3A__t.example_v2_url-3Fu-3Dhttps-2D3A-5F-5Fb.example")
     == ["t.example"]
 }
 
@@ -83,15 +83,15 @@ test "version 2 makes no host of a user name" {
     "https://t.example/?u=https://bank.example-2F@evil.example",
   )
 
-  expect not all_hosts_inside("{v2}?u={value}").has("bank.example")
-  expect all_hosts_inside("{v2}?u=https-3A__bank.example-252F-40evil.example") == ["evil.example"]
-  expect all_hosts_inside("{v2}?u=https-3A__b.example_{each("@", "-40")}ann") == ["b.example"]
+  expect not hosts_inside("{v2}?u={value}").has("bank.example")
+  expect hosts_inside("{v2}?u=https-3A__bank.example-252F-40evil.example") == ["evil.example"]
+  expect hosts_inside("{v2}?u=https-3A__b.example_{each("@", "-40")}ann") == ["b.example"]
 }
 
 test "version 2 names a host only if the dot segments round its address leave it" {
   start = "https://r.example/{v2}%3Fu=https-3A________b.example"
-  expect all_hosts_inside("{start}/..") == ["urldefense.proofpoint.com"]
-  expect all_hosts_inside("{start}/x/..") == ["urldefense.proofpoint.com", "b.example"]
+  expect hosts_inside("{start}/..") == ["urldefense.proofpoint.com"]
+  expect hosts_inside("{start}/x/..") == ["urldefense.proofpoint.com", "b.example"]
 }
 
 test "version 3 decodes its stars in one pass, and nothing else" {
@@ -112,7 +112,7 @@ test "each mark after two stars stands for a run of just its own size" {
   for at, mark in "ABCDEFGHIJKLMNOPQRSTUVWXYZabcdefghijklmnopqrstuvwxyz0123456789-_".char_list() {
     for size in at + 1..=at + 3 {
       run = "x".repeat(size)
-      hosts = all_hosts_inside("{v3}https://a**{mark}b.example__;{codec.base64_url(run)}!!")
+      hosts = hosts_inside("{v3}https://a**{mark}b.example__;{codec.base64_url(run)}!!")
       expect hosts == if size == at + 2 { ["a{run}b.example"] } else { [] }
     }
   }
@@ -121,7 +121,7 @@ test "each mark after two stars stands for a run of just its own size" {
 test "nothing comes off a damaged wrapper, however often it's clicked" {
   rest = "https://b.example/%2541"
     + each("", "__", "__;", "#__;!!", "__;Q!", "*__;Q.!", "__;QQ!", "**A__;QQ!", "__;!!?x=__;")
-  expect all_hosts_inside(v3 + rest).is_empty()
+  expect hosts_inside(v3 + rest).is_empty()
   for wrapped in [rest, ";!!", "", "aHR0cHM6Ly9iLmV4YW1wbGUv"] {
     peeled = fully_peeled(v3 + wrapped)
     first = peeled.peelings()[0]
@@ -140,47 +140,47 @@ test "version 3 makes no host of a user name, and nor does a layer round it" {
     "https://t.example/?u={v3}https://bank.example%23@evil.example__%3B!!",
   )
 
-  expect not all_hosts_inside(link).has("bank.example")
+  expect not hosts_inside(link).has("bank.example")
 }
 
 test "a starred at sign is a risk to the pieces of the wrapped query" {
   start = "{v3}https://t.example/?u=https://bank.example&"
   hidden = each("*evil.example__;QA", "x*40evil.example__;JQ", "*evil.example/?a=1__;QA")
-  expect not all_hosts_inside("{start}{hidden}!!").has("bank.example")
+  expect not hosts_inside("{start}{hidden}!!").has("bank.example")
 
   harmless = each("*evil.example__;eA", "to=ann*40a.example__;JQ")
-  expect all_hosts_inside("{start}{harmless}!!") == ["t.example", "bank.example"]
+  expect hosts_inside("{start}{harmless}!!") == ["t.example", "bank.example"]
 }
 
 test "version 3's own query isn't peeled at any depth, though its fragment is" {
   query = "?u=https://b.example&v=%2541&aHR0cHM6Ly9jLmV4YW1wbGUv"
   link = "{v3}https://t.example/{query}"
-  expect all_hosts_inside("{link}&__;!!Ab$") == ["t.example", "b.example", "c.example"]
+  expect hosts_inside("{link}&__;!!Ab$") == ["t.example", "b.example", "c.example"]
   expect fully_peeled("{link}#//d.example").peelings().map(it => it.piece.part)
     == [:path, :fragment]
-  expect all_hosts_inside("https://s.example/?url={link.percent_encode()}") == ["urldefense.com"]
-  expect all_hosts_inside("{v3}https://t.example__;!!Ab${query}") == ["t.example"]
+  expect hosts_inside("https://s.example/?url={link.percent_encode()}") == ["urldefense.com"]
+  expect hosts_inside("{v3}https://t.example__;!!Ab${query}") == ["t.example"]
 }
 
 test "a query that isn't version 3's is peeled" {
   start = each("https://urldefense.com/v3/_", v2, "https://t.example/v3/__x__;!!")
-  expect all_hosts_inside("{start}?q=https://b.example") == ["b.example"]
+  expect hosts_inside("{start}?q=https://b.example") == ["b.example"]
 }
 
 test "version 3 names a host exactly if dot segments leave it" {
   start = "{v3}https://t.example/%41**H/https://b.example"
   tail = "__;{codec.base64_url("é/é/é/")}!!"
-  expect all_hosts_inside("{start}/x/../y{tail}") == ["t.example", "b.example"]
-  expect all_hosts_inside("{start}/{each("..", "%2e%2E")}/y{tail}") == ["t.example"]
-  expect all_hosts_inside("{start}{tail}/..") == ["t.example"]
-  expect all_hosts_inside("{v3}https://b.example*..*y__;Ly8!!") == ["b.example"]
+  expect hosts_inside("{start}/x/../y{tail}") == ["t.example", "b.example"]
+  expect hosts_inside("{start}/{each("..", "%2e%2E")}/y{tail}") == ["t.example"]
+  expect hosts_inside("{start}{tail}/..") == ["t.example"]
+  expect hosts_inside("{v3}https://b.example*..*y__;Ly8!!") == ["b.example"]
 }
 
 test "no host is named from bytes that dot segments remove" {
   starred = "{v3}https://**K/x__;{codec.base64_url("bank.example")}!!"
-  expect all_hosts_inside("{starred}/x/..") == ["bank.example"]
-  expect all_hosts_inside("{starred}/..").is_empty()
-  expect all_hosts_inside("{v3}https://b.example/*/x__;Kw!!/..") == ["b.example"]
+  expect hosts_inside("{starred}/x/..") == ["bank.example"]
+  expect hosts_inside("{starred}/..").is_empty()
+  expect hosts_inside("{v3}https://b.example/*/x__;Kw!!/..") == ["b.example"]
 }
 
 table Rewriter | kind: Str {

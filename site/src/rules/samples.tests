@@ -1,4 +1,5 @@
 import ./dissection { Dissection, Route }
+import ./exposure { address_in }
 import ./onion { Onion }
 import ./pieces { Piece }
 
@@ -35,6 +36,10 @@ pub fn text_of(scraps: [Scrap]) -> Text { scraps.map(scrap => scrap.text).join("
 
 pub fn clicked(value: Str, clicks: Size) -> Onion { Onion(Piece { part: :query, value }, clicks) }
 
+pub fn host_after(value: Str, clicks: Size) -> Text? {
+  address_in(clicked(value, clicks))?.address.host
+}
+
 // Clicks every piece at every depth, until nothing more comes off.
 pub fn fully_peeled(text: Str) -> Dissection {
   var dissection = Dissection(text)
@@ -43,8 +48,12 @@ pub fn fully_peeled(text: Str) -> Dissection {
   dissection
 }
 
-pub fn all_hosts_inside(text: Str) -> List<Text> {
-  fully_peeled(text).peelings().filter_map(peeling => peeling.specimen()?.address.host)
+// Returns the hosts that peeling uncovers, or just those on the way `along` one route.
+pub fn hosts_inside(text: Str, along: Route? = none) -> List<Text> {
+  fully_peeled(text)
+    .peelings()
+    .filter(peeling => along?.starts_with(peeling.route) else true)
+    .filter_map(peeling => peeling.specimen()?.address.host)
 }
 
 fn peel_everything(edit dissection: Dissection, route: Route, piece_count: Size) {

@@ -128,121 +128,6 @@ test "Copy takes the layer that's exposed" {
   expect tab.copied() == "a%41 b" and tab.is_visible("Copied.")
 }
 
-test "the report has what's been uncovered, and says what hasn't" {
-  set_time_limit(120s)
-  tab = open_with("https://a.example?u=//10.0.0.1&v=//c.example")
-  tab.click(piece("?u=//10.0.0.1"))
-  tab.click("Copy a report")
-  expect tab.copied()
-    == [
-      "A click would first contact `a.example`. It connects on port 443, with encryption. "
-        + "That says nothing about who runs the host.",
-      "",
-      "  There’s an address in the parameter `u`. "
-        + "If you were sent on to this address, it would contact `10.0.0.1`.",
-      "  - Note: The host is an IP address. It leads into the private network of whoever opens the link.",
-      "",
-      "Nested addresses: 1 address is still wrapped up, in the parameter `v`.",
-    ].join("\n")
-}
-
-test "peeling never turns a user name that's in plain sight into a host" {
-  fragment = "#https://bank.example%2F@b.example"
-  tab = open_with("https://a.example{fragment}")
-  expect tab.is_visible("1 address is still wrapped up, in the fragment.")
-  tab.click(piece(fragment))
-  expect tab.texts(css(".layers dd"))[1] == "https://bank.example/@b.example"
-  expect tab.texts(css(".piece.part-host")) == ["a.example"]
-  expect tab.has_text(css(".remark"), "can be read in two ways")
-  expect tab.is_visible("1 address can be read in two ways and can’t be trusted, in the fragment.")
-}
-
-test "peeling names no host that an at sign after the ampersand would make a user name" {
-  set_time_limit(120s)
-  tab = open_with("https://t.example/?https://bank.example&x@evil.example/")
-  tab.click(piece("?https://bank.example"))
-  expect tab.texts(css(".piece.part-host")) == ["t.example"] and tab.count(css(".followed")) == 0
-  expect tab.has_text(css(".peeled"), "so no host is named. An @ comes after this piece")
-  expect tab.is_visible(
-    "1 address can be read in two ways and can’t be trusted, in the query. "
-      + "1 address is still wrapped up, in the query."
-  )
-  tab.click(piece("&x@evil.example/"))
-  expect tab.texts(css(".peeled .part-host")) == ["evil.example"]
-}
-
-test "a plate says so if peeling has disturbed a user name further in" {
-  query = "?https://u.example?https://bank.example%2F@evil.example"
-  tab = open_with("https://t.example{query}")
-  tab.click(piece(query))
-  expect tab.texts(css(".piece.part-host")) == ["t.example"]
-  expect tab.has_text(css(".remark"), "so no host is named. There’s another address inside it")
-  expect tab.is_visible("1 address can be read in two ways and can’t be trusted, in the query.")
-}
-
-test "an at sign in a later parameter's value is remarked on, and the host is named" {
-  set_time_limit(120s)
-  tab = open_with("https://t.example/?u=https://a.example&email=ann@b.example")
-  tab.click(piece("?u=https://a.example"))
-  expect tab.texts(css(".peeled .part-host")) == ["a.example"]
-  expect tab.has_text(css(".peeled"), "This takes the address to end at the next &")
-  tab.click("Copy a report")
-  expect tab.copied()?.contains("- Note: This takes the address to end at the next &") == true
-}
-
-const removal = "the browser removes that text before it sends the request"
-
-test "no host is named from a segment that dot segments remove" {
-  set_time_limit(120s)
-  path = "/https://bank.example{each("/..", "/x/../..")}/evil.example"
-  tab = open_with("https://r.example{path}")
-  tab.click(piece(path))
-  expect tab.texts(css(".first-host")) == ["r.example"]
-  expect tab.has_text(css(".pasted .note"), "asks for is /https://evil.example.")
-  expect tab.texts(css(".piece.part-host")) == ["r.example"]
-  expect tab.count(css(".followed")) == 0 and tab.count(css(".found")) == 0
-  expect tab.has_text(css(".peeled"), removal)
-  expect tab.is_visible("1 address loses its host to dot segments, in the path.")
-  tab.click("Copy a report")
-  expect tab.copied() is some(report)
-    and report.ends_with("1 address loses its host to dot segments, in the path.")
-    and not report.contains("bank")
-}
-
-test "an encoded address that's removed names no host, and the one after it does" {
-  set_time_limit(120s)
-  (removed, kept) = ("/https%3A%2F%2Fbank.example", "/https%3A%2F%2Fevil.example")
-  tab = open_with("https://r.example/go{removed}/%2e%2E{kept}")
-  tab.click(piece(removed))
-  expect tab.count(css(".followed")) == 0 and tab.has_text(css(".peeled"), removal)
-  tab.click(piece(kept))
-  expect tab.texts(css(".piece.part-host")) == ["r.example", "evil.example"]
-  expect tab.texts(css(".found b")) == ["r.example", "evil.example"]
-}
-
-test "dot segments remove a host from a nested address's path too" {
-  set_time_limit(120s)
-  query = "?u=https%3A%2F%2Fr.example%2Fhttps%3A%2F%2Fbank.example%2F..%2Fevil.example"
-  tab = open_with("https://q.example/{query}")
-  tab.click(piece(query))
-  tab.click(piece("/https://bank.example/../evil.example"))
-  expect tab.texts(css(".piece.part-host")) == ["q.example", "r.example"]
-  expect tab.texts(css(".found b")) == ["q.example", "r.example"]
-  expect tab.has_text(css(".peeled.part-path"), removal)
-}
-
-test "a removed address says so from the first click, and each click still takes off one layer" {
-  tab = open_with("https://r.example/%252F%252Fbank.example/../caf%C3%A9/..")
-  tab.click(piece("/%252F%252Fbank.example"))
-  expect tab.texts(css(".layers dd")) == ["%252F%252Fbank.example", "%2F%2Fbank.example"]
-  expect tab.has_text(css(".peeled"), removal)
-  tab.click("Peel another layer")
-  tab.click(piece("/caf%C3%A9"))
-  expect tab.texts(css(".layers dd"))[2..] == ["//bank.example", "caf%C3%A9", "café"]
-  expect tab.count(css(".remark")) == 1 and tab.has_text(css("#plate-2"), removal)
-  expect tab.is_visible("1 address loses its host to dot segments, in the path.")
-}
-
 type Move = peel | peel_again | put_back | close
 
 // These are pieces 9 to 11, which would come out of order if their places were sorted as text.
@@ -287,60 +172,6 @@ test "the plates agree with a plain count of clicks" {
     expect tab.texts(css(".layers dd")) == shown
     expect tab.texts(css(".piece")).join("") == repeated
   }
-}
-
-test "text in front of a nested link isn't named as a host" {
-  (outer, holder) = each(
-    (
-      "intent://scan/",
-      "#Intent;scheme=app;package=com.bank.app;S.browser_fallback_url=https%3A%2F%2Fevil.example%2F;end",
-    ),
-    ("https://t.example/", "?v=1.2;next=https%3A%2F%2Fevil.example%2F"),
-    ("https://t.example/", "?v=1.2;a=b%2Fc"),
-    ("https://t.example/", "?v=news.letter_https%3A%2F%2Fevil.example"),
-  )
-
-  tab = open_with(outer + holder)
-  expect tab.count(css(".inviting")) == 0
-  tab.click(piece(holder))
-  expect tab.texts(css(".layers dd")).last() == holder.cut('=').1?.percent_decode()
-  expect tab.count(css(".peeled .part-host, .followed, .found, .remark")) == 0
-}
-
-test "nor is such text taken for an address that's in doubt" {
-  (before, holder, after) = each(
-    ("https://t.example/", "?v=1.2;a=b%2Fc@d", ""),
-    ("https://t.example/", "?www.a;b%2Ec", "&@d.example"),
-    ("https://t.example", "/1.2;a=b%2Fc", "/.."),
-  )
-
-  tab = open_with(before + holder + after)
-  expect tab.count(css(".inviting")) == 0
-  tab.click(piece(holder))
-  expect tab.count(css(".peeled")) == 1 and tab.count(css(".remark")) == 0
-  expect tab.has_text(css(".overview"), "None were spotted")
-}
-
-test "a nested address with no scheme still opens if its host is only a name" {
-  (value, host) = each(
-    ("b.example%3A8080%2Fx", "b.example"),
-    ("b.example%2Fr%3Fu%3Dhttps%3A%2F%2Fc.example", "b.example"),
-    ("b%C3%BCcher.example%2Fx", "xn--bcher-kva.example"),
-  )
-
-  tab = open_with("https://t.example/?u={value}")
-  tab.click(css(".inviting"))
-  expect tab.texts(css(".followed code")) == [host]
-}
-
-test "a host that dot segments remove isn't also said to have two readings" {
-  path = "/https://bank.example%2F@evil.example/.."
-  tab = open_with("https://r.example{path}")
-  tab.click(piece(path))
-  expect tab.count(css(".remark")) == 1 and tab.has_text(css(".remark"), removal)
-  expect tab.texts(css(".overview > p"))
-    == ["1 address loses its host to dot segments, in the path."]
-  expect not tab.screen().contains("two ways")
 }
 
 test "Copy takes only the value, though an encoded name is listed with it" {

@@ -1,6 +1,26 @@
+import test_tabs
+import ../helpers { open_with, piece }
 import ../rules/paste { Paste }
 import ../rules/samples { Scrap, fully_peeled, text_of }
 import ../rules/message { link_start }
+
+test "the report has what's been uncovered, and says what hasn't" with test_tabs {
+  set_time_limit(120s)
+  tab = open_with("https://a.example?u=//10.0.0.1&v=//c.example")
+  tab.click(piece("?u=//10.0.0.1"))
+  tab.click("Copy a report")
+  expect tab.copied()
+    == [
+      "A click would first contact `a.example`. It connects on port 443, with encryption. "
+        + "That says nothing about who runs the host.",
+      "",
+      "  There’s an address in the parameter `u`. "
+        + "If you were sent on to this address, it would contact `10.0.0.1`.",
+      "  - Note: The host is an IP address. It leads into the private network of whoever opens the link.",
+      "",
+      "Nested addresses: 1 address is still wrapped up, in the parameter `v`.",
+    ].join("\n")
+}
 
 test "any text can be peeled and written up, with no invisible character left" (
   scraps: List<Scrap>,

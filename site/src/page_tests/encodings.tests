@@ -1,3 +1,4 @@
+// How the page peels Base64 and Proofpoint's wrappers, and names the kinds of layer.
 import test_tabs { css, open_tab }
 import ../helpers { open_with, piece, safelink }
 
