@@ -22,7 +22,7 @@ test "text in front of a nested link isn't named as a host" {
   expect tab.count(css(".peeled .part-host, .followed, .found, .remark")) == 0
 }
 
-test "nor is such text taken for an address that's in doubt" {
+test "text with punctuation for a host isn't taken for an address that's in doubt" {
   (before, holder, after) = each(
     ("https://t.example/", "?v=1.2;a=b%2Fc@d", ""),
     ("https://t.example/", "?www.a;b%2Ec", "&@d.example"),

@@ -70,7 +70,7 @@ test "a plus sign in Base64 isn't said to be left as it is" {
   expect tab.count(css(".remark")) == 0
 }
 
-test "no host is named from a wrapper that dot segments remove" {
+test "no host is named from Base64 or a wrapper that dot segments remove" {
   link = each(
     "https://t.example/aHR0cHM6Ly9iLmV4YW1wbGUv/../x",
     "https://urldefense.com/v3/__https://bank.example/../evil.example__;!!Ab$",
@@ -173,7 +173,7 @@ test "a wrapper that's cut short or damaged says so, and names no host" {
     and not report.contains("example")
 }
 
-test "wrappers of different kinds are opened inside one another, and the first host stays" {
+test "layers of different kinds are opened inside one another, and the first host stays" {
   set_time_limit(120s)
   tab = open_with(safelink)
   for _ in 0..3 { tab.click(css(tagged)) }

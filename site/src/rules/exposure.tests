@@ -41,13 +41,47 @@ test "text that's no address in any layer isn't said to have two readings" {
 }
 
 // These are all of ASCII's punctuation that doesn't end a host section, and some that's read as it.
-const joiners = "!\"$%&'()*+,-.:;<=>@[]^_`\{|}~\u{ff1b}\u{ff1d}a".char_list()
+table Joiner       | text: Str {
+  exclamation_mark | "!"
+  quote            | "\""
+  dollar           | "$"
+  percent          | "%"
+  ampersand        | "&"
+  apostrophe       | "'"
+  opening          | "("
+  closing          | ")"
+  star             | "*"
+  plus             | "+"
+  comma            | ","
+  hyphen           | "-"
+  full_stop        | "."
+  colon            | ":"
+  semicolon        | ";"
+  less_than        | "<"
+  equals           | "="
+  greater_than     | ">"
+  at_sign          | "@"
+  left_bracket     | "["
+  right_bracket    | "]"
+  caret            | "^"
+  underscore       | "_"
+  backtick         | "`"
+  left_brace       | "\{"
+  bar              | "|"
+  right_brace      | "}"
+  tilde            | "~"
+  wide_semicolon   | "\u{ff1b}"
+  wide_equals      | "\u{ff1d}"
+  letter           | "a"
+}
 
-type Picks = List<u8> where it.size <= 3
+type Joiners = List<Joiner> where it.size <= 3
 
-test "whatever text is in front of a nested link, no host but the link's is named" (picks: Picks) {
+test "whatever text is in front of a nested link, no host but the link's is named" (
+  joiners: Joiners,
+) {
   set_time_limit(120s)
-  front = each("1.2", "www.a") + picks.map(pick => "{joiners[Int(pick) % joiners.size]}x").join("")
+  front = each("1.2", "www.a") + joiners.map(it => "{it.text}x").join("")
   once = "{front}{each("https:", "http:\n")}//evil.example/".percent_encode()
   for peeled in 1..=3 {
     machine =

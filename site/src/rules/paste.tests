@@ -79,7 +79,7 @@ test "a link isn't picked out if a quote or a bracket cuts it off from its at si
   expect Paste("see https://d.example@>@").treatment == :unclear_end
 }
 
-test "nor if an at sign follows in its word, or anywhere in its open host section" {
+test "a link isn't picked out if an at sign follows in its word or its open host section" {
   text = "see <https://a.example" + each(
     "/>@ann",
     "?>@ann",
@@ -212,13 +212,26 @@ test "a link that's picked out has the parts and layers that it has by itself" (
 }
 
 // None of these ends a host section, though most of them end a link in a message.
-const fillers: List<Text> = ["\"", "”", "<", ">", "]", ".", ")", ":1", "x", " ", "\n", "\u{200a}"]
+table Filler    | text: Str {
+  quote         | "\""
+  closing_quote | "”"
+  less_than     | "<"
+  greater_than  | ">"
+  right_bracket | "]"
+  full_stop     | "."
+  closing       | ")"
+  port          | ":1"
+  letter        | "x"
+  space         | " "
+  line_break    | "\n"
+  hair_space    | "\u{200a}"
+}
 
-type Picks = List<u8> where it.size <= 4
+type Fillers = List<Filler> where it.size <= 4
 
-test "a message never makes a host of what's a user name in its link" (picks: Picks) {
+test "a message never makes a host of what's a user name in its link" (fillers: Fillers) {
   set_time_limit(120s)
-  filler = picks.map(pick => fillers[Int(pick) % fillers.size]).join("")
+  filler = fillers.map(it => it.text).join("")
   (outer, at_sign) = each(
     ("", "@"),
     ("https://t.example/?u=", "@"),

@@ -212,7 +212,9 @@ fn Rewriter.wrap(self, link: Str) -> Text {
 
 fn is_starred(c: u8) -> Bool { c is '%' | '#' | '*' | '+' | ';' }
 
-test "any stack of wrappers opens in one click each, down to the very link" (rewriters: Rewriters) {
+test "any stack of rewriters opens in one click each, down to the very link" (
+  rewriters: Rewriters,
+) {
   set_time_limit(120s)
   link = each(
     "https://a.example",

@@ -139,7 +139,7 @@ test "a backtick in a user name doesn't end its quotation" {
   )
 }
 
-test "nor does one in a parameter's name or a host" {
+test "a backtick in a parameter's name or a host doesn't end its quotation" {
   (link, quoted) = each(
     ("https://t.example/?u%60v=https%3A%2F%2Fevil.example", "in the parameter `u‹U+0060›v`."),
     ("https://a`b.example/", "first contact `a‹U+0060›b.example`."),
@@ -168,26 +168,27 @@ const templates: List<Text> = [
   "https://urldefense.com/v3/__https://*.example/?*=//*",
 ]
 
-type Forgery = List<u8> where it.size <= 4
+// A sender might use any of these to break out of a quotation.
+table Forgery       | text: Str {
+  backtick          | "`"
+  encoded_backtick  | "%60"
+  deep_backtick     | "%2560"
+  wide_backtick     | "\u{ff40}"
+  fence             | "\u{1}"
+  encoded_fence     | "%01"
+  encoded_break     | "%0A"
+  line_break        | "\n"
+  space             | " "
+  full_stop         | "."
+  backslash         | "\\"
+  encoded_backslash | "%5C"
+}
 
-const forgers: List<Text> = [
-  "`",
-  "%60",
-  "%2560",
-  "\u{ff40}",
-  "\u{1}",
-  "%01",
-  "%0A",
-  "\n",
-  " ",
-  ".",
-  "\\",
-  "%5C",
-]
+type Forgeries = List<Forgery> where it.size <= 4
 
-test "whatever a link says, the report has it only inside quotations" (picks: Forgery) {
+test "whatever a link says, the report has it only inside quotations" (forgeries: Forgeries) {
   set_time_limit(120s)
-  forged = picks.map(pick => "{forgers[Int(pick) % forgers.size]}zq").join("")
+  forged = forgeries.map(it => "{it.text}zq").join("")
   link = templates[each(0..templates.size)].replace("*", "zq{forged}")
   text = if each(false, true) { "https://t.example?u={link.percent_encode()}" } else { link }
   for line in report_on(each(Dissection(text), fully_peeled(text))).lines() {
