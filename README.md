@@ -107,7 +107,7 @@ The proofs are about the values that the page is given to draw. For every rule, 
 Three scripts compare the built page with Chromium's own parser:
 - test/against_chromium.mjs compares the host and port of 6,000 awkward links, and of some hundreds in sentences.
 - test/peel_against_chromium.mjs peels over a thousand nested links, a click at a time. It checks that what Chromium takes for a user name is never shown as a host, and that a host in a path is named just when Chromium keeps it there.
-- test/wrappers_against_chromium.mjs compares hosts and dot segments for some hundreds of links in Base64 and in Proofpoint's wrappers.
+- test/encodings_against_chromium.mjs compares hosts and dot segments for some hundreds of links in Base64 and in Proofpoint's wrappers.
 
 ## What to know
 

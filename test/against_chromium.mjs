@@ -57,7 +57,7 @@ async function compare(enter, count, make, check) {
   assert.ok(drawings.filter((drawing) => drawing.parsed).length > count / 4);
 }
 
-await withPage(async (enter) => {
+await withPage(async ({ enter }) => {
   const [{ text, selected }] = await enter(["https://ann@a.example/b\u200b?c=%41&d=1#e"]);
   assert.equal(selected, text);
 

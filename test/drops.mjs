@@ -62,7 +62,7 @@ async function click(selector) {
   scrollTo({ top: 0, behavior: "instant" });
 }
 
-await withPage(async (enter, _, { run, command }) => {
+await withPage(async ({ enter, run, command }) => {
   const call = (code, argument) => run(`(${code})(${JSON.stringify(argument)})`);
   const countTabs = async () => (await command("Target.getTargets")).targetInfos.filter((it) => it.type === "page").length;
   const tabCount = await countTabs();

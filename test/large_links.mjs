@@ -17,7 +17,7 @@ const links = {
 
 // Each of these is about a megabyte, and comes with the place of the piece that opens it.
 const base64 = (text) => Buffer.from(text).toString("base64url");
-const wrappers = {
+const encodedLinks = {
   base64: [`https://a.example?u=${base64(`https://b.example/${"a".repeat(750_000)}`)}`, 2],
   version2: [`https://urldefense.com/v2/url?u=https-3A__b.example_${"a-2D".repeat(250_000)}`, 4],
   version3: [
@@ -26,7 +26,7 @@ const wrappers = {
   ],
 };
 
-await withPage(async (enter) => {
+await withPage(async ({ enter }) => {
   for (const [name, link] of Object.entries(links)) {
     const [{ pieces, firstHost, milliseconds }] = await enter([link]);
     assert.ok(pieces === link, `${name}: the pieces don't join back`);
@@ -34,7 +34,7 @@ await withPage(async (enter) => {
     console.log(`${name}: ${Math.round(milliseconds)} ms`);
   }
 
-  for (const [name, [link, place]] of Object.entries(wrappers)) {
+  for (const [name, [link, place]] of Object.entries(encodedLinks)) {
     const [{ pieces, plates, milliseconds }] = await enter([link], place);
     assert.ok(pieces === link, `${name}: the pieces don't join back`);
     assert.deepEqual(plates.map((plate) => plate.coloredHost), ["b.example"]);

@@ -3,7 +3,7 @@
 // named has to be the one that Chromium's own parser finds, and never what it takes for a user name.
 import assert from "node:assert/strict";
 import { below, makeLink, pick } from "./support/links.mjs";
-import { withPage } from "./support/page.mjs";
+import { namedHost, withPage } from "./support/page.mjs";
 
 const outer = "https://t.example";
 const place = 2; // The scheme and the host come first.
@@ -18,7 +18,6 @@ function decoded(text, count) {
 }
 
 const encoded = (text, count) => (count === 0 ? text : encoded(encodeURIComponent(text), count - 1));
-const namedHost = (plate) => plate.followed.match(/it would contact (.*)\.$/)?.[1];
 
 // Text with no scheme is read as an address bar would read it.
 const withScheme = (text) => (text.startsWith("https:") ? text : `https://${text}`);
@@ -100,7 +99,7 @@ async function checkDotSegments(enter, parse) {
   }
 }
 
-await withPage(async (enter, parse) => {
+await withPage(async ({ enter, parse }) => {
   await checkWrappedLinks(enter, parse);
   await checkDecoys(enter, parse);
   await checkDotSegments(enter, parse);

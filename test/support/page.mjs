@@ -8,22 +8,27 @@ import { extname, join } from "node:path";
 
 const mediaTypes = { ".html": "text/html", ".js": "text/javascript", ".css": "text/css" };
 
-// Calls `use` with a function that enters texts in the page, and returns what it drew for each. Given
-// a piece's place too, it clicks that piece until nothing more comes off. A second function asks
-// Chromium's parser about a text. Last comes the tab, for a script that drives it by itself.
+// Returns the host that a plate says its address would contact, if it names one.
+export const namedHost = (plate) => plate.followed.match(/it would contact (.*)\.$/)?.[1];
+
+// Calls `use` with these tools:
+// - `enter(texts, place)` enters texts in the page, and returns what it drew for each. Given a piece's
+//   place too, it clicks that piece until nothing more comes off.
+// - `parse(text)` asks Chromium's parser about a text.
+// - `run(expression)` and `command(method, params)` are for a script that drives the tab by itself.
 export async function withPage(use) {
   const server = await serve(process.env.SITE);
   const profile = await mkdtemp(join(tmpdir(), "anatomy-"));
   const chromium = launch(profile);
   const send = connect(chromium);
   try {
-    const tab = await openTab(send, `http://127.0.0.1:${server.address().port}/`);
-    const { run } = tab;
-    await use(
-      (texts, place) => run(`(${enterEach})(${JSON.stringify(texts)}, ${place})`),
-      (text) => run(`(${parse})(${JSON.stringify(text)})`),
-      tab,
-    );
+    const { run, command } = await openTab(send, `http://127.0.0.1:${server.address().port}/`);
+    await use({
+      enter: (texts, place) => run(`(${enterEach})(${JSON.stringify(texts)}, ${place})`),
+      parse: (text) => run(`(${parse})(${JSON.stringify(text)})`),
+      run,
+      command,
+    });
   } finally {
     send("Browser.close");
     await once(chromium, "exit");

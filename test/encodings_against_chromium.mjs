@@ -3,9 +3,8 @@
 // to give back exactly the link, and the host that's named has to be the one that Chromium finds.
 import assert from "node:assert/strict";
 import { below, makeLink, pick } from "./support/links.mjs";
-import { withPage } from "./support/page.mjs";
+import { namedHost, withPage } from "./support/page.mjs";
 
-const namedHost = (plate) => plate.followed.match(/it would contact (.*)\.$/)?.[1];
 const bytesOf = (text) => Buffer.from(text).toString("latin1");
 const runMarks = "ABCDEFGHIJKLMNOPQRSTUVWXYZabcdefghijklmnopqrstuvwxyz0123456789-_";
 
@@ -68,7 +67,7 @@ async function checkDotSegments(enter, parse) {
   }
 }
 
-await withPage(async (enter, parse) => {
+await withPage(async ({ enter, parse }) => {
   await checkKind(enter, parse, "Base64", inBase64, 2);
   await checkKind(enter, parse, "Proofpoint v2", inVersion2, 4);
   await checkKind(enter, parse, "Proofpoint v3", inVersion3, 3);
