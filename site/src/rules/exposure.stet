@@ -58,6 +58,7 @@ pub fn Exposure.of(onion: Onion) -> Exposure {
 
   // A wrapper that's cut short or damaged names no host.
   claim if onion.is_damaged() { result is not :address(_) }
+  claim (result == :doubted(:damaged_wrapper)) == (onion.is_open and onion.is_damaged())
 
   // Any other valid web address is given, unless an at sign or a dot segment puts its host in
   // doubt.
@@ -115,6 +116,12 @@ fn possible_address(onion: Onion) -> Specimen? {
 
 // No site is ever given a host that dot segments remove.
 fn loses_host(onion: Onion, exposed: Specimen) -> Bool {
+  claim if result
+      and exposed.address.kind() is :http | :https
+      and exposed.destination is :web(_, _) {
+    not keeps_host(exposed.address, onion.removed_at(onion.peeled()))
+  }
+
   onion.removed.has(true)
     and removes_host(exposed.address, onion.removed_at(onion.peeled()))
     and exposed.resembles_address()
@@ -159,8 +166,12 @@ pub fn can_peel(onion: Onion) -> Bool {
 
 // Says whether more clicks would come to an address, even one that's in doubt.
 pub fn hides_address(onion: Onion) -> Bool {
+  claim if onion.is_damaged() { result }
+
   var ahead = copy onion
-  for _ in 0..look_ahead {
+  for clicks in 0..look_ahead {
+    invariant if onion.is_damaged() { clicks == 0 and ahead.is_damaged() }
+
     ahead.peel()
     if ahead.exposed().under == :base64 { return true }  // It's a layer only if it hides one.
     if Exposure.of(ahead) is not :text { return true }
