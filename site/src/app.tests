@@ -78,7 +78,6 @@ test "a paste at the end of the field replaces the link, a blank one doesn't, an
 }
 
 test "a paste over a selection leaves nothing of the old link" {
-  set_time_limit(120s)
   tab = open_with("https://bank.example/login")
   for _ in 0.."login".size { tab.press_in(field, "shift+left") }
   tab.paste(field, "<https://evil.example>.")
@@ -88,7 +87,7 @@ test "a paste over a selection leaves nothing of the old link" {
 }
 
 test "any paste replaces the link and closes its plates, unless it's blank" {
-  set_time_limit(120s)
+  set_time_limit(120s)  // Each run types, clicks and pastes fifty times.
   link = "https://old.example/?q=%41"
   target = each(field, "Clear", css("h1"))
   tab = open_tab("/")
@@ -126,7 +125,7 @@ test "the legend has the seven parts and percent encoding" {
 }
 
 test "a long link fits a phone, even when it's peeled" {
-  set_time_limit(120s)
+  set_time_limit(120s)  // Chromium lays out the long link again at each step.
   long = "x".repeat(60)
   tab = open_with("https://{long}.com@{long}.{long}.example/{long}?{long}=//{long}.example")
   tab.resize(340, 700)
@@ -135,7 +134,7 @@ test "a long link fits a phone, even when it's peeled" {
 }
 
 test "random use never breaks the page" {
-  set_time_limit(120s)
+  set_time_limit(120s)  // Chromium takes forty steps in one run.
   open_tab("/").run_random_steps(40)
 }
 

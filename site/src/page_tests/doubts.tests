@@ -16,7 +16,6 @@ test "peeling never turns a user name that's in plain sight into a host" {
 }
 
 test "peeling names no host that an at sign after the ampersand would make a user name" {
-  set_time_limit(120s)
   tab = open_with("https://t.example/?https://bank.example&x@evil.example/")
   tab.click(piece("?https://bank.example"))
   expect tab.texts(css(".piece.part-host")) == ["t.example"] and tab.count(css(".followed")) == 0
@@ -39,7 +38,6 @@ test "a plate says so if peeling has disturbed a user name further in" {
 }
 
 test "an at sign in a later parameter's value is remarked on, and the host is named" {
-  set_time_limit(120s)
   tab = open_with("https://t.example/?u=https://a.example&email=ann@b.example")
   tab.click(piece("?u=https://a.example"))
   expect tab.texts(css(".peeled .part-host")) == ["a.example"]
@@ -51,7 +49,6 @@ test "an at sign in a later parameter's value is remarked on, and the host is na
 const removal = "the browser removes that text before it sends the request"
 
 test "no host is named from a segment that dot segments remove" {
-  set_time_limit(120s)
   path = "/https://bank.example{each("/..", "/x/../..")}/evil.example"
   tab = open_with("https://r.example{path}")
   tab.click(piece(path))
@@ -68,7 +65,6 @@ test "no host is named from a segment that dot segments remove" {
 }
 
 test "an encoded address that's removed names no host, and the one after it does" {
-  set_time_limit(120s)
   (removed, kept) = ("/https%3A%2F%2Fbank.example", "/https%3A%2F%2Fevil.example")
   tab = open_with("https://r.example/go{removed}/%2e%2E{kept}")
   tab.click(piece(removed))
@@ -79,7 +75,6 @@ test "an encoded address that's removed names no host, and the one after it does
 }
 
 test "dot segments remove a host from a nested address's path too" {
-  set_time_limit(120s)
   query = "?u=https%3A%2F%2Fr.example%2Fhttps%3A%2F%2Fbank.example%2F..%2Fevil.example"
   tab = open_with("https://q.example/{query}")
   tab.click(piece(query))

@@ -5,7 +5,6 @@ import ../helpers { open_with, piece, safelink }
 with test_tabs
 
 test "the plate and the report name what came off, and nothing for an address that's only opened" {
-  set_time_limit(120s)
   tab = open_with("https://a.example?u=%252F%252Fb.example&v=//c.example")
   tab.click(piece("?u=%252F%252Fb.example"))
   expect tab.texts(css(".kinds")) == ["percent encoding"]
@@ -21,7 +20,6 @@ test "the plate and the report name what came off, and nothing for an address th
 const tagged = ".piece:has(.inviting)"
 
 test "one click opens Bing's link, and an email address in Base64 is left alone" {
-  set_time_limit(120s)
   (link, email) = ("&u=a1aHR0cHM6Ly9iLmV4YW1wbGUvP3E9JTQx", "&e=YW5uQGIuZXhhbXBsZQ")
   tab = open_with("https://www.bing.com/ck/a?p=abc{link}{email}")
   expect tab.texts(css(tagged)) == [link] and tab.count(css(".hint")) == 1
@@ -34,7 +32,6 @@ test "one click opens Bing's link, and an email address in Base64 is left alone"
 }
 
 test "percent encoding and Base64 come off a click at a time, and can be put back" {
-  set_time_limit(120s)
   query = "?r=aHR0cHMlM0ElMkYlMkZiLmV4YW1wbGU%3D"
   tab = open_with("https://t.example/c{query}")
   for layer in ["aHR0cHMlM0ElMkYlMkZiLmV4YW1wbGU=", "https%3A%2F%2Fb.example"] {
@@ -53,7 +50,6 @@ test "percent encoding and Base64 come off a click at a time, and can be put bac
 }
 
 test "a padded fragment opens in one click, and its user name isn't taken for its host" {
-  set_time_limit(120s)
   tab = open_with("https://t.example/#aHR0cHM6Ly9iYW5rLmV4YW1wbGVAZXZpbC5leGFtcGxlLw==")
   tab.click(css(".piece.part-fragment"))
   expect tab.texts(css(".peeled .piece")).join("") == "https://bank.example@evil.example/"
@@ -63,7 +59,6 @@ test "a padded fragment opens in one click, and its user name isn't taken for it
 }
 
 test "a plus sign in Base64 isn't said to be left as it is" {
-  set_time_limit(120s)
   tab = open_with("https://t.example/?u=aHR0cHM6Ly9iLmV4YW1wbGUvfn5+")
   tab.click(css(tagged))
   expect tab.texts(css(".peeled .piece")).join("") == "https://b.example/~~~"
@@ -86,7 +81,6 @@ test "no host is named from Base64 or a wrapper that dot segments remove" {
 const v2_rest = "/v2/url?u=https-3A__my-2Dshop.example_a-5Fb-3Fq-3D-2541-2D41&d=Dw"
 
 test "one click on u opens Proofpoint's version 2" {
-  set_time_limit(120s)
   tab = open_with("https://urldefense.proofpoint.com{v2_rest}")
   expect tab.is_visible("1 address is still wrapped up, in the parameter u.")
   tab.click(css(tagged))
@@ -110,7 +104,6 @@ test "a wrapper is listed as it was written" {
 }
 
 test "one click on the path opens all of Proofpoint's version 3, though it runs into the query" {
-  set_time_limit(120s)
   link = "https://urldefense.com/v3/__https://b.example/a*20b?x=1&y=c**Ad*top__;JSsrIw!!Ab!cd$"
   tab = open_with(link)
   expect tab.texts(css(".piece.part-path")) == ["/v3", "/__https://b.example/a*20b"]
@@ -127,7 +120,6 @@ test "one click on the path opens all of Proofpoint's version 3, though it runs 
 const v3_tracker = "https://urldefense.com/v3/__https://t.example/?u=https://b.example"
 
 test "the path's piece is the only way into version 3" {
-  set_time_limit(120s)
   tab = open_with("{v3_tracker}__;!!Ab$")
   expect tab.is_visible("1 address is still wrapped up, in the path.")
   expect tab.texts(css(".piece.part-query")) == ["?u=https://b.example__;!!Ab$"]
@@ -148,7 +140,6 @@ test "no click names a host from the query of a damaged wrapper" {
 }
 
 test "a star that stands for an at sign ends a user name" {
-  set_time_limit(120s)
   tab = open_with("https://urldefense.com/v3/__https:/bank.example*evil.example/__;QA!!Ab$")
   tab.click(css(tagged))
   expect tab.texts(css(".piece.part-user")) == ["bank.example@"]
@@ -174,7 +165,6 @@ test "a wrapper that's cut short or damaged says so, and names no host" {
 }
 
 test "layers of different kinds are opened inside one another, and the first host stays" {
-  set_time_limit(120s)
   tab = open_with(safelink)
   for _ in 0..3 { tab.click(css(tagged)) }
   expect [2, 3, 4].flat_map(level => tab.texts(css("[aria-level='{level}'] b")))
@@ -192,7 +182,6 @@ test "layers of different kinds are opened inside one another, and the first hos
 }
 
 test "an example shows both of Proofpoint's versions and Base64" {
-  set_time_limit(120s)
   tab = open_tab("/")
   tab.click("Proofpoint and Base64")
   for _ in 0..3 { tab.click(css(tagged)) }

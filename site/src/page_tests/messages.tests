@@ -36,7 +36,6 @@ test "brackets and a full stop are no part of the link" {
 }
 
 test "a link on a line of its own is peeled like any other" {
-  set_time_limit(120s)
   tab = open_with("Hi,\nhttps://t.example/?u=https%3A%2F%2Fb.example\nThanks")
   expect tab.texts(css(".first-host")) == ["t.example"] and tab.count(css(".note")) == 0
   tab.click(piece("?u=https%3A%2F%2Fb.example"))

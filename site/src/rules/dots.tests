@@ -67,7 +67,6 @@ test "a host in a path is named exactly if it's in the path that's asked for" (
   spelling: Spelling,
   after: Hops,
 ) {
-  set_time_limit(120s)
   path = "{path_of(before)}/{spelling.text}{path_of(after)}"
   site = "https://r.example{path}"
   text = each(site, "https://q.example/{each("?u=", "#", "")}{site.percent_encode()}")
@@ -90,7 +89,6 @@ test "a host isn't named if either of two sites is never given it" (
   disguises: Disguises,
   after: Hops,
 ) {
-  set_time_limit(120s)
   start = "/https://b.example"
   path = start
     + each("/", "%3Fu=", "/%FF%0A%23")
@@ -138,7 +136,6 @@ test "whatever text is round a removed segment, its host isn't named" (
   before: Scraps,
   after: Scraps,
 ) {
-  set_time_limit(120s)
   in_path = text_of(before.filter(scrap => scrap is not (:question_mark | :hash)))
   gone = "/{each("", "%3F", "%23", "%26u=")}https%3A%2F%2Fgone.example%2Fx/../"
   text = "https://r.example/https://b.example/{in_path}{gone}{text_of(after)}"

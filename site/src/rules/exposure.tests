@@ -80,7 +80,6 @@ type Joiners = List<Joiner> where it.size <= 3
 test "whatever text is in front of a nested link, no host but the link's is named" (
   joiners: Joiners,
 ) {
-  set_time_limit(120s)
   front = each("1.2", "www.a") + joiners.map(it => "{it.text}x").join("")
   once = "{front}{each("https:", "http:\n")}//evil.example/".percent_encode()
   for peeled in 1..=3 {

@@ -190,7 +190,6 @@ fn is_modeled_as_message(text: Str) -> Bool {
 }
 
 test "any message is cut as the model cuts it" (first: Bits, rest: Bits) {
-  set_time_limit(120s)
   text = each("a b,", "ann@e.example/", "https://e.example")
     + first.map(bit => bit.text).join("")
     + each("", " https://d.example")
@@ -202,7 +201,6 @@ test "any message is cut as the model cuts it" (first: Bits, rest: Bits) {
 type Scraps = List<Scrap> where it.size <= 8
 
 test "a link that's picked out has the parts and layers that it has by itself" (scraps: Scraps) {
-  set_time_limit(120s)
   start = each("https://", "HTTP://a.example/", "https://a.example?u=https://b.example")
   peeled = fully_peeled("see {start}{text_of(scraps)} ann@c.example/..")
   if peeled.pasted.treatment == :picked_out {
@@ -230,7 +228,6 @@ table Filler    | text: Str {
 type Fillers = List<Filler> where it.size <= 4
 
 test "a message never makes a host of what's a user name in its link" (fillers: Fillers) {
-  set_time_limit(120s)
   filler = fillers.map(it => it.text).join("")
   (outer, at_sign) = each(
     ("", "@"),
@@ -248,7 +245,6 @@ test "a message never makes a host of what's a user name in its link" (fillers: 
 }
 
 test "whatever comes before a link in a message, no host but the link's is named" (scraps: Scraps) {
-  set_time_limit(120s)
   start =
     each("bank.example/", "ann@bank.example", "<//bank.example", "1/", "see https://bank.example/")
   gap = each(" ", "\n", "<", "\u{a0}(", " x[")

@@ -215,7 +215,6 @@ fn is_starred(c: u8) -> Bool { c is '%' | '#' | '*' | '+' | ';' }
 test "any stack of rewriters opens in one click each, down to the very link" (
   rewriters: Rewriters,
 ) {
-  set_time_limit(120s)
   link = each(
     "https://a.example",
     "https://a.example/@ann/posts?from=%2Fhome",

@@ -64,7 +64,6 @@ test "a user name in plain sight is never a host, however many addresses carry i
   carriers: Carriers,
   fillers: Fillers,
 ) {
-  set_time_limit(120s)
   planted =
     each("https://", "ftp:", "//", "www.") + "bank.example" + fillers.map(it => it.text).join("")
   text = carriers.map(it => it.start).join("") + "{planted}@evil.example/"
@@ -87,7 +86,6 @@ fn Encoder.encode(self, text: Str) -> Text {
 type Encoders = List<Encoder> where 1 <= it.size <= 4
 
 test "an honest at sign hides no host, however often its link is wrapped" (encoders: Encoders) {
-  set_time_limit(120s)
   var text: Text = "https://a.example" + each(
     "/@ann/posts?from=%2Fhome",
     "/leave.php?list=a%26b&email=ann@b.example",

@@ -15,7 +15,6 @@ test "a note is pinned to its pieces, which light up when it's pointed at" {
 }
 
 test "a nested address has notes of its own" {
-  set_time_limit(120s)
   tab = open_with("https://a.example?u=//bank.example%40b.example")
   expect tab.count(css(".note")) == 0
   tab.click(piece("?u=//bank.example%40b.example"))

@@ -20,7 +20,7 @@ test "an international host is named as it's looked up" {
 }
 
 test "the big host breaks at its dots, and inside a label only if that alone is too wide" {
-  set_time_limit(120s)
+  set_time_limit(120s)  // Chromium measures each label of two hosts.
   tab = open_with(safelink)
   tab.resize(each(1280, 390), 800)
   line = tab.bounding_box(css(".host-label:first-child")).height

@@ -4,7 +4,6 @@ import ../helpers { open_with, piece, safelink }
 with test_tabs
 
 test "the tree grows as addresses are uncovered" {
-  set_time_limit(120s)
   tab = open_tab("/")
   expect tab.count(css(".found")) == 0
   expect tab.is_visible("1 address is still wrapped up, in the parameter url.")
@@ -21,7 +20,6 @@ test "the tree grows as addresses are uncovered" {
 }
 
 test "addresses side by side aren't shown as nested, and a half-peeled one is still wrapped" {
-  set_time_limit(120s)
   tab = open_with("https://a.example?u=//b.example&v=%252F%252Fc.example")
   expect tab.is_visible("2 addresses are still wrapped up, in the parameter u and the parameter v.")
   tab.click(piece("&v=%252F%252Fc.example"))
@@ -32,7 +30,6 @@ test "addresses side by side aren't shown as nested, and a half-peeled one is st
 }
 
 test "a row of the tree takes the focus to its plate" {
-  set_time_limit(120s)
   tab = open_with("https://a.example?u=//b.example")
   tab.click(piece("?u=//b.example"))
   tab.click(css(".found b", text: "b.example"))
@@ -42,7 +39,6 @@ test "a row of the tree takes the focus to its plate" {
 }
 
 test "a nested address's warnings are beside its own host, and its other notes aren't" {
-  set_time_limit(120s)
   (plain, false_one) = ("?u=//10.0.0.1", "&v=//bank.example@0x7f.1/../x")
   tab = open_with("https://a.com.b.example{plain}{false_one}")
   tab.click(piece(plain))
@@ -54,7 +50,6 @@ test "a nested address's warnings are beside its own host, and its other notes a
 }
 
 test "a host in the tree breaks at a dot too" {
-  set_time_limit(120s)
   tab = open_with(safelink)
   tab.resize(390, 800)
   tab.click(css(".inviting"))

@@ -22,7 +22,6 @@ test "each click on a parameter takes off one layer, until none is left" {
 }
 
 test "nested addresses are peeled open, and the first host stays the same" {
-  set_time_limit(120s)
   tab = open_tab("/")
   tab.click(css(".pasted .inviting"))
   tab.click(css(".peeled .inviting"))
@@ -44,7 +43,6 @@ test "repeated parameters are peeled separately, and keep their order" {
 }
 
 test "an address in a path or a fragment is peeled too" {
-  set_time_limit(120s)
   tab = open_with("https://a.example/https:%2F%2Fb.example/1#javascript%3Aalert(1)")
   tab.click(piece("/https:%2F%2Fb.example"))
   tab.click(piece("#javascript%3Aalert(1)"))
@@ -102,7 +100,7 @@ test "a name is shown as it's decoded, but isn't searched for an address" {
 }
 
 test "each click on a parameter lists something new, and bytes that aren't text are remarked on" {
-  set_time_limit(120s)
+  set_time_limit(120s)  // Each run enters and peels forty links.
   unencoded: List<Text> = ["", "a", "100%"]
   scraps: List<Text> = unencoded + ["%41", "%2541", "%4\n1", "%FF"]
   opening = each("?", "#")
@@ -140,7 +138,7 @@ const layers_of: List<List<Text>> = [
 ]
 
 test "the plates agree with a plain count of clicks" {
-  set_time_limit(120s)
+  set_time_limit(120s)  // The page is read back after each of 120 moves.
   tab = open_with(repeated)
   var counts = [0, 0, 0], dice = random.new(1)
   for _ in 0..120 {

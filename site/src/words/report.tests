@@ -5,7 +5,6 @@ import ../rules/samples { Scrap, fully_peeled, text_of }
 import ../rules/message { link_start }
 
 test "the report has what's been uncovered, and says what hasn't" with test_tabs {
-  set_time_limit(120s)
   tab = open_with("https://a.example?u=//10.0.0.1&v=//c.example")
   tab.click(piece("?u=//10.0.0.1"))
   tab.click("Copy a report")
@@ -90,7 +89,6 @@ fn misread_wrapping(link: Str) -> Text? {
 }
 
 test "a line break changes nothing that's found in a link" (scraps: List<Scrap>) {
-  set_time_limit(120s)
   start = each("", "https://", "file:", "https://a.example", "https://a.example?")
   link = start + text_of(scraps[..min(scraps.size, 8)].filter(scrap => scrap != :line_break))
   expect misread_wrapping(link) is none
@@ -187,7 +185,6 @@ table Forgery       | text: Str {
 type Forgeries = List<Forgery> where it.size <= 4
 
 test "whatever a link says, the report has it only inside quotations" (forgeries: Forgeries) {
-  set_time_limit(120s)
   forged = forgeries.map(it => "{it.text}zq").join("")
   link = templates[each(0..templates.size)].replace("*", "zq{forged}")
   text = if each(false, true) { "https://t.example?u={link.percent_encode()}" } else { link }
