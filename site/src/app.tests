@@ -38,6 +38,24 @@ test "an example's pieces join back into what's in the field" {
   expect tab.texts(css(".piece")).join("") == tab.value(field)
 }
 
+test "the example in README.md works as shown" {
+  parameter = "?to=https%3A%2F%2Fbank.example%40evil.example%2Flogin"
+  tab = open_tab("/")
+  tab.paste(css("h1"), "https://click.example/go{parameter}")
+  expect tab.is_visible("A click would first contact")
+  expect tab.texts(css(".first-host")) == ["click.example"]
+  expect tab.is_visible("1 address is still wrapped up, in the parameter to.")
+  expect tab.attribute(css(".hint"), "data-text") == "Address inside · click to peel"
+  tab.click(piece(parameter))
+  expect tab.texts(css(".peeled h2")) == ["Inside the parameter to"]
+  expect tab.texts(css(".peeled .piece")).join("") == "https://bank.example@evil.example/login"
+  expect tab.texts(css(".peeled .note h3")) == ["The name before the @ is not the host"]
+  expect tab.is_visible("If you were sent on to this address, it would contact evil.example.")
+  expect tab.texts(css(".found b")) == ["click.example", "evil.example"]
+  tab.click("Copy a report")
+  expect tab.copied()?.contains("it would contact `evil.example`.") == true
+}
+
 test "an invisible character gets a sign" {
   tab = open_with("https://a.example/\u{202e}fdp.exe")
   expect tab.attribute(css(".piece .run-invisible"), "data-sign") == "‹U+202E›"
